@@ -1,12 +1,14 @@
 // Who is calling, and which rows they may reach. A statement takes each table from one of these
 // functions, and each asks for the kind of caller who may use it.
 
+import error
 import json { Json }
 import keys
 import sql { Row }
 import server/auth
-import server/http { Staff }
+import server/http { SignedIn, Staff }
 import server/tables
+import server/verbs { NoDatabase }
 
 // ## Callers
 
@@ -37,6 +39,33 @@ pub fn sign_in(request: http.SignInRequest, admin_token: keys.Key) -> auth.SignI
   })
 }
 
+// An account's role never changes, so the one that `sign_in` found still holds.
+fn require_role(caller: SignedIn<Text>, allowed: [Role]) {
+  if not allowed.any(role => Int(role) == caller.role) { fail error.forbidden() }
+}
+
+pub check Engineer {}
+
+pub Engineer is verbs.Caller<Text> {
+  checks = ["engineer"]
+  fn admit(take by: SignedIn<Text>, _: (), edit _tx: NoDatabase) -> Engineer {
+    require_role(by, [:engineer])
+    Engineer {}
+  }
+}
+
+// An engineer or a manager. They may read all of the utility's records.
+pub check Employee {}
+
+pub Employee is verbs.Caller<Text> {
+  checks = ["engineer or manager"]
+  may_write = false
+  fn admit(take by: SignedIn<Text>, _: (), edit _tx: NoDatabase) -> Employee {
+    require_role(by, [:engineer, :manager])
+    Employee {}
+  }
+}
+
 // ## Tables
 
 pub type Accounts {}
@@ -48,4 +77,55 @@ Accounts is tables.OfMember {
 
 pub fn accounts_for_admin(admin: Staff<Text>) -> sql.Writable<Accounts, sql.Everyone> {
   Accounts.whole().for_staff(admin)
+}
+
+pub type Lines {}
+Lines is tables.Shared { name = "line" }
+
+pub type Transformers {}
+Transformers is tables.Shared { name = "transformer" }
+
+pub type Towns {}
+Towns is tables.Shared { name = "town" }
+
+pub type Streets {}
+Streets is tables.Shared { name = "street" }
+
+pub type Meters {}
+Meters is tables.Shared { name = "meter" }
+
+// ## What engineers may change
+
+pub fn Engineer.lines(self) -> sql.Writable<Lines, sql.Everyone> { Lines.rows() }
+
+pub fn Engineer.transformers(self) -> sql.Writable<Transformers, sql.Everyone> {
+  Transformers.rows()
+}
+
+pub fn Engineer.towns(self) -> sql.Writable<Towns, sql.Everyone> { Towns.rows() }
+pub fn Engineer.streets(self) -> sql.Writable<Streets, sql.Everyone> { Streets.rows() }
+pub fn Engineer.meters(self) -> sql.Writable<Meters, sql.Everyone> { Meters.rows() }
+
+// ## What employees may read
+
+// A meter, with its place in the network and its address.
+pub data Customer is Json, Row {
+  id: Text,
+  transformer: Text,
+  line: Text,
+  region: Text,
+  town: Text,
+  street: Text,
+}
+
+pub fn Employee.customers(self) -> sql.Rows<Customer> {
+  """
+    select meter.id, meter.transformer, transformer.line, line.region, town.name as town,
+      street.name as street
+    from {Meters.rows()}
+    join {Transformers.rows()} on transformer.id = meter.transformer
+    join {Lines.rows()} on line.id = transformer.line
+    join {Towns.rows()} on town.key = meter.town_key
+    join {Streets.rows()} on street.town_key = meter.town_key and street.key = meter.street_key
+    """
 }

@@ -19,5 +19,29 @@ pub Migrations is db.Schema {
           token_hash bytea unique)
         """,
     ),
+    db.step(
+      "create_network",
+      """
+        create table line (id text collate "C" primary key, region text collate "C" not null);
+        create table transformer (
+          id text collate "C" primary key,
+          line text collate "C" not null references line);
+        create index transformer_by_line on transformer (line);
+        create table town (key text collate "C" primary key, name text collate "C" not null);
+        create table street (
+          town_key text collate "C" references town,
+          key text collate "C",
+          name text collate "C" not null,
+          primary key (town_key, key));
+        create table meter (
+          id text collate "C" primary key,
+          transformer text collate "C" not null references transformer,
+          town_key text collate "C" not null,
+          street_key text collate "C" not null,
+          foreign key (town_key, street_key) references street);
+        create index meter_by_transformer on meter (transformer);
+        create index meter_by_street on meter (town_key, street_key)
+        """,
+    ),
   ]
 }

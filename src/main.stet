@@ -11,12 +11,15 @@ import server/http
 import ./access
 import ./accounts
 import ./database
+import ./network
+import ./replies
 
 fn add_routes(edit router: http.Router<Text>) {
   // Every row has a key that its sender chose, so a write that's repeated adds nothing.
   router.ignore_idempotency_keys()
 
   accounts.add_routes(edit router)
+  network.add_routes(edit router)
   router.health("/healthz", () => true)
 }
 
@@ -49,7 +52,7 @@ fn main() {
         port,
         http_config,
         request => access.sign_in(request, admin_token),
-        http.json_errors,
+        replies.for_error,
         add_routes,
       )
     }

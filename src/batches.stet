@@ -1,0 +1,34 @@
+// Engineers load records in batches, each of which is saved whole or not at all.
+import error
+import json { Json }
+import server/http
+
+// This has room for about 100,000 events.
+pub const limits = http.Options { max_body: 8 << 20, cpu: 10s, time_limit: 5m }
+
+// The utility's own id for a line, a transformer, a meter or a planned work.
+pub type Code = Text where 1 <= it.char_count() <= 100
+
+pub data Saved is Json { saved: Int }
+
+// What's wrong with a batch. One reply lists it all, so that it can be put right in one go.
+pub type Problems { list: Literal, found: List<error.Problem> = [] }
+
+// `list` is the name of the body's field that holds the records.
+pub fn Problems.new(list: Literal) -> Problems { Problems { list } }
+
+pub fn Problems.add(edit self, index: Int, field: Literal, reason: error.Sentence) {
+  @found.push(error.Problem { field: "{@list}[{index}].{field}", reason })
+}
+
+pub fn Problems.check_unique(edit self, ids: [Text]) {
+  var seen = Set<Text>()
+  for index, id in ids {
+    if not seen.add(id) { @add(index, "id", "is in this batch twice") }
+  }
+}
+
+pub fn Problems.refuse_if_any(take self) {
+  if @found.is_empty() { return }
+  fail error.with_problems(error.bad_request("nothing was saved"), @found)
+}

@@ -1,0 +1,131 @@
+// The network: which transformer serves each meter, which line feeds each transformer, and which
+// region each line is in. Loading an id again replaces its record.
+import error
+import json { Json }
+import sql { Row }
+import unicode
+import server/db { Tx }
+import server/http
+import server/verbs { Verbs }
+import ./access { Employee, Engineer }
+import ./batches { Code, Problems, Saved }
+
+pub fn add_routes(edit router: http.Router<Text>) {
+  router.with(batches.limits, group => {
+    group.change("POST /lines", load_lines)
+    group.change("POST /transformers", load_transformers)
+    group.change("POST /meters", load_meters)
+  })
+
+  router.read("GET /meters/:id*", show_meter)
+}
+
+pub type PlaceName = Text
+  where 1 <= it.char_count() <= 100 and not unicode.trim(it).is_empty(),
+    "must have 1 to 100 characters, and not be blank"
+
+// ## Lines
+
+data Line is Json, Row { id: Code, region: Code }
+data NewLines is Json { lines: List<Line> }
+
+fn load_lines(engineer: Engineer, edit tx: Tx, new: NewLines) -> Saved {
+  var problems = Problems("lines")
+  problems.check_unique(new.lines.map(line => line.id))
+  problems.refuse_if_any()
+
+  saved = tx.insert_all(engineer.lines(), new.lines, "(id) do update set region = excluded.region")
+  Saved { saved }
+}
+
+// Returns those of `ids` that have been loaded.
+pub fn known_lines(engineer: Engineer, edit tx: Tx, ids: [Text]) -> Set<Text> {
+  Set.of(tx.all<Text>("select id from {engineer.lines()} where id = any({ids})"))
+}
+
+// ## Transformers
+
+data Transformer is Json, Row { id: Code, line: Code }
+data NewTransformers is Json { transformers: List<Transformer> }
+
+fn load_transformers(engineer: Engineer, edit tx: Tx, new: NewTransformers) -> Saved {
+  lines = known_lines(engineer, edit tx, new.transformers.map(transformer => transformer.line))
+  var problems = Problems("transformers")
+  problems.check_unique(new.transformers.map(transformer => transformer.id))
+  for index, transformer in new.transformers {
+    if not lines.has(transformer.line) { problems.add(index, "line", "hasn't been loaded") }
+  }
+
+  problems.refuse_if_any()
+
+  saved = tx.insert_all(
+    engineer.transformers(),
+    new.transformers,
+    "(id) do update set line = excluded.line",
+  )
+  Saved { saved }
+}
+
+// Returns those of `ids` that have been loaded.
+pub fn known_transformers(engineer: Engineer, edit tx: Tx, ids: [Text]) -> Set<Text> {
+  Set.of(tx.all<Text>("select id from {engineer.transformers()} where id = any({ids})"))
+}
+
+// ## Meters
+
+data NewMeter is Json { id: Code, transformer: Code, town: PlaceName, street: PlaceName }
+data NewMeters is Json { meters: List<NewMeter> }
+
+// Towns and streets go by keys that ignore case, so that VIA ROMA and Via Roma are one street.
+data TownRow is Row { key: Text, name: Text }
+data StreetRow is Row { town_key: Text, key: Text, name: Text }
+data MeterRow is Row { id: Text, transformer: Text, town_key: Text, street_key: Text }
+
+fn load_meters(engineer: Engineer, edit tx: Tx, new: NewMeters) -> Saved {
+  transformers = known_transformers(engineer, edit tx, new.meters.map(meter => meter.transformer))
+  var problems = Problems("meters")
+  problems.check_unique(new.meters.map(meter => meter.id))
+  for index, meter in new.meters {
+    if not transformers.has(meter.transformer) {
+      problems.add(index, "transformer", "hasn't been loaded")
+    }
+  }
+
+  problems.refuse_if_any()
+
+  Saved { saved: save_meters(engineer, edit tx, new.meters) }
+}
+
+fn save_meters(engineer: Engineer, edit tx: Tx, meters: [NewMeter]) -> Int {
+  var towns = Map<Text, TownRow>()
+  var streets = Map<(Text, Text), StreetRow>()
+  var rows = List<MeterRow>()
+  for meter in meters {
+    (town_key, street_key) = (unicode.name_key(meter.town), unicode.name_key(meter.street))
+    towns[town_key] = TownRow { key: town_key, name: unicode.trim(meter.town) }
+    streets[(town_key, street_key)] = StreetRow {
+      town_key,
+      key: street_key,
+      name: unicode.trim(meter.street),
+    }
+
+    rows.push(MeterRow { id: meter.id, transformer: meter.transformer, town_key, street_key })
+  }
+
+  _ = tx.insert_all(engineer.towns(), towns.values(), "(key) do update set name = excluded.name")
+  _ = tx.insert_all(
+    engineer.streets(),
+    streets.values(),
+    "(town_key, key) do update set name = excluded.name",
+  )
+  tx.insert_all(engineer.meters(), rows, """
+    (id) do update set transformer = excluded.transformer, town_key = excluded.town_key,
+      street_key = excluded.street_key
+    """)
+}
+
+fn show_meter(employee: Employee, id: http.WithSlashes) -> access.Customer {
+  error.found(
+    db.one<access.Customer>("select * from {employee.customers()} customer where id = {id.text}")
+  )
+}
