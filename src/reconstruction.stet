@@ -1,0 +1,178 @@
+// Works out interruptions from events, taking the times that are missing from neighboring meters.
+import ./pairing { Event, Gap, Kind, Pair }
+
+// Meters whose events are no further apart than this saw the same loss or restoration.
+const clock_tolerance = 5m
+
+// See `Neighbors.quiet_time_in`.
+const shortest_quiet_time = 24h
+
+// A time is estimated from a report by the meter that it names.
+pub type Edge = reported(Moment) | estimated(Moment, Text) | unknown
+
+pub fn Edge.time(self) -> Moment? {
+  match self {
+    :reported(at) | :estimated(at, _) => at
+    :unknown => none
+  }
+}
+
+pub data Interruption { transformer: Text, meter: Text, start: Edge, end: Edge }
+
+pub type Minutes = Decimal(2)
+
+// This is the only place where customer-minutes are rounded, so every total of them is exact.
+pub fn Interruption.minutes(self) -> Minutes? {
+  claim (result is none) == (@start is :unknown or @end is :unknown)
+  claim if result is some(minutes) and @start.time() is some(start) and @end.time() is some(end) {
+    -300_000 < minutes.units * 600_000 - (end - start).micros() <= 300_000
+  }
+
+  length = (try @end.time()) - (try @start.time())
+  Minutes.units((length.micros() + 300_000).floor_div(600_000))
+}
+
+// A time that isn't marked as estimated is the meter's own report. One that is marked is the report
+// of another meter on the same transformer.
+pub spec fn is_backed(
+  events: [Event],
+  transformer: Text,
+  meter: Text,
+  kind: Kind,
+  edge: Edge,
+) -> Bool {
+  match edge {
+    :reported(at) => events.has(Event { transformer, meter, at, kind })
+    :estimated(at, neighbor) =>
+      neighbor != meter and events.has(Event { transformer, meter: neighbor, at, kind })
+    :unknown => true
+  }
+}
+
+pub spec fn is_sound(events: [Event], it: Interruption) -> Bool {
+  is_backed(events, it.transformer, it.meter, :off, it.start)
+    and is_backed(events, it.transformer, it.meter, :on, it.end)
+    and (it.start is :reported(_) or it.end is :reported(_))
+    and if it.start.time() is some(start) and it.end.time() is some(end) { start < end }
+}
+
+// The events may be of any meters, in any order.
+pub fn reconstruct(events: [Event]) -> List<Interruption> {
+  claim every interruption in result { is_sound(events, interruption) }
+
+  paired = split_false_pairs(pairing.pair_up(events))
+  neighbors = Neighbors(paired.pairs)
+  paired.pairs.map(measured) + paired.gaps.map(gap => neighbors.fill(gap))
+}
+
+fn measured(pair: Pair) -> Interruption {
+  Interruption {
+    transformer: pair.off.transformer,
+    meter: pair.off.meter,
+    start: :reported(pair.off.at),
+    end: :reported(pair.on.at),
+  }
+}
+
+// If one interruption's on is lost, and so is the next one's off, what's left looks like a pair
+// that lasts for weeks. This makes two gaps of it again, which can't be filled so as to overlap.
+fn split_false_pairs(take paired: pairing.Paired) -> pairing.Paired {
+  claim every pair in result.pairs { (old paired).pairs.has(pair) }
+  claim every gap in result.gaps {
+    (old paired).gaps.has(gap)
+      or any pair in (old paired).pairs { gap.event == pair.off or gap.event == pair.on }
+  }
+
+  neighbors = Neighbors(paired.pairs)
+  var pairs = List<Pair>(), gaps = take paired.gaps
+  for pair in paired.pairs {
+    if neighbors.quiet_time_in(pair) is some(middle) {
+      gaps.push(Gap { event: pair.off, limit: middle })
+      gaps.push(Gap { event: pair.on, limit: middle })
+    } else {
+      pairs.push(pair)
+    }
+  }
+
+  pairing.Paired { pairs, gaps }
+}
+
+// The pairs that estimates are taken from. An estimate is never taken from another estimate.
+type Neighbors { by_off: List<Pair>, by_on: List<Pair> }
+
+fn Neighbors.new(pairs: [Pair]) -> Neighbors {
+  claim every pair in result.by_off { pairs.has(pair) }
+  claim every pair in result.by_on { pairs.has(pair) }
+
+  Neighbors {
+    by_off: pairs.sorted_by(pair => pair.off.at),
+    by_on: pairs.sorted_by(pair => pair.on.at),
+  }
+}
+
+fn Neighbors.fill(self, gap: Gap) -> Interruption {
+  Event { transformer, meter, at, kind } = gap.event
+  missing: Edge = if @witness(gap) is some(event) {
+    :estimated(event.at, event.meter)
+  } else {
+    :unknown
+  }
+
+  match kind {
+    :off => Interruption { transformer, meter, start: :reported(at), end: missing }
+    :on => Interruption { transformer, meter, start: missing, end: :reported(at) }
+  }
+}
+
+// Returns the neighbor's event that stands in for the one that's missing. It's the median, so that
+// one neighbor with a fault of its own doesn't decide, and of two it gives the shorter
+// interruption.
+fn Neighbors.witness(self, gap: Gap) -> Event? {
+  claim if result is some(event) { could_fill(gap, event) }
+  claim if result is some(event) {
+    match gap.event.kind {
+      :off => any pair in @by_off { pair.on == event }
+      :on => any pair in @by_on { pair.off == event }
+    }
+  }
+
+  at = gap.event.at
+  var candidates = match gap.event.kind {
+    :off => near(@by_off, at, pair => pair.off.at).map(pair => pair.on)
+    :on => near(@by_on, at, pair => pair.on.at).map(pair => pair.off)
+  }
+
+  candidates.retain(event => could_fill(gap, event))
+  if candidates.is_empty() { return none }
+
+  candidates.sort_by(event => ((event.at - at).micros().abs(), event.meter[..]))
+  candidates[(candidates.size - 1) / 2]
+}
+
+fn could_fill(gap: Gap, event: Event) -> Bool {
+  own = gap.event
+  is_in_gap = match own.kind {
+    :off => own.at < event.at and not (gap.limit is some(next) and event.at >= next)
+    :on => event.at < own.at and not (gap.limit is some(last) and event.at <= last)
+  }
+
+  is_in_gap and event.transformer == own.transformer and event.meter != own.meter
+}
+
+// Returns the pairs whose `time` is within the tolerance of `at`. They have to be sorted by that.
+fn near(pairs: [Pair], at: Moment, time: fn(Pair) -> Moment) -> [Pair] {
+  rest = pairs[pairs.partition_point(pair => time(pair) < at - clock_tolerance)..]
+  rest[..rest.partition_point(pair => time(pair) <= at + clock_tolerance)]
+}
+
+// If the neighbors show that the pair's off and on belong to two interruptions more than a day
+// apart, returns a time between those. Any closer, and the meter may really have stayed off until
+// the transformer was switched off to repair its cable.
+fn Neighbors.quiet_time_in(self, pair: Pair) -> Moment? {
+  if pair.on.at - pair.off.at <= shortest_quiet_time { return none }
+
+  restored = try @witness(Gap { event: pair.off, limit: none })
+  lost_again = try @witness(Gap { event: pair.on, limit: none })
+  quiet = lost_again.at - restored.at
+  if quiet > shortest_quiet_time { restored.at + quiet / 2 } else { none }
+}

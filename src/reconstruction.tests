@@ -1,0 +1,146 @@
+import ./samples { minute, off, on }
+
+const day = 1440
+
+fn edges_of(meter: Str, events: [Event]) -> List<(Edge, Edge)> {
+  reconstruct(events).filter(it => it.meter == meter).map(it => (it.start, it.end))
+}
+
+fn reported(at: Int) -> Edge { :reported(minute(at)) }
+fn estimated(at: Int, neighbor: Str) -> Edge { :estimated(minute(at), neighbor) }
+
+test "a missing restoration is the median of the neighbors'" {
+  events = [
+    off("a1", 10),
+    off("a2", 10),
+    on("a2", 40),
+    off("a3", 11),
+    on("a3", 42),
+    off("a4", 9),
+    on("a4", 900),
+  ]
+  expect edges_of("a1", events) == [(reported(10), estimated(42, "a3"))]
+  expect edges_of("a1", events[..5]) == [(reported(10), estimated(40, "a2"))]
+}
+
+test "a missing loss is estimated in the same way" {
+  events = [on("a1", 40), off("a2", 10), on("a2", 40), off("a3", 12), on("a3", 41)]
+  expect edges_of("a1", events) == [(estimated(12, "a3"), reported(40))]
+}
+
+test "a meter on another transformer is no neighbor" {
+  expect edges_of("a1", [off("a1", 10), off("b1", 10), on("b1", 40)]) == [(reported(10), :unknown)]
+  expect edges_of("a1", [on("a1", 40), off("b1", 10), on("b1", 40)]) == [(:unknown, reported(40))]
+}
+
+test "a neighbor has to have lost power within five minutes" {
+  apart = each(-6, -5, 5, 6)
+  end = if apart.abs() <= 5 { estimated(40, "a2") } else { Edge.unknown }
+  expect edges_of("a1", [off("a1", 10), off("a2", 10 + apart), on("a2", 40)])
+    == [(reported(10), end)]
+}
+
+test "an estimate stops short of the meter's own next event" {
+  events = [off("a1", 10), off("a1", 30), on("a1", 35), off("a2", 10), on("a2", 40)]
+  expect edges_of("a1", events).has((reported(10), :unknown))
+}
+
+test "an estimate isn't taken from another estimate" {
+  events = [off("a1", 10), on("a1", 40), off("a2", 14), off("a3", 18)]
+  expect edges_of("a2", events) == [(reported(14), estimated(40, "a1"))]
+  expect edges_of("a3", events) == [(reported(18), :unknown)]
+}
+
+test "two lost messages don't make one interruption of two that are weeks apart" {
+  later = 30 * day
+  events = [
+    off("a1", 10),
+    on("a1", later + 20),
+    off("a2", 10),
+    on("a2", 40),
+    off("a2", later),
+    on("a2", later + 20),
+  ]
+  expect edges_of("a1", events)
+    == [(reported(10), estimated(40, "a2")), (estimated(later, "a2"), reported(later + 20))]
+}
+
+test "a meter that stays off for longer than its neighbors is believed" {
+  first = [off("a1", 10), off("a2", 10), on("a2", 40)]
+  expect edges_of("a1", first + [on("a1", 9 * day)]) == [(reported(10), reported(9 * day))]
+
+  repair = [off("a2", 40 + day), on("a2", 100 + day), on("a1", 100 + day)]
+  expect edges_of("a1", first[..] + repair) == [(reported(10), reported(100 + day))]
+}
+
+test "a length is rounded to a hundredth of a minute" {
+  (length, hundredths) = each((1s, 2), (2s, 3), (299ms, 0), (300ms, 1), (90m, 9000))
+  it = Interruption {
+    transformer: "a",
+    meter: "a1",
+    start: reported(0),
+    end: :reported(minute(0) + length),
+  }
+
+  expect it.minutes() == some(Minutes.units(hundredths))
+}
+
+// ## Generated records
+// There are few meters and times, so that ties, repeats and neighbors are common.
+
+type MeterId = a1 | a2 | a3 | b1
+type Day = Int where 0 <= it <= 4
+type Slot = Int where 0 <= it <= 5
+type Lost = neither | off | on
+data Outage { meters: List<(MeterId, Lost)>, from: (Day, Slot), to: (Day, Slot) }
+
+fn events_of(outages: [Outage]) -> List<Event> {
+  var events = List<Event>()
+  for outage in outages {
+    for (meter, lost) in outage.meters {
+      if lost != :off {
+        events.push(off(meter.name, outage.from.0 * day + outage.from.1 * 3))
+      }
+
+      if lost != :on {
+        events.push(on(meter.name, outage.to.0 * day + outage.to.1 * 3))
+      }
+    }
+  }
+
+  events
+}
+
+test "a meter's interruptions never overlap" (outages: List<Outage>) {
+  found = reconstruct(events_of(outages))
+  for i, a in found {
+    for b in found[..i].filter(b => b.meter == a.meter) {
+      (in_a, in_b) = (a.known_times(), b.known_times())
+      expect in_a.all(t => in_b.all(u => t < u)) or in_a.all(t => in_b.all(u => t > u))
+    }
+  }
+}
+
+fn Interruption.known_times(self) -> List<Moment> { [@start, @end].filter_map(edge => edge.time()) }
+
+test "each event is in exactly one interruption, unless it's canceled out" (outages: List<Outage>) {
+  events = events_of(outages)
+  found = reconstruct(events)
+  for event in events {
+    is_canceled = events.any(
+      other => other.meter == event.meter and other.at == event.at and other.kind != event.kind
+    )
+    uses = found.count(
+      it => it.meter == event.meter
+        and (if event.kind == :off { it.start } else { it.end }) == :reported(event.at)
+    )
+    expect uses == if is_canceled { 0 } else { 1 }
+  }
+}
+
+test "order, repeats and other transformers change nothing" (outages: List<Outage>) {
+  events = events_of(outages)
+  expect reconstruct(events.reversed() + events) == reconstruct(events)
+  expect reconstruct(events.filter(event => event.transformer == "a"))
+    == reconstruct(events).filter(it => it.transformer == "a")
+}
