@@ -94,6 +94,12 @@ Streets is tables.Shared { name = "street" }
 pub type Meters {}
 Meters is tables.Shared { name = "meter" }
 
+pub type Events {}
+Events is tables.Shared { name = "event" }
+
+pub type Interruptions {}
+Interruptions is tables.Shared { name = "interruption" }
+
 // ## What engineers may change
 
 pub fn Engineer.lines(self) -> sql.Writable<Lines, sql.Everyone> { Lines.rows() }
@@ -105,8 +111,17 @@ pub fn Engineer.transformers(self) -> sql.Writable<Transformers, sql.Everyone> {
 pub fn Engineer.towns(self) -> sql.Writable<Towns, sql.Everyone> { Towns.rows() }
 pub fn Engineer.streets(self) -> sql.Writable<Streets, sql.Everyone> { Streets.rows() }
 pub fn Engineer.meters(self) -> sql.Writable<Meters, sql.Everyone> { Meters.rows() }
+pub fn Engineer.events(self) -> sql.Writable<Events, sql.Everyone> { Events.rows() }
+
+pub fn Engineer.interruptions(self) -> sql.Writable<Interruptions, sql.Everyone> {
+  Interruptions.rows()
+}
 
 // ## What employees may read
+
+pub fn Employee.meters(self) -> sql.Rows<Meters> { Meters.rows().read_only() }
+pub fn Employee.events(self) -> sql.Rows<Events> { Events.rows().read_only() }
+pub fn Employee.interruptions(self) -> sql.Rows<Interruptions> { Interruptions.rows().read_only() }
 
 // A meter, with its place in the network and its address.
 pub data Customer is Json, Row {

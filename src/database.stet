@@ -43,5 +43,40 @@ pub Migrations is db.Schema {
         create index meter_by_street on meter (town_key, street_key)
         """,
     ),
+    db.step(
+      "create_event",
+      """
+        create table event (
+          meter text collate "C" references meter,
+          at timestamptz,
+          kind text check (kind in ('off', 'on')),
+          primary key (meter, at, kind))
+        """,
+    ),
+    // An interruption is dated by its start, or by its end if the start is unknown.
+    db.step(
+      "create_interruption",
+      """
+        create table interruption (
+          id bigserial primary key,
+          meter text collate "C" not null references meter,
+          started_at timestamptz,
+          ended_at timestamptz,
+          start_estimated_from text,
+          end_estimated_from text,
+          minutes numeric(14, 2),
+          dated_at timestamptz not null generated always as (coalesce(started_at, ended_at)) stored,
+          day date not null generated always as (
+            (coalesce(started_at, ended_at) at time zone 'Europe/Rome')::date) stored,
+          status text not null generated always as (
+            case when minutes is null then 'unresolved'
+              when start_estimated_from is null and end_estimated_from is null then 'measured'
+              else 'estimated' end) stored,
+          check (started_at < ended_at),
+          check ((minutes is null) = (started_at is null or ended_at is null)));
+        create index interruption_by_meter on interruption (meter, day);
+        create index interruption_by_day on interruption (day, dated_at, id)
+        """,
+    ),
   ]
 }

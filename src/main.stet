@@ -11,6 +11,8 @@ import server/http
 import ./access
 import ./accounts
 import ./database
+import ./events
+import ./interruptions
 import ./network
 import ./replies
 
@@ -20,6 +22,8 @@ fn add_routes(edit router: http.Router<Text>) {
 
   accounts.add_routes(edit router)
   network.add_routes(edit router)
+  events.add_routes(edit router)
+  interruptions.add_routes(edit router)
   router.health("/healthz", () => true)
 }
 

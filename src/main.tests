@@ -1,6 +1,7 @@
 // These tests run the real server beside an empty database, on a simulated network and clock.
 import json
 import keys { FakeKeys }
+import tasks
 import server/db { Schema }
 import server/scenarios { Reply, TestClient, anonymous, as_user }
 import server/test_db
@@ -138,5 +139,130 @@ test "a street is one street however it's capitalized, and an id may have a slas
     expect load(elena, "meters", [meter("e/1", "T1", "todi", " VIA ROMA ")]).status() == 200
     expect elena.get("/meters/e%2F1").text_at("street") == "VIA ROMA"
     expect elena.get("/meters/a1").text_at("street") == "VIA ROMA"
+  })
+}
+
+// ## Events and interruptions
+
+// `at` is a time in 2026, in UTC, as in "01-10 08:00".
+fn event(meter_id: Str, kind: Str, at: Str) -> Text {
+  json.object().put("meter", meter_id).put("at", "2026-{at}:00Z").put("kind", kind).finish()
+}
+
+// Loads an off and an on for each of the meters, whose ids are separated by spaces.
+fn outage(engineer: TestClient, meters: Str, from: Str, to: Str) {
+  records = meters.words().list().flat_map(id => [event(id, "off", from), event(id, "on", to)])
+  expect load(engineer, "events", records).status() == 200
+}
+
+test "an estimate is marked, and gives way to the meter's own report" {
+  with_server(() => {
+    elena = load_network()
+    _ = load(elena, "events", [event("a1", "off", "01-10 08:00")])
+    outage(elena, "b1", "01-10 08:00", "01-10 08:10")
+    unresolved = elena.get("/interruptions?meter=a1")
+    expect unresolved.text_at("items.0.status") == "unresolved"
+      and unresolved.json_at("items.0.minutes") == "null"
+
+    outage(elena, "a2", "01-10 08:00", "01-10 08:30")
+    estimated = elena.get("/interruptions?status=estimated")
+    expect estimated.int_at("items.size") == 1 and estimated.text_at("items.0.meter") == "a1"
+    expect estimated.text_at("items.0.ended_at") == "2026-01-10T08:30:00.000Z"
+    expect estimated.text_at("items.0.end_estimated_from") == "a2"
+    expect estimated.json_at("items.0.minutes") == "30.00"
+
+    _ = load(elena, "events", [event("a1", "on", "01-10 08:45")])
+    measured = elena.get("/interruptions?meter=a1")
+    expect measured.int_at("items.size") == 1 and measured.text_at("items.0.status") == "measured"
+    expect measured.json_at("items.0.minutes") == "45.00"
+    expect measured.json_at("items.0.end_estimated_from") == "null"
+  })
+}
+
+test "a meter that moves takes its evidence from one transformer to the other" {
+  with_server(() => {
+    elena = load_network()
+    _ = load(elena, "events", [
+      event("a1", "off", "01-10 08:00"),
+      event("b1", "off", "01-10 08:00"),
+    ])
+    outage(elena, "a2", "01-10 08:00", "01-10 08:30")
+    expect load(elena, "meters", [meter("a2", "T2")]).status() == 200
+    expect elena.get("/interruptions?meter=a1").text_at("items.0.status") == "unresolved"
+    expect elena.get("/interruptions?meter=b1").text_at("items.0.end_estimated_from") == "a2"
+  })
+}
+
+test "an event counts once, however it's repeated" {
+  with_server(() => {
+    elena = load_network()
+    (off, on) = (event("a1", "off", "01-10 08:00"), event("a1", "on", "01-10 08:30"))
+    expect load(elena, "events", [on, off, on]).body == `{"added":2,"repeated":1}`
+    in_local_time = `{"meter":"a1","at":"2026-01-10T09:00:00+01:00","kind":"off"}`
+    expect load(elena, "events", [in_local_time]).body == `{"added":0,"repeated":1}`
+    expect elena.get("/events?meter=a1").int_at("items.size") == 2
+    expect elena.get("/interruptions").int_at("items.size") == 1
+  })
+}
+
+test "a batch with an unknown meter or an impossible time is refused" {
+  with_server(() => {
+    elena = load_network()
+    good = event("a1", "off", "01-10 08:00")
+    expect load(elena, "events", [good, event("z9", "on", "01-10 08:30")])
+        .text_at("problems.0.field")
+      == "events[1].meter"
+    for at in [
+      "1970-01-01T00:00:00Z", "2000-01-01T00:00:00Z", "2027-03-01T11:00:00Z", "2026-01-10T08:30:00",
+    ] {
+      bad = json.object().put("meter", "a1").put("at", at).put("kind", "on").finish()
+      expect load(elena, "events", [good, bad]).text_at("problems.0.field") == "events[1].at"
+    }
+
+    expect elena.get("/events?meter=a1").int_at("items.size") == 0
+  })
+}
+
+test "interruptions are listed in order, by the Italian day on which they began" {
+  with_server(() => {
+    elena = load_network()
+    outage(elena, "a1", "07-01 22:00", "07-01 22:10")  // midnight in summer
+    outage(elena, "b1", "01-10 22:59", "01-11 02:00")  // just before midnight in winter
+    first = elena.get("/interruptions?limit=1")
+    expect first.text_at("items.0.day") == "2026-01-10"
+    expect elena.get("/interruptions?after={first.text_at("next")}").text_at("items.0.day")
+      == "2026-07-02"
+    for filter in ["from=2026-07-02", "to=2026-01-10", "transformer=T2", "longer_than_minutes=10"] {
+      expect elena.get("/interruptions?{filter}").int_at("items.size") == 1
+    }
+  })
+}
+
+test "engineers who load one outage's events at the same time all count" {
+  with_server(() => {
+    elena = load_network()
+    records = [
+      event("a1", "off", "01-10 08:00"),
+      event("a2", "off", "01-10 08:00"),
+      event("a2", "on", "01-10 08:30"),
+      event("a3", "on", "01-10 08:30"),
+    ]
+    expect tasks
+      .map_index(4, i => load(elena, "events", [records[i]]).status())
+      .all(status => status == 200)
+    expect elena.get("/interruptions").int_at("items.size") == 3
+    expect elena.get("/interruptions?status=estimated").int_at("items.size") == 2
+  })
+}
+
+// This runs many times, and loses a different reply each time.
+test "a batch that's sent again after a lost reply counts once" {
+  with_server(() => {
+    elena = load_network()
+    records = [event("a1", "off", "01-10 08:00"), event("a1", "on", "01-10 08:30")]
+    _ = simulate(only: [:lost_reply], () => load(elena, "events", records))
+    expect load(elena, "events", records).status() == 200
+    expect elena.get("/interruptions?status=measured").int_at("items.size") == 1
+    expect elena.get("/interruptions").int_at("items.size") == 1
   })
 }

@@ -9,6 +9,7 @@ import server/http
 import server/verbs { Verbs }
 import ./access { Employee, Engineer }
 import ./batches { Code, Problems, Saved }
+import ./interruptions
 
 pub fn add_routes(edit router: http.Router<Text>) {
   router.with(batches.limits, group => {
@@ -93,7 +94,27 @@ fn load_meters(engineer: Engineer, edit tx: Tx, new: NewMeters) -> Saved {
 
   problems.refuse_if_any()
 
-  Saved { saved: save_meters(engineer, edit tx, new.meters) }
+  // A meter that moves stops being one transformer's neighbor, and becomes another's.
+  before = transformers_of(engineer, edit tx, new.meters.map(meter => meter.id))
+  var affected = Set<Text>()
+  for meter in new.meters {
+    if before.get(meter.id) is some(last) and last != meter.transformer {
+      affected.add(last)
+      affected.add(meter.transformer)
+    }
+  }
+
+  saved = save_meters(engineer, edit tx, new.meters)
+  interruptions.refresh(engineer, edit tx, affected)
+  Saved { saved }
+}
+
+data Supply is Row { id: Text, transformer: Text }
+
+// Returns the transformer of each of `meters` that has been loaded.
+pub fn transformers_of(engineer: Engineer, edit tx: Tx, meters: [Text]) -> Map<Text, Text> {
+  found = tx.all<Supply>("select id, transformer from {engineer.meters()} where id = any({meters})")
+  Map.of(found, supply => (supply.id, supply.transformer))
 }
 
 fn save_meters(engineer: Engineer, edit tx: Tx, meters: [NewMeter]) -> Int {

@@ -1,0 +1,55 @@
+// The meters' own records of power going off and coming back.
+import json { Json }
+import sql { Row }
+import server/db { Page, Tx }
+import server/http
+import server/owned
+import server/verbs { Verbs }
+import ./access { Employee, Engineer }
+import ./batches { Code, Problems }
+import ./interruptions
+import ./network
+import ./pairing { Kind }
+
+pub fn add_routes(edit router: http.Router<Text>) {
+  router.with(batches.limits, group => group.change("POST /events", load_events))
+  router.read("GET /events", list_events)
+}
+
+// A meter whose clock has been reset, or is far ahead, would add an interruption of many years.
+// 2001-01-02, after the dates that clocks reset to
+const earliest = Moment.from_seconds(978_393_600)
+const most_ahead = 1h
+
+fn is_plausible(at: Moment, now: Moment) -> Bool { earliest <= at <= now + most_ahead }
+
+data Reading is Json, Row { meter: Code, at: Moment, kind: Kind }
+data NewEvents is Json { events: List<Reading> }
+data Loaded is Json { added: Int, repeated: Int }
+
+fn load_events(engineer: Engineer, edit tx: Tx, new: NewEvents) -> Loaded {
+  transformers = network.transformers_of(engineer, edit tx, new.events.map(event => event.meter))
+  now = Clock.now()
+  var problems = Problems("events")
+  for index, event in new.events {
+    if not transformers.has(event.meter) { problems.add(index, "meter", "hasn't been loaded") }
+    if not is_plausible(event.at, now) {
+      problems.add(index, "at", "must be from {earliest} to an hour from now")
+    }
+  }
+
+  problems.refuse_if_any()
+
+  added = tx.insert_all(engineer.events(), new.events, "(meter, at, kind) do nothing")
+  if added > 0 {
+    interruptions.refresh(engineer, edit tx, Set.of(transformers.values()))
+  }
+
+  Loaded { added, repeated: new.events.size - added }
+}
+
+data OfMeter is http.Query { meter: Code }
+
+fn list_events(employee: Employee, of: OfMeter, paging: owned.Wanted<1000>) -> Page<Reading> {
+  db.page<Reading>(employee.events().where("meter = {of.meter}"), "at, kind", paging.page())
+}

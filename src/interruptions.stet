@@ -1,0 +1,141 @@
+// Keeps the table of interruptions, which always holds what the events and the network imply. Any
+// write that changes a transformer's meters or their events has to call `refresh`.
+import json { Json }
+import sql { Row }
+import time { Date }
+import server/db { Page, Tx }
+import server/http
+import server/owned
+import server/verbs { Verbs }
+import ./access { Employee, Engineer }
+import ./pairing { Event }
+import ./reconstruction { Edge, Interruption, Minutes }
+
+pub fn add_routes(edit router: http.Router<Text>) {
+  router.read("GET /interruptions", list_interruptions)
+}
+
+// ## Saving
+
+data Record is Row {
+  meter: Text,
+  started_at: Moment?,
+  ended_at: Moment?,
+  start_estimated_from: Text?,
+  end_estimated_from: Text?,
+  minutes: Minutes?,
+}
+
+data Stored is Row { id: Int, record: Record }
+
+// Says whether two columns of a row stand for this edge.
+spec fn saved_as(edge: Edge, at: Moment?, estimated_from: Text?) -> Bool {
+  match edge {
+    :reported(time) => at == some(time) and estimated_from is none
+    :estimated(time, neighbor) => at == some(time) and estimated_from == some(neighbor)
+    :unknown => at is none and estimated_from is none
+  }
+}
+
+fn Record.of(it: Interruption) -> Record {
+  // An estimate keeps its mark when it's saved.
+  claim saved_as(it.start, result.started_at, result.start_estimated_from)
+  claim saved_as(it.end, result.ended_at, result.end_estimated_from)
+
+  Record {
+    meter: it.meter,
+    started_at: it.start.time(),
+    ended_at: it.end.time(),
+    start_estimated_from: if it.start is :estimated(_, neighbor) { neighbor } else { none },
+    end_estimated_from: if it.end is :estimated(_, neighbor) { neighbor } else { none },
+    minutes: it.minutes(),
+  }
+}
+
+// This many transformers' records are in memory at once.
+const transformers_per_step = 20
+
+// Works out these transformers' interruptions afresh from all of their events, so the result
+// doesn't depend on the order in which those were loaded. It only writes the rows that differ.
+pub fn refresh(engineer: Engineer, edit tx: Tx, transformers: Set<Text>) {
+  ordered = transformers.keys().sorted()
+  for step in ordered.chunks(transformers_per_step) { refresh_step(engineer, edit tx, step) }
+}
+
+fn refresh_step(engineer: Engineer, edit tx: Tx, transformers: [Text]) {
+  events = tx.all<Event>("""
+    select meter.transformer, event.meter, event.at, event.kind
+    from {engineer.meters()} join {engineer.events()} on event.meter = meter.id
+    where meter.transformer = any({transformers})
+    """)
+  var missing = Set<Record>()
+  for _, of_one in events.group_by(event => event.transformer) {
+    missing.extend(reconstruction.reconstruct(of_one).map(Record.of))
+  }
+
+  stored = tx.all<Stored>("""
+    select interruption.id, meter, started_at, ended_at, start_estimated_from, end_estimated_from, minutes
+    from {engineer.meters()} join {engineer.interruptions()} on interruption.meter = meter.id
+    where meter.transformer = any({transformers})
+    """)
+  var stale = List<Int>()
+  for row in stored {
+    if not missing.swap_remove(row.record) { stale.push(row.id) }
+  }
+
+  tx.execute("delete from {engineer.interruptions()} where id = any({stale})")
+  _ = tx.insert_all(engineer.interruptions(), missing.keys())
+}
+
+// ## Listing
+
+// The database works this out from the times and their marks.
+type Status = measured | estimated | unresolved
+Status is Json
+Status is Row
+
+data Listed is Row {
+  meter: Text,
+  transformer: Text,
+  day: Date,
+  status: Status,
+  started_at: Moment?,
+  ended_at: Moment?,
+  minutes: Minutes?,
+  start_estimated_from: Text?,
+  end_estimated_from: Text?,
+}
+
+Listed is Json { writes_null = true }
+
+// The id and `dated_at` only put the rows in order.
+data InOrder is Row { id: Int, dated_at: Moment, listed: Listed }
+
+data Filter is http.Query {
+  meter: Text?,
+  transformer: Text?,
+  from: Date?,
+  to: Date?,
+  status: Status?,
+  longer_than_minutes: Minutes?,
+}
+
+fn list_interruptions(
+  employee: Employee,
+  filter: Filter,
+  paging: owned.Wanted<1000>,
+) -> Page<Listed> {
+  var rows: sql.Rows<InOrder> = """
+    select interruption.*, meter.transformer
+    from {employee.interruptions()} join {employee.meters()} on meter.id = interruption.meter
+    """
+  if filter.meter is some(meter) { rows = rows.where("meter = {meter}") }
+  if filter.transformer is some(transformer) { rows = rows.where("transformer = {transformer}") }
+  if filter.from is some(first) { rows = rows.where("day >= {first}") }
+  if filter.to is some(last) { rows = rows.where("day <= {last}") }
+  if filter.status is some(status) { rows = rows.where("status = {status}") }
+  if filter.longer_than_minutes is some(least) { rows = rows.where("minutes > {least}") }
+
+  page = db.page<InOrder>(rows, "day, dated_at, id", paging.page())
+  Page { items: page.items.map(row => row.listed), next: page.next }
+}
