@@ -5,10 +5,12 @@ import error
 import json { Json }
 import keys
 import sql { Row }
+import time { Date }
 import server/auth
 import server/http { SignedIn, Staff }
 import server/tables
 import server/verbs { NoDatabase }
+import ./reconstruction { Minutes }
 
 // ## Callers
 
@@ -100,6 +102,9 @@ Events is tables.Shared { name = "event" }
 pub type Interruptions {}
 Interruptions is tables.Shared { name = "interruption" }
 
+pub type PlannedWorks {}
+PlannedWorks is tables.Shared { name = "planned_work" }
+
 // ## What engineers may change
 
 pub fn Engineer.lines(self) -> sql.Writable<Lines, sql.Everyone> { Lines.rows() }
@@ -117,11 +122,14 @@ pub fn Engineer.interruptions(self) -> sql.Writable<Interruptions, sql.Everyone>
   Interruptions.rows()
 }
 
+pub fn Engineer.planned_works(self) -> sql.Writable<PlannedWorks, sql.Everyone> {
+  PlannedWorks.rows()
+}
+
 // ## What employees may read
 
-pub fn Employee.meters(self) -> sql.Rows<Meters> { Meters.rows().read_only() }
 pub fn Employee.events(self) -> sql.Rows<Events> { Events.rows().read_only() }
-pub fn Employee.interruptions(self) -> sql.Rows<Interruptions> { Interruptions.rows().read_only() }
+pub fn Employee.planned_works(self) -> sql.Rows<PlannedWorks> { PlannedWorks.rows().read_only() }
 
 // A meter, with its place in the network and its address.
 pub data Customer is Json, Row {
@@ -142,5 +150,44 @@ pub fn Employee.customers(self) -> sql.Rows<Customer> {
     join {Lines.rows()} on line.id = transformer.line
     join {Towns.rows()} on town.key = meter.town_key
     join {Streets.rows()} on street.town_key = meter.town_key and street.key = meter.street_key
+    """
+}
+
+// The database works this out from an interruption's times and their marks.
+pub type Status = measured | estimated | unresolved
+pub Status is Json
+pub Status is Row
+
+// An interruption, with where it happened and whether it was planned.
+pub data Classified is Row {
+  id: Int,
+  meter: Text,
+  transformer: Text,
+  dated_at: Moment,
+  day: Date,
+  status: Status,
+  is_planned: Bool,
+  started_at: Moment?,
+  ended_at: Moment?,
+  minutes: Minutes?,
+  start_estimated_from: Text?,
+  end_estimated_from: Text?,
+}
+
+pub fn Employee.interruptions(self) -> sql.Rows<Classified> {
+  """
+    select interruption.*, meter.transformer,
+      exists (
+        select from {PlannedWorks.rows()}
+        where planned_work.transformer = meter.transformer
+          and starts_at <= interruption.dated_at and interruption.dated_at < ends_at
+      ) or exists (
+        select from {PlannedWorks.rows()}
+        where planned_work.line = transformer.line
+          and starts_at <= interruption.dated_at and interruption.dated_at < ends_at
+      ) as is_planned
+    from {Interruptions.rows()}
+    join {Meters.rows()} on meter.id = interruption.meter
+    join {Transformers.rows()} on transformer.id = meter.transformer
     """
 }

@@ -78,5 +78,20 @@ pub Migrations is db.Schema {
         create index interruption_by_day on interruption (day, dated_at, id)
         """,
     ),
+    db.step(
+      "create_planned_work",
+      """
+        create table planned_work (
+          id text collate "C" primary key,
+          line text collate "C" references line,
+          transformer text collate "C" references transformer,
+          starts_at timestamptz not null,
+          ends_at timestamptz not null,
+          check ((line is null) <> (transformer is null)),
+          check (starts_at < ends_at));
+        create index planned_work_by_line on planned_work (line, ends_at, starts_at);
+        create index planned_work_by_transformer on planned_work (transformer, ends_at, starts_at)
+        """,
+    ),
   ]
 }

@@ -7,7 +7,7 @@ import server/db { Page, Tx }
 import server/http
 import server/owned
 import server/verbs { Verbs }
-import ./access { Employee, Engineer }
+import ./access { Employee, Engineer, Status }
 import ./pairing { Event }
 import ./reconstruction { Edge, Interruption, Minutes }
 
@@ -89,16 +89,12 @@ fn refresh_step(engineer: Engineer, edit tx: Tx, transformers: [Text]) {
 
 // ## Listing
 
-// The database works this out from the times and their marks.
-type Status = measured | estimated | unresolved
-Status is Json
-Status is Row
-
 data Listed is Row {
   meter: Text,
   transformer: Text,
   day: Date,
   status: Status,
+  is_planned: Bool,
   started_at: Moment?,
   ended_at: Moment?,
   minutes: Minutes?,
@@ -125,10 +121,7 @@ fn list_interruptions(
   filter: Filter,
   paging: owned.Wanted<1000>,
 ) -> Page<Listed> {
-  var rows: sql.Rows<InOrder> = """
-    select interruption.*, meter.transformer
-    from {employee.interruptions()} join {employee.meters()} on meter.id = interruption.meter
-    """
+  var rows = employee.interruptions()
   if filter.meter is some(meter) { rows = rows.where("meter = {meter}") }
   if filter.transformer is some(transformer) { rows = rows.where("transformer = {transformer}") }
   if filter.from is some(first) { rows = rows.where("day >= {first}") }

@@ -14,6 +14,7 @@ import ./database
 import ./events
 import ./interruptions
 import ./network
+import ./planned_works
 import ./replies
 
 fn add_routes(edit router: http.Router<Text>) {
@@ -24,6 +25,7 @@ fn add_routes(edit router: http.Router<Text>) {
   network.add_routes(edit router)
   events.add_routes(edit router)
   interruptions.add_routes(edit router)
+  planned_works.add_routes(edit router)
   router.health("/healthz", () => true)
 }
 

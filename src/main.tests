@@ -266,3 +266,60 @@ test "a batch that's sent again after a lost reply counts once" {
     expect elena.get("/interruptions").int_at("items.size") == 1
   })
 }
+
+// ## Planned works
+
+// `on` is "line" or "transformer".
+fn work(id: Str, on: Str, part: Str, from: Str, to: Str) -> Text {
+  json.object()
+    .put("id", id)
+    .put(on, part)
+    .put("starts_at", "2026-{from}:00Z")
+    .put("ends_at", "2026-{to}:00Z")
+    .finish()
+}
+
+// Returns the meters that have had a planned interruption.
+fn planned(client: TestClient) -> Text {
+  items = json.parse(client.get("/interruptions").body)
+  items.at("items")
+    .items()
+    .filter(it => it.at("is_planned").bool())
+    .map(it => it.at("meter").text())
+    .sorted()
+    .join(" ")
+}
+
+test "an interruption is planned if it begins during work on its transformer or its line" {
+  with_server(() => {
+    elena = load_network()
+    outage(elena, "a1 b1 c1", "01-10 08:00", "01-10 13:00")
+    outage(elena, "a2", "01-10 07:59", "01-10 09:00")
+    outage(elena, "a3", "01-10 12:00", "01-10 13:00")
+
+    _ = load(elena, "planned_works", [
+      work("W1", "transformer", "T1", "01-10 08:00", "01-10 12:00"),
+    ])
+    expect planned(elena) == "a1"
+    _ = load(elena, "planned_works", [work("W1", "line", "L1", "01-10 08:00", "01-10 12:00")])
+    expect planned(elena) == "a1 b1"
+    expect elena.get("/planned-works").int_at("items.size") == 1
+    expect elena.delete("/planned-works/W1").status() == 204
+    expect planned(elena) == ""
+  })
+}
+
+test "planned work needs one known place, and has to end after it starts" {
+  with_server(() => {
+    elena = load_network()
+    refused = load(elena, "planned_works", [
+      work("W1", "line", "T1", "01-10 08:00", "01-10 12:00"),
+      work("W2", "transformer", "L1", "01-10 08:00", "01-10 12:00"),
+      work("W3", "line", "L1", "01-10 08:00", "01-10 08:00"),
+      `{"id":"W4","starts_at":"2026-01-10T08:00:00Z","ends_at":"2026-01-10T12:00:00Z"}`,
+      work("W5", "line", "L1", "01-10 08:00", "01-10 12:00"),
+    ])
+    expect refused.status() == 400 and refused.int_at("problem_count") == 4
+    expect elena.get("/planned-works").int_at("items.size") == 0
+  })
+}

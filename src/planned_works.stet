@@ -1,0 +1,66 @@
+// Planned works. An interruption is planned if it begins during one, on its transformer or its
+// line. That's decided when it's read, so works may be loaded before or after their events.
+import json { Json }
+import sql { Row }
+import server/db { Page, Tx }
+import server/http
+import server/owned
+import server/verbs { Verbs }
+import ./access { Employee, Engineer }
+import ./batches { Code, Problems, Saved }
+import ./network
+
+pub fn add_routes(edit router: http.Router<Text>) {
+  router.with(batches.limits, group => group.change("POST /planned-works", load_works))
+  router.read("GET /planned-works", list_works)
+  router.change("DELETE /planned-works/:id*", cancel_work)
+}
+
+data Work is Json, Row {
+  id: Code,
+  line: Code?,
+  transformer: Code?,
+  starts_at: Moment,
+  ends_at: Moment,
+}
+
+data NewWorks is Json { planned_works: List<Work> }
+
+fn load_works(engineer: Engineer, edit tx: Tx, new: NewWorks) -> Saved {
+  works = new.planned_works
+  lines = network.known_lines(engineer, edit tx, works.filter_map(work => work.line))
+  transformers =
+    network.known_transformers(engineer, edit tx, works.filter_map(work => work.transformer))
+
+  var problems = Problems("planned_works")
+  problems.check_unique(works.map(work => work.id))
+  for index, work in works {
+    match (work.line, work.transformer) {
+      (some(line), none) => if not lines.has(line) {
+        problems.add(index, "line", "hasn't been loaded")
+      }
+      (none, some(id)) => if not transformers.has(id) {
+        problems.add(index, "transformer", "hasn't been loaded")
+      }
+      else => problems.add(index, "line", "or transformer is needed, but not both")
+    }
+
+    if work.ends_at <= work.starts_at { problems.add(index, "ends_at", "must be after starts_at") }
+  }
+
+  problems.refuse_if_any()
+
+  saved = tx.insert_all(engineer.planned_works(), works, """
+    (id) do update set line = excluded.line, transformer = excluded.transformer,
+      starts_at = excluded.starts_at, ends_at = excluded.ends_at
+    """)
+  Saved { saved }
+}
+
+fn list_works(employee: Employee, paging: owned.Wanted<1000>) -> Page<Work> {
+  db.page<Work>(employee.planned_works(), "starts_at, id", paging.page())
+}
+
+fn cancel_work(engineer: Engineer, edit tx: Tx, id: http.WithSlashes) {
+  tx.must_change("delete from {engineer.planned_works()} where id = {id.text}")
+}
