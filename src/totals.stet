@@ -27,7 +27,7 @@ pub fn Area.at(self, level: Level) -> Area {
 
 // An interruption counts once for each customer who had it. The estimated ones are included in the
 // first two fields. The unresolved ones have no known length, and aren't.
-pub data Tally is Row {
+pub data Tally is Json, Row {
   interruptions: Int = 0,
   customer_minutes: Minutes = 0,
   estimated_interruptions: Int = 0,
