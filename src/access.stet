@@ -6,6 +6,7 @@ import json { Json }
 import keys
 import sql { Row }
 import time { Date }
+import unicode
 import server/auth
 import server/http { SignedIn, Staff }
 import server/tables
@@ -141,11 +142,17 @@ pub data Customer is Json, Row {
   street: Text,
 }
 
-pub fn Employee.customers(self) -> sql.Rows<Customer> {
+pub fn Employee.customers(self) -> sql.Rows<Customer> { customers_with(Meters.rows().read_only()) }
+
+pub fn Employee.customers_in(self, town: Str) -> sql.Rows<Customer> {
+  customers_with(Meters.rows().read_only().where("town_key = {unicode.name_key(town)}"))
+}
+
+fn customers_with(meters: sql.Rows<Meters>) -> sql.Rows<Customer> {
   """
     select meter.id, meter.transformer, transformer.line, line.region, town.name as town,
       street.name as street
-    from {Meters.rows()}
+    from {meters}
     join {Transformers.rows()} on transformer.id = meter.transformer
     join {Lines.rows()} on line.id = transformer.line
     join {Towns.rows()} on town.key = meter.town_key
@@ -163,6 +170,10 @@ pub data Classified is Row {
   id: Int,
   meter: Text,
   transformer: Text,
+  line: Text,
+  region: Text,
+  town: Text,
+  street: Text,
   dated_at: Moment,
   day: Date,
   status: Status,
@@ -174,20 +185,20 @@ pub data Classified is Row {
   end_estimated_from: Text?,
 }
 
-pub fn Employee.interruptions(self) -> sql.Rows<Classified> {
+// Whoever may read a customer may read their interruptions.
+pub fn interruptions_of(customers: sql.Rows<Customer>) -> sql.Rows<Classified> {
   """
-    select interruption.*, meter.transformer,
+    select interruption.*, customer.transformer, customer.line, customer.region, customer.town,
+      customer.street,
       exists (
         select from {PlannedWorks.rows()}
-        where planned_work.transformer = meter.transformer
+        where planned_work.transformer = customer.transformer
           and starts_at <= interruption.dated_at and interruption.dated_at < ends_at
       ) or exists (
         select from {PlannedWorks.rows()}
-        where planned_work.line = transformer.line
+        where planned_work.line = customer.line
           and starts_at <= interruption.dated_at and interruption.dated_at < ends_at
       ) as is_planned
-    from {Interruptions.rows()}
-    join {Meters.rows()} on meter.id = interruption.meter
-    join {Transformers.rows()} on transformer.id = meter.transformer
+    from {Interruptions.rows()} join {customers} customer on customer.id = interruption.meter
     """
 }

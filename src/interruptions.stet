@@ -121,7 +121,7 @@ fn list_interruptions(
   filter: Filter,
   paging: owned.Wanted<1000>,
 ) -> Page<Listed> {
-  var rows = employee.interruptions()
+  var rows = access.interruptions_of(employee.customers())
   if filter.meter is some(meter) { rows = rows.where("meter = {meter}") }
   if filter.transformer is some(transformer) { rows = rows.where("transformer = {transformer}") }
   if filter.from is some(first) { rows = rows.where("day >= {first}") }

@@ -323,3 +323,97 @@ test "planned work needs one known place, and has to end after it starts" {
     expect elena.get("/planned-works").int_at("items.size") == 0
   })
 }
+
+// ## League tables
+
+const january: Str = "from=2026-01-01&to=2026-01-31"
+
+// Returns each row's rank, its name, and one of its unplanned figures.
+fn standings(client: TestClient, path: Str, name: Str, figure: Str = "customer_minutes") -> Text {
+  reply = client.get(path)
+  List
+    .filled_by(reply.int_at("rows.size"), i => {
+      "{reply.int_at("rows.{i}.rank")} {reply.text_at("rows.{i}.{name}")} {reply.json_at("rows.{i}.unplanned.{figure}")}"
+    })
+    .join(", ")
+}
+
+// Loads the network and a month of outages, and returns the engineer.
+fn load_january() -> TestClient {
+  elena = load_network()
+  outage(elena, "a1 a2", "01-10 08:00", "01-10 08:30")
+  _ = load(elena, "events", [event("a3", "off", "01-10 08:00"), event("b1", "off", "01-12 08:00")])
+  outage(elena, "a4", "01-15 08:00", "01-15 08:03")
+  outage(elena, "c1 c2", "01-20 22:00", "01-21 03:00")
+  outage(elena, "b1 b2", "01-20 09:00", "01-20 11:00")
+  _ = load(elena, "planned_works", [work("W1", "transformer", "T2", "01-20 09:00", "01-20 12:00")])
+  outage(elena, "d1", "01-31 23:00", "01-31 23:10")  // It's February in Italy.
+  elena
+}
+
+test "averages include the customers who never lost power" {
+  with_server(() => {
+    table = load_january().get("/league/lines?{january}")
+    expect table.text_at("rows.1.line") == "L1" and table.int_at("rows.1.customers") == 6
+    expect table.json_at("rows.1.unplanned")
+      == [
+        `{"interruptions":4,"customer_minutes":93.00,"estimated_interruptions":1,`,
+        `"estimated_minutes":30.00,"unresolved":1,"interruptions_per_customer":0.6667,`,
+        `"minutes_per_customer":15.5000,"minutes_per_interruption":23.2500}`,
+      ].join("")
+    expect table.json_at("rows.1.planned.minutes_per_customer") == "40.0000"
+    expect table.text_at("rows.2.line") == "L3" and table.int_at("rows.2.customers") == 2
+    expect table.json_at("rows.2.unplanned.minutes_per_interruption") == "null"
+    expect table.json_at("total.unplanned.minutes_per_customer") == "69.3000"
+  })
+}
+
+test "each level is ranked, worst first" {
+  with_server(() => {
+    elena = load_january()
+    expect standings(elena, "/league/transformers?{january}", "transformer")
+      == "1 T3 600.00, 2 T1 93.00, 3 T2 0.00, 3 T4 0.00"
+    expect standings(elena, "/league/lines?{january}", "line")
+      == "1 L2 600.00, 2 L1 93.00, 3 L3 0.00"
+    expect standings(elena, "/league/regions?{january}", "region")
+      == "1 Umbria 693.00, 2 Marche 0.00"
+    expect standings(elena, "/league/towns?{january}", "town")
+      == "1 Narni 600.00, 2 Todi 93.00, 3 Fano 0.00"
+    expect standings(elena, "/league/streets?{january}", "street")
+      == "1 Via Roma 600.00, 2 Via Roma 90.00, 3 Via Verdi 3.00, 4 Corso Italia 0.00"
+    expect standings(
+      elena,
+      "/league/transformers?{january}&rank_by=interruptions&limit=2",
+      "transformer",
+      "interruptions",
+    ) == "1 T1 4, 1 T3 2"
+  })
+}
+
+test "a table can be narrowed and paged" {
+  with_server(() => {
+    elena = load_january()
+    streets = "/league/streets?{january}"
+    expect standings(elena, "{streets}&town=TODI", "street") == "1 Via Roma 90.00, 2 Via Verdi 3.00"
+    expect standings(elena, "{streets}&line=L2", "town") == "1 Narni 600.00"
+    expect standings(elena, "{streets}&region=Marche", "town") == "1 Fano 0.00"
+    expect standings(elena, "{streets}&offset=2&limit=1", "street") == "3 Via Verdi 3.00"
+    beyond = elena.get("{streets}&offset=9")
+    expect beyond.int_at("rows.size") == 0 and beyond.int_at("row_count") == 4
+    expect beyond.int_at("total.customers") == 10
+    expect elena.get("{streets}&region=Molise").json_at("total.unplanned.minutes_per_customer")
+      == "null"
+  })
+}
+
+test "a table needs a level and a period" {
+  with_server(() => {
+    elena = load_january()
+    expect elena.get("/league/planets?{january}").status() == 404
+    expect elena.get("/league/lines").int_at("problem_count") == 2
+    expect elena.get("/league/lines?from=2026-02-01&to=2026-01-31").status() == 400
+    expect elena.get("/league/lines?from=0000-01-01&to=2026-01-31").status() == 400
+    expect standings(elena, "/league/lines?from=2026-02-01&to=9999-12-31&limit=1", "line")
+      == "1 L3 10.00"
+  })
+}

@@ -1,0 +1,56 @@
+// Has the database count customers and interruptions, for each street on each transformer.
+import error
+import sql { Row }
+import time { Date }
+import server/db { Tx }
+import ./access { Classified, Customer }
+import ./totals { Area, Part, Tally, Totals }
+
+// Days in Italian time, including both ends.
+pub type Period { pub readonly from: Date, pub readonly to: Date }
+
+pub fn Period.new(from: Date, to: Date) -> Period {
+  if to < from {
+    fail error.with_field(error.bad_request("can't be before from"), "to")
+  }
+
+  Period { from, to }
+}
+
+pub fn interruptions_in(period: Period, customers: sql.Rows<Customer>) -> sql.Rows<Classified> {
+  access.interruptions_of(customers).where("day between {period.from} and {period.to}")
+}
+
+const tally_columns: Sql = """
+  count(*) filter (where status <> 'unresolved') as interruptions,
+  coalesce(sum(minutes), 0) as customer_minutes,
+  count(*) filter (where status = 'estimated') as estimated_interruptions,
+  coalesce(sum(minutes) filter (where status = 'estimated'), 0) as estimated_minutes,
+  count(*) filter (where status = 'unresolved') as unresolved
+  """
+
+data Served is Row { area: Area, customers: Int }
+data Interrupted is Row { area: Area, is_planned: Bool, tally: Tally }
+
+// Customers are counted apart from interruptions, so those who never lost power are included.
+pub fn parts(
+  edit tx: Tx,
+  customers: sql.Rows<Customer>,
+  interruptions: sql.Rows<Classified>,
+) -> List<Part> {
+  served = tx.all<Served>("""
+    select region, line, transformer, town, street, count(*) as customers
+    from {customers} customer group by region, line, transformer, town, street
+    """)
+  interrupted = tx.all<Interrupted>("""
+    select region, line, transformer, town, street, is_planned, {tally_columns}
+    from {interruptions} interruption group by region, line, transformer, town, street, is_planned
+    """)
+
+  served.map(it => Part { area: it.area, totals: Totals { customers: it.customers } })
+    + interrupted.map(it => Part { area: it.area, totals: totals_of(it.is_planned, it.tally) })
+}
+
+fn totals_of(is_planned: Bool, tally: Tally) -> Totals {
+  if is_planned { Totals { planned: tally } } else { Totals { unplanned: tally } }
+}
