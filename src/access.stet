@@ -57,15 +57,26 @@ pub Engineer is verbs.Caller<Text> {
   }
 }
 
+pub check Manager { account: auth.Owner }
+
+pub Manager is verbs.Caller<Text> {
+  checks = ["manager"]
+
+  fn admit(take by: SignedIn<Text>, _: (), edit _tx: NoDatabase) -> Manager {
+    require_role(by, [:manager])
+    Manager { account: by.owner() }
+  }
+}
+
 // An engineer or a manager. They may read all of the utility's records.
-pub check Employee {}
+pub check Employee { account: auth.Owner }
 
 pub Employee is verbs.Caller<Text> {
   checks = ["engineer or manager"]
   may_write = false
   fn admit(take by: SignedIn<Text>, _: (), edit _tx: NoDatabase) -> Employee {
     require_role(by, [:engineer, :manager])
-    Employee {}
+    Employee { account: by.owner() }
   }
 }
 
@@ -81,6 +92,19 @@ Accounts is tables.OfMember {
 pub fn accounts_for_admin(admin: Staff<Text>) -> sql.Writable<Accounts, sql.Everyone> {
   Accounts.whole().for_staff(admin)
 }
+
+pub type OwnThresholds {}
+
+OwnThresholds is tables.OfMember {
+  name = "threshold"
+  member_column = "account_id"
+}
+
+pub fn Manager.own_thresholds(self) -> sql.Writable<OwnThresholds> {
+  OwnThresholds.writable(@account)
+}
+
+pub fn Employee.own_thresholds(self) -> sql.Rows<OwnThresholds> { OwnThresholds.readable(@account) }
 
 pub type Lines {}
 Lines is tables.Shared { name = "line" }

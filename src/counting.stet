@@ -1,9 +1,12 @@
-// Has the database count customers and interruptions, for each street on each transformer.
+// Has the database count customers and interruptions, for each street on each transformer, or
+// for each day.
 import error
 import sql { Row }
 import time { Date }
 import server/db { Tx }
-import ./access { Classified, Customer }
+import server/row
+import ./access { Classified, Customer, Employee }
+import ./thresholds { Thresholds }
 import ./totals { Area, Part, Tally, Totals }
 
 // Days in Italian time, including both ends.
@@ -17,8 +20,15 @@ pub fn Period.new(from: Date, to: Date) -> Period {
   Period { from, to }
 }
 
-pub fn interruptions_in(period: Period, customers: sql.Rows<Customer>) -> sql.Rows<Classified> {
-  access.interruptions_of(customers).where("day between {period.from} and {period.to}")
+// Returns the interruptions that count. An unresolved one may have any length, so it always does.
+pub fn interruptions_in(
+  period: Period,
+  customers: sql.Rows<Customer>,
+  thresholds: Thresholds,
+) -> sql.Rows<Classified> {
+  all = access.interruptions_of(customers).where("day between {period.from} and {period.to}")
+  most = thresholds.ignore_up_to_minutes else return all
+  all.where("minutes is null or minutes > {most}")
 }
 
 const tally_columns: Sql = """
@@ -53,4 +63,23 @@ pub fn parts(
 
 fn totals_of(is_planned: Bool, tally: Tally) -> Totals {
   if is_planned { Totals { planned: tally } } else { Totals { unplanned: tally } }
+}
+
+data DayTally is Row { day: Date, tally: Tally }
+pub data Day { day: Date, is_storm: Bool, customers: Size, unplanned: Tally }
+
+// Returns the whole network's days that had an unplanned interruption, in order.
+pub fn days(employee: Employee, edit tx: Tx, period: Period, thresholds: Thresholds) -> List<Day> {
+  everyone = employee.customers()
+  customers = row.required(tx.one<Size>("select count(*) from {everyone} customer"))
+  tallies = tx.all<DayTally>("""
+    select day, {tally_columns} from {interruptions_in(period, everyone, thresholds)} interruption
+    where not is_planned group by day order by day
+    """)
+  tallies.map(it => Day {
+    day: it.day,
+    is_storm: thresholds.is_storm(it.tally.customer_minutes, customers),
+    customers,
+    unplanned: it.tally,
+  })
 }

@@ -93,5 +93,14 @@ pub Migrations is db.Schema {
         create index planned_work_by_transformer on planned_work (transformer, ends_at, starts_at)
         """,
     ),
+    db.step(
+      "create_threshold",
+      """
+        create table threshold (
+          account_id bigint primary key references account on delete cascade,
+          storm_minutes_per_customer numeric check (storm_minutes_per_customer >= 0),
+          ignore_up_to_minutes numeric check (ignore_up_to_minutes >= 0))
+        """,
+    ),
   ]
 }

@@ -17,6 +17,7 @@ import ./network
 import ./planned_works
 import ./replies
 import ./reports
+import ./thresholds
 
 fn add_routes(edit router: http.Router<Text>) {
   // Every row has a key that its sender chose, so a write that's repeated adds nothing.
@@ -27,6 +28,7 @@ fn add_routes(edit router: http.Router<Text>) {
   events.add_routes(edit router)
   interruptions.add_routes(edit router)
   planned_works.add_routes(edit router)
+  thresholds.add_routes(edit router)
   reports.add_routes(edit router)
   router.health("/healthz", () => true)
 }

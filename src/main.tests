@@ -417,3 +417,65 @@ test "a table needs a level and a period" {
       == "1 L3 10.00"
   })
 }
+
+// ## Thresholds and storm days
+
+fn manager_with(name: Str, own: Str) -> TestClient {
+  manager = add_account(name, "manager")
+  expect manager.put("/thresholds", own).status() == 200
+  manager
+}
+
+test "lines are ranked with and without storm days" {
+  with_server(() => {
+    _ = load_january()
+    marco = manager_with("marco", `{"storm_minutes_per_customer":20}`)
+    lines = "/league/lines?{january}"
+    expect standings(marco, lines, "line") == "1 L2 600.00, 2 L1 93.00, 3 L3 0.00"
+    expect standings(marco, "{lines}&storms=excluded", "line") == "1 L1 93.00, 2 L2 0.00, 2 L3 0.00"
+    expect standings(marco, "{lines}&storms=only", "line") == "1 L2 600.00, 2 L1 0.00, 2 L3 0.00"
+
+    // The planned work on that day isn't the storm's.
+    without = marco.get("{lines}&storms=excluded")
+    expect without.json_at("storm_days") == `["2026-01-20"]`
+    expect without.json_at("total.planned.customer_minutes") == "240.00"
+    expect marco.get("{lines}&storms=only").json_at("total.planned.customer_minutes") == "0.00"
+
+    // A storm day is the whole network's, whichever part is asked about.
+    expect marco.get("{lines}&region=Marche").json_at("storm_days") == `["2026-01-20"]`
+  })
+}
+
+test "a storm day is one whose unplanned minutes are over the threshold" {
+  with_server(() => {
+    _ = load_january()
+    marco = manager_with("marco", `{"storm_minutes_per_customer":60}`)
+    days = marco.get("/days?{january}")
+    expect days.int_at("days.size") == 4 and days.text_at("days.3.day") == "2026-01-20"
+    expect days.json_at("days.3.unplanned.minutes_per_customer") == "60.0000"
+    expect days.json_at("days.3.is_storm") == "false"
+    expect standings(marco, "/league/regions?{january}&storms=excluded&limit=1", "region")
+      == "1 Umbria 693.00"
+
+    _ = marco.put("/thresholds", `{"storm_minutes_per_customer":59.9999}`)
+    expect marco.get("/days?{january}").json_at("days.3.is_storm") == "true"
+  })
+}
+
+test "each manager has their own thresholds" {
+  with_server(() => {
+    elena = load_january()
+    marco = manager_with("marco", `{"storm_minutes_per_customer":20,"ignore_up_to_minutes":3}`)
+    maria = manager_with("maria", `{"storm_minutes_per_customer":5}`)
+    without = "/league/regions?{january}&storms=excluded&limit=1"
+    expect standings(marco, without, "region") == "1 Umbria 90.00"
+    expect standings(marco, without, "region", "unresolved") == "1 Umbria 1"
+    expect standings(maria, without, "region") == "1 Umbria 3.00"
+    expect maria.get("/thresholds").body
+      == `{"storm_minutes_per_customer":5.0000,"ignore_up_to_minutes":null}`
+    expect elena.get(without).text_at("code") == "no_storm_threshold"
+    expect elena.put("/thresholds", `{}`).status() == 403
+    expect marco.put("/thresholds", `{"storm_minutes_per_customer":-1}`).status() == 400
+    expect admin().delete("/accounts/2").status() == 204
+  })
+}

@@ -1,18 +1,21 @@
 // The routes that report figures. Each reads the database as it was at one moment.
 import error
 import json { Json }
+import sql
 import time { Date }
 import server/db { Tx }
 import server/http
 import server/verbs { Verbs }
-import ./access { Employee }
+import ./access { Classified, Employee }
 import ./counting { Period }
-import ./league { RankBy, Standing, Summary }
+import ./league { Figures, RankBy, Standing, Summary }
+import ./thresholds { Thresholds }
 import ./totals { Level }
 
 pub fn add_routes(edit router: http.Router<Text>) {
   router.with(http.Options { cpu: 10s, time_limit: 5m }, group => {
     group.query("GET /league/:level", show_league)
+    group.query("GET /days", show_days)
   })
 }
 
@@ -20,9 +23,13 @@ pub fn add_routes(edit router: http.Router<Text>) {
 
 type Limit = Int where 1 <= it <= 10_000
 
+type Storms = included | excluded | only
+Storms is Json
+
 data LeagueQuery is http.Query {
   from: Date,
   to: Date,
+  storms: Storms = :included,
   rank_by: RankBy = :minutes,
   region: Text?,
   line: Text?,
@@ -35,6 +42,9 @@ data LeagueQuery is http.Query {
 data LeagueTable is Json {
   from: Date,
   to: Date,
+  thresholds: Thresholds,
+  storms: Storms,
+  storm_days: List<Date>,
   total: Summary,
   row_count: Int,
   rows: List<Standing>,
@@ -43,19 +53,61 @@ data LeagueTable is Json {
 fn show_league(employee: Employee, edit tx: Tx, level: Str, query: LeagueQuery) -> LeagueTable {
   areas = error.found(Level.from_name(level))
   period = Period(query.from, query.to)
+  own = thresholds.of(employee, edit tx)
+
+  var storm_days = List<Date>()
+  if own.storm_minutes_per_customer is not none {
+    storm_days =
+      counting.days(employee, edit tx, period, own).filter(it => it.is_storm).map(it => it.day)
+  } else if query.storms != :included {
+    fail error.conflict("you have no threshold for storm days", code: "no_storm_threshold")
+  }
 
   var customers = employee.customers()
   if query.town is some(town) { customers = employee.customers_in(town) }
   if query.region is some(region) { customers = customers.where("region = {region}") }
   if query.line is some(line) { customers = customers.where("line = {line}") }
 
-  parts = counting.parts(edit tx, customers, counting.interruptions_in(period, customers))
+  counted = query.storms.select(counting.interruptions_in(period, customers, own), storm_days)
+  parts = counting.parts(edit tx, customers, counted)
   standings = league.rank(totals.roll_up(parts, areas), query.rank_by)
   LeagueTable {
     from: period.from,
     to: period.to,
+    thresholds: own,
+    storms: query.storms,
+    storm_days,
     total: Summary.of(totals.grand_total(parts)),
     row_count: standings.size,
     rows: standings[min(query.offset, standings.size)..].first_items(query.limit),
   }
+}
+
+// A storm doesn't cause planned work, so that counts as on any other day.
+fn Storms.select(self, all: sql.Rows<Classified>, storm_days: [Date]) -> sql.Rows<Classified> {
+  match self {
+    :included => all
+    :excluded => all.where("day <> all({storm_days}::date[]) or is_planned")
+    :only => all.where("day = any({storm_days}::date[]) and not is_planned")
+  }
+}
+
+// ## Days
+
+data PeriodQuery is http.Query { from: Date, to: Date }
+data DayFigures is Json { day: Date, is_storm: Bool, unplanned: Figures }
+data Days is Json { from: Date, to: Date, thresholds: Thresholds, days: List<DayFigures> }
+
+fn show_days(employee: Employee, edit tx: Tx, query: PeriodQuery) -> Days {
+  period = Period(query.from, query.to)
+  own = thresholds.of(employee, edit tx)
+  days = counting.days(employee, edit tx, period, own).map(it => {
+    DayFigures {
+      day: it.day,
+      is_storm: it.is_storm,
+      unplanned: Figures.of(it.unplanned, it.customers),
+    }
+  })
+
+  Days { from: period.from, to: period.to, thresholds: own, days }
 }
