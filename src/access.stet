@@ -8,6 +8,7 @@ import sql { Row }
 import time { Date }
 import unicode
 import server/auth
+import server/db { Tx }
 import server/http { SignedIn, Staff }
 import server/tables
 import server/verbs { NoDatabase }
@@ -65,6 +66,26 @@ pub Manager is verbs.Caller<Text> {
   fn admit(take by: SignedIn<Text>, _: (), edit _tx: NoDatabase) -> Manager {
     require_role(by, [:manager])
     Manager { account: by.owner() }
+  }
+}
+
+// The town comes from the account, so no request can name another.
+pub check Official { town_key: Text, pub readonly town: Text }
+
+data OwnTown is Row { key: Text, name: Text }
+
+pub Official is verbs.Caller<Text> {
+  checks = ["official"]
+  may_write = false
+
+  fn admit(take by: SignedIn<Text>, _: (), edit tx: Tx) -> Official {
+    require_role(by, [:official])
+    own = tx.one<OwnTown>("""
+      select town.key, town.name
+      from {Accounts.readable(by.owner())} join {Towns.rows()} on town.key = account.town_key
+      """)
+      else fail error.forbidden()
+    Official { town_key: own.key, town: own.name }
   }
 }
 
@@ -130,6 +151,8 @@ Interruptions is tables.Shared { name = "interruption" }
 pub type PlannedWorks {}
 PlannedWorks is tables.Shared { name = "planned_work" }
 
+pub fn towns_for_admin(_: Staff<Text>) -> sql.Rows<Towns> { Towns.rows().read_only() }
+
 // ## What engineers may change
 
 pub fn Engineer.lines(self) -> sql.Writable<Lines, sql.Everyone> { Lines.rows() }
@@ -151,7 +174,7 @@ pub fn Engineer.planned_works(self) -> sql.Writable<PlannedWorks, sql.Everyone> 
   PlannedWorks.rows()
 }
 
-// ## What employees may read
+// ## What employees and officials may read
 
 pub fn Employee.events(self) -> sql.Rows<Events> { Events.rows().read_only() }
 pub fn Employee.planned_works(self) -> sql.Rows<PlannedWorks> { PlannedWorks.rows().read_only() }
@@ -169,7 +192,13 @@ pub data Customer is Json, Row {
 pub fn Employee.customers(self) -> sql.Rows<Customer> { customers_with(Meters.rows().read_only()) }
 
 pub fn Employee.customers_in(self, town: Str) -> sql.Rows<Customer> {
-  customers_with(Meters.rows().read_only().where("town_key = {unicode.name_key(town)}"))
+  customers_in_town(unicode.name_key(town))
+}
+
+pub fn Official.customers(self) -> sql.Rows<Customer> { customers_in_town(@town_key) }
+
+fn customers_in_town(key: Str) -> sql.Rows<Customer> {
+  customers_with(Meters.rows().read_only().where("town_key = {key}"))
 }
 
 fn customers_with(meters: sql.Rows<Meters>) -> sql.Rows<Customer> {

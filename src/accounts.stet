@@ -2,12 +2,14 @@
 import error
 import json { Json }
 import sql { Row }
+import unicode
 import server/auth
 import server/db { Page, Tx }
 import server/http { Created, Staff }
 import server/owned
 import server/verbs { Verbs }
 import ./access { Role }
+import ./network { PlaceName }
 
 pub fn add_routes(edit router: http.Router<Text>) {
   router.read("GET /accounts", list_accounts)
@@ -18,19 +20,40 @@ pub fn add_routes(edit router: http.Router<Text>) {
 
 type Name = Text where 1 <= it.char_count() <= 100
 
-data NewAccount is Json { name: Name, role: Role }
-data Account is Json, Row { id: Int, name: Text, role: Role }
+data NewAccount is Json { name: Name, role: Role, town: PlaceName? }
+data Account is Json, Row { id: Int, name: Text, role: Role, town: Text? }
+data Town is Row { key: Text, name: Text }
 
 fn list_accounts(admin: Staff<Text>, paging: owned.Wanted<1000>) -> Page<Account> {
-  db.page<Account>(access.accounts_for_admin(admin), "id", paging.page())
+  accounts: sql.Rows<Account> = """
+    select account.id, account.name, role, town.name as town
+    from {access.accounts_for_admin(admin)}
+    left join {access.towns_for_admin(admin)} on town.key = account.town_key
+    """
+  db.page<Account>(accounts, "id", paging.page())
 }
 
 fn add_account(admin: Staff<Text>, edit tx: Tx, new: NewAccount) -> Created<Account> {
-  added = tx.execute_one<Account>("""
-    insert into {access.accounts_for_admin(admin)} (name, role) values ({new.name}, {new.role})
-    on conflict (name) do nothing returning *
+  town = town_of(admin, edit tx, new)
+  id = tx.execute_one<Int>("""
+    insert into {access.accounts_for_admin(admin)} (name, role, town_key)
+    values ({new.name}, {new.role}, {town?.key})
+    on conflict (name) do nothing returning id
     """)
-  Created(added else fail error.conflict("an account has that name", code: "name_taken"))
+    else fail error.conflict("an account has that name", code: "name_taken")
+  Created(Account { id, name: new.name, role: new.role, town: town?.name })
+}
+
+// An official has a town, and nobody else does.
+fn town_of(admin: Staff<Text>, edit tx: Tx, new: NewAccount) -> Town? {
+  if new.role != :official {
+    if new.town is none { return none }
+    fail error.with_field(error.bad_request("is only for an official"), "town")
+  }
+
+  key = unicode.name_key(error.check_field("town", new.town, "is needed for an official"))
+  found = tx.one<Town>("select key, name from {access.towns_for_admin(admin)} where key = {key}")
+  error.check_field("town", found, "hasn't been loaded")
 }
 
 // The account's last token stops working.

@@ -102,5 +102,13 @@ pub Migrations is db.Schema {
           ignore_up_to_minutes numeric check (ignore_up_to_minutes >= 0))
         """,
     ),
+    db.step(
+      "add_account_town",
+      """
+        alter table account
+          add column town_key text collate "C" references town,
+          add check ((role = 'official') = (town_key is not null))
+        """,
+    ),
   ]
 }

@@ -24,10 +24,9 @@ fn with_token(name: Str, token: Str) -> TestClient {
 
 fn admin() -> TestClient { with_token("admin", admin_token) }
 
-fn add_account(name: Str, role: Str) -> TestClient {
-  id = admin()
-    .post("/accounts", json.object().put("name", name).put("role", role).finish())
-    .int_at("id")
+fn add_account(name: Str, role: Str, town: Text? = none) -> TestClient {
+  body = json.object().put("name", name).put("role", role).put("town", town).finish()
+  id = admin().post("/accounts", body).int_at("id")
   with_token(name, admin().post("/accounts/{id}/token", "").text_at("token"))
 }
 
@@ -477,5 +476,37 @@ test "each manager has their own thresholds" {
     expect elena.put("/thresholds", `{}`).status() == 403
     expect marco.put("/thresholds", `{"storm_minutes_per_customer":-1}`).status() == 400
     expect admin().delete("/accounts/2").status() == 204
+  })
+}
+
+// ## Town officials
+
+test "an official sees their own town's totals, whatever the managers' thresholds" {
+  with_server(() => {
+    _ = load_january()
+    _ = manager_with("marco", `{"storm_minutes_per_customer":0,"ignore_up_to_minutes":3}`)
+    todi = add_account("olga", "official", "TODI").get("/town-totals?{january}&town=Narni")
+    expect todi.text_at("town") == "Todi" and todi.int_at("customers") == 6
+    expect todi.json_at("unplanned.customer_minutes") == "93.00"
+    expect todi.json_at("unplanned.estimated_minutes") == "30.00"
+    expect todi.json_at("planned.customer_minutes") == "240.00"
+    expect not todi.contains("Via") and not todi.contains("Narni")
+
+    fano = add_account("oreste", "official", "Fano").get("/town-totals?{january}")
+    expect fano.int_at("customers") == 2 and fano.json_at("unplanned.customer_minutes") == "0.00"
+    expect admin().get("/accounts").text_at("items.3.town") == "Fano"
+  })
+}
+
+test "an official needs a town that has been loaded, and nobody else has one" {
+  with_server(() => {
+    _ = load_network()
+    for body in [
+      `{"name":"olga","role":"official"}`,
+      `{"name":"olga","role":"official","town":"Atlantis"}`,
+      `{"name":"marco","role":"manager","town":"Todi"}`,
+    ] {
+      expect admin().post("/accounts", body).text_at("problems.0.field") == "town"
+    }
   })
 }

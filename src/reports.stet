@@ -1,12 +1,13 @@
 // The routes that report figures. Each reads the database as it was at one moment.
 import error
+import format { Flat }
 import json { Json }
 import sql
 import time { Date }
 import server/db { Tx }
 import server/http
 import server/verbs { Verbs }
-import ./access { Classified, Employee }
+import ./access { Classified, Employee, Official }
 import ./counting { Period }
 import ./league { Figures, RankBy, Standing, Summary }
 import ./thresholds { Thresholds }
@@ -16,6 +17,7 @@ pub fn add_routes(edit router: http.Router<Text>) {
   router.with(http.Options { cpu: 10s, time_limit: 5m }, group => {
     group.query("GET /league/:level", show_league)
     group.query("GET /days", show_days)
+    group.query("GET /town-totals", show_town_totals)
   })
 }
 
@@ -110,4 +112,22 @@ fn show_days(employee: Employee, edit tx: Tx, query: PeriodQuery) -> Days {
   })
 
   Days { from: period.from, to: period.to, thresholds: own, days }
+}
+
+// ## A town's totals
+
+data TownTotals is Json { town: Text, from: Date, to: Date, summary: Flat<Summary> }
+
+// No manager's thresholds apply, so a town is shown all that its people went through.
+fn show_town_totals(official: Official, edit tx: Tx, query: PeriodQuery) -> TownTotals {
+  period = Period(query.from, query.to)
+  customers = official.customers()
+  parts =
+    counting.parts(edit tx, customers, counting.interruptions_in(period, customers, Thresholds {}))
+  TownTotals {
+    town: official.town,
+    from: period.from,
+    to: period.to,
+    summary: Flat(Summary.of(totals.grand_total(parts))),
+  }
 }
