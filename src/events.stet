@@ -12,7 +12,11 @@ import ./network
 import ./pairing { Kind }
 
 pub fn add_routes(edit router: http.Router<Text>) {
-  router.with(batches.limits, group => group.change("POST /events", load_events))
+  router.with(batches.limits, group => {
+    group.change("POST /events", load_events)
+    group.change("DELETE /events", withdraw_event)
+  })
+
   router.read("GET /events", list_events)
 }
 
@@ -46,6 +50,17 @@ fn load_events(engineer: Engineer, edit tx: Tx, new: NewEvents) -> Loaded {
   }
 
   Loaded { added, repeated: new.events.size - added }
+}
+
+data OneEvent is http.Query { meter: Code, at: Moment, kind: Kind }
+
+fn withdraw_event(engineer: Engineer, edit tx: Tx, event: OneEvent) {
+  tx.must_change("""
+    delete from {engineer.events()}
+    where meter = {event.meter} and at = {event.at} and kind = {event.kind}
+    """)
+  transformers = network.transformers_of(engineer, edit tx, [event.meter])
+  interruptions.refresh(engineer, edit tx, Set.of(transformers.values()))
 }
 
 data OfMeter is http.Query { meter: Code }

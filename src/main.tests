@@ -510,3 +510,30 @@ test "an official needs a town that has been loaded, and nobody else has one" {
     }
   })
 }
+
+// ## Corrections
+
+test "withdrawing an event also withdraws the estimates that were taken from it" {
+  with_server(() => {
+    elena = load_network()
+    outage(elena, "a1", "01-10 08:00", "01-10 08:30")
+    _ = load(elena, "events", [event("a2", "off", "01-10 08:00")])
+    wrong = "/events?meter=a1&kind=on&at=2026-01-10T08:30:00Z"
+    expect elena.delete(wrong).status() == 204
+    expect elena.delete(wrong).status() == 404
+    expect elena.get("/interruptions?status=unresolved").int_at("items.size") == 2
+
+    expect elena.delete("/events?meter=a1&kind=off&at=2026-01-10T08:00:00Z").status() == 204
+    expect elena.get("/interruptions?meter=a1").int_at("items.size") == 0
+  })
+}
+
+test "a meter can be removed only if it has no events" {
+  with_server(() => {
+    elena = load_january()
+    expect elena.delete("/meters/d1").text_at("code") == "has_events"
+    expect elena.delete("/meters/d2").status() == 204
+    expect elena.delete("/meters/d2").status() == 404
+    expect elena.get("/league/lines?{january}").int_at("total.customers") == 9
+  })
+}

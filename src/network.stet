@@ -19,6 +19,7 @@ pub fn add_routes(edit router: http.Router<Text>) {
   })
 
   router.read("GET /meters/:id*", show_meter)
+  router.change("DELETE /meters/:id*", remove_meter)
 }
 
 pub type PlaceName = Text
@@ -149,4 +150,13 @@ fn show_meter(employee: Employee, id: http.WithSlashes) -> access.Customer {
   error.found(
     db.one<access.Customer>("select * from {employee.customers()} customer where id = {id.text}")
   )
+}
+
+// This is for a meter that was loaded by mistake, and would otherwise lower its areas' averages.
+fn remove_meter(engineer: Engineer, edit tx: Tx, id: http.WithSlashes) {
+  if tx.one<Int>("select 1 from {engineer.events()} where meter = {id.text} limit 1") is not none {
+    fail error.conflict("that meter has events", code: "has_events")
+  }
+
+  tx.must_change("delete from {engineer.meters()} where id = {id.text}")
 }
