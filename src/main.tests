@@ -2,6 +2,7 @@
 import json
 import keys { FakeKeys }
 import tasks
+import server/access_test { Customer }
 import server/db { Schema }
 import server/scenarios { Reply, TestClient, anonymous, as_user }
 import server/test_db
@@ -536,4 +537,79 @@ test "a meter can be removed only if it has no events" {
     expect elena.delete("/meters/d2").status() == 404
     expect elena.get("/league/lines?{january}").int_at("total.customers") == 9
   })
+}
+
+// ## Who may do what
+
+// Each route, with the callers whom it doesn't turn away.
+const allowed: [(Str, Str, Str)] = [
+  ("GET", "/accounts", "admin"),
+  ("POST", "/accounts", "admin"),
+  ("POST", "/accounts/99/token", "admin"),
+  ("DELETE", "/accounts/99", "admin"),
+  ("POST", "/lines", "engineer"),
+  ("POST", "/transformers", "engineer"),
+  ("POST", "/meters", "engineer"),
+  ("POST", "/events", "engineer"),
+  ("POST", "/planned-works", "engineer"),
+  ("DELETE", "/meters/z9", "engineer"),
+  ("DELETE", "/events", "engineer"),
+  ("DELETE", "/planned-works/W9", "engineer"),
+  ("GET", "/meters/a1", "engineer manager"),
+  ("GET", "/events", "engineer manager"),
+  ("GET", "/planned-works", "engineer manager"),
+  ("GET", "/interruptions", "engineer manager"),
+  ("GET", "/league/streets", "engineer manager"),
+  ("GET", "/days", "engineer manager"),
+  ("GET", "/thresholds", "engineer manager"),
+  ("PUT", "/thresholds", "manager"),
+  ("GET", "/town-totals", "official"),
+]
+
+test "each route admits just its own roles" {
+  with_server(() => {
+    engineer = load_network()
+    callers = [
+      ("admin", admin()),
+      ("engineer", engineer),
+      ("manager", add_account("marco", "manager")),
+      ("official", add_account("olga", "official", "Todi")),
+    ]
+    for (method, path, roles) in allowed {
+      expect anonymous().call(method, path, "").status() == 401
+      admitted = callers.filter(((_, client)) => client.call(method, path, "").status() != 403)
+      expect admitted.map(((role, _)) => role).join(" ") == roles
+    }
+  })
+}
+
+fn set_up_town(name: Str) -> Customer {
+  engineer = add_account("engineer of {name}", "engineer")
+  _ = load(engineer, "lines", [json.object().put("id", name).put("region", name).finish()])
+  _ = load(engineer, "transformers", [transformer(name, name)])
+  _ = load(engineer, "meters", [meter(name, name, town: name)])
+  outage(engineer, name, "01-10 08:00", "01-10 08:30")
+  _ = load(engineer, "planned_works", [
+    work(name, "transformer", name, "01-11 08:00", "01-11 12:00"),
+  ])
+
+  official = add_account(name, "official", name)
+  expect official.get("/town-totals?{january}").int_at("customers") == 1
+  Customer {
+    people: [official],
+    staff: [
+      engineer,
+      manager_with("manager of {name}", `{"storm_minutes_per_customer":5}`),
+      admin(),
+    ],
+    staff_only: ["/* except /town-totals /healthz"],
+  }
+}
+
+// This finds each route by itself, including any that's added later.
+test "no route shows an official more than their own town's totals" {
+  set_time_limit(5m)
+
+  // These end the tokens that the test signs in with. The table of roles above covers them.
+  access_test.run(with_server, set_up_town, [:untested("/accounts/:id/*")])
 }
