@@ -1,0 +1,195 @@
+#!/usr/bin/env python3
+"""Makes up a year of outages, loses some of the meters' messages, and loads the rest out of order,
+in the largest batches allowed. The reports then have to match what really happened, exactly.
+
+Set TRANSFORMERS to try a larger network. Each has 50 meters.
+"""
+import json
+import os
+import random
+import subprocess
+import time
+import urllib.error
+import urllib.request
+from collections import Counter, defaultdict
+from concurrent.futures import ThreadPoolExecutor
+from datetime import date, datetime, timedelta, timezone
+from decimal import ROUND_HALF_UP, Decimal
+from zoneinfo import ZoneInfo
+
+TRANSFORMERS = int(os.environ.get("TRANSFORMERS", 400))
+METERS_EACH = 50
+MAX_BODY = 8 << 20
+ADMIN = "the-token-of-the-administrator"
+YEAR = "from=2025-01-01&to=2025-12-31"
+STORM_DAY = date(2025, 11, 3)
+ROME = ZoneInfo("Europe/Rome")
+rng = random.Random(1)
+
+
+def encode(body):
+    return json.dumps(body, separators=(",", ":")).encode()
+
+
+def call(token, method, path, body=None):
+    request = urllib.request.Request(
+        os.environ["URL"] + path,
+        method=method,
+        data=None if body is None else encode(body),
+        headers={"authorization": f"Bearer {token}", "content-type": "application/json"},
+    )
+    began = time.monotonic()
+    with urllib.request.urlopen(request) as reply:
+        answer = json.loads(reply.read(), parse_float=Decimal)
+    print(f"{time.monotonic() - began:6.2f} s  {method} {path}", flush=True)
+    return answer
+
+
+def account(**fields):
+    added = call(ADMIN, "POST", "/accounts", fields)
+    return call(ADMIN, "POST", f"/accounts/{added['id']}/token")["token"]
+
+
+def largest_batches(records):
+    batch, size = [], 100
+    for record in records:
+        length = len(encode(record)) + 1
+        if size + length > MAX_BODY:
+            yield batch
+            batch, size = [], 100
+        batch.append(record)
+        size += length
+    yield batch
+
+
+def load(token, name, records, at_once=1):
+    path = "/" + name.replace("_", "-")
+    with ThreadPoolExecutor(at_once) as pool:
+        list(pool.map(lambda batch: call(token, "POST", path, {name: batch}), largest_batches(records)))
+
+
+def make_customers():
+    return [
+        {
+            "id": f"IT001E{t * METERS_EACH + m:08}",
+            "transformer": f"T{t}",
+            "line": f"L{t // 20}",
+            "region": f"R{t // 100}",
+            "town": f"Town {t // 30}",
+            "street": f"Via {(t * METERS_EACH + m) // 17}",
+        }
+        for t in range(TRANSFORMERS)
+        for m in range(METERS_EACH)
+    ]
+
+
+def make_year(customers):
+    """Returns the events that arrive, the planned works, and each interruption that left a trace."""
+    events, works, truth = [], [], []
+    for first in range(0, len(customers), METERS_EACH):
+        neighbors = customers[first : first + METERS_EACH]
+        days = [(date(2025, 1, 1) + timedelta(n), "ordinary") for n in rng.sample(range(0, 300, 3), rng.randrange(7))]
+        if rng.random() < 0.6:
+            days.append((STORM_DAY, "storm"))
+        if rng.random() < 0.3:
+            days.append((date(2025, 12, 10), "planned"))
+
+        for day, cause in days:
+            start = datetime(day.year, day.month, day.day, tzinfo=ROME).astimezone(timezone.utc)
+            start += timedelta(seconds=rng.randrange(23 * 3600))
+            seconds = rng.randrange(1, 50_000 if cause == "storm" else 3600)
+            end = start + timedelta(seconds=seconds)
+            minutes = (Decimal(seconds) / 60).quantize(Decimal("0.01"), ROUND_HALF_UP)
+            if cause == "planned":
+                where = neighbors[0]["transformer"]
+                works.append({"id": where, "transformer": where, "starts_at": start.isoformat(), "ends_at": end.isoformat()})
+
+            # The last ten never lose power, and the first one's messages always arrive.
+            for index, customer in enumerate(neighbors[:-10]):
+                sent = [(kind, at) for kind, at in [("off", start), ("on", end)] if index == 0 or rng.random() > 0.05]
+                events += [{"meter": customer["id"], "at": at.isoformat(), "kind": kind} for kind, at in sent]
+                if sent:
+                    truth.append((customer, cause, minutes, len(sent) == 1))
+    rng.shuffle(events)
+    return events, works, truth
+
+
+def check_figures(figures, interruptions, customers):
+    minutes = sum(length for length, _ in interruptions)
+    assert figures["interruptions"] == len(interruptions), figures
+    assert figures["customer_minutes"] == minutes, figures
+    assert figures["estimated_minutes"] == sum(length for length, is_estimate in interruptions if is_estimate), figures
+    assert figures["unresolved"] == 0, figures
+    assert figures["minutes_per_customer"] == (Decimal(minutes) / customers).quantize(Decimal("0.0001"), ROUND_HALF_UP), figures
+
+
+def check_table(manager, name, storms, customers, truth):
+    unplanned = {"included": ["ordinary", "storm"], "excluded": ["ordinary"], "only": ["storm"]}[storms]
+    served = Counter(customer[name] for customer in customers)
+    if name == "street":  # A street may cross into the next town, where it's another street.
+        served = Counter((customer["town"], customer["street"]) for customer in customers)
+    area_of = lambda row: (row["town"], row["street"]) if name == "street" else row[name]
+    expected = defaultdict(list)
+    for customer, cause, minutes, is_estimate in truth:
+        if cause in unplanned or (cause == "planned" and storms != "only"):
+            expected[area_of(customer), cause == "planned"].append((minutes, is_estimate))
+
+    rows = []
+    while len(rows) < len(served):
+        table = call(manager, "GET", f"/league/{name}s?{YEAR}&storms={storms}&limit=10000&offset={len(rows)}")
+        assert table["row_count"] == len(served) and table["storm_days"] == [STORM_DAY.isoformat()]
+        rows += table["rows"]
+
+    assert {area_of(row): row["customers"] for row in rows} == served
+    for row in rows:
+        check_figures(row["unplanned"], expected[area_of(row), False], row["customers"])
+        check_figures(row["planned"], expected[area_of(row), True], row["customers"])
+    scores = [row["unplanned"]["minutes_per_customer"] for row in rows]
+    assert scores == sorted(scores, reverse=True)
+    assert sum(row["unplanned"]["customer_minutes"] for row in rows) == table["total"]["unplanned"]["customer_minutes"]
+
+
+def run():
+    customers = make_customers()
+    events, works, truth = make_year(customers)
+    print(len(customers), "customers and", len(events), "events")
+
+    engineer = account(name="elena", role="engineer")
+    load(engineer, "lines", {c["line"]: {"id": c["line"], "region": c["region"]} for c in customers}.values())
+    load(engineer, "transformers", {c["transformer"]: {"id": c["transformer"], "line": c["line"]} for c in customers}.values())
+    load(engineer, "meters", [{key: c[key] for key in ["id", "transformer", "town", "street"]} for c in customers])
+    load(engineer, "events", events, at_once=2)
+    load(engineer, "planned_works", works)
+
+    manager = account(name="marco", role="manager")
+    call(manager, "PUT", "/thresholds", {"storm_minutes_per_customer": 20})
+    for name in ["transformer", "line", "region", "street", "town"]:
+        check_table(manager, name, "included", customers, truth)
+    for storms in ["excluded", "only"]:
+        check_table(manager, "line", storms, customers, truth)
+
+    days = call(manager, "GET", f"/days?{YEAR}")["days"]
+    assert sum(day["unplanned"]["customer_minutes"] for day in days) == sum(it[2] for it in truth if it[1] != "planned")
+    assert call(engineer, "GET", "/interruptions?status=unresolved")["items"] == []
+
+    town = call(account(name="olga", role="official", town="Town 1"), "GET", f"/town-totals?{YEAR}")
+    local = [(minutes, is_estimate) for c, cause, minutes, is_estimate in truth if c["town"] == "Town 1" and cause != "planned"]
+    check_figures(town["unplanned"], local, 30 * METERS_EACH)
+
+
+def wait_until_serving(server):
+    deadline = time.monotonic() + 60
+    while server.poll() is None and time.monotonic() < deadline:
+        try:
+            return urllib.request.urlopen(os.environ["URL"] + "/healthz").close()
+        except urllib.error.URLError:
+            time.sleep(0.1)
+    raise SystemExit("the server didn't start")
+
+
+with subprocess.Popen([os.environ["PROGRAM"]], env={**os.environ, "ADMIN_TOKEN": ADMIN}) as server:
+    try:
+        wait_until_serving(server)
+        run()
+    finally:
+        server.terminate()
