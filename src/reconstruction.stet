@@ -137,17 +137,34 @@ fn Neighbors.witness(self, gap: Gap) -> Event? {
   }
 
   at = gap.event.at
-  var candidates = match gap.event.kind {
-    :off => near(@by_off, at, pair => pair.off.at).map(pair => pair.on)
-    :on => near(@by_on, at, pair => pair.on.at).map(pair => pair.off)
+  var votes = List<Vote>()
+  match gap.event.kind {
+    :off => for pair in near(@by_off, at, it => it.off.at) {
+      if could_fill(gap, pair.on) {
+        votes.push(Vote { event: pair.on, skew: apart(pair.off.at, at) })
+      }
+    }
+    :on => for pair in near(@by_on, at, it => it.on.at) {
+      if could_fill(gap, pair.off) {
+        votes.push(Vote { event: pair.off, skew: apart(pair.on.at, at) })
+      }
+    }
   }
 
-  candidates.retain(event => could_fill(gap, event))
-  if candidates.is_empty() { return none }
+  if votes.is_empty() { return none }
 
-  candidates.sort_by(event => ((event.at - at).micros().abs(), event.meter[..]))
-  candidates[(candidates.size - 1) / 2]
+  // A neighbor that tripped several times has one vote, for the trip that matches best.
+  votes.sort_by(vote => (vote.event.meter[..], vote.skew))
+  votes.dedup_by(vote => vote.event.meter[..])
+
+  votes.sort_by_int(vote => apart(vote.event.at, at))
+  votes[(votes.size - 1) / 2].event
 }
+
+// `skew` is how far the other half of the neighbor's pair is from the event that has the gap.
+type Vote { event: read Event, skew: Int }
+
+fn apart(a: Moment, b: Moment) -> Int { (a - b).micros().abs() }
 
 fn could_fill(gap: Gap, event: Event) -> Bool {
   own = gap.event

@@ -23,6 +23,15 @@ test "a missing restoration is the median of the neighbors'" {
   expect edges_of("a1", events[..5]) == [(reported(10), estimated(40, "a2"))]
 }
 
+test "a neighbor that keeps tripping doesn't outvote the others" {
+  tripping = [off("a2", 10), on("a2", 11), off("a2", 12), on("a2", 13), off("a2", 14), on("a2", 15)]
+  steady = [off("a1", 10), off("a3", 10), on("a3", 60), off("a4", 10), on("a4", 61)]
+  expect edges_of("a1", tripping[..] + steady) == [(reported(10), estimated(60, "a3"))]
+
+  // On its own, it gives the trip that began closest in time.
+  expect edges_of("a1", tripping[..] + [off("a1", 12)]) == [(reported(12), estimated(13, "a2"))]
+}
+
 test "a missing loss is estimated in the same way" {
   events = [on("a1", 40), off("a2", 10), on("a2", 40), off("a3", 12), on("a3", 41)]
   expect edges_of("a1", events) == [(estimated(12, "a3"), reported(40))]
