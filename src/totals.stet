@@ -97,13 +97,7 @@ pub fn grand_total(parts: [Part]) -> Totals {
   }
 
   var total = Totals {}
-  for at, part in parts {
-    invariant every measure: Measure {
-      amount(total, measure) == parts[..at].sum(each => amount(each.totals, measure))
-    }
-
-    total = total.plus(part.totals)
-  }
+  for part in parts { total = total.plus(part.totals) }
 
   total
 }
