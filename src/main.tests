@@ -480,6 +480,17 @@ test "each manager has their own thresholds" {
   })
 }
 
+test "storm days and thresholds don't bring in anything from outside the period" {
+  with_server(() => {
+    _ = load_january()
+    marco = manager_with("marco", `{"storm_minutes_per_customer":20,"ignore_up_to_minutes":3}`)
+    february = marco.get("/league/lines?from=2026-02-01&to=2026-02-28&storms=excluded")
+    expect february.json_at("total.unplanned.customer_minutes") == "10.00"
+    expect february.json_at("total.planned.customer_minutes") == "0.00"
+    expect february.int_at("total.unplanned.unresolved") == 0
+  })
+}
+
 // ## Town officials
 
 test "an official sees their own town's totals, whatever the managers' thresholds" {
