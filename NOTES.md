@@ -6,6 +6,8 @@
 - **Is the overrun of planned work still planned?** It is: an interruption that begins during planned work is planned for all of its length.
 - **Do short interruptions count?** The Italian regulator's main figures leave out those of up to three minutes. Here they count, unless a manager's own threshold leaves them out.
 - **What if both of a meter's messages are lost?** It's taken to have kept its power, since nothing tells it from a meter that did.
+- **Can a very long pair be trusted?** If one interruption's on and the next one's off are both lost, they look like a single long one. It's split only if the neighbors explain both ends (below), and otherwise it counts as measured. Engineers can find these with `longer_than_minutes`.
+- **Should an interruption of unknown length count in the average number?** It doesn't, so that both averages cover the same interruptions. It's reported beside them, as `unresolved`.
 
 ## Rules that must always hold
 1. Customer-minutes add up exactly, from transformers to lines to regions.
@@ -14,3 +16,17 @@
 4. No minute is counted twice. A meter's interruptions never overlap, and the figures are the same whatever order the events are loaded in, and however often.
 5. Setting storm days aside loses nothing: storm days and other days add up to all days. One manager's thresholds never change anyone else's figures.
 6. Only engineers change the records, and a town official sees only their own town's totals.
+
+## Other rules
+- An off is paired with the same meter's next event, if that's an on. An off and an on at the same instant cancel out.
+- A missing restoration is the median of those of the neighbors that lost power within five minutes of the meter, and got it back before the meter's next event. Each neighbor has one vote, and needs both of its own messages. Of two middle times, it's the one that gives the shorter interruption. A missing loss is estimated in the same way, from the other end.
+- A meter that's still without power looks like one whose on was lost. Its estimate is replaced when its own report arrives.
+- A pair is split into two estimated interruptions if the neighbors show that its off and its on belong to interruptions with more than 24 hours between them.
+- An event has to be dated from 2 January 2001 to an hour from now, since any other date means that the meter's clock is wrong.
+- Days are in Italian time, and a period includes both `from` and `to`. An interruption belongs wholly to the day on which it began, or ended if its start is unknown.
+- Each interruption is rounded to a hundredth of a minute, once, and totals are sums of those.
+- A planned work covers the interruptions that begin from its `starts_at` until just before its `ends_at`.
+- Ranks and storm days go by unplanned interruptions alone. Areas whose averages are the same to four places share a rank. An area with no customers isn't listed.
+- A storm day is one whose unplanned minutes per customer are over the manager's threshold. There's no default, so `storms=excluded` and `storms=only` get 409 until one is set. Planned work on a storm day stays with the other days.
+- `ignore_up_to_minutes` leaves interruptions of that length or less out of a manager's league tables and days, before storm days are found. Engineers and officials have no thresholds.
+- Towns and streets are matched without regard to case, and shown as they were last spelled. Two towns with one name have to be loaded under different names. Ids and regions are matched exactly.

@@ -1,3 +1,92 @@
 # Power Interruption League Table
 
-An HTTP service on Postgres that turns smart meters' power-loss records into interruption figures per customer.
+An HTTP service on Postgres that turns smart meters' power-loss records into interruption figures per customer. Engineers load the network, the meters' events and planned works. The service pairs the events, and fills gaps from meters on the same transformer. Managers rank lines and streets with and without storm days, and town officials see their town's totals. NOTES.md has the exact rules, and the questions that the spec leaves open.
+
+## Running it
+Build it with `stet build`, which writes tmp/main. It needs Postgres 14 or later, and creates its own tables.
+
+    export ADMIN_TOKEN=$(openssl rand -hex 16)
+    DATABASE_URL=postgres://user:password@localhost/league tmp/main
+
+To try it on a development database, run `kit/bin/with-database tmp/main` instead. It listens on 127.0.0.1:8080, unless you set HOST and PORT. If clients call it by a name, list that in HOSTS.
+
+## An example
+Three customers share a transformer. One is without power for 30 minutes, another's restoration message is lost, and the third keeps its power.
+
+```sh
+api() { token=$1 path=$2; shift 2; curl -sS "127.0.0.1:8080$path" -H "Authorization: Bearer $token" "$@"; }
+account() {
+  id=$(api "$ADMIN_TOKEN" /accounts --json "$1" | jq .id)
+  api "$ADMIN_TOKEN" "/accounts/$id/token" -X POST | jq -r .token
+}
+
+engineer=$(account '{"name": "Elena", "role": "engineer"}')
+api "$engineer" /lines --json '{"lines": [{"id": "L1", "region": "Umbria"}]}'
+api "$engineer" /transformers --json '{"transformers": [{"id": "T1", "line": "L1"}]}'
+api "$engineer" /meters --json '{"meters": [
+  {"id": "M1", "transformer": "T1", "town": "Todi", "street": "Via Roma"},
+  {"id": "M2", "transformer": "T1", "town": "Todi", "street": "Via Roma"},
+  {"id": "M3", "transformer": "T1", "town": "Todi", "street": "Via Verdi"}]}'
+api "$engineer" /events --json '{"events": [
+  {"meter": "M1", "at": "2026-01-10T09:00:00+01:00", "kind": "off"},
+  {"meter": "M1", "at": "2026-01-10T09:30:00+01:00", "kind": "on"},
+  {"meter": "M2", "at": "2026-01-10T09:00:00+01:00", "kind": "off"}]}'
+api "$engineer" /planned-works --json '{"planned_works": [{"id": "W1", "transformer": "T1",
+  "starts_at": "2026-02-03T08:00:00+01:00", "ends_at": "2026-02-03T12:00:00+01:00"}]}'
+api "$engineer" '/interruptions?status=estimated'
+
+manager=$(account '{"name": "Marco", "role": "manager"}')
+api "$manager" /thresholds -X PUT --json '{"storm_minutes_per_customer": 25}'
+api "$manager" '/league/lines?from=2026-01-01&to=2026-12-31&storms=excluded' | jq '.rows[0].unplanned'
+
+official=$(account '{"name": "Olga", "role": "official", "town": "Todi"}')
+api "$official" '/town-totals?from=2026-01-01&to=2026-12-31'
+```
+
+Each row of a league table has its `rank`, its names, its `customers`, and these figures for both `unplanned` and `planned` interruptions. The values are the example's.
+
+| Figure | Value | Meaning |
+|-|-|-|
+| `interruptions` | 2 | One for each customer who had one |
+| `customer_minutes` | 60.00 | Their lengths, added up |
+| `estimated_interruptions`, `estimated_minutes` | 1, 30.00 | How much of those rests on an estimate |
+| `unresolved` | 0 | Those of unknown length, which are in no other figure |
+| `interruptions_per_customer` | 0.6667 | SAIFI |
+| `minutes_per_customer` | 20.0000 | SAIDI |
+| `minutes_per_interruption` | 30.0000 | CAIDI, or null if there were none |
+
+## Routes
+| Who | Route | What it does |
+|-|-|-|
+| Administrator | `POST /accounts`, `GET /accounts`, `DELETE /accounts/:id` | Manages accounts. An official's town has to have been loaded |
+| | `POST /accounts/:id/token` | Issues a token, and ends the last one |
+| Engineers | `POST /lines`, `/transformers`, `/meters`, `/planned-works` | Adds records, or replaces those with the same ids. A planned work has a `line` or a `transformer` |
+| | `POST /events` | Adds events, in any order. Repeats are ignored |
+| | `DELETE /events?meter&at&kind`, `/meters/:id`, `/planned-works/:id` | Withdraws a wrong record. A meter has to have no events |
+| Managers | `PUT /thresholds` | Replaces the caller's own `storm_minutes_per_customer` and `ignore_up_to_minutes`. Either may be null |
+| Engineers and managers | `GET /league/:level?from&to` | Ranks `transformers`, `lines`, `regions`, `streets` or `towns`, worst first |
+| | `GET /days?from&to` | Lists the days that had unplanned interruptions, and marks the storm days |
+| | `GET /interruptions` | Lists them, by `meter`, `transformer`, `from`, `to`, `longer_than_minutes` or `status`, which is `measured`, `estimated` or `unresolved` |
+| | `GET /meters/:id`, `/events?meter`, `/planned-works`, `/thresholds` | Shows what's stored |
+| Officials | `GET /town-totals?from&to` | Shows their own town's figures |
+| Anyone | `GET /healthz` | Says whether the server is ready |
+
+A league table also takes `storms` (`included`, `excluded` or `only`), `rank_by` (`minutes` or `interruptions`), `region`, `line`, `town`, `limit` (100, and at most 10,000) and `offset`. The lists of records take a `limit` of up to 1,000, and the last page's `next` as `after`.
+
+A batch may have 8 MiB, which is about 100,000 events. It's saved whole or not at all, and is safe to send again. A refusal lists the bad fields in `problems`.
+
+A load works through the whole history of each transformer that it touches, so it slows as that grows. On four cores, with 200,000 meters and a year of 1.2 million events, a full batch that touched every transformer took about 20 s, and a league table of the year about 5 s.
+
+## What's proved, and what's tested
+Proved, for every input that doesn't overflow, which would fail the request:
+- Each reconstructed time is the meter's own report, or unknown, or else is marked as estimated and was reported by another meter on the same transformer. The mark is kept in the record that's saved. An interruption ends after it starts.
+- An interruption's minutes are its length to the nearest hundredth.
+- Given the database's counts, a line's customers, interruptions and customer-minutes are exactly the sum of its transformers', a region's of its lines', and a town's of its streets'. No count is left out or used twice.
+- Each average per customer is the area's total divided by its count of customers, to four places.
+- Given a day's minutes and the count of customers, it's a storm day exactly when it's over the manager's threshold.
+
+Only tested:
+- Which events are paired, that a gap is filled when it can be, and which neighbor fills it. Generated records check that no event is lost, that a meter's interruptions never overlap, and that order and repeats change nothing.
+- All that's done in SQL, including counting the customers who never lost power, an interruption's `status`, Italian days, planned works, and leaving out storm days and short interruptions. test/simulated_year.py loses 5% of a made-up year's messages, and compares the built program's figures with what really happened.
+- The order of a league table, and the names that identify each area.
+- Who may call each route, and loads that overlap or are repeated.
