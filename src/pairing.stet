@@ -48,8 +48,12 @@ pub spec fn is_next(events: [Event], a: Event, b: Event) -> Bool {
     }
 }
 
+pub spec fn Pair.is_well_formed(self) -> Bool {
+  @off.kind == :off and @on.kind == :on and is_of(@on, @off.transformer, @off.meter)
+}
+
 pub spec fn is_pair_from(events: [Event], pair: Pair) -> Bool {
-  pair.off.kind == :off and pair.on.kind == :on and is_next(events, pair.off, pair.on)
+  pair.is_well_formed() and is_next(events, pair.off, pair.on)
 }
 
 // The limit is the time of an event of the same kind, with none between the two that counts.
@@ -83,10 +87,12 @@ pub spec fn Pair.spans(self, transformer: Text, meter: Text, at: Moment) -> Bool
 
 // A gap spans its own event, and every time at which the missing one could have been.
 pub spec fn Gap.spans(self, transformer: Text, meter: Text, at: Moment) -> Bool {
-  is_of(@event, transformer, meter) and match @event.kind {
-    :off => @event.at <= at and if @limit is some(next) { at < next }
-    :on => at <= @event.at and if @limit is some(last) { last < at }
+  is_open = match @event.kind {
+    :off => @event.at < at and if @limit is some(next) { at < next }
+    :on => at < @event.at and if @limit is some(last) { last < at }
   }
+
+  is_of(@event, transformer, meter) and (at == @event.at or is_open)
 }
 
 // The number of a meter's pairs and gaps that span this moment.

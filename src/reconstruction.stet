@@ -1,4 +1,6 @@
 // Works out interruptions from events, taking the times that are missing from neighboring meters.
+part proofs/reconstruction
+
 import ./pairing { Event, Gap, Kind, Pair }
 
 // Meters whose events are no further apart than this saw the same loss or restoration.
@@ -56,13 +58,59 @@ pub spec fn is_sound(events: [Event], it: Interruption) -> Bool {
     and if it.start.time() is some(start) and it.end.time() is some(end) { start < end }
 }
 
+// Says whether this event is the meter's own report of the interruption's start or end.
+pub spec fn Interruption.rests_on(self, event: Event) -> Bool {
+  pairing.is_of(event, @transformer, @meter)
+    and (if event.kind == :off { @start } else { @end }) == :reported(event.at)
+}
+
+// An interruption with an unknown time spans just the one that's known.
+pub spec fn Interruption.spans(self, transformer: Text, meter: Text, at: Moment) -> Bool {
+  @transformer == transformer and @meter == meter and match (@start.time(), @end.time()) {
+    (some(start), some(end)) => start <= at <= end
+    (start, end) => start == some(at) or end == some(at)
+  }
+}
+
 // The events may be of any meters, in any order.
 pub fn reconstruct(events: [Event]) -> List<Interruption> {
   claim every interruption in result { is_sound(events, interruption) }
 
-  paired = split_false_pairs(pairing.pair_up(events))
+  // Each event that counts is in exactly one interruption, and no other is in any.
+  claim every event: Event {
+    result.count(it => it.rests_on(event)) == Int(pairing.counts(events, event))
+  }
+
+  // A meter is never in two interruptions at once, so no minute is counted twice.
+  claim every transformer: Text, meter: Text, at: Moment {
+    result.count(it => it.spans(transformer, meter, at)) <= 1
+  }
+
+  // A meter that reports being off for up to a day is believed, whatever its neighbors report.
+  claim every pair: Pair {
+    if pairing.is_pair_from(events, pair) and pair.on.at - pair.off.at <= 24h {
+      any it in result { it.rests_on(pair.off) and it.rests_on(pair.on) }
+    }
+  }
+
+  as_reported = pairing.pair_up(events)
+  prove every pair: Pair {
+    if pairing.is_pair_from(events, pair) { as_reported.pairs.has(pair) }
+  } by {
+    no_pair_is_missed(events, as_reported, pair)
+  }
+
+  paired = split_false_pairs(as_reported)
   neighbors = Neighbors(paired.pairs)
-  paired.pairs.map(measured) + paired.gaps.map(gap => neighbors.fill(gap))
+  complete = paired.pairs.map(measured)
+  filled = paired.gaps.map(gap => neighbors.fill(gap))
+  proof pairs_carry_over(paired.pairs, complete)
+  proof gaps_carry_over(paired.gaps, filled)
+  prove every pair in paired.pairs {
+    any it in complete { it.rests_on(pair.off) and it.rests_on(pair.on) }
+  }
+
+  complete + filled
 }
 
 fn measured(pair: Pair) -> Interruption {
@@ -77,15 +125,40 @@ fn measured(pair: Pair) -> Interruption {
 // If one interruption's on is lost, and so is the next one's off, what's left looks like a pair
 // that lasts for weeks. This makes two gaps of it again, which can't be filled so as to overlap.
 fn split_false_pairs(take paired: pairing.Paired) -> pairing.Paired {
+  proved require every pair in paired.pairs { pair.is_well_formed() }
   claim every pair in result.pairs { (old paired).pairs.has(pair) }
   claim every gap in result.gaps {
     (old paired).gaps.has(gap)
       or any pair in (old paired).pairs { gap.event == pair.off or gap.event == pair.on }
   }
 
+  claim every pair in (old paired).pairs {
+    if pair.on.at - pair.off.at <= 24h { result.pairs.has(pair) }
+  }
+
+  claim every event: Event {
+    pairing.uses_of(result.pairs, result.gaps, event)
+      == pairing.uses_of((old paired).pairs, (old paired).gaps, event)
+  }
+
+  claim every transformer: Text, meter: Text, at: Moment {
+    pairing.depth_at(result.pairs, result.gaps, transformer, meter, at)
+      <= pairing.depth_at((old paired).pairs, (old paired).gaps, transformer, meter, at)
+  }
+
   neighbors = Neighbors(paired.pairs)
+  spec given = paired
   var pairs = List<Pair>(), gaps = take paired.gaps
-  for pair in paired.pairs {
+  for i, pair in paired.pairs {
+    invariant every event: Event {
+      pairing.uses_of(pairs, gaps, event) == pairing.uses_of(given.pairs[..i], given.gaps, event)
+    }
+
+    invariant every transformer: Text, meter: Text, at: Moment {
+      pairing.depth_at(pairs, gaps, transformer, meter, at)
+        <= pairing.depth_at(given.pairs[..i], given.gaps, transformer, meter, at)
+    }
+
     if neighbors.quiet_time_in(pair) is some(middle) {
       gaps.push(Gap { event: pair.off, limit: middle })
       gaps.push(Gap { event: pair.on, limit: middle })
@@ -111,6 +184,8 @@ fn Neighbors.new(pairs: [Pair]) -> Neighbors {
 }
 
 fn Neighbors.fill(self, gap: Gap) -> Interruption {
+  claim stays_within(result, gap)
+
   Event { transformer, meter, at, kind } = gap.event
   missing: Edge = if @witness(gap) is some(event) {
     :estimated(event.at, event.meter)
@@ -186,6 +261,11 @@ fn near(pairs: [Pair], at: Moment, time: fn(Pair) -> Moment) -> [Pair] {
 // apart, returns a time between those. Any closer, and the meter may really have stayed off until
 // the transformer was switched off to repair its cable.
 fn Neighbors.quiet_time_in(self, pair: Pair) -> Moment? {
+  proved require pair.is_well_formed()
+  claim if result is some(middle) {
+    pair.off.at < middle < pair.on.at and pair.on.at - pair.off.at > 24h
+  }
+
   if pair.on.at - pair.off.at <= shortest_quiet_time { return none }
 
   restored = try @witness(Gap { event: pair.off, limit: none })
