@@ -72,6 +72,26 @@ pub spec fn Interruption.spans(self, transformer: Text, meter: Text, at: Moment)
   }
 }
 
+// Says whether `other` shows when `it` ended. It's a neighbor's, rests on two reports, and began
+// within five minutes.
+pub spec fn shows_end(other: Interruption, it: Interruption) -> Bool {
+  are_neighbors(other, it)
+    and (it.start, other.start, other.end) is (:reported(own), :reported(start), :reported(end))
+    and -5m <= start - own <= 5m
+    and own < end
+}
+
+pub spec fn shows_start(other: Interruption, it: Interruption) -> Bool {
+  are_neighbors(other, it)
+    and (it.end, other.start, other.end) is (:reported(own), :reported(start), :reported(end))
+    and -5m <= end - own <= 5m
+    and start < own
+}
+
+pub spec fn are_neighbors(a: Interruption, b: Interruption) -> Bool {
+  a.transformer == b.transformer and a.meter != b.meter
+}
+
 // The events may be of any meters, in any order.
 pub fn reconstruct(events: [Event]) -> List<Interruption> {
   claim every interruption in result { is_sound(events, interruption) }
@@ -93,6 +113,23 @@ pub fn reconstruct(events: [Event]) -> List<Interruption> {
     }
   }
 
+  // An estimate is taken from a neighbor that saw the same outage, and never from another estimate.
+  claim every it in result {
+    if it.end is :estimated(at, neighbor) {
+      any other in result {
+        shows_end(other, it) and other.meter == neighbor and other.end == :reported(at)
+      }
+    }
+  }
+
+  claim every it in result {
+    if it.start is :estimated(at, neighbor) {
+      any other in result {
+        shows_start(other, it) and other.meter == neighbor and other.start == :reported(at)
+      }
+    }
+  }
+
   as_reported = pairing.pair_up(events)
   prove every pair: Pair {
     if pairing.is_pair_from(events, pair) { as_reported.pairs.has(pair) }
@@ -110,6 +147,8 @@ pub fn reconstruct(events: [Event]) -> List<Interruption> {
     any it in complete { it.rests_on(pair.off) and it.rests_on(pair.on) }
   }
 
+  prove every i, gap in paired.gaps { is_filled_from(paired.pairs, gap, filled[i]) }
+  prove every pair in paired.pairs { complete.has(measured(pair)) }
   complete + filled
 }
 
@@ -172,10 +211,11 @@ fn split_false_pairs(take paired: pairing.Paired) -> pairing.Paired {
 
 // The pairs that estimates are taken from. An estimate is never taken from another estimate.
 type Neighbors { by_off: List<Pair>, by_on: List<Pair> }
+  claim every pair: Pair { @by_off.has(pair) == @by_on.has(pair) }
+  claim @by_off.sorted((a, b) => a.off.at < b.off.at), @by_on.sorted((a, b) => a.on.at < b.on.at)
 
 fn Neighbors.new(pairs: [Pair]) -> Neighbors {
-  claim every pair in result.by_off { pairs.has(pair) }
-  claim every pair in result.by_on { pairs.has(pair) }
+  claim every pair: Pair { result.by_off.has(pair) == pairs.has(pair) }
 
   Neighbors {
     by_off: pairs.sorted_by(pair => pair.off.at),
@@ -185,6 +225,7 @@ fn Neighbors.new(pairs: [Pair]) -> Neighbors {
 
 fn Neighbors.fill(self, gap: Gap) -> Interruption {
   claim stays_within(result, gap)
+  claim is_filled_from(@by_off, gap, result)
 
   Event { transformer, meter, at, kind } = gap.event
   missing: Edge = if @witness(gap) is some(event) {
@@ -203,29 +244,14 @@ fn Neighbors.fill(self, gap: Gap) -> Interruption {
 // one neighbor with a fault of its own doesn't decide, and of two it gives the shorter
 // interruption.
 fn Neighbors.witness(self, gap: Gap) -> Event? {
-  claim if result is some(event) { could_fill(gap, event) }
   claim if result is some(event) {
-    match gap.event.kind {
-      :off => any pair in @by_off { pair.on == event }
-      :on => any pair in @by_on { pair.off == event }
-    }
+    is_witness(@by_off, gap, event)
+  } else {
+    every pair in @by_off { not is_evidence(pair, gap) }
   }
 
   at = gap.event.at
-  var votes = List<Vote>()
-  match gap.event.kind {
-    :off => for pair in near(@by_off, at, it => it.off.at) {
-      if could_fill(gap, pair.on) {
-        votes.push(Vote { event: pair.on, skew: apart(pair.off.at, at) })
-      }
-    }
-    :on => for pair in near(@by_on, at, it => it.on.at) {
-      if could_fill(gap, pair.off) {
-        votes.push(Vote { event: pair.off, skew: apart(pair.on.at, at) })
-      }
-    }
-  }
-
+  var votes = @votes_for(gap)
   if votes.is_empty() { return none }
 
   // A neighbor that tripped several times has one vote, for the trip that matches best.
@@ -234,6 +260,51 @@ fn Neighbors.witness(self, gap: Gap) -> Event? {
 
   votes.sort_by_int(vote => apart(vote.event.at, at))
   votes[(votes.size - 1) / 2].event
+}
+
+fn Neighbors.votes_for(self, gap: Gap) -> List<Vote> {
+  claim every pair in @by_off {
+    if is_evidence(pair, gap) { not result.is_empty() }
+  }
+
+  claim every vote in result { is_witness(@by_off, gap, vote.event) }
+
+  at = gap.event.at
+  var votes = List<Vote>()
+  match gap.event.kind {
+    :off => {
+      nearby = near(@by_off, at, it => it.off.at)
+      for i, pair in nearby {
+        invariant every seen in nearby[..i] {
+          if could_fill(gap, seen.on) { not votes.is_empty() }
+        }
+
+        invariant every vote in votes { is_witness(@by_off, gap, vote.event) }
+
+        prove nearby.has(pair)
+        if could_fill(gap, pair.on) {
+          votes.push(Vote { event: pair.on, skew: apart(pair.off.at, at) })
+        }
+      }
+    }
+    :on => {
+      nearby = near(@by_on, at, it => it.on.at)
+      for i, pair in nearby {
+        invariant every seen in nearby[..i] {
+          if could_fill(gap, seen.off) { not votes.is_empty() }
+        }
+
+        invariant every vote in votes { is_witness(@by_off, gap, vote.event) }
+
+        prove nearby.has(pair)
+        if could_fill(gap, pair.off) {
+          votes.push(Vote { event: pair.off, skew: apart(pair.on.at, at) })
+        }
+      }
+    }
+  }
+
+  votes
 }
 
 // `skew` is how far the other half of the neighbor's pair is from the event that has the gap.
@@ -251,8 +322,13 @@ fn could_fill(gap: Gap, event: Event) -> Bool {
   is_in_gap and event.transformer == own.transformer and event.meter != own.meter
 }
 
-// Returns the pairs whose `time` is within the tolerance of `at`. They have to be sorted by that.
-fn near(pairs: [Pair], at: Moment, time: fn(Pair) -> Moment) -> [Pair] {
+// Returns the pairs whose `time` is within the tolerance of `at`.
+fn near(pairs: [Pair], at: Moment, time: pure fn(Pair) -> Moment) -> [Pair] {
+  proved require pairs.sorted((a, b) => time(a) < time(b))
+  claim every pair: Pair {
+    result.has(pair) == (pairs.has(pair) and -5m <= time(pair) - at <= 5m)
+  }
+
   rest = pairs[pairs.partition_point(pair => time(pair) < at - clock_tolerance)..]
   rest[..rest.partition_point(pair => time(pair) <= at + clock_tolerance)]
 }

@@ -9,6 +9,39 @@ spec fn stays_within(it: Interruption, gap: Gap) -> Bool {
     }
 }
 
+// Says whether this pair could supply the gap's missing time.
+spec fn is_evidence(pair: Pair, gap: Gap) -> Bool {
+  match gap.event.kind {
+    :off => -5m <= pair.off.at - gap.event.at <= 5m and could_fill(gap, pair.on)
+    :on => -5m <= pair.on.at - gap.event.at <= 5m and could_fill(gap, pair.off)
+  }
+}
+
+spec fn is_witness(pairs: [Pair], gap: Gap, event: Event) -> Bool {
+  any pair in pairs {
+    is_evidence(pair, gap) and event == if gap.event.kind == :off { pair.on } else { pair.off }
+  }
+}
+
+spec fn is_filled_from(pairs: [Pair], gap: Gap, it: Interruption) -> Bool {
+  own = gap.event
+  it.transformer == own.transformer
+    and it.meter == own.meter
+    and (if own.kind == :off { it.start } else { it.end }) == :reported(own.at)
+    and match if own.kind == :off { it.end } else { it.start } {
+      :reported(_) => false
+      :unknown => every pair in pairs { not is_evidence(pair, gap) }
+      :estimated(at, neighbor) => any pair in pairs {
+        is_evidence(pair, gap)
+          and if own.kind == :off {
+            pair.on.at == at and pair.on.meter == neighbor
+          } else {
+            pair.off.at == at and pair.off.meter == neighbor
+          }
+      }
+    }
+}
+
 proof fn pairs_carry_over(pairs: [Pair], found: [Interruption]) {
   require found.size == pairs.size
   require every i, pair in pairs { pair.is_well_formed() and found[i] == measured(pair) }
