@@ -92,6 +92,55 @@ pub spec fn are_neighbors(a: Interruption, b: Interruption) -> Bool {
   a.transformer == b.transformer and a.meter != b.meter
 }
 
+pub spec fn is_unpaired(events: [Event], event: Event) -> Bool {
+  every pair: Pair {
+    if pairing.is_pair_from(events, pair) { pair.off != event and pair.on != event }
+  }
+}
+
+// Says whether the meter has another event between this one and `at`, so that an interruption
+// can't have run from one to the other.
+pub spec fn is_cut_off(events: [Event], event: Event, at: Moment) -> Bool {
+  any other in events {
+    pairing.is_of(other, event.transformer, event.meter)
+      and pairing.counts(events, other)
+      and (event.at < other.at <= at or at <= other.at < event.at)
+  }
+}
+
+// Says whether `other` shows a time that `it` has left unknown. This leaves out the halves of a
+// pair that was split, which have to keep to their own sides of the quiet time.
+pub spec fn could_supply(events: [Event], other: Interruption, it: Interruption) -> Bool {
+  any event in events {
+    it.rests_on(event) and is_unpaired(events, event) and match (it.start, it.end) {
+      (_, :unknown) =>
+        shows_end(other, it) and other.end is :reported(at) and not is_cut_off(events, event, at)
+      (:unknown, _) => shows_start(other, it)
+        and other.start is :reported(at)
+        and not is_cut_off(events, event, at)
+      else => false
+    }
+  }
+}
+
+// One neighbor lost power with this meter and got it back, and over a day later one lost power and
+// got it back with this meter.
+pub spec fn looks_like_two(events: [Event], pair: Pair) -> Bool {
+  any first: Pair, second: Pair {
+    pairing.is_pair_from(events, first)
+      and pairing.is_pair_from(events, second)
+      and first.off.transformer == pair.off.transformer
+      and first.off.meter != pair.off.meter
+      and second.on.transformer == pair.on.transformer
+      and second.on.meter != pair.on.meter
+      and -5m <= first.off.at - pair.off.at <= 5m
+      and -5m <= second.on.at - pair.on.at <= 5m
+      and pair.off.at < first.on.at
+      and second.off.at < pair.on.at
+      and second.off.at - first.on.at > 24h
+  }
+}
+
 // The events may be of any meters, in any order.
 pub fn reconstruct(events: [Event]) -> List<Interruption> {
   claim every interruption in result { is_sound(events, interruption) }
@@ -106,9 +155,9 @@ pub fn reconstruct(events: [Event]) -> List<Interruption> {
     result.count(it => it.spans(transformer, meter, at)) <= 1
   }
 
-  // A meter that reports being off for up to a day is believed, whatever its neighbors report.
+  // A meter's off and its next on are one interruption, unless the neighbors show that they're two.
   claim every pair: Pair {
-    if pairing.is_pair_from(events, pair) and pair.on.at - pair.off.at <= 24h {
+    if pairing.is_pair_from(events, pair) and not looks_like_two(events, pair) {
       any it in result { it.rests_on(pair.off) and it.rests_on(pair.on) }
     }
   }
@@ -130,6 +179,9 @@ pub fn reconstruct(events: [Event]) -> List<Interruption> {
     }
   }
 
+  // A lost message's time stays unknown only if no neighbor can supply it.
+  claim every it in result, other in result { not could_supply(events, other, it) }
+
   as_reported = pairing.pair_up(events)
   prove every pair: Pair {
     if pairing.is_pair_from(events, pair) { as_reported.pairs.has(pair) }
@@ -137,7 +189,17 @@ pub fn reconstruct(events: [Event]) -> List<Interruption> {
     no_pair_is_missed(events, as_reported, pair)
   }
 
+  prove every pair in as_reported.pairs {
+    if has_quiet_time(as_reported.pairs, pair) { looks_like_two(events, pair) }
+  }
+
   paired = split_false_pairs(as_reported)
+  prove every pair: Pair {
+    if pairing.is_pair_from(events, pair) and not looks_like_two(events, pair) {
+      paired.pairs.has(pair)
+    }
+  }
+
   neighbors = Neighbors(paired.pairs)
   complete = paired.pairs.map(measured)
   filled = paired.gaps.map(gap => neighbors.fill(gap))
@@ -149,6 +211,12 @@ pub fn reconstruct(events: [Event]) -> List<Interruption> {
 
   prove every i, gap in paired.gaps { is_filled_from(paired.pairs, gap, filled[i]) }
   prove every pair in paired.pairs { complete.has(measured(pair)) }
+  prove every i, it in filled, other in complete { not could_supply(events, other, it) } by {
+    unknown_is_forced(events, paired.pairs, paired.gaps[i], it, other)
+  }
+
+  prove every it in filled, other in filled { not could_supply(events, other, it) }
+  prove every it in complete, other in complete + filled { not could_supply(events, other, it) }
   complete + filled
 }
 
@@ -172,7 +240,7 @@ fn split_false_pairs(take paired: pairing.Paired) -> pairing.Paired {
   }
 
   claim every pair in (old paired).pairs {
-    if pair.on.at - pair.off.at <= 24h { result.pairs.has(pair) }
+    result.pairs.has(pair) or has_quiet_time((old paired).pairs, pair)
   }
 
   claim every event: Event {
@@ -189,6 +257,10 @@ fn split_false_pairs(take paired: pairing.Paired) -> pairing.Paired {
   spec given = paired
   var pairs = List<Pair>(), gaps = take paired.gaps
   for i, pair in paired.pairs {
+    invariant every seen in given.pairs[..i] {
+      pairs.has(seen) or has_quiet_time(given.pairs, seen)
+    }
+
     invariant every event: Event {
       pairing.uses_of(pairs, gaps, event) == pairing.uses_of(given.pairs[..i], given.gaps, event)
     }
@@ -338,9 +410,8 @@ fn near(pairs: [Pair], at: Moment, time: pure fn(Pair) -> Moment) -> [Pair] {
 // the transformer was switched off to repair its cable.
 fn Neighbors.quiet_time_in(self, pair: Pair) -> Moment? {
   proved require pair.is_well_formed()
-  claim if result is some(middle) {
-    pair.off.at < middle < pair.on.at and pair.on.at - pair.off.at > 24h
-  }
+  claim if result is not none { has_quiet_time(@by_off, pair) }
+  claim if result is some(middle) { pair.off.at < middle < pair.on.at }
 
   if pair.on.at - pair.off.at <= shortest_quiet_time { return none }
 

@@ -23,6 +23,14 @@ spec fn is_witness(pairs: [Pair], gap: Gap, event: Event) -> Bool {
   }
 }
 
+spec fn has_quiet_time(pairs: [Pair], pair: Pair) -> Bool {
+  any first in pairs, second in pairs {
+    is_evidence(first, Gap { event: pair.off, limit: none })
+      and is_evidence(second, Gap { event: pair.on, limit: none })
+      and second.off.at - first.on.at > 24h
+  }
+}
+
 spec fn is_filled_from(pairs: [Pair], gap: Gap, it: Interruption) -> Bool {
   own = gap.event
   it.transformer == own.transformer
@@ -88,4 +96,17 @@ proof fn no_pair_is_missed(events: [Event], paired: pairing.Paired, pair: Pair) 
   prove every other in paired.pairs {
     if other.off == pair.off { other == pair }
   }
+}
+
+proof fn unknown_is_forced(
+  events: [Event],
+  pairs: [Pair],
+  gap: Gap,
+  it: Interruption,
+  other: Interruption,
+) {
+  require if is_unpaired(events, gap.event) { pairing.is_gap_from(events, gap) }
+  require is_filled_from(pairs, gap, it)
+  require any pair in pairs { pair.is_well_formed() and other == measured(pair) }
+  claim not could_supply(events, other, it)
 }
