@@ -9,7 +9,7 @@ import server/http
 import server/verbs { Verbs }
 import ./access { Classified, Employee, Official }
 import ./counting { Period }
-import ./league { Figures, RankBy, Standing, Summary }
+import ./league { Figures, RankBy, Summary }
 import ./thresholds { Thresholds }
 import ./totals { Level }
 
@@ -40,19 +40,23 @@ data LeagueQuery is http.Query {
   offset: Size = 0,
 }
 
-// `total` and `row_count` cover all of the rows, and not just those that are shown.
 data LeagueTable is Json {
   from: Date,
   to: Date,
   thresholds: Thresholds,
   storms: Storms,
   storm_days: List<Date>,
-  total: Summary,
-  row_count: Int,
-  rows: List<Standing>,
+  page: Flat<league.Page>,
 }
 
 fn show_league(employee: Employee, edit tx: Tx, level: Str, query: LeagueQuery) -> LeagueTable {
+  // The reply has the page that was asked for, made from all that the database counted.
+  claim if succeeds and Level.from_name(level) is some(asked) {
+    last counting.parts returned counted
+      and result.page.value
+        == league.page_of(counted, asked, query.rank_by, query.offset, query.limit)
+  }
+
   areas = error.found(Level.from_name(level))
   period = Period(query.from, query.to)
   own = thresholds.of(employee, edit tx)
@@ -72,16 +76,13 @@ fn show_league(employee: Employee, edit tx: Tx, level: Str, query: LeagueQuery) 
 
   counted = query.storms.select(counting.interruptions_in(period, customers, own), storm_days)
   parts = counting.parts(edit tx, customers, counted)
-  standings = league.rank(totals.roll_up(parts, areas), query.rank_by)
   LeagueTable {
     from: period.from,
     to: period.to,
     thresholds: own,
     storms: query.storms,
     storm_days,
-    total: Summary.of(totals.grand_total(parts)),
-    row_count: standings.size,
-    rows: standings[min(query.offset, standings.size)..].first_items(query.limit),
+    page: Flat(league.page_of(parts, areas, query.rank_by, query.offset, query.limit)),
   }
 }
 

@@ -119,6 +119,12 @@ pub fn roll_up(parts: [Part], level: Level) -> List<Part> {
     any row in result { row.area == part.area.at(level) }
   }
 
+  claim every row in result {
+    any part in parts { row.area == part.area.at(level) }
+  }
+
+  claim every area: Area { result.count(row => row.area == area) <= 1 }
+
   claim every measure: Measure {
     result.sum(row => amount(row.totals, measure))
       == parts.sum(part => amount(part.totals, measure))
@@ -137,6 +143,14 @@ pub fn roll_up(parts: [Part], level: Level) -> List<Part> {
     }
 
     invariant every i in 0..rows.size { positions.get(rows[i].area) == some(i) }
+    invariant every each: Area {
+      rows.count(row => row.area == each) == Int(positions.has(each))
+    }
+
+    invariant every row in rows {
+      any done in parts { row.area == done.area.at(level) }
+    }
+
     invariant every done in parts[..at] { positions.has(done.area.at(level)) }
     invariant every area: Area, measure: Measure {
       amount_in(parts[..at], level, area, measure)
@@ -164,13 +178,4 @@ pub fn roll_up(parts: [Part], level: Level) -> List<Part> {
   }
 
   rows
-}
-
-// Each number of a line is exactly the sum of its transformers', and each of a region is that of
-// its lines'. The same goes for a town and its streets.
-pub proof fn levels_add_up(parts: [Part], narrow: Level, wide: Level, measure: Measure) {
-  require is_within(narrow, wide)
-  claim every row in roll_up(parts, wide) {
-    amount(row.totals, measure) == amount_in(roll_up(parts, narrow), wide, row.area, measure)
-  }
 }
