@@ -163,8 +163,15 @@ pub fn Engineer.transformers(self) -> sql.Writable<Transformers, sql.Everyone> {
 
 pub fn Engineer.towns(self) -> sql.Writable<Towns, sql.Everyone> { Towns.rows() }
 pub fn Engineer.streets(self) -> sql.Writable<Streets, sql.Everyone> { Streets.rows() }
+
+// A route that takes either of these has to refresh the interruptions afterward, as main claims.
 pub fn Engineer.meters(self) -> sql.Writable<Meters, sql.Everyone> { Meters.rows() }
 pub fn Engineer.events(self) -> sql.Writable<Events, sql.Everyone> { Events.rows() }
+
+// No interruption rests on these, so they can be changed without a refresh.
+pub fn Engineer.meters_without_events(self) -> sql.Writable<Meters, sql.Everyone> {
+  Meters.rows().where("not exists (select from {Events.rows()} where event.meter = meter.id)")
+}
 
 pub fn Engineer.interruptions(self) -> sql.Writable<Interruptions, sql.Everyone> {
   Interruptions.rows()
@@ -175,6 +182,9 @@ pub fn Engineer.planned_works(self) -> sql.Writable<PlannedWorks, sql.Everyone> 
 }
 
 // ## What employees and officials may read
+
+pub fn Engineer.stored_meters(self) -> sql.Rows<Meters> { Meters.rows().read_only() }
+pub fn Engineer.stored_events(self) -> sql.Rows<Events> { Events.rows().read_only() }
 
 pub fn Employee.events(self) -> sql.Rows<Events> { Events.rows().read_only() }
 pub fn Employee.planned_works(self) -> sql.Rows<PlannedWorks> { PlannedWorks.rows().read_only() }

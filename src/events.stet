@@ -32,6 +32,10 @@ data NewEvents is Json { events: List<Reading> }
 data Loaded is Json { added: Int, repeated: Int }
 
 fn load_events(engineer: Engineer, edit tx: Tx, new: NewEvents) -> Loaded {
+  claim if succeeds {
+    after access.Engineer.events(_) returned _ { interruptions.refresh returned _ }
+  }
+
   transformers = network.transformers_of(engineer, edit tx, new.events.map(event => event.meter))
   now = Clock.now()
   var problems = Problems("events")
@@ -45,16 +49,18 @@ fn load_events(engineer: Engineer, edit tx: Tx, new: NewEvents) -> Loaded {
   problems.refuse_if_any()
 
   added = tx.insert_all(engineer.events(), new.events, "(meter, at, kind) do nothing")
-  if added > 0 {
-    interruptions.refresh(engineer, edit tx, Set.of(transformers.values()))
-  }
-
+  affected = if added > 0 { Set.of(transformers.values()) } else { Set<Text>() }
+  interruptions.refresh(engineer, edit tx, affected)
   Loaded { added, repeated: new.events.size - added }
 }
 
 data OneEvent is http.Query { meter: Code, at: Moment, kind: Kind }
 
 fn withdraw_event(engineer: Engineer, edit tx: Tx, event: OneEvent) {
+  claim if succeeds {
+    after access.Engineer.events(_) returned _ { interruptions.refresh returned _ }
+  }
+
   tx.must_change("""
     delete from {engineer.events()}
     where meter = {event.meter} and at = {event.at} and kind = {event.kind}

@@ -1,5 +1,6 @@
 // Keeps the table of interruptions, which always holds what the events and the network imply. Any
-// write that changes a transformer's meters or their events has to call `refresh`.
+// write that changes a transformer's meters or their events has to call `refresh`, and the claims
+// in main list those writes.
 import json { Json }
 import sql { Row }
 import time { Date }
@@ -41,6 +42,7 @@ fn Record.of(it: Interruption) -> Record {
   // An estimate keeps its mark when it's saved.
   claim saved_as(it.start, result.started_at, result.start_estimated_from)
   claim saved_as(it.end, result.ended_at, result.end_estimated_from)
+  claim result.meter == it.meter and result.minutes == it.minutes()
 
   Record {
     meter: it.meter,
@@ -65,7 +67,7 @@ pub fn refresh(engineer: Engineer, edit tx: Tx, transformers: Set<Text>) {
 fn refresh_step(engineer: Engineer, edit tx: Tx, transformers: [Text]) {
   events = tx.all<Event>("""
     select meter.transformer, event.meter, event.at, event.kind
-    from {engineer.meters()} join {engineer.events()} on event.meter = meter.id
+    from {engineer.stored_meters()} join {engineer.stored_events()} on event.meter = meter.id
     where meter.transformer = any({transformers})
     """)
   var missing = Set<Record>()
@@ -75,7 +77,7 @@ fn refresh_step(engineer: Engineer, edit tx: Tx, transformers: [Text]) {
 
   stored = tx.all<Stored>("""
     select interruption.id, meter, started_at, ended_at, start_estimated_from, end_estimated_from, minutes
-    from {engineer.meters()} join {engineer.interruptions()} on interruption.meter = meter.id
+    from {engineer.stored_meters()} join {engineer.interruptions()} on interruption.meter = meter.id
     where meter.transformer = any({transformers})
     """)
   var stale = List<Int>()

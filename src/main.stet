@@ -19,6 +19,10 @@ import ./replies
 import ./reports
 import ./thresholds
 
+// Only these can change events or meters, and each claims that it then refreshes the interruptions.
+claim never uses access.Engineer.events except [events.load_events, events.withdraw_event]
+claim never uses access.Engineer.meters except [network.load_meters]
+
 fn add_routes(edit router: http.Router<Text>) {
   // Every row has a key that its sender chose, so a write that's repeated adds nothing.
   router.ignore_idempotency_keys()

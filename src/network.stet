@@ -84,6 +84,10 @@ data StreetRow is Row { town_key: Text, key: Text, name: Text }
 data MeterRow is Row { id: Text, transformer: Text, town_key: Text, street_key: Text }
 
 fn load_meters(engineer: Engineer, edit tx: Tx, new: NewMeters) -> Saved {
+  claim if succeeds {
+    after access.Engineer.meters(_) returned _ { interruptions.refresh returned _ }
+  }
+
   transformers = known_transformers(engineer, edit tx, new.meters.map(meter => meter.transformer))
   var problems = Problems("meters")
   problems.check_unique(new.meters.map(meter => meter.id))
@@ -114,7 +118,9 @@ data Supply is Row { id: Text, transformer: Text }
 
 // Returns the transformer of each of `meters` that has been loaded.
 pub fn transformers_of(engineer: Engineer, edit tx: Tx, meters: [Text]) -> Map<Text, Text> {
-  found = tx.all<Supply>("select id, transformer from {engineer.meters()} where id = any({meters})")
+  found = tx.all<Supply>(
+    "select id, transformer from {engineer.stored_meters()} where id = any({meters})"
+  )
   Map.of(found, supply => (supply.id, supply.transformer))
 }
 
@@ -154,9 +160,10 @@ fn show_meter(employee: Employee, id: http.WithSlashes) -> access.Customer {
 
 // This is for a meter that was loaded by mistake, and would otherwise lower its areas' averages.
 fn remove_meter(engineer: Engineer, edit tx: Tx, id: http.WithSlashes) {
-  if tx.one<Int>("select 1 from {engineer.events()} where meter = {id.text} limit 1") is not none {
+  if tx.one<Int>("select 1 from {engineer.stored_events()} where meter = {id.text} limit 1")
+      is not none {
     fail error.conflict("that meter has events", code: "has_events")
   }
 
-  tx.must_change("delete from {engineer.meters()} where id = {id.text}")
+  tx.must_change("delete from {engineer.meters_without_events()} where id = {id.text}")
 }
