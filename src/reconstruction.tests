@@ -1,3 +1,5 @@
+import random
+import ./plain
 import ./samples { minute, off, on }
 
 const day = 1440
@@ -152,4 +154,25 @@ test "order, repeats and other transformers change nothing" (outages: List<Outag
   expect reconstruct(events.reversed() + events) == reconstruct(events)
   expect reconstruct(events.filter(event => event.transformer == "a"))
     == reconstruct(events).filter(it => it.transformer == "a")
+}
+
+test "the interruptions are those of the plain version" (outages: List<Outage>) {
+  events = events_of(outages)
+  expect Set.of(reconstruct(events)) == Set.of(plain.interruptions(events))
+}
+
+// Generated outages seldom have enough neighbors to need a median, or to split a pair.
+test "they're still those when many neighbors disagree" (seed: u64) {
+  var rng = random.new(seed), events = List<Event>()
+  for _ in 0..4 {
+    start = rng.below(5) * day / 2 + rng.below(3) * 10
+    end = start + rng.below(40)
+    for meter in ["a1", "a2", "a3", "a4", "a5", "a6", "b1"] {
+      if rng.below(4) > 0 { events.push(off(meter, start + rng.below(8))) }
+      if rng.below(4) > 0 { events.push(on(meter, end + rng.below(8))) }
+    }
+  }
+
+  rng.shuffle(edit events)
+  expect Set.of(reconstruct(events)) == Set.of(plain.interruptions(events))
 }
