@@ -1,11 +1,13 @@
 // These tests run the real server beside an empty database, on a simulated network and clock.
 import json
 import keys { FakeKeys }
+import random
 import tasks
 import server/access_test { Customer }
 import server/db { Schema }
 import server/scenarios { Reply, TestClient, anonymous, as_user }
 import server/test_db
+import ./world { Listed, World }
 
 with scenarios
 
@@ -547,6 +549,33 @@ test "a meter can be removed only if it has no events" {
     expect elena.delete("/meters/d2").status() == 204
     expect elena.delete("/meters/d2").status() == 404
     expect elena.get("/league/lines?{january}").int_at("total.customers") == 9
+  })
+}
+
+// ## Drawn changes, against a plain copy of the records
+
+fn send(engineer: TestClient, request: world.Request) {
+  expect engineer.call(request.method, request.path, request.body).status() == request.status
+}
+
+fn expect_interruptions(client: TestClient, model: World) {
+  listed = json.decode<List<Listed>>(client.get("/interruptions?limit=1000").json_at("items"))
+  expected = model.interruptions()
+  expect listed.filter(it => not expected.has(it)) == expected.filter(it => not listed.has(it))
+  expect listed.size == expected.size
+}
+
+test "the saved interruptions follow every load, withdrawal and move" (seed: u64) {
+  set_time_limit(5m)
+
+  with_server(() => {
+    elena = add_account("elena", "engineer")
+    var rng = random.new(seed), model = World()
+    for request in model.build(edit rng) { send(elena, request) }
+    for _ in 0..40 {
+      send(elena, model.change(edit rng))
+      expect_interruptions(elena, model)
+    }
   })
 }
 

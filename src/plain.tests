@@ -1,7 +1,7 @@
 // A slow, obvious version of the rules in NOTES.md, for tests to compare the program with. It
 // shares the program's types, and must share none of its code.
 import ./pairing { Event, Kind }
-import ./reconstruction { Edge, Interruption }
+import ./reconstruction { Edge, Interruption, Minutes }
 
 // An off and an on of one meter.
 data Span { off: Event, on: Event }
@@ -82,4 +82,17 @@ fn middle_of(spans: [Span], span: Span) -> Moment? {
   lost_again = try estimate(spans, span.on, none)
   quiet = lost_again.at - restored.at
   if quiet > 24h { restored.at + quiet / 2 } else { none }
+}
+
+// An edge's time, and the neighbor that it's from if it's an estimate.
+pub fn columns(edge: Edge) -> (Moment?, Text?) {
+  match edge {
+    :reported(at) => (at, none)
+    :estimated(at, neighbor) => (at, neighbor)
+    :unknown => (none, none)
+  }
+}
+
+pub fn minutes(start: Moment?, end: Moment?) -> Minutes? {
+  Minutes.units(try ((try end) - (try start)).ms().mul_div(100, 60_000, :half_up))
 }

@@ -1,0 +1,204 @@
+// A plain copy of the utility's records, to compare the server with. It draws its own changes, in
+// the days around the start of summer time in 2026, and mostly near midnight.
+import json { Json }
+import random { Rng }
+import time { Date }
+import ./pairing { Event, Kind }
+import ./plain
+import ./reconstruction { Minutes }
+
+data Line is Json { id: Text, region: Text }
+data Transformer is Json { id: Text, line: Text }
+data Meter is Json { id: Text, transformer: Text, town: Text, street: Text }
+data Reading is Json { meter: Text, at: Moment, kind: Kind }
+data Work is Json { id: Text, line: Text?, transformer: Text?, starts_at: Moment, ends_at: Moment }
+
+pub type World {
+  lines: Map<Text, Line> = Map(),
+  transformers: Map<Text, Transformer> = Map(),
+  meters: Map<Text, Meter> = Map(),
+  readings: Set<Reading> = Set(),
+  works: Map<Text, Work> = Map(),
+}
+
+pub fn World.new() -> World { World {} }
+
+// ## Changes
+
+// An engineer's request, and the status that it should get.
+pub data Request { method: Text, path: Text, body: Text = "", status: Int }
+
+fn load(list: Str, records: Str, status: Int = 200) -> Request {
+  Request {
+    method: "POST",
+    path: "/{list.replace("_", "-")}",
+    body: "\{\"{list}\":{records}}",
+    status,
+  }
+}
+
+fn delete(path: Str, status: Int) -> Request { Request { method: "DELETE", path, status } }
+
+const line_ids: List<Text> = ["L1", "L2", "L3"]
+const transformer_ids: List<Text> = ["T1", "T2", "T3"]
+const meter_ids: List<Text> = ["m1", "m2", "m3", "m4", "m5", "m6", "m7", "m8", "m9"]
+
+fn pick(edit rng: Rng, choices: [Text]) -> Text { choices[rng.below(choices.size)] }
+
+fn utc(text: Str) -> Moment { time.parse("2026-{text}:00Z") else panic("it's a time") }
+
+fn draw_time(edit rng: Rng) -> Moment {
+  utc("03-27 21:55") + 24h * rng.below(4) + 1h * rng.below(2) + 5m * rng.below(2)
+}
+
+// Makes a network, and returns the requests that load it.
+pub fn World.build(edit self, edit rng: Rng) -> List<Request> {
+  [
+    @put_lines(edit rng, line_ids),
+    @put_transformers(edit rng, transformer_ids),
+    @put_meters(edit rng, meter_ids),
+  ]
+}
+
+// Makes a change, and returns the request that should do the same to the server.
+pub fn World.change(edit self, edit rng: Rng) -> Request {
+  match rng.below(16) {
+    0 => @put_lines(edit rng, [pick(edit rng, line_ids)])
+    1 => @put_transformers(edit rng, [pick(edit rng, transformer_ids)])
+    2..=4 =>
+      @put_meters(edit rng, Set.of([pick(edit rng, meter_ids), pick(edit rng, meter_ids)]).keys())
+    5 => @remove_meter(pick(edit rng, meter_ids))
+    6 | 7 => @put_work(edit rng)
+    8 => {
+      id = pick(edit rng, ["W1", "W2"])
+      delete("/planned-works/{id}", if @works.swap_remove(id) is none { 404 } else { 204 })
+    }
+    9..=11 if @readings.size > 0 => @withdraw(edit rng)
+    else => @add_outage(edit rng)
+  }
+}
+
+fn World.put_lines(edit self, edit rng: Rng, ids: [Text]) -> Request {
+  new = ids.map(id => Line { id, region: pick(edit rng, ["Umbria", "Marche"]) })
+  for line in new { @lines[line.id] = line }
+  load("lines", json.encode(new))
+}
+
+fn World.put_transformers(edit self, edit rng: Rng, ids: [Text]) -> Request {
+  new = ids.map(id => Transformer { id, line: pick(edit rng, line_ids) })
+  for transformer in new { @transformers[transformer.id] = transformer }
+  load("transformers", json.encode(new))
+}
+
+fn World.put_meters(edit self, edit rng: Rng, ids: [Text]) -> Request {
+  new = ids.map(id => Meter {
+    id,
+    transformer: pick(edit rng, transformer_ids),
+    town: pick(edit rng, ["Todi", "Narni"]),
+    street: pick(edit rng, ["Via Roma", "Via Verdi"]),
+  })
+
+  for meter in new { @meters[meter.id] = meter }
+  load("meters", json.encode(new))
+}
+
+fn World.remove_meter(edit self, id: Str) -> Request {
+  if @readings.any(it => it.meter == id) { return delete("/meters/{id}", 409) }
+  delete("/meters/{id}", if @meters.swap_remove(id) is none { 404 } else { 204 })
+}
+
+fn World.put_work(edit self, edit rng: Rng) -> Request {
+  (starts_at, is_on_line) = (draw_time(edit rng), rng.below(2) == 0)
+  work = Work {
+    id: pick(edit rng, ["W1", "W2"]),
+    line: if is_on_line { pick(edit rng, line_ids) } else { none },
+    transformer: if is_on_line { none } else { pick(edit rng, transformer_ids) },
+    starts_at,
+    ends_at: starts_at + [5m, 1h, 24h, 48h][rng.below(4)],
+  }
+
+  @works[work.id] = work
+  load("planned_works", json.encode([work]))
+}
+
+// A third of the messages are lost. Some batches name a meter that has been removed.
+fn World.add_outage(edit self, edit rng: Rng) -> Request {
+  start = draw_time(edit rng)
+  end = start + [3m, 10m + 7s, 1h][rng.below(3)]
+  ids = if rng.below(4) == 0 { meter_ids } else { @meters.keys() }
+  var new = List<Reading>()
+  for meter in ids.filter(_ => rng.below(2) == 0) {
+    for (kind, at) in [(Kind.off, start), (Kind.on, end)] {
+      if rng.below(3) > 0 {
+        new.push(Reading { meter, at: at + 3m * rng.below(3), kind })
+      }
+    }
+  }
+
+  rng.shuffle(edit new)
+  if not new.all(it => @meters.has(it.meter)) { return load("events", json.encode(new), 400) }
+  @readings.extend(new)
+  load("events", json.encode(new))
+}
+
+fn World.withdraw(edit self, edit rng: Rng) -> Request {
+  wrong = @readings.keys()[rng.below(@readings.size)]
+  _ = @readings.swap_remove(wrong)
+  delete("/events?meter={wrong.meter}&at={wrong.at}&kind={wrong.kind.name}", 204)
+}
+
+// ## Interruptions
+
+// An item of GET /interruptions.
+pub data Listed is Json {
+  meter: Text,
+  transformer: Text,
+  day: Date,
+  status: Text,
+  is_planned: Bool,
+  started_at: Moment?,
+  ended_at: Moment?,
+  minutes: Minutes?,
+  start_estimated_from: Text?,
+  end_estimated_from: Text?,
+}
+
+fn italian_day(at: Moment) -> Date {
+  local = at + if at < utc("03-29 01:00") { 1h } else { 2h }
+  Date.parse("{local}"[..10]) else panic("it's a date")
+}
+
+pub fn World.interruptions(self) -> List<Listed> {
+  events = @readings.map(it => Event {
+    transformer: @meters[it.meter].transformer,
+    meter: it.meter,
+    at: it.at,
+    kind: it.kind,
+  })
+
+  plain.interruptions(events).map(it => {
+    (started_at, start_estimated_from) = plain.columns(it.start)
+    (ended_at, end_estimated_from) = plain.columns(it.end)
+    began = started_at else ended_at else panic("one end was reported")
+    line = @transformers[it.transformer].line
+    Listed {
+      meter: it.meter,
+      transformer: it.transformer,
+      day: italian_day(began),
+      status: match (it.start, it.end) {
+        (:reported(_), :reported(_)) => "measured"
+        (:unknown, _) | (_, :unknown) => "unresolved"
+        else => "estimated"
+      },
+      is_planned: @works.any((_, work) => {
+        (work.line == line or work.transformer == it.transformer)
+          and work.starts_at <= began < work.ends_at
+      }),
+      started_at,
+      ended_at,
+      minutes: plain.minutes(started_at, ended_at),
+      start_estimated_from,
+      end_estimated_from,
+    }
+  })
+}
