@@ -7,7 +7,7 @@ import server/access_test { Customer }
 import server/db { Schema }
 import server/scenarios { Reply, TestClient, anonymous, as_user }
 import server/test_db
-import ./world { Listed, World }
+import ./world { Listed, Question, World }
 
 with scenarios
 
@@ -575,6 +575,78 @@ test "the saved interruptions follow every load, withdrawal and move" (seed: u64
     for _ in 0..40 {
       send(elena, model.change(edit rng))
       expect_interruptions(elena, model)
+    }
+  })
+}
+
+// Returns a league table's rows, once they've been compared with the model's.
+fn checked_rows(
+  manager: TestClient,
+  model: World,
+  asked: Question,
+  level: Str,
+  storms: Str,
+) -> List<world.Row> {
+  table = manager.get("/league/{level}?from={asked.from}&to={asked.to}&storms={storms}")
+  expect table.json_at("storm_days") == json.encode(model.storm_days(asked))
+
+  rows = json.decode<List<world.Row>>(table.json_at("rows"))
+    .sorted_by(row => json.encode(row.area.value))
+  expect rows == model.rows(asked, level, storms).sorted_by(row => json.encode(row.area.value))
+  rows
+}
+
+fn expect_figures(manager: TestClient, model: World, asked: Question, level: Str) {
+  all = checked_rows(manager, model, asked, level, "included")
+  calm = checked_rows(manager, model, asked, level, "excluded")
+  stormy = checked_rows(manager, model, asked, level, "only")
+  for i, row in all {
+    expect calm[i].customers == row.customers and stormy[i].customers == row.customers
+    for j, number in row.numbers() {
+      expect calm[i].numbers()[j] + stormy[i].numbers()[j] == number
+    }
+  }
+
+  days = manager.get("/days?from={asked.from}&to={asked.to}")
+  expect days.int_at("days.size") == model.days(asked).size
+  for i, (day, tally) in model.days(asked) {
+    expect days.text_at("days.{i}.day") == "{day}"
+    expect days.json_at("days.{i}.is_storm") == "{model.storm_days(asked).has(day)}"
+    expect json.decode<world.Tally>(days.json_at("days.{i}.unplanned")) == tally
+  }
+}
+
+test "each manager's figures match the records, and storm days and other days add up to all" (
+  seed: u64,
+) {
+  set_time_limit(5m)
+
+  with_server(() => {
+    elena = add_account("elena", "engineer")
+    managers = [add_account("marco", "manager"), add_account("maria", "manager")]
+    var rng = random.new(seed), model = World()
+    for request in model.build(edit rng) { send(elena, request) }
+    for level in ["transformers", "lines", "regions", "streets", "towns"] {
+      for _ in 0..8 { send(elena, model.change(edit rng)) }
+
+      // Both set their thresholds before either asks.
+      questions = managers.map(manager => {
+        asked = model.draw_question(edit rng)
+        own = json.object()
+          .put("storm_minutes_per_customer", asked.storm_over)
+          .put("ignore_up_to_minutes", asked.ignore_up_to)
+        expect manager.put("/thresholds", own.finish()).status() == 200
+        asked
+      })
+
+      for i, manager in managers { expect_figures(manager, model, questions[i], level) }
+    }
+
+    year = world.whole_year()
+    for row in model.rows(year, "towns", "included") {
+      town = row.area.value.town else panic("it's a town's row")
+      shown = add_account(town, "official", town).get("/town-totals?from={year.from}&to={year.to}")
+      expect json.decode<world.Row>(shown.body) == row
     }
   })
 }

@@ -1,11 +1,14 @@
 // A plain copy of the utility's records, to compare the server with. It draws its own changes, in
 // the days around the start of summer time in 2026, and mostly near midnight.
+import format { Flat }
 import json { Json }
 import random { Rng }
 import time { Date }
+import ./league { Average }
 import ./pairing { Event, Kind }
 import ./plain
 import ./reconstruction { Minutes }
+import ./totals { Area }
 
 data Line is Json { id: Text, region: Text }
 data Transformer is Json { id: Text, line: Text }
@@ -199,6 +202,116 @@ pub fn World.interruptions(self) -> List<Listed> {
       minutes: plain.minutes(started_at, ended_at),
       start_estimated_from,
       end_estimated_from,
+    }
+  })
+}
+
+// ## Figures
+
+pub data Tally is Json {
+  interruptions: Int,
+  customer_minutes: Minutes,
+  estimated_interruptions: Int,
+  estimated_minutes: Minutes,
+  unresolved: Int,
+}
+
+fn tally(listed: [Listed]) -> Tally {
+  estimated = listed.filter(it => it.status == "estimated")
+  Tally {
+    interruptions: listed.count(it => it.minutes is not none),
+    customer_minutes: Minutes.units(listed.sum(it => it.minutes?.units else 0)),
+    estimated_interruptions: estimated.size,
+    estimated_minutes: Minutes.units(estimated.sum(it => it.minutes?.units else 0)),
+    unresolved: listed.count(it => it.minutes is none),
+  }
+}
+
+// A row of a league table, less its rank and its averages.
+pub data Row is Json { area: Flat<Area>, customers: Int, unplanned: Tally, planned: Tally }
+
+// Every number that has to add up.
+pub fn Row.numbers(self) -> List<Int> {
+  [@unplanned, @planned].flat_map(it => [
+    it.interruptions,
+    it.customer_minutes.units,
+    it.estimated_interruptions,
+    it.estimated_minutes.units,
+    it.unresolved,
+  ])
+}
+
+// A manager's thresholds, and the period that they ask about.
+pub data Question { from: Date, to: Date, storm_over: Average, ignore_up_to: Minutes? }
+
+pub fn whole_year() -> Question {
+  (from, to) = (italian_day(utc("01-01 12:00")), italian_day(utc("12-31 12:00")))
+  Question { from, to, storm_over: 0, ignore_up_to: none }
+}
+
+// The threshold for storms is often exactly one day's figure, or as near as four places allow.
+pub fn World.draw_question(self, edit rng: Rng) -> Question {
+  lengths: List<Minutes?> = [none, none, some(3), some(10.12)]
+  var question = Question { ..whole_year(), ignore_up_to: lengths[rng.below(4)] }
+  if rng.below(2) == 0 {
+    days = [italian_day(draw_time(edit rng)), italian_day(draw_time(edit rng))].sorted()
+    question = Question { ..question, from: days[0], to: days[1] }
+  }
+
+  if rng.choice(@days(question)) is some((_, own)) {
+    question.storm_over = Average.units(own.customer_minutes.units * 100 / @meters.size)
+  }
+
+  question
+}
+
+fn World.counted(self, question: Question) -> List<Listed> {
+  @interruptions().filter(it => {
+    is_short = it.minutes is some(length) and question.ignore_up_to is some(most) and length <= most
+    question.from <= it.day <= question.to and not is_short
+  })
+}
+
+pub fn World.days(self, question: Question) -> List<(Date, Tally)> {
+  by_day = @counted(question).filter(it => not it.is_planned).group_by(it => it.day)
+  by_day.map((day, listed) => (day, tally(listed))).sorted_by(it => it.0)
+}
+
+pub fn World.storm_days(self, question: Question) -> List<Date> {
+  @days(question)
+    .filter(
+      ((_, own)) => own.customer_minutes.units * 100 > question.storm_over.units * @meters.size
+    )
+    .map(it => it.0)
+}
+
+fn World.area_of(self, meter: Meter, level: Str) -> Area {
+  line = @transformers[meter.transformer].line
+  region = @lines[line].region
+  match level {
+    "transformers" => Area { region, line, transformer: meter.transformer }
+    "lines" => Area { region, line }
+    "regions" => Area { region }
+    "streets" => Area { town: meter.town, street: meter.street }
+    else => Area { town: meter.town }
+  }
+}
+
+// The rows are in no particular order.
+pub fn World.rows(self, question: Question, level: Str, storms: Str) -> List<Row> {
+  storm_days = @storm_days(question)
+  counted = @counted(question).filter(it => {
+    is_storm = storm_days.has(it.day) and not it.is_planned
+    storms == "included" or is_storm == (storms == "only")
+  })
+
+  @meters.values().group_by(meter => @area_of(meter, level)).map((area, meters) => {
+    own = counted.filter(it => meters.any(meter => meter.id == it.meter))
+    Row {
+      area: Flat(area),
+      customers: meters.size,
+      unplanned: tally(own.filter(it => not it.is_planned)),
+      planned: tally(own.filter(it => it.is_planned)),
     }
   })
 }
