@@ -7,6 +7,7 @@ import server/access_test { Customer }
 import server/db { Schema }
 import server/scenarios { Reply, TestClient, anonymous, as_user }
 import server/test_db
+import server/two_worlds
 import ./world { Listed, Question, World }
 
 with scenarios
@@ -482,6 +483,31 @@ test "each manager has their own thresholds" {
   })
 }
 
+test "a manager's thresholds change nothing that anyone else is sent" {
+  with_server(() => {
+    others = [
+      load_january(),
+      manager_with("maria", `{"storm_minutes_per_customer":20}`),
+      add_account("mauro", "manager"),
+      add_account("olga", "official", "Todi"),
+    ]
+    marco = add_account("marco", "manager")
+    (before, own_before) = (others.map(reports_for), reports_for(marco))
+    expect marco.put("/thresholds", `{"storm_minutes_per_customer":1,"ignore_up_to_minutes":30}`)
+        .status()
+      == 200
+    expect others.map(reports_for) == before
+    expect reports_for(marco) != own_before
+  })
+}
+
+fn reports_for(client: TestClient) -> List<Text> {
+  tables = ["included", "excluded", "only"].map(storms => "/league/lines?{january}&storms={storms}")
+  (tables + ["/days?{january}", "/town-totals?{january}", "/thresholds", "/interruptions"]).map(
+    path => client.get(path).body
+  )
+}
+
 test "storm days and thresholds don't bring in anything from outside the period" {
   with_server(() => {
     _ = load_january()
@@ -724,4 +750,29 @@ test "no route shows an official more than their own town's totals" {
 
   // These end the tokens that the test signs in with. The table of roles above covers them.
   access_test.run(with_server, set_up_town, [:untested("/accounts/:id/*")])
+}
+
+// This runs with and without the other town, and compares all that the official is sent. It tries
+// each word of the scene in each input, so the scene has as few as it can.
+test "an official can't tell what happens in another town" {
+  set_time_limit(5m)
+
+  two_worlds.run(with_server, worlds => {
+    elena = add_account("elena", "engineer")
+    _ = load(elena, "lines", [`{"id":"Todi","region":"Todi"}`])
+    _ = load(elena, "transformers", [transformer("Todi", "Todi")])
+    _ = load(elena, "meters", [meter("Todi", "Todi", "Todi", "Todi")])
+    outage(elena, "Todi", "01-10 08:00", "01-10 08:30")
+    olga = add_account("olga", "official", "Todi")
+    _ = worlds.secretly(owner: elena, outsiders: [olga], () => {
+      _ = load(elena, "meters", [meter("Narni", "Todi", "Narni", "Todi")])
+      load(elena, "events", [
+        event("Narni", "off", "01-10 08:00"),
+        event("Narni", "on", "01-10 08:30"),
+      ])
+    })
+
+    expect olga.delete("/meters/Narni").status() == 403
+    worlds.also_get(["/town-totals?{january}", "/town-totals?{january}&town=Narni"])
+  })
 }
