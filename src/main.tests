@@ -258,6 +258,27 @@ test "engineers who load one outage's events at the same time all count" {
   })
 }
 
+// The load has to refresh whichever transformer a2 is on when it commits.
+test "a load, a move and a withdrawal at the same time leave no stale estimate" {
+  with_server(() => {
+    elena = load_network()
+    _ = load(elena, "events", ["a1", "a2", "b1"].map(id => event(id, "off", "01-10 08:00")))
+    outage(elena, "b2", "01-10 08:00", "01-10 08:10")
+    statuses = simulate(only: [], () => tasks.map_index(3, i => match i {
+      0 => load(elena, "events", [event("a2", "on", "01-10 08:30")]).status()
+      1 => load(elena, "meters", [meter("a2", "T2")]).status()
+      else => elena.delete("/events?meter=b2&kind=on&at=2026-01-10T08:10:00Z").status()
+    }))
+
+    expect statuses == [200, 200, 204]
+    expect elena.get("/interruptions").int_at("items.size") == 4
+    expect elena.get("/interruptions?meter=a1").text_at("items.0.status") == "unresolved"
+    for id in ["b1", "b2"] {
+      expect elena.get("/interruptions?meter={id}").json_at("items.0.end_estimated_from") == `"a2"`
+    }
+  })
+}
+
 // This runs many times, and loses a different reply each time.
 test "a batch that's sent again after a lost reply counts once" {
   with_server(() => {
