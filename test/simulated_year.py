@@ -2,6 +2,9 @@
 """Makes up a year of outages, loses some of the meters' messages, and loads the rest out of order,
 in the largest batches allowed. The reports then have to match what really happened, exactly.
 
+Then it adds a region where the truth can't always be recovered, since transformers are small, clocks
+disagree and any message may be lost. That has to match plain.py.
+
 Set TRANSFORMERS to try a larger network. Each has 50 meters.
 """
 import json
@@ -16,6 +19,8 @@ from concurrent.futures import ThreadPoolExecutor
 from datetime import date, datetime, timedelta, timezone
 from decimal import ROUND_HALF_UP, Decimal
 from zoneinfo import ZoneInfo
+
+import plain
 
 TRANSFORMERS = int(os.environ.get("TRANSFORMERS", 400))
 METERS_EACH = 50
@@ -114,12 +119,12 @@ def make_year(customers):
     return events, works, truth
 
 
-def check_figures(figures, interruptions, customers):
+def check_figures(figures, interruptions, customers, unresolved=0):
     minutes = sum(length for length, _ in interruptions)
     assert figures["interruptions"] == len(interruptions), figures
     assert figures["customer_minutes"] == minutes, figures
     assert figures["estimated_minutes"] == sum(length for length, is_estimate in interruptions if is_estimate), figures
-    assert figures["unresolved"] == 0, figures
+    assert figures["unresolved"] == unresolved, figures
     assert figures["minutes_per_customer"] == (Decimal(minutes) / customers).quantize(Decimal("0.0001"), ROUND_HALF_UP), figures
 
 
@@ -149,15 +154,98 @@ def check_table(manager, name, storms, customers, truth):
     assert sum(row["unplanned"]["customer_minutes"] for row in rows) == table["total"]["unplanned"]["customer_minutes"]
 
 
+def load_network(engineer, customers):
+    load(engineer, "lines", {c["line"]: {"id": c["line"], "region": c["region"]} for c in customers}.values())
+    load(engineer, "transformers", {c["transformer"]: {"id": c["transformer"], "line": c["line"]} for c in customers}.values())
+    load(engineer, "meters", [{key: c[key] for key in ["id", "transformer", "town", "street"]} for c in customers])
+
+
+def make_rural_year(neighbors):
+    """Returns the events of 2024 that arrive from one transformer's meters."""
+    events = set()
+    drift = {customer["id"]: rng.randrange(-200, 201) for customer in neighbors}
+    for day in rng.sample(range(2, 300), 8) + [320]:  # The last is a storm.
+        start = int(datetime(2024, 1, 1, tzinfo=ROME).timestamp()) + day * 86400 + rng.randrange(86400)
+        seconds = rng.randrange(1, 200_000 if day == 320 else 3600)
+        for meter in drift:
+            # Some keep their power, some get it back late, and some trip again soon after.
+            end = start + seconds + rng.choice([0, 0, 0, rng.randrange(7200)])
+            spells = rng.choices([[], [(start, end)], [(start, end), (end + 30, end + 90)]], [2, 7, 1])[0]
+            sent = [plain.Event(meter, at + drift[meter], kind) for spell in spells for at, kind in zip(spell, ["off", "on"])]
+            events.update(event for event in sent if rng.random() > 0.15)
+    return events
+
+
+def as_listed(meter, off, on):
+    """Returns the fields that GET /interruptions should have."""
+    sources = [it.meter if it and it.meter != meter else None for it in (off, on)]
+    return {
+        "meter": meter,
+        "day": datetime.fromtimestamp((off or on).at, ROME).date().isoformat(),
+        "status": "unresolved" if not (off and on) else "estimated" if any(sources) else "measured",
+        "started_at": off and time.strftime("%Y-%m-%dT%H:%M:%S.000Z", time.gmtime(off.at)),
+        "ended_at": on and time.strftime("%Y-%m-%dT%H:%M:%S.000Z", time.gmtime(on.at)),
+        "minutes": off and on and (Decimal(on.at - off.at) / 60).quantize(Decimal("0.01"), ROUND_HALF_UP),
+        "start_estimated_from": sources[0],
+        "end_estimated_from": sources[1],
+    }
+
+
+def check_rural_region(engineer, manager, other_customers):
+    customers, events, expected, seen = [], [], [], Counter()
+    for t in range(150):
+        place = {"transformer": f"RT{t}", "line": f"RL{t // 15}", "region": "Rural", "town": "Borgo", "street": "Via Alta"}
+        neighbors = [{"id": f"R{t}-{m}", **place} for m in range(1 + t % 10)]
+        reported = make_rural_year(neighbors)
+        customers += neighbors
+        events += sorted(reported)
+        expected += [(place["line"], as_listed(*it)) for it in plain.interruptions(reported, seen)]
+    print(dict(seen))
+    assert len(seen) == 3 and min(seen.values()) >= 50, "the hard cases have to come up"
+
+    # Each load changes estimates that the earlier ones saved.
+    load_network(engineer, customers)
+    rng.shuffle(events)
+    for part in range(4):
+        load(engineer, "events", [{**it._asdict(), "at": datetime.fromtimestamp(it.at, ROME).isoformat()} for it in events[part::4]])
+
+    year = "from=2024-01-01&to=2024-12-31"
+    page = call(engineer, "GET", f"/interruptions?{year}&limit=1000")
+    listed = page["items"]
+    while page.get("next"):
+        page = call(engineer, "GET", f"/interruptions?{year}&limit=1000&after={page['next']}")
+        listed += page["items"]
+    fields = list(expected[0][1])
+    got = Counter(tuple(it[field] for field in fields) for it in listed)
+    wanted = Counter(tuple(it.values()) for _, it in expected)
+    assert got == wanted, (got - wanted, wanted - got)
+
+    by_day = Counter()
+    for _, it in expected:
+        by_day[it["day"]] += it["minutes"] or 0
+    everyone = other_customers + len(customers)
+    threshold = round(max(by_day.values()) / everyone / 2, 4)
+    call(manager, "PUT", "/thresholds", {"storm_minutes_per_customer": float(threshold)})
+    storm_days = sorted(day for day, minutes in by_day.items() if minutes > threshold * everyone)
+
+    served = Counter(customer["line"] for customer in customers)
+    for storms, kept in [("included", [False, True]), ("excluded", [False]), ("only", [True])]:
+        table = call(manager, "GET", f"/league/lines?{year}&region=Rural&storms={storms}")
+        assert table["storm_days"] == storm_days
+        assert {row["line"]: row["customers"] for row in table["rows"]} == served
+        for row in table["rows"]:
+            own = [it for line, it in expected if line == row["line"] and (it["day"] in storm_days) in kept]
+            known = [(it["minutes"], it["status"] == "estimated") for it in own if it["status"] != "unresolved"]
+            check_figures(row["unplanned"], known, row["customers"], unresolved=len(own) - len(known))
+
+
 def run():
     customers = make_customers()
     events, works, truth = make_year(customers)
     print(len(customers), "customers and", len(events), "events")
 
     engineer = account(name="elena", role="engineer")
-    load(engineer, "lines", {c["line"]: {"id": c["line"], "region": c["region"]} for c in customers}.values())
-    load(engineer, "transformers", {c["transformer"]: {"id": c["transformer"], "line": c["line"]} for c in customers}.values())
-    load(engineer, "meters", [{key: c[key] for key in ["id", "transformer", "town", "street"]} for c in customers])
+    load_network(engineer, customers)
     load(engineer, "events", events, at_once=2)
     load(engineer, "planned_works", works)
 
@@ -175,6 +263,8 @@ def run():
     town = call(account(name="olga", role="official", town="Town 1"), "GET", f"/town-totals?{YEAR}")
     local = [(minutes, is_estimate) for c, cause, minutes, is_estimate in truth if c["town"] == "Town 1" and cause != "planned"]
     check_figures(town["unplanned"], local, 30 * METERS_EACH)
+
+    check_rural_region(engineer, manager, len(customers))
 
 
 def wait_until_serving(server):

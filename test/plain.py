@@ -1,0 +1,57 @@
+"""A slow, obvious version of the rules in NOTES.md, for one transformer. Times are in seconds."""
+from collections import namedtuple
+
+Event = namedtuple("Event", "meter at kind")
+Pair = namedtuple("Pair", "off on")
+
+
+def length(event, at):
+    """How long the interruption was, if it had this event at one end and `at` at the other."""
+    return at - event.at if event.kind == "off" else event.at - at
+
+
+def beside(events, event):
+    """The meter's next event after an off, or its last before an on."""
+    later = [it for it in events if it.meter == event.meter and length(event, it.at) > 0]
+    return min(later, key=lambda it: length(event, it.at), default=None)
+
+
+def votes(pairs, event, limit=None):
+    """Each neighbor's event that could stand in for the missing one, shortest interruption first."""
+    ballots = {}
+    for pair in pairs:
+        same, vote = pair if event.kind == "off" else reversed(pair)
+        skew = same.at - event.at
+        fits = 0 < length(event, vote.at) and (limit is None or length(event, vote.at) < length(event, limit))
+        if vote.meter != event.meter and abs(skew) <= 300 and fits:
+            ballots.setdefault(vote.meter, []).append((abs(skew), skew, vote))
+    return sorted((min(own)[2] for own in ballots.values()), key=lambda it: (length(event, it.at), it.meter))
+
+
+def median(ordered):
+    return ordered[(len(ordered) - 1) // 2] if ordered else None
+
+
+def middle_of(pairs, pair):
+    """If the pair is really two interruptions, the middle of the quiet time between them."""
+    restored, lost_again = median(votes(pairs, pair.off)), median(votes(pairs, pair.on))
+    if restored and lost_again and lost_again.at - restored.at > 24 * 3600:
+        return (restored.at + lost_again.at) / 2
+
+
+def interruptions(reported, seen):
+    """Yields (meter, off, on). An event may be a neighbor's, or None. Counts hard cases in `seen`."""
+    events = {it for it in reported if not {it._replace(kind="off"), it._replace(kind="on")} <= reported}
+    besides = {event: beside(events, event) for event in events}
+    pairs = [Pair(off, on) for off, on in besides.items() if off.kind == "off" and on and on.kind == "on"]
+    middles = {event: middle_of(pairs, pair) for pair in pairs for event in pair}
+    believed = [pair for pair in pairs if middles[pair.off] is None]
+    yield from ((off.meter, off, on) for off, on in believed)
+
+    for event in events - {event for pair in believed for event in pair}:
+        limit = middles.get(event) or (besides[event] and besides[event].at)
+        cast = votes(believed, event, limit)
+        seen["halves of split pairs"] += event in middles
+        seen["unresolved"] += not cast
+        seen["disputed estimates"] += len({vote.at for vote in cast}) > 2
+        yield (event.meter, event, median(cast)) if event.kind == "off" else (event.meter, median(cast), event)
