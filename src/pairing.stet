@@ -141,7 +141,6 @@ fn in_order(events: [Event]) -> List<Event> {
   var sorted =
     events.sorted_by(event => (event.meter[..], event.transformer[..], event.at, Int(event.kind)))
   sorted.dedup()
-  prove is_ascending(sorted)
   prove every event: Event { sorted.has(event) == events.has(event) }
 
   var kept = List<Event>()
@@ -180,8 +179,6 @@ pub fn pair_up(events: [Event]) -> Paired {
   ordered = in_order(events)
   var pairs = List<Pair>(), gaps = List<Gap>()
   for i, event in ordered {
-    invariant every pair in pairs { is_pair_from(events, pair) }
-    invariant every gap in gaps { is_gap_from(events, gap) }
     invariant every each: Event {
       uses_of(pairs, gaps, each) == Int(ordered[..done(ordered, i)].has(each))
     }

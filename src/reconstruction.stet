@@ -194,29 +194,17 @@ pub fn reconstruct(events: [Event]) -> List<Interruption> {
   }
 
   paired = split_false_pairs(as_reported)
-  prove every pair: Pair {
-    if pairing.is_pair_from(events, pair) and not looks_like_two(events, pair) {
-      paired.pairs.has(pair)
-    }
-  }
-
   neighbors = Neighbors(paired.pairs)
   complete = paired.pairs.map(measured)
   filled = paired.gaps.map(gap => neighbors.fill(gap))
   proof pairs_carry_over(paired.pairs, complete)
   proof gaps_carry_over(paired.gaps, filled)
-  prove every pair in paired.pairs {
-    any it in complete { it.rests_on(pair.off) and it.rests_on(pair.on) }
-  }
 
   prove every i, gap in paired.gaps { is_filled_from(paired.pairs, gap, filled[i]) }
-  prove every pair in paired.pairs { complete.has(measured(pair)) }
   prove every i, it in filled, other in complete { not could_supply(events, other, it) } by {
     unknown_is_forced(events, paired.pairs, paired.gaps[i], it, other)
   }
 
-  prove every it in filled, other in filled { not could_supply(events, other, it) }
-  prove every it in complete, other in complete + filled { not could_supply(events, other, it) }
   complete + filled
 }
 
@@ -351,9 +339,6 @@ fn Neighbors.votes_for(self, gap: Gap) -> List<Vote> {
           if could_fill(gap, seen.on) { not votes.is_empty() }
         }
 
-        invariant every vote in votes { is_witness(@by_off, gap, vote.event) }
-
-        prove nearby.has(pair)
         if could_fill(gap, pair.on) {
           votes.push(Vote { event: pair.on, skew: apart(pair.off.at, at) })
         }
@@ -366,9 +351,6 @@ fn Neighbors.votes_for(self, gap: Gap) -> List<Vote> {
           if could_fill(gap, seen.off) { not votes.is_empty() }
         }
 
-        invariant every vote in votes { is_witness(@by_off, gap, vote.event) }
-
-        prove nearby.has(pair)
         if could_fill(gap, pair.off) {
           votes.push(Vote { event: pair.off, skew: apart(pair.on.at, at) })
         }

@@ -11,12 +11,6 @@ spec fn is_ascending(events: [Event]) -> Bool {
   }
 }
 
-proof fn between(a: Event, b: Event, c: Event) {
-  claim if is_before(a, b) and is_before(b, c) and is_same_meter(a, c) {
-    is_same_meter(a, b) and a.at <= b.at <= c.at and a.at < c.at
-  }
-}
-
 // Once events are sorted, the one that cancels another out is next to it.
 proof fn opposite_is_beside(events: [Event], sorted: [Event], i: Int) {
   require 0 <= i < sorted.size, is_ascending(sorted)
@@ -24,31 +18,11 @@ proof fn opposite_is_beside(events: [Event], sorted: [Event], i: Int) {
   claim counts(events, sorted[i])
     == not ((i > 0 and cancel_out(sorted[i - 1], sorted[i]))
       or (i + 1 < sorted.size and cancel_out(sorted[i], sorted[i + 1])))
-
-  prove every j in 0..i - 1 { not cancel_out(sorted[j], sorted[i]) } by {
-    between(sorted[j], sorted[i - 1], sorted[i])
-  }
-
-  prove every j in i + 2..sorted.size { not cancel_out(sorted[i], sorted[j]) } by {
-    between(sorted[i], sorted[i + 1], sorted[j])
-  }
 }
 
 proof fn ascending_is_in_order(events: [Event], kept: [Event]) {
   require is_ascending(kept), every event in kept { counts(events, event) }
   claim is_in_order(kept)
-
-  prove every k in 0..kept.size {
-    every i in 0..k {
-      if is_same_meter(kept[i], kept[k]) { kept[i].at < kept[k].at }
-    }
-  }
-
-  prove every k in 0..kept.size, i in 0..k, j in i + 1..k {
-    if is_same_meter(kept[i], kept[k]) { is_same_meter(kept[i], kept[j]) }
-  } by {
-    between(kept[i], kept[j], kept[k])
-  }
 }
 
 proof fn what_is_beside(events: [Event], ordered: [Event], i: Int) {

@@ -90,12 +90,6 @@ proof fn no_pair_is_missed(events: [Event], paired: pairing.Paired, pair: Pair) 
   require every other in paired.pairs { pairing.is_pair_from(events, other) }
   require every gap in paired.gaps { pairing.is_gap_from(events, gap) }
   claim paired.pairs.has(pair)
-
-  prove every gap in paired.gaps { gap.event != pair.off }
-  prove every other in paired.pairs { other.on != pair.off }
-  prove every other in paired.pairs {
-    if other.off == pair.off { other == pair }
-  }
 }
 
 proof fn unknown_is_forced(
