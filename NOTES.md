@@ -22,6 +22,7 @@
 - A missing restoration is the median of those of the neighbors that lost power within five minutes of the meter, and got it back before the meter's next event. Each neighbor has one vote, for its interruption that began closest in time, or the earlier of two, and needs both of its own messages. Of two middle times, it's the one that gives the shorter interruption. A missing loss is estimated in the same way, from the other end.
 - A meter that's still without power looks like one whose on was lost. Its estimate is replaced when its own report arrives.
 - A pair is split in two if the neighbors show that its off and its on belong to interruptions with more than 24 hours between them. Each half is then estimated like any other gap, from pairs that weren't split and on its own side of the middle of that time, or else is unresolved.
+- A neighbor may be in another town, so a town's estimated minutes can rest on a report from outside it.
 - An event has to be dated from 2 January 2001 to an hour from now, since any other date means that the meter's clock is wrong.
 - Days are in Italian time, and a period includes both `from` and `to`. An interruption belongs wholly to the day on which it began, or ended if its start is unknown.
 - Each interruption is rounded to a hundredth of a minute, once, and totals are sums of those.

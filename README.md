@@ -78,15 +78,31 @@ A batch may have 8 MiB, which is about 100,000 events. It's saved whole or not a
 A load works through the whole history of each transformer that it touches, so it slows as that grows. On four cores, with 200,000 meters and a year of 1.2 million events, a full batch that touched every transformer took about 20 s, and a league table of the year about 5 s.
 
 ## What's proved, and what's tested
-Proved, for every input that doesn't overflow, which would fail the request:
-- Each reconstructed time is the meter's own report, or unknown, or else is marked as estimated and was reported by another meter on the same transformer. The mark is kept in the record that's saved. An interruption ends after it starts.
-- An interruption's minutes are its length to the nearest hundredth.
-- Given the database's counts, a line's customers, interruptions and customer-minutes are exactly the sum of its transformers', a region's of its lines', and a town's of its streets'. No count is left out or used twice.
+The proofs cover every input that doesn't overflow, which would fail the request. They can't see what SQL does, so they start from what the database returns.
+
+**Proved, given the events that were read:**
+- No event is lost or used twice. Each is the start or the end of exactly one interruption, unless an off and an on at the same instant cancel out.
+- A meter is never in two interruptions at once, and an interruption ends after it starts.
+- An off and the meter's next on are one measured interruption, unless neighbors show two interruptions more than 24 hours apart.
+- Each time is the meter's own report, or unknown, or marked as estimated. An estimate names another meter on the same transformer, which reported both ends of its own interruption, and saw the known end within five minutes.
+- A lost message's time is left unknown only if no such neighbor has a time that falls short of the meter's next event, or after its last. This leaves out the halves of a pair that was split.
+- The record that's made for saving has the interruption's meter, times and marks, and its length to the nearest hundredth of a minute.
+
+**Proved, given the database's counts:**
+- A league table has exactly one row for each area, with the sum of that area's counts. The reply holds the requested page of that table, and its `total` is the sum of all of the rows.
+- A line's row is exactly the sum of its transformers' rows, a region's of its lines', and a town's of its streets'. That goes for customers, interruptions and customer-minutes.
 - Each average per customer is the area's total divided by its count of customers, to four places.
+- The worst served comes first, and a rank is one more than the number of areas that are served worse.
 - Given a day's minutes and the count of customers, it's a storm day exactly when it's over the manager's threshold.
 
-Only tested:
-- Which events are paired, that a gap is filled when it can be, and which neighbor fills it. Generated records check that no event is lost, that a meter's interruptions never overlap, and that order and repeats change nothing.
-- All that's done in SQL, including counting the customers who never lost power, an interruption's `status`, Italian days, planned works, and leaving out storm days and short interruptions. test/simulated_year.py loses 5% of a made-up year's messages, and compares the built program's figures with what really happened.
-- The order of a league table, and the names that identify each area.
-- Who may call each route, and loads that overlap or are repeated.
+**Proved of the routes:** the three that can change events, or a meter that has events, call `refresh` afterward, which works the interruptions out again. The compiler refuses other code that asks src/access.stet for that right. Whether they refresh the right transformers is only tested.
+
+**Checked by the database on every write:** a saved interruption ends after it starts, and has minutes exactly when both of its times are known. The database also works out its `status` from its marks.
+
+**Only tested:**
+- Which neighbor's time is chosen, that a pair is split when it should be, how its halves are filled, and that order and repeats change nothing. Generated records are compared with a plain version of the rules, in src/plain.tests.
+- That the saved interruptions match the events. They're compared with a plain copy of the records, in src/world.tests, after each of a drawn series of loads, withdrawals and moves. Other tests overlap those requests, or lose a reply.
+- All that's done in SQL, including counting the customers who never lost power, Italian days, planned works, and leaving out storm days and short interruptions. Tables, days and town totals are compared with that same copy, under drawn thresholds. That test also checks that storm days and other days add up to all days, in every count and sum.
+- Which names identify an area at each level, the order of tied rows, and the JSON that's sent.
+- Who may call each route, that an official's replies are the same with and without another town's meter and outage, and that one manager's thresholds change nobody else's reports.
+- The built program, at the largest batch. test/simulated_year.py loses 5% of a made-up year's messages, and compares the figures with what really happened. It then adds a region with small transformers, drifting clocks and neighbors who disagree, and compares that with test/plain.py.
