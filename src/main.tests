@@ -5,7 +5,7 @@ import random
 import tasks
 import server/access_test { Customer }
 import server/db { Schema }
-import server/scenarios { Reply, TestClient, anonymous, as_user }
+import server/scenarios { Reply, TestClient, anonymous, as_user, set_peer }
 import server/test_db
 import server/two_worlds
 import ./world { Listed, Question, World }
@@ -276,6 +276,29 @@ test "a load, a move and a withdrawal at the same time leave no stale estimate" 
     for id in ["b1", "b2"] {
       expect elena.get("/interruptions?meter={id}").json_at("items.0.end_estimated_from") == `"a2"`
     }
+  })
+}
+
+// The slow database makes this batch take seconds, as a full one does.
+test "a long load is saved while other events keep arriving" {
+  with_server(() => {
+    elena = load_network()
+    ids = List.filled_by(200, i => "S{i}")
+    _ = load(elena, "transformers", ids.map(id => transformer(id, "L1")))
+    _ = load(elena, "meters", ids.map(id => meter(id, id)))
+    storm = ids.map(id => event(id, "off", "01-10 08:00"))
+
+    set_peer("sql", :slow(100ms))
+    statuses = tasks.map_index(2, i => match i {
+      0 => List.filled(1, load(elena, "events", storm).status())
+      else => List.filled_by(100, n => {
+        load(elena, "events", [event("S99", "off", "02-01 1{n / 60}:{(n % 60).zero_pad(2)}")])
+          .status()
+      })
+    })
+
+    expect statuses[0] == [200] and statuses[1].all(status => status == 200)
+    expect elena.get("/interruptions?limit=1000").int_at("items.size") == 300
   })
 }
 
