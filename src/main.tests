@@ -279,14 +279,19 @@ test "a load, a move and a withdrawal at the same time leave no stale estimate" 
   })
 }
 
+// Adds 200 transformers to L1, each with a meter of the same id, and returns those.
+fn load_district(engineer: TestClient) -> List<Text> {
+  ids = List.filled_by(200, i => "S{i}")
+  _ = load(engineer, "transformers", ids.map(id => transformer(id, "L1")))
+  expect load(engineer, "meters", ids.map(id => meter(id, id))).status() == 200
+  ids
+}
+
 // The slow database makes this batch take seconds, as a full one does.
 test "a long load is saved while other events keep arriving" {
   with_server(() => {
     elena = load_network()
-    ids = List.filled_by(200, i => "S{i}")
-    _ = load(elena, "transformers", ids.map(id => transformer(id, "L1")))
-    _ = load(elena, "meters", ids.map(id => meter(id, id)))
-    storm = ids.map(id => event(id, "off", "01-10 08:00"))
+    storm = load_district(elena).map(id => event(id, "off", "01-10 08:00"))
 
     set_peer("sql", :slow(100ms))
     statuses = tasks.map_index(2, i => match i {
@@ -628,8 +633,9 @@ fn send(engineer: TestClient, request: world.Request) {
   expect engineer.call(request.method, request.path, request.body).status() == request.status
 }
 
-fn expect_interruptions(client: TestClient, model: World) {
-  listed = json.decode<List<Listed>>(client.get("/interruptions?limit=1000").json_at("items"))
+fn expect_interruptions(client: TestClient, model: World, filter: Str = "") {
+  page = client.get("/interruptions?limit=1000{filter}")
+  listed = json.decode<List<Listed>>(page.json_at("items"))
   expected = model.interruptions()
   expect listed.filter(it => not expected.has(it)) == expected.filter(it => not listed.has(it))
   expect listed.size == expected.size
@@ -646,6 +652,34 @@ test "the saved interruptions follow every load, withdrawal and move" (seed: u64
       send(elena, model.change(edit rng))
       expect_interruptions(elena, model)
     }
+  })
+}
+
+// The district's outage is in January, and the drawn ones are in March.
+test "no change is refused or undone by others, however long they take" (seed: u64) {
+  set_time_limit(5m)
+
+  with_server(() => {
+    elena = add_account("elena", "engineer")
+    var rng = random.new(seed), model = World()
+    for request in model.build(edit rng) { send(elena, request) }
+    ids = load_district(elena)
+    drawn = List.filled_by(60, _ => model.change(edit rng))
+
+    // Only the first meter reports both ends, and many of the others move to its transformer.
+    storm = ids.map(id => event(id, "off", "01-10 08:00")) + [event("S0", "on", "01-10 08:30")]
+    moves = ids.first_items(100 + rng.below(100)).map(id => meter(id, "S0"))
+    set_peer("sql", :slow(50ms * (2 + rng.below(4))))
+    _ = tasks.map_index(3, i => match i {
+      0 => expect load(elena, "events", storm).status() == 200
+      1 => expect load(elena, "meters", moves).status() == 200
+      else => for request in drawn { send(elena, request) }
+    })
+
+    expect_interruptions(elena, model, "&from=2026-03-01")
+    district = elena.get("/league/regions?{january}")
+    expect district.int_at("total.unplanned.estimated_interruptions") == moves.size - 1
+    expect district.int_at("total.unplanned.unresolved") == ids.size - moves.size
   })
 }
 
