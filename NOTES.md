@@ -30,4 +30,5 @@
 - Ranks and storm days go by unplanned interruptions alone. Areas whose averages are the same to four places share a rank. An area with no customers isn't listed.
 - A storm day is one whose unplanned minutes per customer are over the manager's threshold. There's no default, so `storms=excluded` and `storms=only` get 409 until one is set. Planned work on a storm day stays with the other days.
 - `ignore_up_to_minutes` leaves interruptions of that length or less out of a manager's league tables and days, before storm days are found. Engineers and officials have no thresholds.
+- Engineers' changes take turns, so one may wait for the loads before it. It's given up, unsaved, if waiting and working take five minutes. Reports don't wait for them.
 - Towns and streets are matched without regard to case, and shown as they were last spelled. Two towns with one name have to be loaded under different names. Ids and regions are matched exactly.

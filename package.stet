@@ -10,4 +10,4 @@ limits src/main.stet
   nobody may use db.unchecked
 
   // Interruptions are only ever worked out from events.
-  only src/interruptions may use src/access.Engineer.interruptions
+  only src/interruptions may use src/access.Turn.interruptions

@@ -10,6 +10,8 @@ import unicode
 import server/auth
 import server/db { Tx }
 import server/http { SignedIn, Staff }
+import server/marks
+import server/slots
 import server/tables
 import server/verbs { NoDatabase }
 import ./reconstruction { Minutes }
@@ -155,36 +157,50 @@ pub fn towns_for_admin(_: Staff<Text>) -> sql.Rows<Towns> { Towns.rows().read_on
 
 // ## What engineers may change
 
-pub fn Engineer.lines(self) -> sql.Writable<Lines, sql.Everyone> { Lines.rows() }
+// While an engineer has the turn, nobody else can change the utility's records.
+pub check Turn {}
 
-pub fn Engineer.transformers(self) -> sql.Writable<Transformers, sql.Everyone> {
-  Transformers.rows()
+// Runs `change` in a transaction, after those that were asked for earlier. If they overlapped
+// instead, a long load would conflict with some short one on every try, and never be saved.
+pub fn Engineer.in_turn<A, R>(
+  self,
+  input: A,
+  change: pure fn(Turn, edit Tx, A) -> R fails error.Error allowing marks.InTx,
+) -> R {
+  // Requests queue here, where they hold none of the connections that reports need. The lock is
+  // for other copies of the server, and each statement after it sees all that those have saved.
+  slots.run_when_free("records", () => 1, forever, () => db.read_committed(tx => {
+    tx.execute("select pg_advisory_xact_lock(hashtext(current_schema() || '.records'))")
+    change(Turn {}, edit tx, input)
+  })) else fail error.new(503, code: "busy")
 }
 
-pub fn Engineer.towns(self) -> sql.Writable<Towns, sql.Everyone> { Towns.rows() }
-pub fn Engineer.streets(self) -> sql.Writable<Streets, sql.Everyone> { Streets.rows() }
+pub fn Turn.lines(self) -> sql.Writable<Lines, sql.Everyone> { Lines.rows() }
+
+pub fn Turn.transformers(self) -> sql.Writable<Transformers, sql.Everyone> { Transformers.rows() }
+
+pub fn Turn.towns(self) -> sql.Writable<Towns, sql.Everyone> { Towns.rows() }
+pub fn Turn.streets(self) -> sql.Writable<Streets, sql.Everyone> { Streets.rows() }
 
 // A route that takes either of these has to refresh the interruptions afterward, as main claims.
-pub fn Engineer.meters(self) -> sql.Writable<Meters, sql.Everyone> { Meters.rows() }
-pub fn Engineer.events(self) -> sql.Writable<Events, sql.Everyone> { Events.rows() }
+pub fn Turn.meters(self) -> sql.Writable<Meters, sql.Everyone> { Meters.rows() }
+pub fn Turn.events(self) -> sql.Writable<Events, sql.Everyone> { Events.rows() }
 
 // No interruption rests on these, so they can be changed without a refresh.
-pub fn Engineer.meters_without_events(self) -> sql.Writable<Meters, sql.Everyone> {
+pub fn Turn.meters_without_events(self) -> sql.Writable<Meters, sql.Everyone> {
   Meters.rows().where("not exists (select from {Events.rows()} where event.meter = meter.id)")
 }
 
-pub fn Engineer.interruptions(self) -> sql.Writable<Interruptions, sql.Everyone> {
+pub fn Turn.interruptions(self) -> sql.Writable<Interruptions, sql.Everyone> {
   Interruptions.rows()
 }
 
-pub fn Engineer.planned_works(self) -> sql.Writable<PlannedWorks, sql.Everyone> {
-  PlannedWorks.rows()
-}
+pub fn Turn.planned_works(self) -> sql.Writable<PlannedWorks, sql.Everyone> { PlannedWorks.rows() }
 
 // ## What employees and officials may read
 
-pub fn Engineer.stored_meters(self) -> sql.Rows<Meters> { Meters.rows().read_only() }
-pub fn Engineer.stored_events(self) -> sql.Rows<Events> { Events.rows().read_only() }
+pub fn Turn.stored_meters(self) -> sql.Rows<Meters> { Meters.rows().read_only() }
+pub fn Turn.stored_events(self) -> sql.Rows<Events> { Events.rows().read_only() }
 
 pub fn Employee.events(self) -> sql.Rows<Events> { Events.rows().read_only() }
 pub fn Employee.planned_works(self) -> sql.Rows<PlannedWorks> { PlannedWorks.rows().read_only() }

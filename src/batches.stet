@@ -3,7 +3,7 @@ import error
 import json { Json }
 import server/http
 
-// This has room for about 100,000 events.
+// This has room for about 100,000 events. The time includes the wait for a turn.
 pub const limits = http.Options { max_body: 8 << 20, cpu: 10s, time_limit: 5m }
 
 // The utility's own id for a line, a transformer, a meter or a planned work.

@@ -5,7 +5,7 @@ import server/db { Page, Tx }
 import server/http
 import server/owned
 import server/verbs { Verbs }
-import ./access { Employee, Engineer }
+import ./access { Employee, Engineer, Turn }
 import ./batches { Code, Problems }
 import ./interruptions
 import ./network
@@ -13,8 +13,8 @@ import ./pairing { Kind }
 
 pub fn add_routes(edit router: http.Router<Text>) {
   router.with(batches.limits, group => {
-    group.change("POST /events", load_events)
-    group.change("DELETE /events", withdraw_event)
+    group.write("POST /events", (by: Engineer, new: NewEvents) => by.in_turn(new, load_events))
+    group.write("DELETE /events", (by: Engineer, one: OneEvent) => by.in_turn(one, withdraw_event))
   })
 
   router.read("GET /events", list_events)
@@ -31,12 +31,12 @@ data Reading is Json, Row { meter: Code, at: Moment, kind: Kind }
 data NewEvents is Json { events: List<Reading> }
 data Loaded is Json { added: Int, repeated: Int }
 
-fn load_events(engineer: Engineer, edit tx: Tx, new: NewEvents) -> Loaded {
+fn load_events(turn: Turn, edit tx: Tx, new: NewEvents) -> Loaded {
   claim if succeeds {
-    after access.Engineer.events(_) returned _ { interruptions.refresh returned _ }
+    after access.Turn.events(_) returned _ { interruptions.refresh returned _ }
   }
 
-  transformers = network.transformers_of(engineer, edit tx, new.events.map(event => event.meter))
+  transformers = network.transformers_of(turn, edit tx, new.events.map(event => event.meter))
   now = Clock.now()
   var problems = Problems("events")
   for index, event in new.events {
@@ -48,25 +48,25 @@ fn load_events(engineer: Engineer, edit tx: Tx, new: NewEvents) -> Loaded {
 
   problems.refuse_if_any()
 
-  added = tx.insert_all(engineer.events(), new.events, "(meter, at, kind) do nothing")
+  added = tx.insert_all(turn.events(), new.events, "(meter, at, kind) do nothing")
   affected = if added > 0 { Set.of(transformers.values()) } else { Set<Text>() }
-  interruptions.refresh(engineer, edit tx, affected)
+  interruptions.refresh(turn, edit tx, affected)
   Loaded { added, repeated: new.events.size - added }
 }
 
 data OneEvent is http.Query { meter: Code, at: Moment, kind: Kind }
 
-fn withdraw_event(engineer: Engineer, edit tx: Tx, event: OneEvent) {
+fn withdraw_event(turn: Turn, edit tx: Tx, event: OneEvent) {
   claim if succeeds {
-    after access.Engineer.events(_) returned _ { interruptions.refresh returned _ }
+    after access.Turn.events(_) returned _ { interruptions.refresh returned _ }
   }
 
   tx.must_change("""
-    delete from {engineer.events()}
+    delete from {turn.events()}
     where meter = {event.meter} and at = {event.at} and kind = {event.kind}
     """)
-  transformers = network.transformers_of(engineer, edit tx, [event.meter])
-  interruptions.refresh(engineer, edit tx, Set.of(transformers.values()))
+  transformers = network.transformers_of(turn, edit tx, [event.meter])
+  interruptions.refresh(turn, edit tx, Set.of(transformers.values()))
 }
 
 data OfMeter is http.Query { meter: Code }

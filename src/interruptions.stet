@@ -8,7 +8,7 @@ import server/db { Page, Tx }
 import server/http
 import server/owned
 import server/verbs { Verbs }
-import ./access { Employee, Engineer, Status }
+import ./access { Employee, Status, Turn }
 import ./pairing { Event }
 import ./reconstruction { Edge, Interruption, Minutes }
 
@@ -59,15 +59,15 @@ const transformers_per_step = 20
 
 // Works out these transformers' interruptions afresh from all of their events, so the result
 // doesn't depend on the order in which those were loaded. It only writes the rows that differ.
-pub fn refresh(engineer: Engineer, edit tx: Tx, transformers: Set<Text>) {
+pub fn refresh(turn: Turn, edit tx: Tx, transformers: Set<Text>) {
   ordered = transformers.keys().sorted()
-  for step in ordered.chunks(transformers_per_step) { refresh_step(engineer, edit tx, step) }
+  for step in ordered.chunks(transformers_per_step) { refresh_step(turn, edit tx, step) }
 }
 
-fn refresh_step(engineer: Engineer, edit tx: Tx, transformers: [Text]) {
+fn refresh_step(turn: Turn, edit tx: Tx, transformers: [Text]) {
   events = tx.all<Event>("""
     select meter.transformer, event.meter, event.at, event.kind
-    from {engineer.stored_meters()} join {engineer.stored_events()} on event.meter = meter.id
+    from {turn.stored_meters()} join {turn.stored_events()} on event.meter = meter.id
     where meter.transformer = any({transformers})
     """)
   var missing = Set<Record>()
@@ -77,7 +77,7 @@ fn refresh_step(engineer: Engineer, edit tx: Tx, transformers: [Text]) {
 
   stored = tx.all<Stored>("""
     select interruption.id, meter, started_at, ended_at, start_estimated_from, end_estimated_from, minutes
-    from {engineer.stored_meters()} join {engineer.interruptions()} on interruption.meter = meter.id
+    from {turn.stored_meters()} join {turn.interruptions()} on interruption.meter = meter.id
     where meter.transformer = any({transformers})
     """)
   var stale = List<Int>()
@@ -85,8 +85,8 @@ fn refresh_step(engineer: Engineer, edit tx: Tx, transformers: [Text]) {
     if not missing.swap_remove(row.record) { stale.push(row.id) }
   }
 
-  tx.execute("delete from {engineer.interruptions()} where id = any({stale})")
-  _ = tx.insert_all(engineer.interruptions(), missing.keys())
+  tx.execute("delete from {turn.interruptions()} where id = any({stale})")
+  _ = tx.insert_all(turn.interruptions(), missing.keys())
 }
 
 // ## Listing

@@ -8,6 +8,7 @@ import system
 import server/config
 import server/db { Db }
 import server/http
+import server/slots { Slots }
 import ./access
 import ./accounts
 import ./database
@@ -20,8 +21,8 @@ import ./reports
 import ./thresholds
 
 // Only these can change events or meters, and each claims that it then refreshes the interruptions.
-claim never uses access.Engineer.events except [events.load_events, events.withdraw_event]
-claim never uses access.Engineer.meters except [network.load_meters]
+claim never uses access.Turn.events except [events.load_events, events.withdraw_event]
+claim never uses access.Turn.meters except [network.load_meters]
 
 fn add_routes(edit router: http.Router<Text>) {
   // Every row has a key that its sender chose, so a write that's repeated adds nothing.
@@ -53,23 +54,25 @@ fn main() {
   http_config.validate(host)
 
   // Transactions behave as if they ran one at a time, across all copies of the server. So what a
-  // handler has checked is still true when it commits.
+  // handler has checked is still true when it commits. Engineers' changes really do take turns.
   var opened = db.open_from_settings(db.all_serializable())
   opened.idle_transaction_timeout = 15s  // A load may compute for 10 s between two statements.
   opened.migrate<database.Migrations>()
 
   // Up to four cores serve requests. They share what's created above, and the database's
   // connections. Each has its own copy of anything that's created inside this call.
-  cores.each(config.core_count(port), _ => {
-    with Db = opened {
-      http.serve(
-        host,
-        port,
-        http_config,
-        request => access.sign_in(request, admin_token),
-        replies.for_error,
-        add_routes,
-      )
-    }
-  })
+  with Slots = slots.SlotTable.new() {
+    cores.each(config.core_count(port), _ => {
+      with Db = opened {
+        http.serve(
+          host,
+          port,
+          http_config,
+          request => access.sign_in(request, admin_token),
+          replies.for_error,
+          add_routes,
+        )
+      }
+    })
+  }
 }

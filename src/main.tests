@@ -5,7 +5,7 @@ import random
 import tasks
 import server/access_test { Customer }
 import server/db { Schema }
-import server/scenarios { Reply, TestClient, anonymous, as_user, set_peer }
+import server/scenarios { Reply, TestClient, anonymous, as_user, set_peer, wait }
 import server/test_db
 import server/two_worlds
 import ./world { Listed, Question, World }
@@ -304,6 +304,27 @@ test "a long load is saved while other events keep arriving" {
 
     expect statuses[0] == [200] and statuses[1].all(status => status == 200)
     expect elena.get("/interruptions?limit=1000").int_at("items.size") == 300
+  })
+}
+
+// There are more of these changes than the server has connections to the database.
+test "changes that wait for a long load don't hold up a report" {
+  with_server(() => {
+    elena = load_network()
+    storm = load_district(elena).map(id => event(id, "off", "01-10 08:00"))
+    set_peer("sql", :slow(100ms))
+    _ = tasks.map_index(42, i => match i {
+      0 => expect load(elena, "events", storm).status() == 200
+      1 => {
+        wait(2s)
+        expect elena.get("/league/lines?{january}").int_at("total.unplanned.unresolved") == 0
+      }
+      else => {
+        wait(1s)
+        expect load(elena, "events", [event("S0", "off", "02-01 08:{i.zero_pad(2)}")]).status()
+          == 200
+      }
+    })
   })
 }
 

@@ -7,19 +7,25 @@ import unicode
 import server/db { Tx }
 import server/http
 import server/verbs { Verbs }
-import ./access { Employee, Engineer }
+import ./access { Employee, Engineer, Turn }
 import ./batches { Code, Problems, Saved }
 import ./interruptions
 
 pub fn add_routes(edit router: http.Router<Text>) {
   router.with(batches.limits, group => {
-    group.change("POST /lines", load_lines)
-    group.change("POST /transformers", load_transformers)
-    group.change("POST /meters", load_meters)
+    group.write("POST /lines", (by: Engineer, new: NewLines) => by.in_turn(new, load_lines))
+    group.write(
+      "POST /transformers",
+      (by: Engineer, new: NewTransformers) => by.in_turn(new, load_transformers),
+    )
+    group.write("POST /meters", (by: Engineer, new: NewMeters) => by.in_turn(new, load_meters))
+    group.write(
+      "DELETE /meters/:id*",
+      (by: Engineer, id: http.WithSlashes) => by.in_turn(id, remove_meter),
+    )
   })
 
   router.read("GET /meters/:id*", show_meter)
-  router.change("DELETE /meters/:id*", remove_meter)
 }
 
 pub type PlaceName = Text
@@ -31,18 +37,18 @@ pub type PlaceName = Text
 data Line is Json, Row { id: Code, region: Code }
 data NewLines is Json { lines: List<Line> }
 
-fn load_lines(engineer: Engineer, edit tx: Tx, new: NewLines) -> Saved {
+fn load_lines(turn: Turn, edit tx: Tx, new: NewLines) -> Saved {
   var problems = Problems("lines")
   problems.check_unique(new.lines.map(line => line.id))
   problems.refuse_if_any()
 
-  saved = tx.insert_all(engineer.lines(), new.lines, "(id) do update set region = excluded.region")
+  saved = tx.insert_all(turn.lines(), new.lines, "(id) do update set region = excluded.region")
   Saved { saved }
 }
 
 // Returns those of `ids` that have been loaded.
-pub fn known_lines(engineer: Engineer, edit tx: Tx, ids: [Text]) -> Set<Text> {
-  Set.of(tx.all<Text>("select id from {engineer.lines()} where id = any({ids})"))
+pub fn known_lines(turn: Turn, edit tx: Tx, ids: [Text]) -> Set<Text> {
+  Set.of(tx.all<Text>("select id from {turn.lines()} where id = any({ids})"))
 }
 
 // ## Transformers
@@ -50,8 +56,8 @@ pub fn known_lines(engineer: Engineer, edit tx: Tx, ids: [Text]) -> Set<Text> {
 data Transformer is Json, Row { id: Code, line: Code }
 data NewTransformers is Json { transformers: List<Transformer> }
 
-fn load_transformers(engineer: Engineer, edit tx: Tx, new: NewTransformers) -> Saved {
-  lines = known_lines(engineer, edit tx, new.transformers.map(transformer => transformer.line))
+fn load_transformers(turn: Turn, edit tx: Tx, new: NewTransformers) -> Saved {
+  lines = known_lines(turn, edit tx, new.transformers.map(transformer => transformer.line))
   var problems = Problems("transformers")
   problems.check_unique(new.transformers.map(transformer => transformer.id))
   for index, transformer in new.transformers {
@@ -60,17 +66,14 @@ fn load_transformers(engineer: Engineer, edit tx: Tx, new: NewTransformers) -> S
 
   problems.refuse_if_any()
 
-  saved = tx.insert_all(
-    engineer.transformers(),
-    new.transformers,
-    "(id) do update set line = excluded.line",
-  )
+  saved =
+    tx.insert_all(turn.transformers(), new.transformers, "(id) do update set line = excluded.line")
   Saved { saved }
 }
 
 // Returns those of `ids` that have been loaded.
-pub fn known_transformers(engineer: Engineer, edit tx: Tx, ids: [Text]) -> Set<Text> {
-  Set.of(tx.all<Text>("select id from {engineer.transformers()} where id = any({ids})"))
+pub fn known_transformers(turn: Turn, edit tx: Tx, ids: [Text]) -> Set<Text> {
+  Set.of(tx.all<Text>("select id from {turn.transformers()} where id = any({ids})"))
 }
 
 // ## Meters
@@ -83,12 +86,12 @@ data TownRow is Row { key: Text, name: Text }
 data StreetRow is Row { town_key: Text, key: Text, name: Text }
 data MeterRow is Row { id: Text, transformer: Text, town_key: Text, street_key: Text }
 
-fn load_meters(engineer: Engineer, edit tx: Tx, new: NewMeters) -> Saved {
+fn load_meters(turn: Turn, edit tx: Tx, new: NewMeters) -> Saved {
   claim if succeeds {
-    after access.Engineer.meters(_) returned _ { interruptions.refresh returned _ }
+    after access.Turn.meters(_) returned _ { interruptions.refresh returned _ }
   }
 
-  transformers = known_transformers(engineer, edit tx, new.meters.map(meter => meter.transformer))
+  transformers = known_transformers(turn, edit tx, new.meters.map(meter => meter.transformer))
   var problems = Problems("meters")
   problems.check_unique(new.meters.map(meter => meter.id))
   for index, meter in new.meters {
@@ -100,7 +103,7 @@ fn load_meters(engineer: Engineer, edit tx: Tx, new: NewMeters) -> Saved {
   problems.refuse_if_any()
 
   // A meter that moves stops being one transformer's neighbor, and becomes another's.
-  before = transformers_of(engineer, edit tx, new.meters.map(meter => meter.id))
+  before = transformers_of(turn, edit tx, new.meters.map(meter => meter.id))
   var affected = Set<Text>()
   for meter in new.meters {
     if before.get(meter.id) is some(last) and last != meter.transformer {
@@ -109,22 +112,21 @@ fn load_meters(engineer: Engineer, edit tx: Tx, new: NewMeters) -> Saved {
     }
   }
 
-  saved = save_meters(engineer, edit tx, new.meters)
-  interruptions.refresh(engineer, edit tx, affected)
+  saved = save_meters(turn, edit tx, new.meters)
+  interruptions.refresh(turn, edit tx, affected)
   Saved { saved }
 }
 
 data Supply is Row { id: Text, transformer: Text }
 
 // Returns the transformer of each of `meters` that has been loaded.
-pub fn transformers_of(engineer: Engineer, edit tx: Tx, meters: [Text]) -> Map<Text, Text> {
-  found = tx.all<Supply>(
-    "select id, transformer from {engineer.stored_meters()} where id = any({meters})"
-  )
+pub fn transformers_of(turn: Turn, edit tx: Tx, meters: [Text]) -> Map<Text, Text> {
+  found =
+    tx.all<Supply>("select id, transformer from {turn.stored_meters()} where id = any({meters})")
   Map.of(found, supply => (supply.id, supply.transformer))
 }
 
-fn save_meters(engineer: Engineer, edit tx: Tx, meters: [NewMeter]) -> Int {
+fn save_meters(turn: Turn, edit tx: Tx, meters: [NewMeter]) -> Int {
   var towns = Map<Text, TownRow>()
   var streets = Map<(Text, Text), StreetRow>()
   var rows = List<MeterRow>()
@@ -140,13 +142,13 @@ fn save_meters(engineer: Engineer, edit tx: Tx, meters: [NewMeter]) -> Int {
     rows.push(MeterRow { id: meter.id, transformer: meter.transformer, town_key, street_key })
   }
 
-  _ = tx.insert_all(engineer.towns(), towns.values(), "(key) do update set name = excluded.name")
+  _ = tx.insert_all(turn.towns(), towns.values(), "(key) do update set name = excluded.name")
   _ = tx.insert_all(
-    engineer.streets(),
+    turn.streets(),
     streets.values(),
     "(town_key, key) do update set name = excluded.name",
   )
-  tx.insert_all(engineer.meters(), rows, """
+  tx.insert_all(turn.meters(), rows, """
     (id) do update set transformer = excluded.transformer, town_key = excluded.town_key,
       street_key = excluded.street_key
     """)
@@ -159,11 +161,11 @@ fn show_meter(employee: Employee, id: http.WithSlashes) -> access.Customer {
 }
 
 // This is for a meter that was loaded by mistake, and would otherwise lower its areas' averages.
-fn remove_meter(engineer: Engineer, edit tx: Tx, id: http.WithSlashes) {
-  if tx.one<Int>("select 1 from {engineer.stored_events()} where meter = {id.text} limit 1")
+fn remove_meter(turn: Turn, edit tx: Tx, id: http.WithSlashes) {
+  if tx.one<Int>("select 1 from {turn.stored_events()} where meter = {id.text} limit 1")
       is not none {
     fail error.conflict("that meter has events", code: "has_events")
   }
 
-  tx.must_change("delete from {engineer.meters_without_events()} where id = {id.text}")
+  tx.must_change("delete from {turn.meters_without_events()} where id = {id.text}")
 }

@@ -6,14 +6,20 @@ import server/db { Page, Tx }
 import server/http
 import server/owned
 import server/verbs { Verbs }
-import ./access { Employee, Engineer }
+import ./access { Employee, Engineer, Turn }
 import ./batches { Code, Problems, Saved }
 import ./network
 
 pub fn add_routes(edit router: http.Router<Text>) {
-  router.with(batches.limits, group => group.change("POST /planned-works", load_works))
+  router.with(batches.limits, group => {
+    group.write("POST /planned-works", (by: Engineer, new: NewWorks) => by.in_turn(new, load_works))
+    group.write(
+      "DELETE /planned-works/:id*",
+      (by: Engineer, id: http.WithSlashes) => by.in_turn(id, cancel_work),
+    )
+  })
+
   router.read("GET /planned-works", list_works)
-  router.change("DELETE /planned-works/:id*", cancel_work)
 }
 
 data Work is Json, Row {
@@ -26,11 +32,11 @@ data Work is Json, Row {
 
 data NewWorks is Json { planned_works: List<Work> }
 
-fn load_works(engineer: Engineer, edit tx: Tx, new: NewWorks) -> Saved {
+fn load_works(turn: Turn, edit tx: Tx, new: NewWorks) -> Saved {
   works = new.planned_works
-  lines = network.known_lines(engineer, edit tx, works.filter_map(work => work.line))
+  lines = network.known_lines(turn, edit tx, works.filter_map(work => work.line))
   transformers =
-    network.known_transformers(engineer, edit tx, works.filter_map(work => work.transformer))
+    network.known_transformers(turn, edit tx, works.filter_map(work => work.transformer))
 
   var problems = Problems("planned_works")
   problems.check_unique(works.map(work => work.id))
@@ -50,7 +56,7 @@ fn load_works(engineer: Engineer, edit tx: Tx, new: NewWorks) -> Saved {
 
   problems.refuse_if_any()
 
-  saved = tx.insert_all(engineer.planned_works(), works, """
+  saved = tx.insert_all(turn.planned_works(), works, """
     (id) do update set line = excluded.line, transformer = excluded.transformer,
       starts_at = excluded.starts_at, ends_at = excluded.ends_at
     """)
@@ -61,6 +67,6 @@ fn list_works(employee: Employee, paging: owned.Wanted<1000>) -> Page<Work> {
   db.page<Work>(employee.planned_works(), "starts_at, id", paging.page())
 }
 
-fn cancel_work(engineer: Engineer, edit tx: Tx, id: http.WithSlashes) {
-  tx.must_change("delete from {engineer.planned_works()} where id = {id.text}")
+fn cancel_work(turn: Turn, edit tx: Tx, id: http.WithSlashes) {
+  tx.must_change("delete from {turn.planned_works()} where id = {id.text}")
 }
