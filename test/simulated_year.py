@@ -7,70 +7,23 @@ disagree and any message may be lost. That has to match plain.py.
 
 Set TRANSFORMERS to try a larger network. Each has 50 meters.
 """
-import json
 import os
 import random
-import subprocess
 import time
-import urllib.error
-import urllib.request
 from collections import Counter, defaultdict
-from concurrent.futures import ThreadPoolExecutor
 from datetime import date, datetime, timedelta, timezone
 from decimal import ROUND_HALF_UP, Decimal
 from zoneinfo import ZoneInfo
 
 import plain
+from service import account, call, load, load_network, serving
 
 TRANSFORMERS = int(os.environ.get("TRANSFORMERS", 400))
 METERS_EACH = 50
-MAX_BODY = 8 << 20
-ADMIN = "the-token-of-the-administrator"
 YEAR = "from=2025-01-01&to=2025-12-31"
 STORM_DAY = date(2025, 11, 3)
 ROME = ZoneInfo("Europe/Rome")
 rng = random.Random(1)
-
-
-def encode(body):
-    return json.dumps(body, separators=(",", ":")).encode()
-
-
-def call(token, method, path, body=None):
-    request = urllib.request.Request(
-        os.environ["URL"] + path,
-        method=method,
-        data=None if body is None else encode(body),
-        headers={"authorization": f"Bearer {token}", "content-type": "application/json"},
-    )
-    began = time.monotonic()
-    with urllib.request.urlopen(request) as reply:
-        answer = json.loads(reply.read(), parse_float=Decimal)
-    print(f"{time.monotonic() - began:6.2f} s  {method} {path}", flush=True)
-    return answer
-
-
-def account(**fields):
-    added = call(ADMIN, "POST", "/accounts", fields)
-    return call(ADMIN, "POST", f"/accounts/{added['id']}/token")["token"]
-
-
-def largest_batches(records):
-    batch, size = [], 100
-    for record in records:
-        length = len(encode(record)) + 1
-        if size + length > MAX_BODY:
-            yield batch
-            batch, size = [], 100
-        batch.append(record)
-        size += length
-    yield batch
-
-
-def load(token, name, records, at_once=1):
-    path = "/" + name.replace("_", "-")
-    with ThreadPoolExecutor(at_once) as pool:
-        list(pool.map(lambda batch: call(token, "POST", path, {name: batch}), largest_batches(records)))
 
 
 def make_customers():
@@ -152,12 +105,6 @@ def check_table(manager, name, storms, customers, truth):
     scores = [row["unplanned"]["minutes_per_customer"] for row in rows]
     assert scores == sorted(scores, reverse=True)
     assert sum(row["unplanned"]["customer_minutes"] for row in rows) == table["total"]["unplanned"]["customer_minutes"]
-
-
-def load_network(engineer, customers):
-    load(engineer, "lines", {c["line"]: {"id": c["line"], "region": c["region"]} for c in customers}.values())
-    load(engineer, "transformers", {c["transformer"]: {"id": c["transformer"], "line": c["line"]} for c in customers}.values())
-    load(engineer, "meters", [{key: c[key] for key in ["id", "transformer", "town", "street"]} for c in customers])
 
 
 def make_rural_year(neighbors):
@@ -267,19 +214,5 @@ def run():
     check_rural_region(engineer, manager, len(customers))
 
 
-def wait_until_serving(server):
-    deadline = time.monotonic() + 60
-    while server.poll() is None and time.monotonic() < deadline:
-        try:
-            return urllib.request.urlopen(os.environ["URL"] + "/healthz").close()
-        except urllib.error.URLError:
-            time.sleep(0.1)
-    raise SystemExit("the server didn't start")
-
-
-with subprocess.Popen([os.environ["PROGRAM"]], env={**os.environ, "ADMIN_TOKEN": ADMIN}) as server:
-    try:
-        wait_until_serving(server)
-        run()
-    finally:
-        server.terminate()
+with serving():
+    run()

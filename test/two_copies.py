@@ -1,0 +1,25 @@
+#!/usr/bin/env python3
+"""Two copies of the server share a database. Each is sent half of every outage, at the same time,
+so an interruption is only right if the later load saw the earlier one's events.
+"""
+from concurrent.futures import ThreadPoolExecutor
+
+from service import PORT, account, call, load_network, serving
+
+customers = [
+    {"id": f"M{m}", "transformer": f"T{m // 10}", "line": "L1", "region": "Umbria", "town": "Todi", "street": "Via Roma"}
+    for m in range(1000)
+]
+
+with serving(), serving(PORT + 1), ThreadPoolExecutor(2) as pool:
+    engineer = account(name="elena", role="engineer")
+    load_network(engineer, customers)
+    for day in [f"2026-01-{n}" for n in range(10, 20)]:
+
+        def send(port, kind, time):
+            events = [{"meter": it["id"], "at": f"{day}T{time}:00Z", "kind": kind} for it in customers]
+            call(engineer, "POST", "/events", {"events": events}, port)
+
+        list(pool.map(send, [PORT, PORT + 1], ["off", "on"], ["08:00", "08:30"]))
+        figures = call(engineer, "GET", f"/league/lines?from={day}&to={day}")["total"]["unplanned"]
+        assert (figures["interruptions"], figures["customer_minutes"], figures["unresolved"]) == (1000, 30_000, 0), figures
