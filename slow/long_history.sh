@@ -1,2 +1,2 @@
 #!/bin/sh
-OUTAGES=70 exec "$(dirname "$0")/../test/long_history.py"
+OUTAGES=100 exec "$(dirname "$0")/../test/long_history.py"
