@@ -54,22 +54,37 @@ fn Record.of(it: Interruption) -> Record {
   }
 }
 
-// This many transformers' records are in memory at once.
+// This many transformers are read at once, to save round trips. If their events don't fit in
+// `bytes_per_step`, they're read one by one, so that only the longest history has to fit in memory.
 const transformers_per_step = 20
+const bytes_per_step = 8 << 20
 
 // Works out these transformers' interruptions afresh from all of their events, so the result
 // doesn't depend on the order in which those were loaded. It only writes the rows that differ.
 pub fn refresh(turn: Turn, edit tx: Tx, transformers: Set<Text>) {
   ordered = transformers.keys().sorted()
-  for step in ordered.chunks(transformers_per_step) { refresh_step(turn, edit tx, step) }
+  for step in ordered.chunks(transformers_per_step) {
+    (events, has_more) = tx.all_up_to_bytes<Event>(events_on(turn, step), bytes_per_step)
+    if has_more {
+      for one in step.chunks(1) {
+        refresh_step(turn, edit tx, one, tx.all<Event>(events_on(turn, one)))
+      }
+    } else {
+      refresh_step(turn, edit tx, step, events)
+    }
+  }
 }
 
-fn refresh_step(turn: Turn, edit tx: Tx, transformers: [Text]) {
-  events = tx.all<Event>("""
+fn events_on(turn: Turn, transformers: [Text]) -> sql.Statement<Event> {
+  """
     select meter.transformer, event.meter, event.at, event.kind
     from {turn.stored_meters()} join {turn.stored_events()} on event.meter = meter.id
     where meter.transformer = any({transformers})
-    """)
+    """
+}
+
+// `events` has to be all of those on the transformers.
+fn refresh_step(turn: Turn, edit tx: Tx, transformers: [Text], events: [Event]) {
   var missing = Set<Record>()
   for _, of_one in events.group_by(event => event.transformer) {
     missing.extend(reconstruction.reconstruct(of_one).map(Record.of))
