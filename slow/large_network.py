@@ -1,0 +1,24 @@
+#!/usr/bin/env python3
+"""A million customers, in streets of five. One in each street has a planned and an unplanned outage."""
+import sys
+from pathlib import Path
+
+sys.path.append(str(Path(__file__).parent.parent / "test"))
+from service import account, call, load, load_network, serving
+
+CUSTOMERS = 1_000_000
+YEAR = "from=2025-01-01&to=2025-12-31"
+SIZES = {"region": 500_000, "line": 2000, "transformer": 100, "town": 5000, "street": 5}
+
+with serving():
+    engineer = account(name="elena", role="engineer")
+    customers = [{"id": f"IT001E{n:08}", **{name: f"{name} {n // size}" for name, size in SIZES.items()}} for n in range(CUSTOMERS)]
+    load_network(engineer, customers)
+    works = {"starts_at": "2025-03-01T08:00:00Z", "ends_at": "2025-03-01T12:00:00Z"}
+    load(engineer, "planned_works", [{"id": line, "line": line, **works} for line in {it["line"] for it in customers}])
+
+    ends = [(f"2025-{day}T08:{minute}:00Z", kind) for day in ["03-01", "11-03"] for minute, kind in [("00", "off"), ("30", "on")]]
+    load(engineer, "events", [{"meter": it["id"], "at": at, "kind": kind} for it in customers[::5] for at, kind in ends])
+
+    table = call(engineer, "GET", f"/league/regions?{YEAR}")
+    assert table["row_count"] == 2 and table["total"]["unplanned"]["minutes_per_customer"] == 6, table
