@@ -20,5 +20,15 @@ with serving():
     ends = [(f"2025-{day}T08:{minute}:00Z", kind) for day in ["03-01", "11-03"] for minute, kind in [("00", "off"), ("30", "on")]]
     load(engineer, "events", [{"meter": it["id"], "at": at, "kind": kind} for it in customers[::5] for at, kind in ends])
 
-    table = call(engineer, "GET", f"/league/regions?{YEAR}")
-    assert table["row_count"] == 2 and table["total"]["unplanned"]["minutes_per_customer"] == 6, table
+    # Every report has to answer, with its largest page.
+    manager = account(name="marco", role="manager")
+    call(manager, "PUT", "/thresholds", {"storm_minutes_per_customer": 10})
+    for name, size in SIZES.items():
+        table = call(manager, "GET", f"/league/{name}s?{YEAR}&storms=excluded&limit=10000")
+        assert table["row_count"] == CUSTOMERS // size and len(table["rows"]) == min(CUSTOMERS // size, 10_000)
+        for row in table["rows"] + [table["total"]]:
+            assert row["unplanned"]["minutes_per_customer"] == row["planned"]["minutes_per_customer"] == 6, row
+
+    [day] = call(manager, "GET", f"/days?{YEAR}")["days"]
+    town = call(account(name="olga", role="official", town="town 1"), "GET", f"/town-totals?{YEAR}")
+    assert day["unplanned"]["minutes_per_customer"] == town["unplanned"]["minutes_per_customer"] == 6
