@@ -15,7 +15,11 @@ import ./totals { Level }
 
 pub fn add_routes(edit router: http.Router<Text>) {
   router.with(http.Options { cpu: 10s, time_limit: 5m }, group => {
-    group.query("GET /league/:level", show_league)
+    // A table takes about 2 KB for each street on each transformer, whatever its level.
+    group.with(
+      http.Options { memory: 2 << 30 },
+      large => large.query("GET /league/:level", show_league),
+    )
     group.query("GET /days", show_days)
     group.query("GET /town-totals", show_town_totals)
   })
