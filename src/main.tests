@@ -648,6 +648,25 @@ test "a meter can be removed only if it has no events" {
   })
 }
 
+// Loads a meter and a planned work with this id, and then withdraws them.
+fn expect_withdrawable(engineer: TestClient, id: Str) {
+  expect load(engineer, "meters", [meter(id, "T1")]).status() == 200
+  expect load(engineer, "planned_works", [work(id, "line", "L1", "01-10 08:00", "01-10 12:00")])
+      .status()
+    == 200
+
+  named = "/{id.percent_encode()}"
+  expect engineer.get("/meters{named}").text_at("id") == id
+  expect engineer.delete("/meters{named}").status() == 204
+  expect engineer.delete("/planned-works{named}").status() == 204
+  expect engineer.get("/league/lines?{january}").int_at("total.customers") == 10
+  expect engineer.get("/planned-works").int_at("items.size") == 0
+}
+
+test "a record can be withdrawn if its id was loaded with a stray carriage return" {
+  with_server(() => expect_withdrawable(load_network(), "a1\r"))
+}
+
 // ## Drawn changes, against a plain copy of the records
 
 fn send(engineer: TestClient, request: world.Request) {
