@@ -667,6 +667,20 @@ test "a record can be withdrawn if its id was loaded with a stray carriage retur
   with_server(() => expect_withdrawable(load_network(), "a1\r"))
 }
 
+test "whatever id a record was loaded with, it can be withdrawn" (seed: u64) {
+  with_server(() => {
+    elena = load_network()
+    pieces: List<Text> = [
+      ".", "..", "/", "\\", ";", "%", "%2F", "+", "&", "=", "#", "?", " ", "\t", "\n", "x", "è",
+    ]
+    var rng = random.new(seed)
+    for _ in 0..20 {
+      id = List.filled_by(1 + rng.below(4), _ => pieces[rng.below(pieces.size)]).join("")
+      expect_withdrawable(elena, id)
+    }
+  })
+}
+
 // ## Drawn changes, against a plain copy of the records
 
 fn send(engineer: TestClient, request: world.Request) {
