@@ -71,7 +71,7 @@ Each row of a league table has its `rank`, its names, its `customers`, and these
 | Officials | `GET /town-totals?from&to` | Shows their own town's figures |
 | Anyone | `GET /healthz` | Says whether the server is ready |
 
-A league table also takes `storms` (`included`, `excluded` or `only`), `rank_by` (`minutes` or `interruptions`), `region`, `line`, `town`, `limit` (100, and at most 10,000) and `offset`. The lists of records take a `limit` of up to 1,000, and the last page's `next` as `after`.
+A league table also takes `storms` (`included`, `excluded` or `only`), `rank_by` (`minutes` or `interruptions`), `region`, `line`, `town`, `limit` (100, and at most 10,000) and `offset`. The lists of records take a `limit` of up to 1,000, and the last page's `next` as `after`. A meter's or a planned work's id can also go in the query, as in `DELETE /meters?id=M9%0D`, which works for those that a path can't hold.
 
 A batch may have 8 MiB, which is about 100,000 events. It's saved whole or not at all, and is safe to send again. A refusal lists the bad fields in `problems`.
 

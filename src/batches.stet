@@ -10,6 +10,9 @@ pub const limits = http.Options { max_body: 8 << 20, memory: 1 << 30, cpu: 10s, 
 // The utility's own id for a line, a transformer, a meter or a planned work.
 pub type Code = Text where 1 <= it.char_count() <= 100
 
+// Names a record in the query, since a path can't hold every Code, such as ".." or one with a tab.
+pub data ById is http.Query { id: Code }
+
 pub data Saved is Json { saved: Int }
 
 // What's wrong with a batch. One reply lists it all, so that it can be put right in one go.

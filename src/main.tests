@@ -655,7 +655,7 @@ fn expect_withdrawable(engineer: TestClient, id: Str) {
       .status()
     == 200
 
-  named = "/{id.percent_encode()}"
+  named = "?id={id.percent_encode()}"
   expect engineer.get("/meters{named}").text_at("id") == id
   expect engineer.delete("/meters{named}").status() == 204
   expect engineer.delete("/planned-works{named}").status() == 204
@@ -823,9 +823,12 @@ const allowed: [(Str, Str, Str)] = [
   ("POST", "/events", "engineer"),
   ("POST", "/planned-works", "engineer"),
   ("DELETE", "/meters/z9", "engineer"),
+  ("DELETE", "/meters", "engineer"),
   ("DELETE", "/events", "engineer"),
+  ("DELETE", "/planned-works", "engineer"),
   ("DELETE", "/planned-works/W9", "engineer"),
   ("GET", "/meters/a1", "engineer manager"),
+  ("GET", "/meters", "engineer manager"),
   ("GET", "/events", "engineer manager"),
   ("GET", "/planned-works", "engineer manager"),
   ("GET", "/interruptions", "engineer manager"),
@@ -905,6 +908,7 @@ test "an official can't tell what happens in another town" {
     })
 
     expect olga.delete("/meters/Narni").status() == 403
+    expect olga.delete("/meters?id=Narni").status() == 403
     worlds.also_get(["/town-totals?{january}", "/town-totals?{january}&town=Narni"])
   })
 }

@@ -8,7 +8,7 @@ import server/db { Tx }
 import server/http
 import server/verbs { Verbs }
 import ./access { Employee, Engineer, Turn }
-import ./batches { Code, Problems, Saved }
+import ./batches { ById, Code, Problems, Saved }
 import ./interruptions
 
 pub fn add_routes(edit router: http.Router<Text>) {
@@ -21,11 +21,13 @@ pub fn add_routes(edit router: http.Router<Text>) {
     group.write("POST /meters", (by: Engineer, new: NewMeters) => by.in_turn(new, load_meters))
     group.write(
       "DELETE /meters/:id*",
-      (by: Engineer, id: http.WithSlashes) => by.in_turn(id, remove_meter),
+      (by: Engineer, id: http.WithSlashes) => by.in_turn(id.text, remove_meter),
     )
+    group.write("DELETE /meters", (by: Engineer, one: ById) => by.in_turn(one.id, remove_meter))
   })
 
-  router.read("GET /meters/:id*", show_meter)
+  router.read("GET /meters/:id*", (by: Employee, id: http.WithSlashes) => show_meter(by, id.text))
+  router.read("GET /meters", (by: Employee, one: ById) => show_meter(by, one.id))
 }
 
 pub type PlaceName = Text
@@ -154,18 +156,17 @@ fn save_meters(turn: Turn, edit tx: Tx, meters: [NewMeter]) -> Int {
     """)
 }
 
-fn show_meter(employee: Employee, id: http.WithSlashes) -> access.Customer {
+fn show_meter(employee: Employee, id: Str) -> access.Customer {
   error.found(
-    db.one<access.Customer>("select * from {employee.customers()} customer where id = {id.text}")
+    db.one<access.Customer>("select * from {employee.customers()} customer where id = {id}")
   )
 }
 
 // This is for a meter that was loaded by mistake, and would otherwise lower its areas' averages.
-fn remove_meter(turn: Turn, edit tx: Tx, id: http.WithSlashes) {
-  if tx.one<Int>("select 1 from {turn.stored_events()} where meter = {id.text} limit 1")
-      is not none {
+fn remove_meter(turn: Turn, edit tx: Tx, id: Text) {
+  if tx.one<Int>("select 1 from {turn.stored_events()} where meter = {id} limit 1") is not none {
     fail error.conflict("that meter has events", code: "has_events")
   }
 
-  tx.must_change("delete from {turn.meters_without_events()} where id = {id.text}")
+  tx.must_change("delete from {turn.meters_without_events()} where id = {id}")
 }

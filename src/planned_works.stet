@@ -7,7 +7,7 @@ import server/http
 import server/owned
 import server/verbs { Verbs }
 import ./access { Employee, Engineer, Turn }
-import ./batches { Code, Problems, Saved }
+import ./batches { ById, Code, Problems, Saved }
 import ./network
 
 pub fn add_routes(edit router: http.Router<Text>) {
@@ -15,7 +15,11 @@ pub fn add_routes(edit router: http.Router<Text>) {
     group.write("POST /planned-works", (by: Engineer, new: NewWorks) => by.in_turn(new, load_works))
     group.write(
       "DELETE /planned-works/:id*",
-      (by: Engineer, id: http.WithSlashes) => by.in_turn(id, cancel_work),
+      (by: Engineer, id: http.WithSlashes) => by.in_turn(id.text, cancel_work),
+    )
+    group.write(
+      "DELETE /planned-works",
+      (by: Engineer, one: ById) => by.in_turn(one.id, cancel_work),
     )
   })
 
@@ -67,6 +71,6 @@ fn list_works(employee: Employee, paging: owned.Wanted<1000>) -> Page<Work> {
   db.page<Work>(employee.planned_works(), "starts_at, id", paging.page())
 }
 
-fn cancel_work(turn: Turn, edit tx: Tx, id: http.WithSlashes) {
-  tx.must_change("delete from {turn.planned_works()} where id = {id.text}")
+fn cancel_work(turn: Turn, edit tx: Tx, id: Text) {
+  tx.must_change("delete from {turn.planned_works()} where id = {id}")
 }
