@@ -36,6 +36,10 @@ fn load_events(turn: Turn, edit tx: Tx, new: NewEvents) -> Loaded {
     after access.Turn.events(_) returned _ { interruptions.refresh returned _ }
   }
 
+  claim if succeeds {
+    after save_events returned _ { interruptions.refresh returned _ }
+  }
+
   transformers = network.transformers_of(turn, edit tx, new.events.map(event => event.meter))
   now = Clock.now()
   var problems = Problems("events")
@@ -48,10 +52,15 @@ fn load_events(turn: Turn, edit tx: Tx, new: NewEvents) -> Loaded {
 
   problems.refuse_if_any()
 
-  added = tx.insert_all(turn.events(), new.events, "(meter, at, kind) do nothing")
+  added = save_events(turn, edit tx, new.events)
   affected = if added > 0 { Set.of(transformers.values()) } else { Set<Text>() }
   interruptions.refresh(turn, edit tx, affected)
   Loaded { added, repeated: new.events.size - added }
+}
+
+// Returns the number that weren't repeats.
+fn save_events(turn: Turn, edit tx: Tx, events: [Reading]) -> Int {
+  tx.insert_all(turn.events(), events, "(meter, at, kind) do nothing")
 }
 
 data OneEvent is http.Query { meter: Code, at: Moment, kind: Kind }
@@ -59,6 +68,10 @@ data OneEvent is http.Query { meter: Code, at: Moment, kind: Kind }
 fn withdraw_event(turn: Turn, edit tx: Tx, event: OneEvent) {
   claim if succeeds {
     after access.Turn.events(_) returned _ { interruptions.refresh returned _ }
+  }
+
+  claim if succeeds {
+    after db.Tx.must_change returned _ { interruptions.refresh returned _ }
   }
 
   tx.must_change("""

@@ -93,6 +93,10 @@ fn load_meters(turn: Turn, edit tx: Tx, new: NewMeters) -> Saved {
     after access.Turn.meters(_) returned _ { interruptions.refresh returned _ }
   }
 
+  claim if succeeds {
+    after save_meters returned _ { interruptions.refresh returned _ }
+  }
+
   transformers = known_transformers(turn, edit tx, new.meters.map(meter => meter.transformer))
   var problems = Problems("meters")
   problems.check_unique(new.meters.map(meter => meter.id))
