@@ -2,12 +2,18 @@
 
 ## Open questions about the spec
 - **Does the network have a history?** The spec gives each meter one transformer and line, so there's one network, as last loaded, and one customer for each meter. Adding or moving a meter changes past periods' figures too. Keep a copy of any report that's been filed.
-- **Is a storm day the whole network's, or a region's?** It's the whole network's, as in IEEE 1366, so a storm in one region sets that day aside for every line.
-- **Is the overrun of planned work still planned?** It is: an interruption that begins during planned work is planned for all of its length.
-- **Do short interruptions count?** The Italian regulator's main figures leave out those of up to three minutes. Here they count, unless a manager's own threshold leaves them out.
-- **What if both of a meter's messages are lost?** It's taken to have kept its power, since nothing tells it from a meter that did.
-- **Can a very long pair be trusted?** If one interruption's on and the next one's off are both lost, they look like a single long one. It's split only if the neighbors explain both ends (below), and otherwise it counts as measured. Engineers can find these with `longer_than_minutes`.
+- **What happens when a meter is replaced?** One that has events can't be removed, so loading its replacement under a new id counts that customer twice, and lowers the averages. Keep the old id. Dates of service for each meter would settle this and the last question.
+- **Is a town known by its name alone?** It is. Italy has two called San Teodoro, and unless they're loaded under different names, an official of either sees their sum. If a town's meters are loaded again under another spelling, its official is shown no customers until they get a new account. ISTAT's codes would settle both.
+- **Is a storm day the whole network's, or a region's?** It's the whole network's, as in IEEE 1366, so a storm in one region sets that day aside for every line, and a severe storm in one town may not be set aside at all. The alternative is a storm day for each region.
+- **Is the overrun of planned work still planned?** It is: an interruption that begins during planned work is planned for all of its length, even if that's days. One that begins a second early is wholly unplanned, though meters' clocks drift. The alternative is to cut it at the work's end, and allow five minutes at its start.
+- **Do short interruptions count?** The Italian regulator's main figures leave out those of up to three minutes. Here they count, unless a manager's own threshold leaves them out. But one whose off and on have the same timestamp isn't counted, and is no evidence for a neighbor. That matters if meters report whole seconds.
+- **What if both of a meter's messages are lost?** It's taken to have kept its power, since nothing tells it from a meter that did. It could instead be given an outage that all of its neighbors had.
+- **Can a very long pair be trusted?** If one interruption's on and the next one's off are both lost, they look like a single long one. It's split only if the neighbors explain both ends (below), and otherwise it counts as measured, even if it lasts for months. A neighbor whose on was lost can then be given those months as its estimate. Engineers can find these with `longer_than_minutes`. The alternative is to leave a pair unresolved beyond some length.
+- **Should a pair be split at all?** A customer who's really off for three days, until the transformer is switched off for the repair, looks just like a false pair. They're given their neighbors' two short interruptions, marked as estimated, so a badly served street can look well served. The alternative is to keep the pair, and flag it for an engineer.
+- **Which of a neighbor's interruptions is the same one?** It's the one that began closest in time. If a brief trip comes half a minute before a long outage, and the clocks differ by about as much, a four-hour outage can be estimated at ten seconds. Lining the meters' events up in order would be right more often.
 - **Should an interruption of unknown length count in the average number?** It doesn't, so that both averages cover the same interruptions. It's reported beside them, as `unresolved`.
+- **Should a withdrawn event stay withdrawn?** Nothing remembers it, so it comes back if its batch is sent again.
+- **How large is the utility?** README.md gives the limits on history and on streets. To go beyond them, a load would have to work on just the recent events, and a table be added up in the database.
 
 ## Rules that must always hold
 1. Customer-minutes add up exactly, from transformers to lines to regions.
@@ -21,14 +27,15 @@
 - An off is paired with the same meter's next event, if that's an on. An off and an on at the same instant cancel out.
 - A missing restoration is the median of those of the neighbors that lost power within five minutes of the meter, and got it back before the meter's next event. Each neighbor has one vote, for its interruption that began closest in time, or the earlier of two, and needs both of its own messages. Of two middle times, it's the one that gives the shorter interruption. A missing loss is estimated in the same way, from the other end.
 - A meter that's still without power looks like one whose on was lost. Its estimate is replaced when its own report arrives.
-- A pair is split in two if the neighbors show that its off and its on belong to interruptions with more than 24 hours between them. Each half is then estimated like any other gap, from pairs that weren't split and on its own side of the middle of that time, or else is unresolved.
+- A pair is split in two if the neighbors show that its off and its on belong to interruptions with more than 24 hours between them. That goes by the same medians, so several meters with the same long pair can outvote a neighbor that saw two. Each half is then estimated like any other gap, from pairs that weren't split and on its own side of the middle of that time, or else is unresolved.
 - A neighbor may be in another town, so a town's estimated minutes can rest on a report from outside it.
 - An event has to be dated from 2 January 2001 to an hour from now, since any other date means that the meter's clock is wrong.
 - Days are in Italian time, and a period includes both `from` and `to`. An interruption belongs wholly to the day on which it began, or ended if its start is unknown.
 - Each interruption is rounded to a hundredth of a minute, once, and totals are sums of those.
-- A planned work covers the interruptions that begin from its `starts_at` until just before its `ends_at`.
+- A planned work covers the interruptions that begin from its `starts_at` until just before its `ends_at`. One whose start is unknown goes by its end.
 - Ranks and storm days go by unplanned interruptions alone. Areas whose averages are the same to four places share a rank. An area with no customers isn't listed.
 - A storm day is one whose unplanned minutes per customer are over the manager's threshold. There's no default, so `storms=excluded` and `storms=only` get 409 until one is set. Planned work on a storm day stays with the other days.
 - `ignore_up_to_minutes` leaves interruptions of that length or less out of a manager's league tables and days, before storm days are found. Engineers and officials have no thresholds.
 - Engineers' changes take turns, so one may wait for the loads before it. It's given up, unsaved, if waiting and working take five minutes. Reports don't wait for them.
-- Towns and streets are matched without regard to case, and shown as they were last spelled. Two towns with one name have to be loaded under different names. Ids and regions are matched exactly.
+- Towns and streets are matched without regard to case, and shown as they were last spelled. Accents, apostrophes and spaces inside a name have to match. Ids and regions are matched exactly.
+- A query's unknown fields are ignored, so a misspelled filter filters nothing.

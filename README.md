@@ -75,7 +75,9 @@ A league table also takes `storms` (`included`, `excluded` or `only`), `rank_by`
 
 A batch may have 8 MiB, which is about 100,000 events. It's saved whole or not at all, and is safe to send again. A refusal lists the bad fields in `problems`.
 
-A load works through the whole history of each transformer that it touches, so it slows as that grows. On four cores, with 200,000 meters and a year of 1.2 million events, a full batch that touched every transformer took about 20 s, and a league table of the year about 5 s.
+A load works through the whole history of each transformer that it touches, so it slows as that grows. On four cores, with 200,000 meters and a year of 1.2 million events, a full batch that touched every transformer took about 20 s, and a league table of the year about 5 s. Engineers' changes take turns, so a small one may wait that long.
+
+One transformer's history has to fit in 1 GiB, which holds over a million events. A league table has 2 GiB, and a million customers in 200,000 streets take about a fifth of that. After a load that makes the network many times larger, a town's report can take a minute until Postgres updates its statistics. It soon does that itself, or you can run `analyze`.
 
 ## What's proved, and what's tested
 The proofs cover every input that doesn't overflow, which would fail the request. They can't see what SQL does, so they start from what the database returns.
@@ -83,7 +85,7 @@ The proofs cover every input that doesn't overflow, which would fail the request
 **Proved, given the events that were read:**
 - No event is lost or used twice. Each is the start or the end of exactly one interruption, unless an off and an on at the same instant cancel out.
 - A meter is never in two interruptions at once, and an interruption ends after it starts.
-- An off and the meter's next on are one measured interruption, unless neighbors show two interruptions more than 24 hours apart.
+- An off and the meter's next on are one measured interruption, however long it is, unless a neighbor's interruption began with it, and one more than 24 hours later ended with it.
 - Each time is the meter's own report, or unknown, or marked as estimated. An estimate names another meter on the same transformer, which reported both ends of its own interruption, and saw the known end within five minutes.
 - A lost message's time is left unknown only if no such neighbor has a time that falls short of the meter's next event, or after its last. This leaves out the halves of a pair that was split.
 - The record that's made for saving has the interruption's meter, times and marks, and its length to the nearest hundredth of a minute.
@@ -95,14 +97,15 @@ The proofs cover every input that doesn't overflow, which would fail the request
 - The worst served comes first, and a rank is one more than the number of areas that are served worse.
 - Given a day's minutes and the count of customers, it's a storm day exactly when it's over the manager's threshold.
 
-**Proved of the routes:** the three that can change events, or a meter that has events, call `refresh` afterward, which works the interruptions out again. The compiler refuses other code that asks src/access.stet for that right. Whether they refresh the right transformers is only tested.
+**Proved of the routes:** the three that can change events, or a meter that has events, call `refresh` after their write, which works the interruptions out again. The compiler refuses other code that asks src/access.stet for that right. Whether they refresh the right transformers, from all of their events, is only tested.
 
 **Checked by the database on every write:** a saved interruption ends after it starts, and has minutes exactly when both of its times are known. The database also works out its `status` from its marks.
 
 **Only tested:**
 - Which neighbor's time is chosen, that a pair is split when it should be, how its halves are filled, and that order and repeats change nothing. Generated records are compared with a plain version of the rules, in src/plain.tests.
-- That the saved interruptions match the events. They're compared with a plain copy of the records, in src/world.tests, after each of a drawn series of loads, withdrawals and moves. Other tests overlap those requests, or lose a reply.
+- That the saved interruptions match the events. They're compared with a plain copy of the records, in src/world.tests, after each of a drawn series of loads, withdrawals and moves. Other tests overlap those requests, on a slow database or on two copies of the server, or lose a reply.
 - All that's done in SQL, including counting the customers who never lost power, Italian days, planned works, and leaving out storm days and short interruptions. Tables, days and town totals are compared with that same copy, under drawn thresholds. That test also checks that storm days and other days add up to all days, in every count and sum.
-- Which names identify an area at each level, the order of tied rows, and the JSON that's sent.
+- Which counts go under planned and unplanned, which names identify an area at each level, the order of tied rows, and the JSON that's sent.
 - Who may call each route, that an official's replies are the same with and without another town's meter and outage, and that one manager's thresholds change nobody else's reports.
 - The built program, at the largest batch. test/simulated_year.py loses 5% of a made-up year's messages, and compares the figures with what really happened. It then adds a region with small transformers, drifting clocks and neighbors who disagree, and compares that with test/plain.py.
+- The limits on size, by the scripts in slow/, which the gate doesn't run. Give each the built program in PROGRAM, a free PORT, and an empty database in DATABASE_URL.
