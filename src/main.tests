@@ -340,6 +340,108 @@ test "a batch that's sent again after a lost reply counts once" {
   })
 }
 
+// ## Pairs of more than 14 days
+
+// A meter's off and its on, unless one was lost. Those are times in 2025, in UTC, as in "01-10
+// 09:00:00".
+fn reports_of(id: Str, off: Str? = none, on: Str? = none) -> List<Text> {
+  [("off", off), ("on", on)].filter_map(((kind, at)) => {
+    json.object().put("meter", id).put("at", "2025-{try at}Z").put("kind", kind).finish()
+  })
+}
+
+fn long_pair(id: Str) -> List<Text> { reports_of(id, "01-10 09:00:00", "06-10 09:30:00") }
+
+// Loads the network and these events, and returns the engineer.
+fn load_reports(events: [List<Text>]) -> TestClient {
+  elena = load_network()
+  expect load(elena, "events", events.flat_map(it => it)).status() == 200
+  elena
+}
+
+// Returns each interruption's meter, day and length, and the neighbor that any estimate is from.
+fn summaries(client: TestClient, filter: Str = "") -> List<Text> {
+  json.decode<List<Listed>>(client.get("/interruptions{filter}").json_at("items"))
+    .map(it => {
+      var words = "{it.meter} {"{it.day}"[5..]} "
+      words.add(if it.minutes is some(length) { "{length}" } else { "unresolved" })
+      if (it.start_estimated_from else it.end_estimated_from) is some(id) {
+        words.add(" from {id}")
+      }
+
+      if it.is_planned { words.add(" planned") }
+      words
+    })
+    .sorted()
+}
+
+// Returns the unplanned interruptions of 2025 and their minutes, the same for those that are
+// estimated, and the number that are unresolved.
+fn year_of(client: TestClient, filter: Str = "") -> Text {
+  table = client.get("/league/lines?from=2025-01-01&to=2025-12-31{filter}")
+  [
+    "interruptions", "customer_minutes", "estimated_interruptions", "estimated_minutes",
+    "unresolved",
+  ]
+    .map(figure => table.json_at("total.unplanned.{figure}"))
+    .join(" ")
+}
+
+test "two lost messages aren't an outage of months, for the meter or its neighbor" {
+  with_server(() => {
+    elena = load_reports([long_pair("a1"), reports_of("a2", off: "01-10 09:00:00")])
+    expect summaries(elena) == ["a1 01-10 unresolved", "a1 06-10 unresolved", "a2 01-10 unresolved"]
+    expect year_of(elena) == "0 0.00 0 0.00 3"
+  })
+}
+
+test "each half of a long pair is estimated by itself" {
+  with_server(() => {
+    elena = load_reports([long_pair("a1"), reports_of("a2", "01-10 09:00:00", "01-10 09:40:00")])
+    expect summaries(elena) == ["a1 01-10 40.00 from a2", "a1 06-10 unresolved", "a2 01-10 40.00"]
+    expect year_of(elena) == "2 80.00 1 40.00 1"
+  })
+}
+
+test "long pairs don't outvote a neighbor that saw two interruptions" {
+  with_server(() => {
+    elena = load_reports([
+      long_pair("a1"),
+      long_pair("a3"),
+      long_pair("a4"),
+      reports_of("a2", "01-10 09:00:00", "01-10 09:40:00"),
+      reports_of("a2", "06-10 09:00:00", "06-10 09:30:00"),
+    ])
+    for id in ["a1", "a3", "a4"] {
+      expect summaries(elena, "?meter={id}")
+        == ["{id} 01-10 40.00 from a2", "{id} 06-10 30.00 from a2"]
+    }
+
+    expect year_of(elena) == "8 280.00 6 210.00 0"
+  })
+}
+
+test "a pair of exactly 14 days is measured, and one of a second more is divided halfway" {
+  with_server(() => {
+    elena = load_reports([
+      reports_of("a1", "01-10 09:00:00", "01-24 09:00:00"),
+      reports_of("a2", "01-10 09:00:00", "01-24 09:00:01"),
+    ])
+    expect summaries(elena) == ["a1 01-10 20160.00", "a2 01-10 unresolved", "a2 01-24 unresolved"]
+  })
+}
+
+test "a long pair is divided in its quiet time, if the neighbors show one" {
+  with_server(() => {
+    elena = load_reports([
+      reports_of("a1", "01-01 09:00:00", "01-16 09:00:00"),
+      reports_of("a2", "01-01 09:00:00", "01-11 09:00:00"),
+      reports_of("a2", "01-16 08:00:00", "01-16 09:00:00"),
+    ])
+    expect summaries(elena, "?meter=a1") == ["a1 01-01 14400.00 from a2", "a1 01-16 60.00 from a2"]
+  })
+}
+
 // ## Planned works
 
 // `on` is "line" or "transformer".

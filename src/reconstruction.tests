@@ -76,6 +76,13 @@ test "two lost messages don't make one interruption of two that are weeks apart"
     == [(reported(10), estimated(40, "a2")), (estimated(later, "a2"), reported(later + 20))]
 }
 
+test "pairs of more than 14 days have no vote on whether a neighbor's pair is split" {
+  long = ["a3", "a4"].flat_map(meter => [off(meter, 10), on(meter, 150 * day)])
+  seen = [off("a2", 10), on("a2", 40), off("a2", 4 * day), on("a2", 4 * day + 20)]
+  expect edges_of("a1", long + seen + [off("a1", 10), on("a1", 4 * day + 20)])
+    == [(reported(10), estimated(40, "a2")), (estimated(4 * day, "a2"), reported(4 * day + 20))]
+}
+
 test "a meter that stays off for longer than its neighbors is believed" {
   first = [off("a1", 10), off("a2", 10), on("a2", 40)]
   expect edges_of("a1", first + [on("a1", 9 * day)]) == [(reported(10), reported(9 * day))]
