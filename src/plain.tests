@@ -64,6 +64,7 @@ fn estimate(spans: [Span], event: Event, limit: Moment?) -> Event? {
   var ballots = Map<Text, List<(Int, Int, Event)>>()
   for i, span in spans {
     vote = span.half(missing)
+    if span.is_too_long() { continue }
     if vote.transformer != event.transformer or vote.meter == event.meter { continue }
     if skew[i].abs() > 300_000_000 or length(event, vote.at) <= 0s { continue }
     if limit is some(at) and length(event, vote.at) >= length(event, at) { continue }
@@ -76,8 +77,15 @@ fn estimate(spans: [Span], event: Event, limit: Moment?) -> Event? {
   copy votes.get(votes.size.ceil_div(2) - 1)
 }
 
-// If the span is really two interruptions, returns the middle of the quiet time between them.
+fn Span.is_too_long(self) -> Bool { @on.at > @off.at + 24h * 14 }
+
+// If the span is really two interruptions, returns the time that divides them.
 fn middle_of(spans: [Span], span: Span) -> Moment? {
+  if quiet_middle(spans, span) is some(middle) { return middle }
+  if span.is_too_long() { span.off.at + length(span.off, span.on.at) / 2 } else { none }
+}
+
+fn quiet_middle(spans: [Span], span: Span) -> Moment? {
   restored = try estimate(spans, span.off, none)
   lost_again = try estimate(spans, span.on, none)
   quiet = lost_again.at - restored.at

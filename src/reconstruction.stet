@@ -155,6 +155,16 @@ pub fn reconstruct(events: [Event]) -> List<Interruption> {
     result.count(it => it.spans(transformer, meter, at)) <= 1
   }
 
+  // No measured interruption is longer than 14 days. Estimates are taken from those alone (below).
+  claim every it in result {
+    if (it.start, it.end) is (:reported(start), :reported(end)) { end - start <= 336h }
+  }
+
+  // Whichever messages are lost, nobody is counted as off for longer, but for the clocks' drift.
+  claim every it in result {
+    if it.start.time() is some(start) and it.end.time() is some(end) { end - start <= 336h + 5m }
+  }
+
   // A meter's off and its next on are one interruption, unless the neighbors show that they're two.
   claim every pair: Pair {
     if pairing.is_pair_from(events, pair) and not looks_like_two(events, pair) {

@@ -183,3 +183,20 @@ test "they're still those when many neighbors disagree" (seed: u64) {
   rng.shuffle(edit events)
   expect Set.of(reconstruct(events)) == Set.of(plain.interruptions(events))
 }
+
+// The outages are whole weeks and a few minutes apart, so many pairs are near 14 days, and many
+// neighbors' times are near the middle of a longer one.
+test "they're still those when outages are weeks apart, or last for weeks" (seed: u64) {
+  var rng = random.new(seed), events = List<Event>()
+  for _ in 0..4 {
+    start = rng.below(6) * 7 * day
+    end = start + [3, 30, 7 * day, 14 * day, 21 * day][rng.below(5)]
+    for meter in ["a1", "a2", "a3", "a4", "a5", "b1"] {
+      if rng.below(2) > 0 { events.push(off(meter, start + rng.below(3))) }
+      if rng.below(2) > 0 { events.push(on(meter, end + rng.below(3))) }
+    }
+  }
+
+  rng.shuffle(edit events)
+  expect Set.of(reconstruct(events)) == Set.of(plain.interruptions(events))
+}

@@ -16,6 +16,10 @@ def beside(events, event):
     return min(later, key=lambda it: length(event, it.at), default=None)
 
 
+def is_too_long(pair):
+    return pair.on.at - pair.off.at > 14 * 24 * 3600
+
+
 def votes(pairs, event, limit=None):
     """Each neighbor's event that could stand in for the missing one, shortest interruption first."""
     ballots = {}
@@ -23,7 +27,7 @@ def votes(pairs, event, limit=None):
         same, vote = pair if event.kind == "off" else reversed(pair)
         skew = same.at - event.at
         fits = 0 < length(event, vote.at) and (limit is None or length(event, vote.at) < length(event, limit))
-        if vote.meter != event.meter and abs(skew) <= 300 and fits:
+        if vote.meter != event.meter and abs(skew) <= 300 and fits and not is_too_long(pair):
             ballots.setdefault(vote.meter, []).append((abs(skew), skew, vote))
     return sorted((min(own)[2] for own in ballots.values()), key=lambda it: (length(event, it.at), it.meter))
 
@@ -33,10 +37,12 @@ def median(ordered):
 
 
 def middle_of(pairs, pair):
-    """If the pair is really two interruptions, the middle of the quiet time between them."""
+    """If the pair is really two interruptions, the time that divides them."""
     restored, lost_again = median(votes(pairs, pair.off)), median(votes(pairs, pair.on))
     if restored and lost_again and lost_again.at - restored.at > 24 * 3600:
         return (restored.at + lost_again.at) / 2
+    if is_too_long(pair):
+        return (pair.off.at + pair.on.at) / 2
 
 
 def interruptions(reported, seen):
@@ -46,6 +52,7 @@ def interruptions(reported, seen):
     pairs = [Pair(off, on) for off, on in besides.items() if off.kind == "off" and on and on.kind == "on"]
     middles = {event: middle_of(pairs, pair) for pair in pairs for event in pair}
     believed = [pair for pair in pairs if middles[pair.off] is None]
+    seen["pairs of over 14 days"] += sum(map(is_too_long, pairs))
     yield from ((off.meter, off, on) for off, on in believed)
 
     for event in events - {event for pair in believed for event in pair}:

@@ -148,7 +148,7 @@ def check_rural_region(engineer, manager, other_customers):
         events += sorted(reported)
         expected += [(place["line"], as_listed(*it)) for it in plain.interruptions(reported, seen)]
     print(dict(seen))
-    assert len(seen) == 3 and min(seen.values()) >= 50, "the hard cases have to come up"
+    assert len(seen) == 4 and min(seen.values()) >= 50, "the hard cases have to come up"
 
     # Each load changes estimates that the earlier ones saved.
     load_network(engineer, customers)
