@@ -8,7 +8,6 @@
 - **Is the overrun of planned work still planned?** It is: an interruption that begins during planned work is planned for all of its length, even if that's days. One that begins a second early is wholly unplanned, though meters' clocks drift. The alternative is to cut it at the work's end, and allow five minutes at its start.
 - **Do short interruptions count?** The Italian regulator's main figures leave out those of up to three minutes. Here they count, unless a manager's own threshold leaves them out. But one whose off and on have the same timestamp isn't counted, and is no evidence for a neighbor. That matters if meters report whole seconds.
 - **What if both of a meter's messages are lost?** It's taken to have kept its power, since nothing tells it from a meter that did. It could instead be given an outage that all of its neighbors had.
-- **Can a very long pair be trusted?** If one interruption's on and the next one's off are both lost, they look like a single long one. It's split only if the neighbors explain both ends (below), and otherwise it counts as measured, even if it lasts for months. A neighbor whose on was lost can then be given those months as its estimate. Engineers can find these with `longer_than_minutes`. The alternative is to leave a pair unresolved beyond some length.
 - **Should a pair be split at all?** A customer who's really off for three days, until the transformer is switched off for the repair, looks just like a false pair. They're given their neighbors' two short interruptions, marked as estimated, so a badly served street can look well served. The alternative is to keep the pair, and flag it for an engineer.
 - **Which of a neighbor's interruptions is the same one?** It's the one that began closest in time. If a brief trip comes half a minute before a long outage, and the clocks differ by about as much, a four-hour outage can be estimated at ten seconds. Lining the meters' events up in order would be right more often.
 - **Should an interruption of unknown length count in the average number?** It doesn't, so that both averages cover the same interruptions. It's reported beside them, as `unresolved`.
@@ -22,12 +21,15 @@
 4. No minute is counted twice. A meter's interruptions never overlap, and the figures are the same whatever order the events are loaded in, and however often.
 5. Setting storm days aside loses nothing: storm days and other days add up to all days. One manager's thresholds never change anyone else's figures.
 6. Only engineers change the records, and a town official sees only their own town's totals.
+7. No measured interruption is longer than 14 days, and no estimate comes from a pair that is.
 
 ## Other rules
 - An off is paired with the same meter's next event, if that's an on. An off and an on at the same instant cancel out.
 - A missing restoration is the median of those of the neighbors that lost power within five minutes of the meter, and got it back before the meter's next event. Each neighbor has one vote, for its interruption that began closest in time, or the earlier of two, and needs both of its own messages. Of two middle times, it's the one that gives the shorter interruption. A missing loss is estimated in the same way, from the other end.
 - A meter that's still without power looks like one whose on was lost. Its estimate is replaced when its own report arrives.
-- A pair is split in two if the neighbors show that its off and its on belong to interruptions with more than 24 hours between them. That goes by the same medians, so several meters with the same long pair can outvote a neighbor that saw two. Each half is then estimated like any other gap, from pairs that weren't split and on its own side of the middle of that time, or else is unresolved.
+- A pair is split in two if the neighbors show that its off and its on belong to interruptions with more than 24 hours between them, and it's divided in the middle of that time. That goes by the same medians, so several meters with the same pair of up to 14 days can outvote a neighbor that saw two.
+- A pair of more than 14 days (336 hours) is always split. If the neighbors don't show where, it's divided halfway between its off and its on. It's no evidence for a neighbor, either for an estimate or for whether the neighbor's own pair is split.
+- Each half of a split pair is estimated like any other gap, from pairs that weren't split and strictly on its own side of the division, or else is unresolved.
 - A neighbor may be in another town, so a town's estimated minutes can rest on a report from outside it.
 - An event has to be dated from 2 January 2001 to an hour from now, since any other date means that the meter's clock is wrong.
 - Days are in Italian time, and a period includes both `from` and `to`. An interruption belongs wholly to the day on which it began, or ended if its start is unknown.

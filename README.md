@@ -55,6 +55,9 @@ Each row of a league table has its `rank`, its names, its `customers`, and these
 | `minutes_per_customer` | 20.0000 | SAIDI |
 | `minutes_per_interruption` | 30.0000 | CAIDI, or null if there were none |
 
+## What to watch for
+- **A real outage of over 14 days isn't counted at its length.** An off and an on that far apart look the same as two outages that each lost a message, so they're counted as two. Each is estimated from a neighbor, or is `unresolved`.
+
 ## Routes
 | Who | Route | What it does |
 |-|-|-|
@@ -85,7 +88,8 @@ The proofs cover every input that doesn't overflow, which would fail the request
 **Proved, given the events that were read:**
 - No event is lost or used twice. Each is the start or the end of exactly one interruption, unless an off and an on at the same instant cancel out.
 - A meter is never in two interruptions at once, and an interruption ends after it starts.
-- An off and the meter's next on are one measured interruption, however long it is, unless a neighbor's interruption began with it, and one more than 24 hours later ended with it.
+- No measured interruption is longer than 14 days, and no estimate comes from a pair that is. An estimated one is at most five minutes longer than that.
+- An off and the meter's next on within 14 days are one measured interruption, unless a neighbor's interruption began with it, and one more than 24 hours later ended with it.
 - Each time is the meter's own report, or unknown, or marked as estimated. An estimate names another meter on the same transformer, which reported both ends of its own interruption, and saw the known end within five minutes.
 - A lost message's time is left unknown only if no such neighbor has a time that falls short of the meter's next event, or after its last. This leaves out the halves of a pair that was split.
 - The record that's made for saving has the interruption's meter, times and marks, and its length to the nearest hundredth of a minute.
@@ -102,7 +106,7 @@ The proofs cover every input that doesn't overflow, which would fail the request
 **Checked by the database on every write:** a saved interruption ends after it starts, and has minutes exactly when both of its times are known. The database also works out its `status` from its marks.
 
 **Only tested:**
-- Which neighbor's time is chosen, that a pair is split when it should be, how its halves are filled, and that order and repeats change nothing. Generated records are compared with a plain version of the rules, in src/plain.tests.
+- Which neighbor's time is chosen, that a pair of up to 14 days is split when it should be, with no vote for longer ones, where a pair is divided, how its halves are filled, and that order and repeats change nothing. Generated records are compared with a plain version of the rules, in src/plain.tests.
 - That the saved interruptions match the events. They're compared with a plain copy of the records, in src/world.tests, after each of a drawn series of loads, withdrawals and moves. Other tests overlap those requests, on a slow database or on two copies of the server, or lose a reply.
 - All that's done in SQL, including counting the customers who never lost power, Italian days, planned works, and leaving out storm days and short interruptions. Tables, days and town totals are compared with that same copy, under drawn thresholds. That test also checks that storm days and other days add up to all days, in every count and sum.
 - Which counts go under planned and unplanned, which names identify an area at each level, the order of tied rows, and the JSON that's sent.

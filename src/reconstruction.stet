@@ -9,6 +9,9 @@ const clock_tolerance = 5m
 // See `Neighbors.quiet_time_in`.
 const shortest_quiet_time = 24h
 
+// A pair that's any longer is taken for two interruptions, whatever the neighbors saw.
+const longest_pair = 336h  // 14 days
+
 // A time is estimated from a report by the meter that it names.
 pub type Edge = reported(Moment) | estimated(Moment, Text) | unknown
 
@@ -165,9 +168,12 @@ pub fn reconstruct(events: [Event]) -> List<Interruption> {
     if it.start.time() is some(start) and it.end.time() is some(end) { end - start <= 336h + 5m }
   }
 
-  // A meter's off and its next on are one interruption, unless the neighbors show that they're two.
+  // A meter's off and its next on within 14 days are one interruption, unless the neighbors show
+  // that they're two.
   claim every pair: Pair {
-    if pairing.is_pair_from(events, pair) and not looks_like_two(events, pair) {
+    if pairing.is_pair_from(events, pair)
+        and pair.on.at - pair.off.at <= 336h
+        and not looks_like_two(events, pair) {
       any it in result { it.rests_on(pair.off) and it.rests_on(pair.on) }
     }
   }
@@ -231,14 +237,14 @@ fn measured(pair: Pair) -> Interruption {
 // that lasts for weeks. This makes two gaps of it again, which can't be filled so as to overlap.
 fn split_false_pairs(take paired: pairing.Paired) -> pairing.Paired {
   proved require every pair in paired.pairs { pair.is_well_formed() }
-  claim every pair in result.pairs { (old paired).pairs.has(pair) }
+  claim every pair in result.pairs { (old paired).pairs.has(pair) and not is_too_long(pair) }
   claim every gap in result.gaps {
     (old paired).gaps.has(gap)
       or any pair in (old paired).pairs { gap.event == pair.off or gap.event == pair.on }
   }
 
   claim every pair in (old paired).pairs {
-    result.pairs.has(pair) or has_quiet_time((old paired).pairs, pair)
+    result.pairs.has(pair) or is_too_long(pair) or has_quiet_time((old paired).pairs, pair)
   }
 
   claim every event: Event {
@@ -251,12 +257,12 @@ fn split_false_pairs(take paired: pairing.Paired) -> pairing.Paired {
       <= pairing.depth_at((old paired).pairs, (old paired).gaps, transformer, meter, at)
   }
 
-  neighbors = Neighbors(paired.pairs)
+  neighbors = Neighbors(paired.pairs.filter(pair => not is_too_long(pair)))
   spec given = paired
   var pairs = List<Pair>(), gaps = take paired.gaps
   for i, pair in paired.pairs {
     invariant every seen in given.pairs[..i] {
-      pairs.has(seen) or has_quiet_time(given.pairs, seen)
+      pairs.has(seen) or is_too_long(seen) or has_quiet_time(given.pairs, seen)
     }
 
     invariant every event: Event {
@@ -268,7 +274,7 @@ fn split_false_pairs(take paired: pairing.Paired) -> pairing.Paired {
         <= pairing.depth_at(given.pairs[..i], given.gaps, transformer, meter, at)
     }
 
-    if neighbors.quiet_time_in(pair) is some(middle) {
+    if (neighbors.quiet_time_in(pair) else halfway_if_too_long(pair)) is some(middle) {
       gaps.push(Gap { event: pair.off, limit: middle })
       gaps.push(Gap { event: pair.on, limit: middle })
     } else {
@@ -277,6 +283,12 @@ fn split_false_pairs(take paired: pairing.Paired) -> pairing.Paired {
   }
 
   pairing.Paired { pairs, gaps }
+}
+
+fn is_too_long(pair: Pair) -> Bool { pair.on.at - pair.off.at > longest_pair }
+
+fn halfway_if_too_long(pair: Pair) -> Moment? {
+  if is_too_long(pair) { pair.off.at + (pair.on.at - pair.off.at) / 2 } else { none }
 }
 
 // The pairs that estimates are taken from. An estimate is never taken from another estimate.
