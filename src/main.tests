@@ -465,6 +465,53 @@ fn planned(client: TestClient) -> Text {
     .join(" ")
 }
 
+// Work from 08:00 to 12:00 on 4 March 2025.
+fn march_work(on: Str, part: Str) -> Text {
+  work(part, on, part, "03-04 08:00", "03-04 12:00").replace("2026", "2025")
+}
+
+test "an interruption that runs into planned work may begin five minutes early" {
+  (on, part) = each(("transformer", "T1"), ("line", "L1"))
+  with_server(() => {
+    elena = load_network()
+    _ = load(elena, "meters", [meter("a5", "T1"), meter("a6", "T1")])
+    _ = load(elena, "planned_works", [march_work(on, part)])
+    _ = load(
+      elena,
+      "events",
+      [
+        ("a1", "07:59:58", "12:00:00"),
+        ("a2", "07:55:00", "12:00:00"),
+        ("a3", "07:54:59", "12:00:00"),
+        ("a4", "07:56:00", "08:00:00"),
+        ("a5", "12:00:00", "12:10:00"),
+        ("a6", "11:00:00", "15:00:00"),
+      ].flat_map(((id, from, to)) => reports_of(id, "03-04 {from}", "03-04 {to}")),
+    )
+
+    expect summaries(elena) == [
+      "a1 03-04 240.03 planned",
+      "a2 03-04 245.00 planned",
+      "a3 03-04 245.02",
+      "a4 03-04 4.00",
+      "a5 03-04 10.00",
+      "a6 03-04 240.00 planned",
+    ]
+    expect year_of(elena) == "3 259.02 0 0.00 0"
+  })
+}
+
+test "just before planned work, a lone off is planned, and a lone on isn't" {
+  with_server(() => {
+    elena = load_reports([
+      reports_of("a1", off: "03-04 07:58:00"),
+      reports_of("b1", on: "03-04 07:58:00"),
+    ])
+    _ = load(elena, "planned_works", [march_work("line", "L1")])
+    expect summaries(elena) == ["a1 03-04 unresolved planned", "b1 03-04 unresolved"]
+  })
+}
+
 test "an interruption is planned if it begins during work on its transformer or its line" {
   with_server(() => {
     elena = load_network()
