@@ -858,6 +858,21 @@ test "the saved interruptions follow every load, withdrawal and move" (seed: u64
   })
 }
 
+test "the right interruptions are planned, however near to them a work starts or ends" (seed: u64) {
+  set_time_limit(5m)
+
+  with_server(() => {
+    elena = add_account("elena", "engineer")
+    var rng = random.new(seed), model = World()
+    for request in model.build(edit rng) { send(elena, request) }
+    for _ in 0..3 { send(elena, model.add_outage(edit rng)) }
+    for _ in 0..12 {
+      send(elena, model.put_work_near_event(edit rng))
+      expect_interruptions(elena, model)
+    }
+  })
+}
+
 // The district's outage is in January, and the drawn ones are in March.
 test "no change is refused or undone by others, however long they take" (seed: u64) {
   set_time_limit(5m)

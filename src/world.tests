@@ -124,8 +124,28 @@ fn World.put_work(edit self, edit rng: Rng) -> Request {
   load("planned_works", json.encode([work]))
 }
 
+// One end of this work is at an event on its transformer or line, or five minutes after, to within
+// a second.
+pub fn World.put_work_near_event(edit self, edit rng: Rng) -> Request {
+  near = copy rng.choice(@readings.keys()) else return @add_outage(edit rng)
+  transformer = @transformers[@meters[near.meter].transformer]
+  (length, is_on_line) = ([1m, 4h][rng.below(2)], rng.below(2) == 0)
+  edge = near.at + 5m * rng.below(2) + 1s * (rng.below(3) - 1)
+  starts_at = if rng.below(4) > 0 { edge } else { edge - length }
+  work = Work {
+    id: "W1",
+    line: if is_on_line { transformer.line } else { none },
+    transformer: if is_on_line { none } else { transformer.id },
+    starts_at,
+    ends_at: starts_at + length,
+  }
+
+  @works[work.id] = work
+  load("planned_works", json.encode([work]))
+}
+
 // A third of the messages are lost. Some batches name a meter that has been removed.
-fn World.add_outage(edit self, edit rng: Rng) -> Request {
+pub fn World.add_outage(edit self, edit rng: Rng) -> Request {
   start = draw_time(edit rng)
   end = start + [3m, 10m + 7s, 1h][rng.below(3)]
   ids = if rng.below(4) == 0 { meter_ids } else { @meters.keys() }
@@ -194,8 +214,10 @@ pub fn World.interruptions(self) -> List<Listed> {
         else => "estimated"
       },
       is_planned: @works.any((_, work) => {
+        is_early = started_at is some(start) and 0s < work.starts_at - start <= 5m
+        was_over = ended_at is some(end) and end <= work.starts_at
         (work.line == line or work.transformer == it.transformer)
-          and work.starts_at <= began < work.ends_at
+          and (work.starts_at <= began < work.ends_at or (is_early and not was_over))
       }),
       started_at,
       ended_at,
