@@ -5,7 +5,7 @@
 - **What happens when a meter is replaced?** One that has events can't be removed, so loading its replacement under a new id counts that customer twice, and lowers the averages. Keep the old id. Dates of service for each meter would settle this and the last question.
 - **Is a town known by its name alone?** It is. Italy has two called San Teodoro, and unless they're loaded under different names, an official of either sees their sum. If a town's meters are loaded again under another spelling, its official is shown no customers until they get a new account. ISTAT's codes would settle both.
 - **Is a storm day the whole network's, or a region's?** It's the whole network's, as in IEEE 1366, so a storm in one region sets that day aside for every line, and a severe storm in one town may not be set aside at all. The alternative is a storm day for each region.
-- **Is the overrun of planned work still planned?** It is: an interruption that begins during planned work is planned for all of its length, even if that's days. One that begins a second early is wholly unplanned, though meters' clocks drift. The alternative is to cut it at the work's end, and allow five minutes at its start.
+- **When is an interruption known to have ended before planned work starts?** When it has an end, measured or estimated, at or before `starts_at`. One whose end is unknown is planned, even if the same meter reports another off before the work starts. That only decides which `unresolved` it's counted in.
 - **Do short interruptions count?** The Italian regulator's main figures leave out those of up to three minutes. Here they count, unless a manager's own threshold leaves them out. But one whose off and on have the same timestamp isn't counted, and is no evidence for a neighbor. That matters if meters report whole seconds.
 - **What if both of a meter's messages are lost?** It's taken to have kept its power, since nothing tells it from a meter that did. It could instead be given an outage that all of its neighbors had.
 - **Should a pair be split at all?** A customer who's really off for three days, until the transformer is switched off for the repair, looks just like a false pair. They're given their neighbors' two short interruptions, marked as estimated, so a badly served street can look well served. The alternative is to keep the pair, and flag it for an engineer.
@@ -34,7 +34,8 @@
 - An event has to be dated from 2 January 2001 to an hour from now, since any other date means that the meter's clock is wrong.
 - Days are in Italian time, and a period includes both `from` and `to`. An interruption belongs wholly to the day on which it began, or ended if its start is unknown.
 - Each interruption is rounded to a hundredth of a minute, once, and totals are sums of those.
-- A planned work covers the interruptions that begin from its `starts_at` until just before its `ends_at`. One whose start is unknown goes by its end.
+- A planned work covers the interruptions that begin from its `starts_at` until just before its `ends_at`, for all of their length, even if they overrun by days. One whose start is unknown goes by its end.
+- It also covers one that begins up to and including five minutes before its `starts_at`, unless that's known to have ended by then. One whose start is unknown has no such allowance.
 - Ranks and storm days go by unplanned interruptions alone. Areas whose averages are the same to four places share a rank. An area with no customers isn't listed.
 - A storm day is one whose unplanned minutes per customer are over the manager's threshold. There's no default, so `storms=excluded` and `storms=only` get 409 until one is set. Planned work on a storm day stays with the other days.
 - `ignore_up_to_minutes` leaves interruptions of that length or less out of a manager's league tables and days, before storm days are found. Engineers and officials have no thresholds.

@@ -264,6 +264,14 @@ pub data Classified is Row {
   end_estimated_from: Text?,
 }
 
+// Meters' clocks drift, so an interruption may begin five minutes early, unless it's over by the
+// time that the work starts. One whose start is unknown goes by its end, with no such allowance.
+const work_covers_interruption: Sql = """
+  starts_at <= coalesce(interruption.started_at + interval '5 minutes', interruption.ended_at)
+  and interruption.dated_at < ends_at
+  and (interruption.status = 'unresolved' or starts_at < interruption.ended_at)
+  """
+
 // Whoever may read a customer may read their interruptions.
 pub fn interruptions_of(customers: sql.Rows<Customer>) -> sql.Rows<Classified> {
   """
@@ -271,12 +279,10 @@ pub fn interruptions_of(customers: sql.Rows<Customer>) -> sql.Rows<Classified> {
       customer.street,
       exists (
         select from {PlannedWorks.rows()}
-        where planned_work.transformer = customer.transformer
-          and starts_at <= interruption.dated_at and interruption.dated_at < ends_at
+        where planned_work.transformer = customer.transformer and {work_covers_interruption}
       ) or exists (
         select from {PlannedWorks.rows()}
-        where planned_work.line = customer.line
-          and starts_at <= interruption.dated_at and interruption.dated_at < ends_at
+        where planned_work.line = customer.line and {work_covers_interruption}
       ) as is_planned
     from {Interruptions.rows()} join {customers} customer on customer.id = interruption.meter
     """

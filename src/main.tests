@@ -518,13 +518,14 @@ test "an interruption is planned if it begins during work on its transformer or 
     outage(elena, "a1 b1 c1", "01-10 08:00", "01-10 13:00")
     outage(elena, "a2", "01-10 07:59", "01-10 09:00")
     outage(elena, "a3", "01-10 12:00", "01-10 13:00")
+    outage(elena, "a4", "01-10 07:54", "01-10 09:00")
 
     _ = load(elena, "planned_works", [
       work("W1", "transformer", "T1", "01-10 08:00", "01-10 12:00"),
     ])
-    expect planned(elena) == "a1"
+    expect planned(elena) == "a1 a2"
     _ = load(elena, "planned_works", [work("W1", "line", "L1", "01-10 08:00", "01-10 12:00")])
-    expect planned(elena) == "a1 b1"
+    expect planned(elena) == "a1 a2 b1"
     expect elena.get("/planned-works").int_at("items.size") == 1
     expect elena.delete("/planned-works/W1").status() == 204
     expect planned(elena) == ""

@@ -1,5 +1,6 @@
-// Planned works. An interruption is planned if it begins during one, on its transformer or its
-// line. That's decided when it's read, so works may be loaded before or after their events.
+// Planned works. An interruption is planned if it begins during one, or just before, on its
+// transformer or its line. That's decided when it's read, by `access.interruptions_of`, so works
+// may be loaded before or after their events.
 import json { Json }
 import sql { Row }
 import server/db { Page, Tx }
