@@ -2,10 +2,13 @@
 import json
 import keys { FakeKeys }
 import random
+import sql
 import tasks
 import server/access_test { Customer }
 import server/db { Schema }
-import server/scenarios { Reply, TestClient, anonymous, as_user, set_peer, wait }
+import server/scenarios {
+  Reply, TestClient, anonymous, as_user, becomes_true, set_peer, start, wait,
+}
 import server/test_db
 import server/two_worlds
 import ./world { Listed, Question, World }
@@ -971,6 +974,69 @@ test "each manager's figures match the records, and storm days and other days ad
       shown = add_account(town, "official", town).get("/town-totals?from={year.from}&to={year.to}")
       expect json.decode<world.Row>(shown.body) == row
     }
+  })
+}
+
+// ## A database that an older build filled
+
+// The server isn't started, and the database is as it was before the 14-day rule.
+fn with_older_database(inserts: [Sql], scene: fn()) {
+  test_db.run(main, database.Migrations.steps[..8], autostart: false, inserts: inserts, scene)
+}
+
+// Returns as soon as the server answers.
+fn upgrade() {
+  start([])
+  expect becomes_true(5m, () => anonymous().get("/healthz").end is :status(200))
+}
+
+const one_street: Sql = """
+  insert into town values ('todi', 'Todi');
+  insert into street values ('todi', 'via roma', 'Via Roma')
+  """
+
+// These are the rows that the older build saved. Each letter has a transformer and a line. On d,
+// none is over 14 days, but the long pairs of d3 and d4 kept d1's from being split.
+const older_rows: Sql = """
+  insert into line select id, 'Umbria' from unnest(array['a', 'b', 'c', 'd']) id;
+  insert into transformer select id, id from line;
+  insert into meter select id || n, id, 'todi', 'via roma' from transformer, generate_series(1, 6) n;
+  insert into planned_work values ('W1', null, 'c', '2025-03-04 08:00Z', '2025-03-04 12:00Z');
+  insert into interruption
+    (meter, started_at, ended_at, start_estimated_from, end_estimated_from, minutes)
+  values
+    ('a1', '2025-01-10 09:00:00Z', '2025-06-10 09:30Z', null, null, 217470),
+    ('a2', '2025-01-10 09:00:00Z', '2025-06-10 09:30Z', null, 'a1', 217470),
+    ('b1', '2025-01-10 09:00:00Z', '2025-06-10 09:30Z', null, null, 217470),
+    ('b2', '2025-01-10 09:00:00Z', '2025-01-10 09:40Z', null, null, 40),
+    ('c1', '2025-03-04 07:59:58Z', '2025-03-04 12:00Z', null, null, 240.03),
+    ('c2', '2025-03-04 07:55:00Z', '2025-03-04 12:00Z', null, null, 245),
+    ('c3', '2025-03-04 07:54:59Z', '2025-03-04 12:00Z', null, null, 245.02),
+    ('c4', '2025-03-04 07:56:00Z', '2025-03-04 08:00Z', null, null, 4),
+    ('c5', '2025-03-04 12:00:00Z', '2025-03-04 12:10Z', null, null, 10),
+    ('c6', '2025-03-04 11:00:00Z', '2025-03-04 15:00Z', null, null, 240),
+    ('d1', '2025-01-10 09:00:00Z', '2025-01-14 09:30Z', null, null, 5790),
+    ('d2', '2025-01-10 09:00:00Z', '2025-01-10 09:40Z', null, null, 40),
+    ('d2', '2025-01-14 09:00:00Z', '2025-01-14 09:30Z', null, null, 30),
+    ('d2', '2025-06-10 09:00:00Z', '2025-06-10 09:30Z', null, null, 30),
+    ('d3', '2025-01-10 09:00:00Z', '2025-01-10 09:40Z', null, 'd2', 40),
+    ('d3', '2025-06-10 09:00:00Z', '2025-06-10 09:30Z', 'd2', null, 30),
+    ('d4', '2025-01-10 09:00:00Z', '2025-01-10 09:40Z', null, 'd2', 40),
+    ('d4', '2025-06-10 09:00:00Z', '2025-06-10 09:30Z', 'd2', null, 30);
+  insert into event
+    select meter, started_at, 'off' from interruption where start_estimated_from is null
+    union select meter, ended_at, 'on' from interruption where end_estimated_from is null
+  """
+
+test "the first reports on an older build's database follow today's rules" {
+  with_older_database([one_street, older_rows], () => {
+    upgrade()
+    elena = add_account("elena", "engineer")
+    expect year_of(elena, "&line=a") == "0 0.00 0 0.00 3"
+    expect year_of(elena, "&line=b") == "2 80.00 1 40.00 1"
+    expect year_of(elena, "&line=c") == "3 259.02 0 0.00 0"
+    expect planned(elena) == "c1 c2 c6"
+    expect summaries(elena, "?meter=d1") == ["d1 01-10 40.00 from d2", "d1 01-14 30.00 from d2"]
   })
 }
 
