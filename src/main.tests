@@ -7,7 +7,7 @@ import tasks
 import server/access_test { Customer }
 import server/db { Schema }
 import server/scenarios {
-  Reply, TestClient, anonymous, as_user, becomes_true, set_peer, start, wait,
+  Reply, TestClient, anonymous, as_user, becomes_true, kill, set_peer, start, wait,
 }
 import server/test_db
 import server/two_worlds
@@ -1037,6 +1037,49 @@ test "the first reports on an older build's database follow today's rules" {
     expect year_of(elena, "&line=c") == "3 259.02 0 0.00 0"
     expect planned(elena) == "c1 c2 c6"
     expect summaries(elena, "?meter=d1") == ["d1 01-10 40.00 from d2", "d1 01-14 30.00 from d2"]
+  })
+}
+
+// What was saved is from before the last few outages, so it's wrong in all kinds of ways.
+test "whatever an older build saved, the first report is what the records imply" (seed: u64) {
+  set_time_limit(5m)
+
+  var rng = random.new(seed), model = World()
+  _ = model.build(edit rng)
+  for _ in 0..20 { _ = model.change(edit rng) }
+  saved = model.interruptions()
+  for _ in 0..4 { _ = model.add_outage(edit rng) }
+
+  with_older_database(model.inserts(saved), () => {
+    upgrade()
+    expect_interruptions(add_account("elena", "engineer"), model)
+  })
+}
+
+// Each of these transformers has one meter, with an outage of months.
+const older_district: Sql = """
+  insert into line values ('L1', 'Umbria');
+  insert into transformer select n, 'L1' from generate_series(1, 45) n;
+  insert into meter select id, id, 'todi', 'via roma' from transformer;
+  insert into event select id, timestamptz '2025-01-10 09:00Z', 'off' from meter;
+  insert into event select id, timestamptz '2025-06-10 09:30Z', 'on' from meter;
+  insert into interruption (meter, started_at, ended_at, minutes)
+    select id, '2025-01-10 09:00Z', '2025-06-10 09:30Z', 217470 from meter
+  """
+
+// The slow database makes an upgrade take seconds, as a large one does.
+test "an upgrade that's cut short is finished before the first report" {
+  set_time_limit(5m)
+
+  killed_after = 1s * each(0..12)
+  with_older_database([one_street, older_district], () => {
+    set_peer("sql", :slow(100ms))
+    start([])
+    wait(killed_after)
+    kill()
+
+    upgrade()
+    expect year_of(add_account("elena", "engineer")) == "0 0.00 0 0.00 90"
   })
 }
 

@@ -3,6 +3,7 @@
 import format { Flat }
 import json { Json }
 import random { Rng }
+import sql
 import time { Date }
 import ./league { Average }
 import ./pairing { Event, Kind }
@@ -226,6 +227,39 @@ pub fn World.interruptions(self) -> List<Listed> {
       end_estimated_from,
     }
   })
+}
+
+// Returns statements that fill a database with these records, and with `saved` as their
+// interruptions, whether or not those are right.
+pub fn World.inserts(self, saved: [Listed]) -> List<Sql> {
+  meters: Sql = """
+    (select id, transformer, town, street
+      from json_to_recordset({json.encode(@meters.values())}::json)
+        as (id text, transformer text, town text, street text)) given
+    """
+  [
+    insert_into("line", json.encode(@lines.values())),
+    insert_into("transformer", json.encode(@transformers.values())),
+    "insert into town select distinct lower(town), town from {meters}",
+    "insert into street select distinct lower(town), lower(street), street from {meters}",
+    "insert into meter select id, transformer, lower(town), lower(street) from {meters}",
+    insert_into("event", json.encode(@readings.keys())),
+    insert_into("planned_work", json.encode(@works.values())),
+    """
+      insert into interruption
+        (meter, started_at, ended_at, start_estimated_from, end_estimated_from, minutes)
+      select meter, started_at, ended_at, start_estimated_from, end_estimated_from, minutes
+      from json_populate_recordset(null::interruption, {json.encode(saved)}::json)
+      """,
+  ]
+}
+
+// The schema is named because Postgres has a type of its own that's called line.
+fn insert_into(name: Sql, records: Str) -> Sql {
+  """
+    insert into {name}
+    select * from json_populate_recordset(null::public.{name}, {records}::json)
+    """
 }
 
 // ## Figures
