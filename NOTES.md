@@ -18,7 +18,7 @@
 1. Customer-minutes add up exactly, from transformers to lines to regions.
 2. An average is over all of an area's customers, including those who never lost power.
 3. A missing time is only taken from another meter on the same transformer, and is always marked as estimated. If none can supply it, it stays unknown.
-4. No minute is counted twice. A meter's interruptions never overlap, and the figures are the same whatever order the events are loaded in, and however often.
+4. No minute is counted twice. A meter's interruptions never overlap, and the same records give the same figures, whatever order they were loaded in, however often, and whichever version of the program loaded them.
 5. Setting storm days aside loses nothing: storm days and other days add up to all days. One manager's thresholds never change anyone else's figures.
 6. Only engineers change the records, and a town official sees only their own town's totals.
 7. No measured interruption is longer than 14 days, and no estimate comes from a pair that is.

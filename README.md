@@ -10,6 +10,8 @@ Build it with `stet build`, which writes tmp/main. It needs Postgres 14 or later
 
 To try it on a development database, run `kit/bin/with-database tmp/main` instead. It listens on 127.0.0.1:8080, unless you set HOST and PORT. If clients call it by a name, list that in HOSTS.
 
+**To upgrade,** stop every older copy first, since one that's still running would go on saving interruptions by its own rules. If the rules have changed, the new build works them all out again before it listens, which took about 10 s for 200,000 meters and 1.2 million events. If it's stopped partway, the next start finishes that. An older build then refuses to start on the database.
+
 ## An example
 Three customers share a transformer. One is without power for 30 minutes, another's restoration message is lost, and the third keeps its power.
 
@@ -103,11 +105,12 @@ The proofs cover every input that doesn't overflow, which would fail the request
 
 **Proved of the routes:** the three that can change events, or a meter that has events, call `refresh` after their write, which works the interruptions out again. The compiler refuses other code that asks src/access.stet for that right. Whether they refresh the right transformers, from all of their events, is only tested.
 
-**Checked by the database on every write:** a saved interruption ends after it starts, and has minutes exactly when both of its times are known. The database also works out its `status` from its marks.
+**Checked by the database on every write:** a saved interruption ends after it starts, and has minutes exactly when both of its times are known. A measured one is no longer than 14 days. The database also works out its `status` from its marks.
 
 **Only tested:**
 - Which neighbor's time is chosen, that a pair of up to 14 days is split when it should be, with no vote for longer ones, where a pair is divided, how its halves are filled, and that order and repeats change nothing. Generated records are compared with a plain version of the rules, in src/plain.tests.
 - That the saved interruptions match the events. They're compared with a plain copy of the records, in src/world.tests, after each of a drawn series of loads, withdrawals and moves. Other tests overlap those requests, on a slow database or on two copies of the server, or lose a reply.
+- That an older build's database gives today's figures from the first report. That's tried on rows that the last build saved, on drawn ones, with a kill partway, and with two copies starting at once.
 - All that's done in SQL, including counting the customers who never lost power, Italian days, planned works, and leaving out storm days and short interruptions. Tables, days and town totals are compared with that same copy, under drawn thresholds. That test also checks that storm days and other days add up to all days, in every count and sum.
 - Which counts go under planned and unplanned, which names identify an area at each level, the order of tied rows, and the JSON that's sent.
 - Who may call each route, that an official's replies are the same with and without another town's meter and outage, and that one manager's thresholds change nobody else's reports.

@@ -10,4 +10,7 @@ limits src/main.stet
   nobody may use db.unchecked
 
   // Interruptions are only ever worked out from events.
-  only src/interruptions may use src/access.Turn.interruptions
+  only src/interruptions may use src/access.Turn.interruptions, src/access.Turn.outdated
+
+  // Only catching up at startup takes a turn without an engineer.
+  only src/access, src/interruptions may use src/access.take_turn

@@ -150,6 +150,9 @@ Events is tables.Shared { name = "event" }
 pub type Interruptions {}
 Interruptions is tables.Shared { name = "interruption" }
 
+pub type Outdated {}
+Outdated is tables.Shared { name = "outdated" }
+
 pub type PlannedWorks {}
 PlannedWorks is tables.Shared { name = "planned_work" }
 
@@ -167,12 +170,21 @@ pub fn Engineer.in_turn<A, R>(
   input: A,
   change: pure fn(Turn, edit Tx, A) -> R fails error.Error allowing marks.InTx,
 ) -> R {
-  // Requests queue here, where they hold none of the connections that reports need. The lock is
-  // for other copies of the server, and each statement after it sees all that those have saved.
-  slots.run_when_free("records", () => 1, forever, () => db.read_committed(tx => {
+  // Requests queue here, where they hold none of the connections that reports need.
+  slots.run_when_free("records", () => 1, forever, () => take_turn(input, change))
+    else fail error.new(503, code: "busy")
+}
+
+// The lock is for other copies of the server, and each statement after it sees all that those have
+// saved. This needs no engineer, so package.stet limits who may call it.
+pub fn take_turn<A, R>(
+  input: A,
+  change: pure fn(Turn, edit Tx, A) -> R fails error.Error allowing marks.InTx,
+) -> R {
+  db.read_committed(tx => {
     tx.execute("select pg_advisory_xact_lock(hashtext(current_schema() || '.records'))")
     change(Turn {}, edit tx, input)
-  })) else fail error.new(503, code: "busy")
+  })
 }
 
 pub fn Turn.lines(self) -> sql.Writable<Lines, sql.Everyone> { Lines.rows() }
@@ -194,6 +206,10 @@ pub fn Turn.meters_without_events(self) -> sql.Writable<Meters, sql.Everyone> {
 pub fn Turn.interruptions(self) -> sql.Writable<Interruptions, sql.Everyone> {
   Interruptions.rows()
 }
+
+// The transformers whose interruptions were worked out under older rules.
+pub fn outdated() -> sql.Rows<Outdated> { Outdated.rows().read_only() }
+pub fn Turn.outdated(self) -> sql.Writable<Outdated, sql.Everyone> { Outdated.rows() }
 
 pub fn Turn.planned_works(self) -> sql.Writable<PlannedWorks, sql.Everyone> { PlannedWorks.rows() }
 

@@ -110,5 +110,22 @@ pub Migrations is db.Schema {
           add check ((role = 'official') = (town_key is not null))
         """,
     ),
+    // A step that comes with new rules for interruptions lists every transformer here, for
+    // `interruptions.catch_up`, and keeps older builds from starting.
+    db.step(
+      "create_outdated",
+      """
+        create table outdated (transformer text collate "C" primary key references transformer)
+        """,
+    ),
+    // The check is `not valid` because the rows that break it are only replaced after this has run.
+    db.step(
+      "split_long_pairs",
+      """
+        insert into outdated select id from transformer;
+        alter table interruption add constraint measured_within_14_days
+          check (status <> 'measured' or ended_at - started_at <= interval '336 hours') not valid
+        """,
+    ).block_rollback(),
   ]
 }

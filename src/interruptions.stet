@@ -104,6 +104,24 @@ fn refresh_step(turn: Turn, edit tx: Tx, transformers: [Text], events: [Event]) 
   _ = tx.insert_all(turn.interruptions(), missing.keys())
 }
 
+// Refreshes the transformers whose interruptions were saved under older rules. Each step is saved
+// as it's done, so a start that's cut short leaves just the rest for the next.
+pub fn catch_up() {
+  outdated = db.all<Text>("select transformer from {access.outdated()} order by transformer")
+  if outdated.is_empty() { return }
+
+  Log.line("working out the interruptions on {outdated.size} transformers again, before serving")
+  for step in outdated.chunks(transformers_per_step) { access.take_turn(step, refresh_outdated) }
+}
+
+// Another copy of the server may have done some of these already.
+fn refresh_outdated(turn: Turn, edit tx: Tx, transformers: [Text]) {
+  left = tx.execute_all<Text>("""
+    delete from {turn.outdated()} where transformer = any({transformers}) returning transformer
+    """)
+  refresh(turn, edit tx, Set.of(left))
+}
+
 // ## Listing
 
 data Listed is Row {

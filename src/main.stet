@@ -58,6 +58,7 @@ fn main() {
   var opened = db.open_from_settings(db.all_serializable())
   opened.idle_transaction_timeout = 15s  // A load may compute for 10 s between two statements.
   opened.migrate<database.Migrations>()
+  with Db = opened { interruptions.catch_up() }
 
   // Up to four cores serve requests. They share what's created above, and the database's
   // connections. Each has its own copy of anything that's created inside this call.

@@ -1,7 +1,10 @@
 #!/usr/bin/env python3
 """Two copies of the server share a database. Each is sent half of every outage, at the same time,
-so an interruption is only right if the later load saw the earlier one's events.
+so an interruption is only right if the later load saw the earlier one's events. Then both start
+at once on interruptions that are outdated, and neither may answer until all are up to date.
 """
+import os
+import subprocess
 from concurrent.futures import ThreadPoolExecutor
 
 from service import PORT, account, call, load_network, serving
@@ -23,3 +26,16 @@ with serving(), serving(PORT + 1), ThreadPoolExecutor(2) as pool:
         list(pool.map(send, [PORT, PORT + 1], ["off", "on"], ["08:00", "08:30"]))
         figures = call(engineer, "GET", f"/league/lines?from={day}&to={day}")["total"]["unplanned"]
         assert (figures["interruptions"], figures["customer_minutes"], figures["unresolved"]) == (1000, 30_000, 0), figures
+
+outdate = "update interruption set minutes = 1; insert into outdated select id from transformer"
+subprocess.run(["psql", os.environ["DATABASE_URL"], "-c", outdate], check=True)
+
+
+def first_report(port):
+    with serving(port):
+        return call(engineer, "GET", "/league/lines?from=2026-01-01&to=2026-01-31", port=port)["total"]["unplanned"]
+
+
+with ThreadPoolExecutor(2) as pool:
+    for figures in pool.map(first_report, [PORT, PORT + 1]):
+        assert (figures["interruptions"], figures["customer_minutes"]) == (10_000, 300_000), figures
