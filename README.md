@@ -59,6 +59,10 @@ Each row of a league table has its `rank`, its names, its `customers`, and these
 
 ## What to watch for
 - **A real outage of over 14 days isn't counted at its length.** An off and an on that far apart look the same as two outages that each lost a message, so they're counted as two. Each is estimated from a neighbor, or is `unresolved`.
+- **Load a replacement meter under the old one's id.** The network has no history, and a meter that has events can't be removed, so a new id counts that customer twice and lowers the averages. Adding or moving a meter changes past periods' figures too, so keep a copy of any report that's been filed.
+- **Load two towns that share a name under different names.** A town is known by its name, so otherwise an official of either sees their sum.
+- **If you respell a town, give its officials new accounts.** Their old ones show no customers. A change of case alone doesn't matter.
+- **A withdrawn event comes back if it's sent again,** so take it out of any batch that may be resent.
 
 ## Routes
 | Who | Route | What it does |
