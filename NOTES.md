@@ -1,19 +1,28 @@
 # Notes
 
 ## Open questions about the spec
-- **When is an interruption known to have ended before planned work starts?** When it has an end, measured or estimated, at or before `starts_at`. One whose end is unknown is planned, even if the same meter reports another off before the work starts. That only decides which `unresolved` it's counted in.
+- **Does a neighbor's time outside a meter's stay have a vote on whether that meter's pair is split?** It does, just as one beyond the meter's next event does. It only can't be an estimate.
 
 ## Rules that must always hold
-1. Customer-minutes add up exactly, from transformers to lines to regions.
+1. Customer-minutes and customer-days add up exactly, from transformers to lines to regions.
 2. An average is over all of an area's customers, including those who never lost power.
 3. A missing time is only taken from another meter on the same transformer, and is always marked as estimated. If none can supply it, it stays unknown.
 4. No minute is counted twice. A meter's interruptions never overlap, and the same records give the same figures, whatever order they were loaded in, however often, and whichever version of the program loaded them.
 5. Setting storm days aside loses nothing: storm days and other days add up to all days. One manager's thresholds never change anyone else's figures.
 6. Only engineers change the records, and a town official sees only their own town's totals.
 7. No measured interruption is longer than 14 days, and no estimate comes from a pair that is.
+8. A dated entry never changes who an area's customers were on an earlier day.
+9. Each interruption counts in exactly one place, where its meter was a customer on its day.
 
 ## Other rules
-- The network has no history. There's one network, as last loaded, with one customer for each meter, so adding or moving a meter changes past periods' figures too.
+- A meter's or a transformer's entry holds from the start of its `from`, an Italian day, until that id's next entry. An undated one holds from always. A load replaces only the entry with the same id and `from`. Lines' regions are undated.
+- A meter is out of service before its first entry, and from a retirement until a later entry gives it a place. Its events on those days are kept, but count for nothing unless the history is corrected.
+- A retirement has a date and no place. Every meter has an entry with a place, and every transformer an undated one. A batch that would break that gets 400, as when a retirement would replace a meter's only place, and a withdrawal gets 409.
+- Removing a meter removes its whole history. Any event prevents that, even one on a day out of service.
+- An interruption belongs wholly to its meter's transformer, line, region, street and town on the interruption's day. Lists, filters, planned works and officials' totals all go by that.
+- A *stay* is a meter's unbroken run of days on one transformer, whatever happens to its street or the transformer's line. The rules below for pairs and estimates apply within a stay, and a neighbor's pair is evidence only if it's within a stay on that transformer. An estimate is never outside the stay of the meter's known event.
+- An off and the next on in different stays are one measured interruption if they're at most 24 hours apart, with no day out of service between. Otherwise each has lost its other half.
+- An area's `customers` are those on the period's last day, and its `customer_days` are each day's customers, summed. `average_customers` divides that by the number of days on which the area had any customer, and averages per customer divide by it, before it's rounded. A filter narrows the area first, and `total` is one area.
 - An off is paired with the same meter's next event, if that's an on. An off and an on at the same instant cancel out, and are no evidence for a neighbor.
 - A meter that lost both of an interruption's messages is taken to have kept its power.
 - An interruption counts however short it is, unless a manager's own threshold leaves it out. One of unknown length stays out of the averages, and is reported beside them as `unresolved`.
@@ -29,8 +38,9 @@
 - Each interruption is rounded to a hundredth of a minute, once, and totals are sums of those.
 - A planned work covers the interruptions that begin from its `starts_at` until just before its `ends_at`, for all of their length, even if they overrun by days. One whose start is unknown goes by its end.
 - It also covers one that begins up to and including five minutes before its `starts_at`, unless that's known to have ended by then. One whose start is unknown has no such allowance.
-- Ranks and storm days go by unplanned interruptions alone. Areas whose averages are the same to four places share a rank. An area with no customers isn't listed.
-- A storm day is one whose unplanned minutes per customer, across the whole network, are over the manager's threshold. It's set aside for every area. There's no default, so `storms=excluded` and `storms=only` get 409 until one is set. Planned work on a storm day stays with the other days.
+- An interruption is known to have ended by then if it has an end, measured or estimated, at or before `starts_at`. One whose end is unknown is planned, even if the same meter reports another off before the work starts.
+- Ranks and storm days go by unplanned interruptions alone. Areas whose averages are the same to four places share a rank. An area is listed if it had a customer on any day of the period.
+- A storm day is one whose unplanned minutes per customer, across the whole network's customers on that day, are over the manager's threshold. It's set aside for every area. There's no default, so `storms=excluded` and `storms=only` get 409 until one is set. Planned work on a storm day stays with the other days.
 - `ignore_up_to_minutes` leaves interruptions of that length or less out of a manager's league tables and days, before storm days are found. Engineers and officials have no thresholds.
 - Engineers' changes take turns, so one may wait for the loads before it. It's given up, unsaved, if waiting and working take five minutes. Reports don't wait for them.
 - A town is known by its name alone. Towns and streets are matched without regard to case, and shown as they were last spelled. Accents, apostrophes and spaces inside a name have to match. Ids and regions are matched exactly.
