@@ -135,6 +135,9 @@ Lines is tables.Shared { name = "line" }
 pub type Transformers {}
 Transformers is tables.Shared { name = "transformer" }
 
+pub type TransformerEntries {}
+TransformerEntries is tables.Shared { name = "transformer_entry" }
+
 pub type Towns {}
 Towns is tables.Shared { name = "town" }
 
@@ -143,6 +146,9 @@ Streets is tables.Shared { name = "street" }
 
 pub type Meters {}
 Meters is tables.Shared { name = "meter" }
+
+pub type MeterEntries {}
+MeterEntries is tables.Shared { name = "meter_entry" }
 
 pub type Events {}
 Events is tables.Shared { name = "event" }
@@ -191,11 +197,16 @@ pub fn Turn.lines(self) -> sql.Writable<Lines, sql.Everyone> { Lines.rows() }
 
 pub fn Turn.transformers(self) -> sql.Writable<Transformers, sql.Everyone> { Transformers.rows() }
 
+pub fn Turn.transformer_entries(self) -> sql.Writable<TransformerEntries, sql.Everyone> {
+  TransformerEntries.rows()
+}
+
 pub fn Turn.towns(self) -> sql.Writable<Towns, sql.Everyone> { Towns.rows() }
 pub fn Turn.streets(self) -> sql.Writable<Streets, sql.Everyone> { Streets.rows() }
 
-// A route that takes either of these has to refresh the interruptions afterward, as main claims.
+// A route that takes any of these has to refresh the interruptions afterward, as main claims.
 pub fn Turn.meters(self) -> sql.Writable<Meters, sql.Everyone> { Meters.rows() }
+pub fn Turn.meter_entries(self) -> sql.Writable<MeterEntries, sql.Everyone> { MeterEntries.rows() }
 pub fn Turn.events(self) -> sql.Writable<Events, sql.Everyone> { Events.rows() }
 
 // No interruption rests on these, so they can be changed without a refresh.
@@ -216,10 +227,42 @@ pub fn Turn.planned_works(self) -> sql.Writable<PlannedWorks, sql.Everyone> { Pl
 // ## What employees and officials may read
 
 pub fn Turn.stored_meters(self) -> sql.Rows<Meters> { Meters.rows().read_only() }
+pub fn Turn.stored_entries(self) -> sql.Rows<MeterEntries> { MeterEntries.rows().read_only() }
 pub fn Turn.stored_events(self) -> sql.Rows<Events> { Events.rows().read_only() }
 
 pub fn Employee.events(self) -> sql.Rows<Events> { Events.rows().read_only() }
 pub fn Employee.planned_works(self) -> sql.Rows<PlannedWorks> { PlannedWorks.rows().read_only() }
+
+// A retirement has no place.
+pub data MeterEntry {
+  id: Text,
+  from_day: Date?,
+  retired: Bool,
+  transformer: Text?,
+  town: Text?,
+  street: Text?,
+}
+
+pub MeterEntry is Row
+
+pub MeterEntry is Json {
+  writes_null = true
+  from_day as "from"
+}
+
+pub fn Employee.meter_entries(self) -> sql.Rows<MeterEntry> {
+  """
+    select meter as id, from_day, transformer is null as retired, transformer, town.name as town,
+      street.name as street
+    from {MeterEntries.rows()}
+    left join {Towns.rows()} on town.key = meter_entry.town_key
+    left join {Streets.rows()} on street.town_key = meter_entry.town_key and street.key = street_key
+    """
+}
+
+pub fn Employee.transformer_entries(self) -> sql.Rows<TransformerEntries> {
+  TransformerEntries.rows().read_only()
+}
 
 // A meter, with its place in the network and its address.
 pub data Customer is Json, Row {
@@ -231,7 +274,9 @@ pub data Customer is Json, Row {
   street: Text,
 }
 
-pub fn Employee.customers(self) -> sql.Rows<Customer> { customers_with(Meters.rows().read_only()) }
+pub fn Employee.customers(self) -> sql.Rows<Customer> {
+  customers_with(MeterEntries.rows().read_only())
+}
 
 pub fn Employee.customers_in(self, town: Str) -> sql.Rows<Customer> {
   customers_in_town(unicode.name_key(town))
@@ -240,18 +285,18 @@ pub fn Employee.customers_in(self, town: Str) -> sql.Rows<Customer> {
 pub fn Official.customers(self) -> sql.Rows<Customer> { customers_in_town(@town_key) }
 
 fn customers_in_town(key: Str) -> sql.Rows<Customer> {
-  customers_with(Meters.rows().read_only().where("town_key = {key}"))
+  customers_with(MeterEntries.rows().read_only().where("town_key = {key}"))
 }
 
-fn customers_with(meters: sql.Rows<Meters>) -> sql.Rows<Customer> {
+fn customers_with(entries: sql.Rows<MeterEntries>) -> sql.Rows<Customer> {
   """
-    select meter.id, meter.transformer, transformer.line, line.region, town.name as town,
+    select place.meter as id, place.transformer, feed.line, line.region, town.name as town,
       street.name as street
-    from {meters}
-    join {Transformers.rows()} on transformer.id = meter.transformer
-    join {Lines.rows()} on line.id = transformer.line
-    join {Towns.rows()} on town.key = meter.town_key
-    join {Streets.rows()} on street.town_key = meter.town_key and street.key = meter.street_key
+    from {entries} place
+    join {TransformerEntries.rows()} feed on feed.transformer = place.transformer
+    join {Lines.rows()} on line.id = feed.line
+    join {Towns.rows()} on town.key = place.town_key
+    join {Streets.rows()} on street.town_key = place.town_key and street.key = place.street_key
     """
 }
 

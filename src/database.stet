@@ -127,5 +127,46 @@ pub Migrations is db.Schema {
           check (status <> 'measured' or ended_at - started_at <= interval '336 hours') not valid
         """,
     ).block_rollback(),
+    // An entry holds on the days from `since` to just before `until`, which is the next entry's
+    // `since`. One with no place is a retirement. Undated entries give the same interruptions as
+    // the records that they're made from, so no transformer is outdated.
+    db.step(
+      "create_entries",
+      """
+        create table transformer_entry (
+          transformer text collate "C" references transformer,
+          from_day date,
+          since date generated always as (coalesce(from_day, '-infinity')) stored,
+          until date not null default 'infinity',
+          line text collate "C" not null references line,
+          primary key (transformer, since),
+          check (since < until));
+        insert into transformer_entry (transformer, line) select id, line from transformer;
+        create index transformer_entry_by_line on transformer_entry (line);
+        alter table transformer drop column line;
+        create table meter_entry (
+          meter text collate "C",
+          from_day date,
+          since date generated always as (coalesce(from_day, '-infinity')) stored,
+          until date not null default 'infinity',
+          transformer text collate "C",
+          town_key text collate "C",
+          street_key text collate "C",
+          primary key (meter, since),
+          check (since < until),
+          check (num_nulls(transformer, town_key, street_key) in (0, 3)),
+          check (transformer is not null or from_day is not null));
+        insert into meter_entry (meter, transformer, town_key, street_key)
+          select id, transformer, town_key, street_key from meter;
+        alter table meter_entry
+          add foreign key (meter) references meter on delete cascade,
+          add foreign key (transformer) references transformer,
+          add foreign key (town_key, street_key) references street;
+        create index meter_entry_by_transformer on meter_entry (transformer);
+        create index meter_entry_by_street on meter_entry (town_key, street_key);
+        alter table meter drop column transformer, drop column town_key, drop column street_key;
+        analyze transformer_entry, meter_entry
+        """,
+    ).block_rollback(),
   ]
 }

@@ -77,9 +77,9 @@ pub fn refresh(turn: Turn, edit tx: Tx, transformers: Set<Text>) {
 
 fn events_on(turn: Turn, transformers: [Text]) -> sql.Statement<Event> {
   """
-    select meter.transformer, event.meter, event.at, event.kind
-    from {turn.stored_meters()} join {turn.stored_events()} on event.meter = meter.id
-    where meter.transformer = any({transformers})
+    select entry.transformer, event.meter, event.at, event.kind
+    from {turn.stored_entries()} entry join {turn.stored_events()} on event.meter = entry.meter
+    where entry.transformer = any({transformers})
     """
 }
 
@@ -91,9 +91,9 @@ fn refresh_step(turn: Turn, edit tx: Tx, transformers: [Text], events: [Event]) 
   }
 
   stored = tx.all<Stored>("""
-    select interruption.id, meter, started_at, ended_at, start_estimated_from, end_estimated_from, minutes
-    from {turn.stored_meters()} join {turn.interruptions()} on interruption.meter = meter.id
-    where meter.transformer = any({transformers})
+    select interruption.*
+    from {turn.stored_entries()} entry join {turn.interruptions()} on interruption.meter = entry.meter
+    where entry.transformer = any({transformers})
     """)
   var stale = List<Int>()
   for row in stored {

@@ -148,6 +148,21 @@ test "a street is one street however it's capitalized, and an id may have a slas
   })
 }
 
+test "a record with no date is one undated entry, which the next one replaces" {
+  with_server(() => {
+    elena = load_network()
+    expect load(elena, "meters", [meter("a1", "T2")]).status() == 200
+    expect elena.get("/meter-history?id=a1").json_at("items")
+      == `[{"id":"a1","from":null,"retired":false,"transformer":"T2","town":"Todi","street":"Via Roma"}]`
+    expect load(elena, "transformers", [transformer("T1", "L3")]).status() == 200
+    expect elena.get("/transformer-history?id=T1").json_at("items")
+      == `[{"id":"T1","from":null,"line":"L3"}]`
+    for path in ["/meter-history?id=z9", "/transformer-history?id=T9"] {
+      expect elena.get(path).status() == 404
+    }
+  })
+}
+
 // ## Events and interruptions
 
 // `at` is a time in 2026, in UTC, as in "01-10 08:00".
@@ -1103,6 +1118,8 @@ const allowed: [(Str, Str, Str)] = [
   ("DELETE", "/planned-works/W9", "engineer"),
   ("GET", "/meters/a1", "engineer manager"),
   ("GET", "/meters", "engineer manager"),
+  ("GET", "/meter-history?id=a1", "engineer manager"),
+  ("GET", "/transformer-history?id=T1", "engineer manager"),
   ("GET", "/events", "engineer manager"),
   ("GET", "/planned-works", "engineer manager"),
   ("GET", "/interruptions", "engineer manager"),

@@ -3,6 +3,7 @@
 import error
 import json { Json }
 import sql { Row }
+import time { Date }
 import unicode
 import server/db { Tx }
 import server/http
@@ -28,11 +29,15 @@ pub fn add_routes(edit router: http.Router<Text>) {
 
   router.read("GET /meters/:id*", (by: Employee, id: http.WithSlashes) => show_meter(by, id.text))
   router.read("GET /meters", (by: Employee, one: ById) => show_meter(by, one.id))
+  router.read("GET /meter-history", show_meter_history)
+  router.read("GET /transformer-history", show_transformer_history)
 }
 
 pub type PlaceName = Text
   where 1 <= it.char_count() <= 100 and not unicode.trim(it).is_empty(),
     "must have 1 to 100 characters, and not be blank"
+
+data IdRow is Row { id: Text }
 
 // ## Lines
 
@@ -55,8 +60,9 @@ pub fn known_lines(turn: Turn, edit tx: Tx, ids: [Text]) -> Set<Text> {
 
 // ## Transformers
 
-data Transformer is Json, Row { id: Code, line: Code }
+data Transformer is Json { id: Code, line: Code }
 data NewTransformers is Json { transformers: List<Transformer> }
+data TransformerRow is Row { transformer: Text, line: Text }
 
 fn load_transformers(turn: Turn, edit tx: Tx, new: NewTransformers) -> Saved {
   lines = known_lines(turn, edit tx, new.transformers.map(transformer => transformer.line))
@@ -68,9 +74,34 @@ fn load_transformers(turn: Turn, edit tx: Tx, new: NewTransformers) -> Saved {
 
   problems.refuse_if_any()
 
-  saved =
-    tx.insert_all(turn.transformers(), new.transformers, "(id) do update set line = excluded.line")
-  Saved { saved }
+  Saved { saved: save_transformers(turn, edit tx, new.transformers) }
+}
+
+fn save_transformers(turn: Turn, edit tx: Tx, entries: [Transformer]) -> Int {
+  _ = tx.insert_all(turn.transformers(), entries.map(it => IdRow { id: it.id }), "(id) do nothing")
+  tx.insert_all(
+    turn.transformer_entries(),
+    entries.map(it => TransformerRow { transformer: it.id, line: it.line }),
+    "(transformer, since) do update set line = excluded.line",
+  )
+}
+
+data TransformerEntry is Row { id: Text, from_day: Date?, line: Text }
+
+TransformerEntry is Json {
+  writes_null = true
+  from_day as "from"
+}
+
+data TransformerHistory is Json { items: List<TransformerEntry> }
+
+fn show_transformer_history(employee: Employee, one: ById) -> TransformerHistory {
+  items = db.all<TransformerEntry>("""
+    select transformer as id, from_day, line from {employee.transformer_entries()}
+    where transformer = {one.id} order by since
+    """)
+  if items.is_empty() { fail error.not_found() }
+  TransformerHistory { items }
 }
 
 // Returns those of `ids` that have been loaded.
@@ -86,7 +117,7 @@ data NewMeters is Json { meters: List<NewMeter> }
 // Towns and streets go by keys that ignore case, so that VIA ROMA and Via Roma are one street.
 data TownRow is Row { key: Text, name: Text }
 data StreetRow is Row { town_key: Text, key: Text, name: Text }
-data MeterRow is Row { id: Text, transformer: Text, town_key: Text, street_key: Text }
+data MeterRow is Row { meter: Text, transformer: Text, town_key: Text, street_key: Text }
 
 fn load_meters(turn: Turn, edit tx: Tx, new: NewMeters) -> Saved {
   claim if succeeds {
@@ -127,8 +158,9 @@ data Supply is Row { id: Text, transformer: Text }
 
 // Returns the transformer of each of `meters` that has been loaded.
 pub fn transformers_of(turn: Turn, edit tx: Tx, meters: [Text]) -> Map<Text, Text> {
-  found =
-    tx.all<Supply>("select id, transformer from {turn.stored_meters()} where id = any({meters})")
+  found = tx.all<Supply>(
+    "select meter as id, transformer from {turn.stored_entries()} where meter = any({meters}) and transformer is not null"
+  )
   Map.of(found, supply => (supply.id, supply.transformer))
 }
 
@@ -145,7 +177,7 @@ fn save_meters(turn: Turn, edit tx: Tx, meters: [NewMeter]) -> Int {
       name: unicode.trim(meter.street),
     }
 
-    rows.push(MeterRow { id: meter.id, transformer: meter.transformer, town_key, street_key })
+    rows.push(MeterRow { meter: meter.id, transformer: meter.transformer, town_key, street_key })
   }
 
   _ = tx.insert_all(turn.towns(), towns.values(), "(key) do update set name = excluded.name")
@@ -154,8 +186,9 @@ fn save_meters(turn: Turn, edit tx: Tx, meters: [NewMeter]) -> Int {
     streets.values(),
     "(town_key, key) do update set name = excluded.name",
   )
-  tx.insert_all(turn.meters(), rows, """
-    (id) do update set transformer = excluded.transformer, town_key = excluded.town_key,
+  _ = tx.insert_all(turn.meters(), meters.map(it => IdRow { id: it.id }), "(id) do nothing")
+  tx.insert_all(turn.meter_entries(), rows, """
+    (meter, since) do update set transformer = excluded.transformer, town_key = excluded.town_key,
       street_key = excluded.street_key
     """)
 }
@@ -164,6 +197,16 @@ fn show_meter(employee: Employee, id: Str) -> access.Customer {
   error.found(
     db.one<access.Customer>("select * from {employee.customers()} customer where id = {id}")
   )
+}
+
+data MeterHistory is Json { items: List<access.MeterEntry> }
+
+fn show_meter_history(employee: Employee, one: ById) -> MeterHistory {
+  items = db.all<access.MeterEntry>("""
+    select * from {employee.meter_entries()} entry where id = {one.id} order by from_day nulls first
+    """)
+  if items.is_empty() { fail error.not_found() }
+  MeterHistory { items }
 }
 
 // This is for a meter that was loaded by mistake, and would otherwise lower its areas' averages.
