@@ -264,14 +264,18 @@ pub fn Employee.transformer_entries(self) -> sql.Rows<TransformerEntries> {
   TransformerEntries.rows().read_only()
 }
 
-// A meter, with its place in the network and its address.
-pub data Customer is Json, Row {
+// A meter, with its place in the network and its address on the days from `since` to just before
+// `until`. It has one such row for any day in service. The dates may be infinite, so only compare
+// them in SQL.
+pub data Customer is Row {
   id: Text,
   transformer: Text,
   line: Text,
   region: Text,
   town: Text,
   street: Text,
+  since: Date,
+  until: Date,
 }
 
 pub fn Employee.customers(self) -> sql.Rows<Customer> {
@@ -291,9 +295,11 @@ fn customers_in_town(key: Str) -> sql.Rows<Customer> {
 fn customers_with(entries: sql.Rows<MeterEntries>) -> sql.Rows<Customer> {
   """
     select place.meter as id, place.transformer, feed.line, line.region, town.name as town,
-      street.name as street
+      street.name as street, greatest(place.since, feed.since) as since,
+      least(place.until, feed.until) as until
     from {entries} place
     join {TransformerEntries.rows()} feed on feed.transformer = place.transformer
+      and feed.since < place.until and place.since < feed.until
     join {Lines.rows()} on line.id = feed.line
     join {Towns.rows()} on town.key = place.town_key
     join {Streets.rows()} on street.town_key = place.town_key and street.key = place.street_key
@@ -333,7 +339,7 @@ const work_covers_interruption: Sql = """
   and (interruption.status = 'unresolved' or starts_at < interruption.ended_at)
   """
 
-// Whoever may read a customer may read their interruptions.
+// Whoever may read a customer may read the interruptions of their days in that place.
 pub fn interruptions_of(customers: sql.Rows<Customer>) -> sql.Rows<Classified> {
   """
     select interruption.*, customer.transformer, customer.line, customer.region, customer.town,
@@ -346,5 +352,6 @@ pub fn interruptions_of(customers: sql.Rows<Customer>) -> sql.Rows<Classified> {
         where planned_work.line = customer.line and {work_covers_interruption}
       ) as is_planned
     from {Interruptions.rows()} join {customers} customer on customer.id = interruption.meter
+      and customer.since <= interruption.day and interruption.day < customer.until
     """
 }

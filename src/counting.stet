@@ -2,10 +2,11 @@
 // for each day.
 import error
 import sql { Row }
-import time { Date }
+import time { Date, DayNumber }
 import server/db { Tx }
 import server/row
 import ./access { Classified, Customer, Employee }
+import ./spans { Span }
 import ./thresholds { Thresholds }
 import ./totals { Area, Part, Tally, Totals }
 
@@ -18,6 +19,10 @@ pub fn Period.new(from: Date, to: Date) -> Period {
   }
 
   Period { from, to }
+}
+
+fn customers_during(period: Period, customers: sql.Rows<Customer>) -> sql.Rows<Customer> {
+  customers.where("since <= {period.to} and {period.from} < until")
 }
 
 // Returns the interruptions that count. An unresolved one may have any length, so it always does.
@@ -39,25 +44,48 @@ const tally_columns: Sql = """
   count(*) filter (where status = 'unresolved') as unresolved
   """
 
-data Served is Row { area: Area, customers: Int }
+// The lists hold the ends of each run of days on which the area had a customer.
+data Served is Row {
+  area: Area,
+  customers: Int,
+  customer_days: Int,
+  firsts: List<DayNumber>,
+  lasts: List<DayNumber>,
+}
+
+fn Served.totals(self) -> Totals {
+  served = List.filled_by(@firsts.size, i => Span { first: @firsts[i], last: @lasts[i] })
+  Totals { customers: @customers, customer_days: @customer_days, served }
+}
+
 data Interrupted is Row { area: Area, is_planned: Bool, tally: Tally }
 
 // Customers are counted apart from interruptions, so those who never lost power are included.
 pub fn parts(
   edit tx: Tx,
+  period: Period,
   customers: sql.Rows<Customer>,
   interruptions: sql.Rows<Classified>,
 ) -> List<Part> {
   served = tx.all<Served>("""
-    select region, line, transformer, town, street, count(*) as customers
-    from {customers} customer group by region, line, transformer, town, street
+    select region, line, transformer, town, street,
+      coalesce(sum(meters) filter (where last = {period.to}), 0)::bigint as customers,
+      sum(meters * (last - first + 1))::bigint as customer_days,
+      array_agg(first - date 'epoch') as firsts, array_agg(last - date 'epoch') as lasts
+    from (
+      select region, line, transformer, town, street, greatest(since, {period.from}) as first,
+        least(until - 1, {period.to}) as last, count(*) as meters
+      from {customers_during(period, customers)} customer
+      group by region, line, transformer, town, street, first, last
+    ) alike
+    group by region, line, transformer, town, street
     """)
   interrupted = tx.all<Interrupted>("""
     select region, line, transformer, town, street, is_planned, {tally_columns}
     from {interruptions} interruption group by region, line, transformer, town, street, is_planned
     """)
 
-  served.map(it => Part { area: it.area, totals: Totals { customers: it.customers } })
+  served.map(it => Part { area: it.area, totals: it.totals() })
     + interrupted.map(it => Part { area: it.area, totals: totals_of(it.is_planned, it.tally) })
 }
 

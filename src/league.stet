@@ -3,6 +3,7 @@ part proofs/league
 
 import format { Flat }
 import json { Json }
+import ./spans { Span }
 import ./totals { Area, Level, Measure, Part, Tally, Totals }
 
 pub type Average = Decimal(4)
@@ -13,12 +14,12 @@ spec fn is_average(average: Average?, hundredths: Int, count: Int) -> Bool {
   count > 0 and -count < 2 * (value.units * count - hundredths * 100) <= count
 }
 
-// There's no average of nothing.
-fn average_of(hundredths: Int, count: Int) -> Average? {
+// There's no average of nothing. Minutes times the days of a very long period don't fit in an Int.
+fn average_of(hundredths: i128, count: Int) -> Average? {
   claim is_average(result, hundredths, count)
 
   if count <= 0 { return none }
-  Average.units((hundredths * 200 + count).floor_div(count * 2))
+  Average.units(Int((hundredths * 200 + count).floor_div(i128(count) * 2)))
 }
 
 pub data Figures {
@@ -30,46 +31,77 @@ pub data Figures {
 
 pub Figures is Json { writes_null = true }
 
-spec fn is_figures_of(figures: Figures, tally: Tally, customers: Int) -> Bool {
+// The average number of customers is `customer_days / days`, which is divided by without rounding.
+spec fn is_figures_of(figures: Figures, tally: Tally, customer_days: Int, days: Int) -> Bool {
   figures.tally.value == tally
-    and is_average(figures.interruptions_per_customer, tally.interruptions * 100, customers)
-    and is_average(figures.minutes_per_customer, tally.customer_minutes.units, customers)
+    and is_average(
+      figures.interruptions_per_customer,
+      tally.interruptions * 100 * days,
+      customer_days,
+    )
+    and is_average(figures.minutes_per_customer, tally.customer_minutes.units * days, customer_days)
     and is_average(
       figures.minutes_per_interruption, tally.customer_minutes.units, tally.interruptions,
     )
 }
 
-pub fn Figures.of(tally: Tally, customers: Int) -> Figures {
-  claim is_figures_of(result, tally, customers)
+pub fn Figures.of(tally: Tally, customer_days: Int, days: Int) -> Figures {
+  claim is_figures_of(result, tally, customer_days, days)
 
   Figures {
     tally: Flat(tally),
-    interruptions_per_customer: average_of(tally.interruptions * 100, customers),
-    minutes_per_customer: average_of(tally.customer_minutes.units, customers),
+    interruptions_per_customer: average_of(tally.interruptions * 100 * days, customer_days),
+    minutes_per_customer: average_of(tally.customer_minutes.units * days, customer_days),
     minutes_per_interruption: average_of(tally.customer_minutes.units, tally.interruptions),
   }
 }
 
-pub data Summary is Json { customers: Int, unplanned: Figures, planned: Figures }
+pub data Summary {
+  customers: Int,
+  customer_days: Int,
+  average_customers: Average,
+  served: List<Span> = [],
+  unplanned: Figures,
+  planned: Figures,
+}
 
-// Averages are over all of the customers, and not just those who lost power.
+pub Summary is Json { skip served }
+
+// Averages are over all of the customers, and not just those who lost power, on the days when there
+// were any.
 spec fn is_summary_of(summary: Summary, sums: Totals) -> Bool {
-  summary.customers == sums.customers
-    and is_figures_of(summary.unplanned, sums.unplanned, sums.customers)
-    and is_figures_of(summary.planned, sums.planned, sums.customers)
+  days = spans.days_in(sums.served)
+  summary.shown() == sums
+    and is_figures_of(summary.unplanned, sums.unplanned, sums.customer_days, days)
+    and is_figures_of(summary.planned, sums.planned, sums.customer_days, days)
+    and if days > 0 {
+      is_average(summary.average_customers, sums.customer_days * 100, days)
+    } else {
+      summary.average_customers == 0
+    }
 }
 
 pub spec fn Summary.shown(self) -> Totals {
-  Totals { customers: @customers, unplanned: @unplanned.tally.value, planned: @planned.tally.value }
+  Totals {
+    customers: @customers,
+    customer_days: @customer_days,
+    served: @served,
+    unplanned: @unplanned.tally.value,
+    planned: @planned.tally.value,
+  }
 }
 
 pub fn Summary.of(sums: Totals) -> Summary {
   claim is_summary_of(result, sums)
 
+  days = spans.count_days(sums.served)
   Summary {
     customers: sums.customers,
-    unplanned: Figures.of(sums.unplanned, sums.customers),
-    planned: Figures.of(sums.planned, sums.customers),
+    customer_days: sums.customer_days,
+    average_customers: average_of(sums.customer_days * 100, days) else 0,
+    served: sums.served,
+    unplanned: Figures.of(sums.unplanned, sums.customer_days, days),
+    planned: Figures.of(sums.planned, sums.customer_days, days),
   }
 }
 

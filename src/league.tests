@@ -3,7 +3,12 @@ import ./reconstruction { Minutes }
 fn line(id: Str, customers: Int, interruptions: Int, customer_minutes: Minutes) -> Part {
   Part {
     area: Area { line: id },
-    totals: Totals { customers, unplanned: Tally { interruptions, customer_minutes } },
+    totals: Totals {
+      customers,
+      customer_days: customers,
+      served: [Span { first: 0, last: 0 }],
+      unplanned: Tally { interruptions, customer_minutes },
+    },
   }
 }
 
@@ -19,6 +24,29 @@ test "averages are rounded to four places, and there's none of nothing" {
   expect summary.planned.minutes_per_customer == some(0)
   expect summary.planned.minutes_per_interruption is none
   expect Summary.of(Totals {}).unplanned.minutes_per_customer is none
+}
+
+test "averages divide by the average number of customers, before that's rounded" {
+  summary = Summary.of(Totals {
+    customer_days: 4,
+    served: [Span { first: 9, last: 9 }, Span { first: 0, last: 1 }, Span { first: 1, last: 1 }],
+    unplanned: Tally { interruptions: 2, customer_minutes: 1000 },
+  })
+
+  expect summary.average_customers == 1.3333
+  expect summary.unplanned.interruptions_per_customer == some(1.5)
+  expect summary.unplanned.minutes_per_customer == some(750)
+  expect Summary.of(Totals {}).average_customers == 0
+}
+
+test "a million customers' minutes can be averaged over the longest period" {
+  summary = Summary.of(Totals {
+    customer_days: 1_000_000 * 3_652_059,
+    served: [Span { first: -719_162, last: 2_932_896 }],
+    unplanned: Tally { customer_minutes: 5_000_000_000 },
+  })
+
+  expect summary.unplanned.minutes_per_customer == some(5000)
 }
 
 test "the worst served per customer comes first, and ties share a rank" {

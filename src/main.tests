@@ -596,6 +596,8 @@ test "averages include the customers who never lost power" {
   with_server(() => {
     table = load_january().get("/league/lines?{january}")
     expect table.text_at("rows.1.line") == "L1" and table.int_at("rows.1.customers") == 6
+    expect table.int_at("rows.1.customer_days") == 6 * 31
+    expect table.json_at("rows.1.average_customers") == "6.0000"
     expect table.json_at("rows.1.unplanned")
       == [
         `{"interruptions":4,"customer_minutes":93.00,"estimated_interruptions":1,`,

@@ -193,10 +193,17 @@ fn save_meters(turn: Turn, edit tx: Tx, meters: [NewMeter]) -> Int {
     """)
 }
 
-fn show_meter(employee: Employee, id: Str) -> access.Customer {
-  error.found(
-    db.one<access.Customer>("select * from {employee.customers()} customer where id = {id}")
-  )
+data Placed is Json, Row {
+  id: Text,
+  transformer: Text,
+  line: Text,
+  region: Text,
+  town: Text,
+  street: Text,
+}
+
+fn show_meter(employee: Employee, id: Str) -> Placed {
+  error.found(db.one<Placed>("select * from {employee.customers()} customer where id = {id}"))
 }
 
 data MeterHistory is Json { items: List<access.MeterEntry> }

@@ -79,7 +79,7 @@ fn show_league(employee: Employee, edit tx: Tx, level: Str, query: LeagueQuery) 
   if query.line is some(line) { customers = customers.where("line = {line}") }
 
   counted = query.storms.select(counting.interruptions_in(period, customers, own), storm_days)
-  parts = counting.parts(edit tx, customers, counted)
+  parts = counting.parts(edit tx, period, customers, counted)
   LeagueTable {
     from: period.from,
     to: period.to,
@@ -112,7 +112,7 @@ fn show_days(employee: Employee, edit tx: Tx, query: PeriodQuery) -> Days {
     DayFigures {
       day: it.day,
       is_storm: it.is_storm,
-      unplanned: Figures.of(it.unplanned, it.customers),
+      unplanned: Figures.of(it.unplanned, it.customers, days: 1),
     }
   })
 
@@ -127,8 +127,12 @@ data TownTotals is Json { town: Text, from: Date, to: Date, summary: Flat<Summar
 fn show_town_totals(official: Official, edit tx: Tx, query: PeriodQuery) -> TownTotals {
   period = Period(query.from, query.to)
   customers = official.customers()
-  parts =
-    counting.parts(edit tx, customers, counting.interruptions_in(period, customers, Thresholds {}))
+  parts = counting.parts(
+    edit tx,
+    period,
+    customers,
+    counting.interruptions_in(period, customers, Thresholds {}),
+  )
   TownTotals {
     town: official.town,
     from: period.from,

@@ -2,6 +2,7 @@
 import json { Json }
 import sql { Row }
 import ./reconstruction { Minutes }
+import ./spans { Span }
 
 pub type Level = transformers | lines | regions | streets | towns
 
@@ -45,14 +46,20 @@ fn Tally.plus(self, other: Tally) -> Tally {
   }
 }
 
-pub data Totals { customers: Int = 0, unplanned: Tally = Tally {}, planned: Tally = Tally {} }
+pub data Totals {
+  customers: Int = 0,  // on the period's last day
+  customer_days: Int = 0,
+  served: List<Span> = [],  // the days on which there was any customer
+  unplanned: Tally = Tally {},
+  planned: Tally = Tally {},
+}
 
-fn Totals.plus(self, other: Totals) -> Totals {
-  Totals {
-    customers: @customers + other.customers,
-    unplanned: @unplanned.plus(other.unplanned),
-    planned: @planned.plus(other.planned),
-  }
+fn Totals.add(edit self, other: Totals) {
+  @customers += other.customers
+  @customer_days += other.customer_days
+  @served.extend(other.served)
+  @unplanned = @unplanned.plus(other.unplanned)
+  @planned = @planned.plus(other.planned)
 }
 
 // Some of an area's totals. An area may have any number of parts.
@@ -66,7 +73,7 @@ pub type Column =
   | estimated_minutes
   | unresolved
 
-pub type Measure = customers | unplanned(Column) | planned(Column)
+pub type Measure = customers | customer_days | unplanned(Column) | planned(Column)
 
 spec fn column_of(tally: Tally, column: Column) -> Int {
   match column {
@@ -81,6 +88,7 @@ spec fn column_of(tally: Tally, column: Column) -> Int {
 pub spec fn amount(totals: Totals, measure: Measure) -> Int {
   match measure {
     :customers => totals.customers
+    :customer_days => totals.customer_days
     :unplanned(column) => column_of(totals.unplanned, column)
     :planned(column) => column_of(totals.planned, column)
   }
@@ -91,13 +99,22 @@ pub spec fn amount_in(parts: [Part], level: Level, area: Area, measure: Measure)
   parts.sum(part => if part.area.at(level) == area { amount(part.totals, measure) } else { 0 })
 }
 
+// Says whether one of the parts that are in `area` was served for this span.
+pub spec fn is_served_in(parts: [Part], level: Level, area: Area, span: Span) -> Bool {
+  any part in parts { part.area.at(level) == area and part.totals.served.has(span) }
+}
+
 pub fn grand_total(parts: [Part]) -> Totals {
   claim every measure: Measure {
     amount(result, measure) == parts.sum(part => amount(part.totals, measure))
   }
 
+  claim every span: Span {
+    result.served.has(span) == any part in parts { part.totals.served.has(span) }
+  }
+
   var total = Totals {}
-  for part in parts { total = total.plus(part.totals) }
+  for part in parts { total.add(part.totals) }
 
   total
 }
@@ -111,6 +128,12 @@ pub fn roll_up(parts: [Part], level: Level) -> List<Part> {
   claim every row in result {
     every measure: Measure {
       amount(row.totals, measure) == amount_in(parts, level, row.area, measure)
+    }
+  }
+
+  claim every row in result {
+    every span: Span {
+      row.totals.served.has(span) == is_served_in(parts, level, row.area, span)
     }
   }
 
@@ -170,7 +193,7 @@ pub fn roll_up(parts: [Part], level: Level) -> List<Part> {
 
     area = part.area.at(level)
     if positions.get(area) is some(i) {
-      rows[i].totals = rows[i].totals.plus(part.totals)
+      rows[i].totals.add(part.totals)
     } else {
       positions[area] = rows.size
       rows.push(Part { area, totals: part.totals })
