@@ -230,6 +230,7 @@ pub fn Turn.stored_meters(self) -> sql.Rows<Meters> { Meters.rows().read_only() 
 pub fn Turn.stored_entries(self) -> sql.Rows<MeterEntries> { MeterEntries.rows().read_only() }
 pub fn Turn.stored_events(self) -> sql.Rows<Events> { Events.rows().read_only() }
 
+pub fn Employee.meters(self) -> sql.Rows<Meters> { Meters.rows().read_only() }
 pub fn Employee.events(self) -> sql.Rows<Events> { Events.rows().read_only() }
 pub fn Employee.planned_works(self) -> sql.Rows<PlannedWorks> { PlannedWorks.rows().read_only() }
 

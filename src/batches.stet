@@ -1,6 +1,7 @@
 // Engineers load records in batches, each of which is saved whole or not at all.
 import error
 import json { Json }
+import time { Date }
 import server/http
 
 // This has room for about 100,000 events. The time includes the wait for a turn. The
@@ -29,6 +30,19 @@ pub fn Problems.check_unique(edit self, ids: [Text]) {
   var seen = Set<Text>()
   for index, id in ids {
     if not seen.add(id) { @add(index, "id", "is in this batch twice") }
+  }
+}
+
+// An id may have an entry for each date, and one with none.
+pub fn Problems.check_unique_entries(edit self, entries: [(Text, Date?)]) {
+  var seen = Set<(Text, Date?)>()
+  for index, entry in entries {
+    if seen.add(entry) { continue }
+    if entry.1 is none {
+      @add(index, "id", "is in this batch twice")
+    } else {
+      @add(index, "from", "is in this batch twice for that id")
+    }
   }
 }
 

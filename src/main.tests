@@ -114,7 +114,7 @@ test "a meter follows its transformer to another line" {
   with_server(() => {
     elena = load_network()
     expect elena.get("/meters/a4").body
-      == `{"id":"a4","transformer":"T1","line":"L1","region":"Umbria","town":"Todi","street":"Via Verdi"}`
+      == `{"id":"a4","transformer":"T1","line":"L1","region":"Umbria","town":"Todi","street":"Via Verdi","in_service":true}`
     expect load(elena, "transformers", [transformer("T1", "L3")]).status() == 200
     expect elena.get("/meters/a4").text_at("region") == "Marche"
     expect elena.get("/meters/z9").status() == 404
@@ -851,6 +851,120 @@ test "whatever id a record was loaded with, it can be withdrawn" (seed: u64) {
   })
 }
 
+// ## A network with a history
+// These are in January 2025, when an Italian day begins at 23:00 UTC.
+
+// Loads four customers, all undated, and returns the engineer who did so.
+//
+//     Umbria  L1  T1  A B in Via Roma, Todi
+//             L2  T2  C D in Corso, Narni
+fn load_two_lines() -> TestClient {
+  elena = add_account("elena", "engineer")
+  save(elena, "lines", [`{"id":"L1","region":"Umbria"}`, `{"id":"L2","region":"Umbria"}`])
+  save(elena, "transformers", [transformer("T1", "L1"), transformer("T2", "L2")])
+  save(elena, "meters", [meter("A", "T1"), meter("B", "T1"), in_corso("C"), in_corso("D")])
+  elena
+}
+
+fn save(engineer: TestClient, list: Str, records: [Text]) {
+  expect load(engineer, list, records).status() == 200
+}
+
+fn in_corso(id: Str, on: Str = "T2") -> Text { meter(id, on, "Narni", "Corso") }
+
+fn from_the(day: Int, record: Str) -> Text {
+  "\{\"from\":\"2025-01-{day.zero_pad(2)}\",{record[1..]}"
+}
+
+// A meter's off at 09:00 on that day, and its on, unless that was lost.
+fn off_at_nine(id: Str, day: Int, on: Str? = none) -> List<Text> {
+  date = "01-{day.zero_pad(2)}"
+  off = reports_of(id, off: "{date} 09:00:00")
+  if on is some(at) { off + reports_of(id, on: "{date} {at}:00") } else { off }
+}
+
+fn period(first: Int = 1, last: Int = 10) -> Text {
+  "from=2025-01-{first.zero_pad(2)}&to=2025-01-{last.zero_pad(2)}"
+}
+
+// Returns the customers, customer-days and average customers, and then the unplanned minutes, in
+// all and per customer. `at` is the path to those in the reply.
+fn figures(reply: Reply, at: Str = "") -> Text {
+  counts = ["customers", "customer_days", "average_customers"].map(it => reply.json_at("{at}{it}"))
+  minutes =
+    ["customer_minutes", "minutes_per_customer"].map(it => reply.json_at("{at}unplanned.{it}"))
+  "{counts.join("/")} {minutes.join(" ")}"
+}
+
+// Returns each row's name and figures. `name` is the level, in the singular.
+fn rows_of(client: TestClient, name: Str, first: Int = 1, last: Int = 10) -> List<Text> {
+  table = client.get("/league/{name}s?{period(first, last)}")
+  List.filled_by(table.int_at("rows.size"), i => {
+    "{table.text_at("rows.{i}.{name}")} {figures(table, "rows.{i}.")}"
+  })
+}
+
+test "a transformer's customers and planned works are those of its line on each day" {
+  with_server(() => {
+    elena = load_two_lines()
+    save(elena, "transformers", [from_the(6, transformer("T1", "L2"))])
+    save(elena, "planned_works", [
+      work("W1", "line", "L1", "01-02 00:00", "01-10 00:00").replace("2026", "2025"),
+    ])
+    save(elena, "events", off_at_nine("A", 3, "10:00") + off_at_nine("A", 8, "10:00"))
+    expect summaries(elena) == ["A 01-03 60.00 planned", "A 01-08 60.00"]
+    expect rows_of(elena, "line") == ["L2 4/30/3.0000 60.00 20.0000", "L1 0/10/2.0000 0.00 0.0000"]
+    expect elena.get("/league/lines?{period()}").json_at("rows.1.planned.minutes_per_customer")
+      == "30.0000"
+
+    transformers = "/league/transformers?{period()}"
+    expect standings(elena, transformers, "transformer") == "1 T1 60.00, 2 T1 0.00, 2 T2 0.00"
+    expect standings(elena, transformers, "line") == "1 L2 60.00, 2 L1 0.00, 2 L2 0.00"
+    expect figures(elena.get("{transformers}&line=L2&town=Todi"), "total.")
+      == "2/10/2.0000 60.00 30.0000"
+
+    expect elena.get("/transformer-history?id=T1").json_at("items")
+      == `[{"id":"T1","from":null,"line":"L1"},{"id":"T1","from":"2025-01-06","line":"L2"}]`
+    expect elena.delete("/transformer-history?id=T1&from=2025-01-06").status() == 204
+    expect summaries(elena) == ["A 01-03 60.00 planned", "A 01-08 60.00 planned"]
+  })
+}
+
+// Returns the fields that the refusal of this batch names.
+fn refused_fields(engineer: TestClient, list: Str, records: [Text]) -> Text {
+  refused = load(engineer, list, records)
+  expect refused.status() == 400
+  List
+    .filled_by(refused.int_at("problems.size"), i => refused.text_at("problems.{i}.field"))
+    .join(" ")
+}
+
+test "a transformer always has an undated entry" {
+  with_server(() => {
+    elena = load_two_lines()
+    dated = from_the(6, transformer("T3", "L1"))
+    expect refused_fields(elena, "transformers", [dated]) == "transformers[0].from"
+    expect refused_fields(elena, "transformers", [transformer("T3", "L2"), dated, dated])
+      == "transformers[2].from"
+    expect elena.get("/transformer-history?id=T3").status() == 404
+    expect load(elena, "transformers", [dated, transformer("T3", "L2")]).int_at("saved") == 2
+
+    for (query, status) in [
+      ("id=T1&from=always", 409),
+      ("id=T3&from=always", 409),
+      ("id=T9&from=always", 404),
+      ("id=T3&from=2025-01-07", 404),
+      ("id=T3&from=2025-02-30", 400),
+      ("id=T3&from=", 400),
+      ("id=T3", 400),
+    ] {
+      expect elena.delete("/transformer-history?{query}").status() == status
+    }
+
+    expect elena.get("/transformer-history?id=T3").int_at("items.size") == 2
+  })
+}
+
 // ## Drawn changes, against a plain copy of the records
 
 fn send(engineer: TestClient, request: world.Request) {
@@ -1115,6 +1229,7 @@ const allowed: [(Str, Str, Str)] = [
   ("POST", "/planned-works", "engineer"),
   ("DELETE", "/meters/z9", "engineer"),
   ("DELETE", "/meters", "engineer"),
+  ("DELETE", "/transformer-history", "engineer"),
   ("DELETE", "/events", "engineer"),
   ("DELETE", "/planned-works", "engineer"),
   ("DELETE", "/planned-works/W9", "engineer"),

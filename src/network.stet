@@ -1,5 +1,6 @@
 // The network: which transformer serves each meter, which line feeds each transformer, and which
-// region each line is in. Loading an id again replaces its record.
+// region each line is in. Meters and transformers have a history of entries, each of which holds
+// until the next. Loading an id again replaces a line's record, or the entry with the same date.
 import error
 import json { Json }
 import sql { Row }
@@ -25,6 +26,10 @@ pub fn add_routes(edit router: http.Router<Text>) {
       (by: Engineer, id: http.WithSlashes) => by.in_turn(id.text, remove_meter),
     )
     group.write("DELETE /meters", (by: Engineer, one: ById) => by.in_turn(one.id, remove_meter))
+    group.write(
+      "DELETE /transformer-history",
+      (by: Engineer, one: OneEntry) => by.in_turn(one, withdraw_transformer_entry),
+    )
   })
 
   router.read("GET /meters/:id*", (by: Employee, id: http.WithSlashes) => show_meter(by, id.text))
@@ -37,6 +42,29 @@ pub type PlaceName = Text
   where 1 <= it.char_count() <= 100 and not unicode.trim(it).is_empty(),
     "must have 1 to 100 characters, and not be blank"
 
+// ## Entries
+
+type EntryDay = Date where it.year >= 1, "can't be in the year 0"
+
+// An entry's date in a query, which is "always" if it has none.
+type Since { day: Date? }
+
+Since is Shown {
+  fn text(self) -> Text {
+    if @day is some(day) { "{day}" } else { "always" }
+  }
+}
+
+Since is FromText {
+  misfit = "must be a date, or always"
+
+  fn read(text: Str) -> Since? {
+    if text == "always" { return Since { day: none } }
+    Since { day: try EntryDay.of(try Date.parse(text)) }
+  }
+}
+
+data OneEntry is http.Query { id: Code, from: Since }
 data IdRow is Row { id: Text }
 
 // ## Lines
@@ -60,16 +88,22 @@ pub fn known_lines(turn: Turn, edit tx: Tx, ids: [Text]) -> Set<Text> {
 
 // ## Transformers
 
-data Transformer is Json { id: Code, line: Code }
+data Transformer is Json { id: Code, from: EntryDay?, line: Code }
 data NewTransformers is Json { transformers: List<Transformer> }
-data TransformerRow is Row { transformer: Text, line: Text }
+data TransformerRow is Row { transformer: Text, from_day: Date?, line: Text }
 
 fn load_transformers(turn: Turn, edit tx: Tx, new: NewTransformers) -> Saved {
   lines = known_lines(turn, edit tx, new.transformers.map(transformer => transformer.line))
+  var undated = known_transformers(turn, edit tx, new.transformers.map(it => it.id))
+  undated.extend(new.transformers.filter(it => it.from is none).map(it => it.id))
+
   var problems = Problems("transformers")
-  problems.check_unique(new.transformers.map(transformer => transformer.id))
+  problems.check_unique_entries(new.transformers.map(it => (it.id, it.from)))
   for index, transformer in new.transformers {
     if not lines.has(transformer.line) { problems.add(index, "line", "hasn't been loaded") }
+    if not undated.has(transformer.id) {
+      problems.add(index, "from", "needs the transformer to have an undated entry too")
+    }
   }
 
   problems.refuse_if_any()
@@ -79,11 +113,39 @@ fn load_transformers(turn: Turn, edit tx: Tx, new: NewTransformers) -> Saved {
 
 fn save_transformers(turn: Turn, edit tx: Tx, entries: [Transformer]) -> Int {
   _ = tx.insert_all(turn.transformers(), entries.map(it => IdRow { id: it.id }), "(id) do nothing")
-  tx.insert_all(
+  saved = tx.insert_all(
     turn.transformer_entries(),
-    entries.map(it => TransformerRow { transformer: it.id, line: it.line }),
+    entries.map(it => TransformerRow { transformer: it.id, from_day: it.from, line: it.line }),
     "(transformer, since) do update set line = excluded.line",
   )
+  link_transformer_entries(turn, edit tx, entries.map(it => it.id))
+  saved
+}
+
+// Ends each of these transformers' entries where the next begins.
+fn link_transformer_entries(turn: Turn, edit tx: Tx, ids: [Text]) {
+  entries = turn.transformer_entries()
+  tx.execute("""
+    insert into {entries} (transformer, from_day, line, until)
+    select transformer, from_day, line, next from (
+      select *, lead(since, 1, 'infinity') over (partition by transformer order by since) as next
+      from {entries} where transformer = any({ids})
+    ) entry
+    where until <> next
+    on conflict (transformer, since) do update set until = excluded.until
+    """)
+}
+
+fn withdraw_transformer_entry(turn: Turn, edit tx: Tx, entry: OneEntry) {
+  if entry.from.day is none and known_transformers(turn, edit tx, [entry.id]).has(entry.id) {
+    fail error.conflict("a transformer needs its undated entry", code: "entry_needed")
+  }
+
+  tx.must_change("""
+    delete from {turn.transformer_entries()}
+    where transformer = {entry.id} and from_day = {entry.from.day}
+    """)
+  link_transformer_entries(turn, edit tx, [entry.id])
 }
 
 data TransformerEntry is Row { id: Text, from_day: Date?, line: Text }
@@ -193,17 +255,26 @@ fn save_meters(turn: Turn, edit tx: Tx, meters: [NewMeter]) -> Int {
     """)
 }
 
-data Placed is Json, Row {
+// A meter that's out of service has no place.
+data MeterToday is Row {
   id: Text,
-  transformer: Text,
-  line: Text,
-  region: Text,
-  town: Text,
-  street: Text,
+  transformer: Text?,
+  line: Text?,
+  region: Text?,
+  town: Text?,
+  street: Text?,
+  in_service: Bool,
 }
 
-fn show_meter(employee: Employee, id: Str) -> Placed {
-  error.found(db.one<Placed>("select * from {employee.customers()} customer where id = {id}"))
+MeterToday is Json { writes_null = true }
+
+fn show_meter(employee: Employee, id: Str) -> MeterToday {
+  error.found(db.one<MeterToday>("""
+    select meter.id, transformer, line, region, town, street, customer.id is not null as in_service
+    from {employee.meters()} left join {employee.customers()} customer on customer.id = meter.id
+      and (now() at time zone 'Europe/Rome')::date between since and until - 1
+    where meter.id = {id}
+    """))
 }
 
 data MeterHistory is Json { items: List<access.MeterEntry> }
