@@ -10,7 +10,8 @@ import server/owned
 import server/verbs { Verbs }
 import ./access { Employee, Status, Turn }
 import ./pairing { Event }
-import ./reconstruction { Edge, Interruption, Minutes }
+import ./reconstruction { Edge, Interruption, Minutes, longest_pair_across_stays }
+import ./stays { Entry, Stays }
 
 pub fn add_routes(edit router: http.Router<Text>) {
   router.read("GET /interruptions", list_interruptions)
@@ -64,10 +65,10 @@ const bytes_per_step = 8 << 20
 pub fn refresh(turn: Turn, edit tx: Tx, transformers: Set<Text>) {
   ordered = transformers.keys().sorted()
   for step in ordered.chunks(transformers_per_step) {
-    (events, has_more) = tx.all_up_to_bytes<Event>(events_on(turn, step), bytes_per_step)
+    (events, has_more) = tx.all_up_to_bytes<EventOn>(events_on(turn, step), bytes_per_step)
     if has_more {
       for one in step.chunks(1) {
-        refresh_step(turn, edit tx, one, tx.all<Event>(events_on(turn, one)))
+        refresh_step(turn, edit tx, one, tx.all<EventOn>(events_on(turn, one)))
       }
     } else {
       refresh_step(turn, edit tx, step, events)
@@ -75,25 +76,63 @@ pub fn refresh(turn: Turn, edit tx: Tx, transformers: Set<Text>) {
   }
 }
 
-fn events_on(turn: Turn, transformers: [Text]) -> sql.Statement<Event> {
+data EventOn is Row { transformer: Text, event: Event }
+
+// A pair may reach into another stay, so an event matters to a transformer if it's during one of
+// the meter's entries there, or just before or after.
+type EntryTime {}
+
+fn entry_matters_from() -> sql.Fragment<EntryTime> {
+  "((entry.since::timestamp at time zone 'Europe/Rome') - {longest_pair_across_stays})"
+}
+
+fn entry_matters_until() -> sql.Fragment<EntryTime> {
+  "((entry.until::timestamp at time zone 'Europe/Rome') + {longest_pair_across_stays})"
+}
+
+fn events_on(turn: Turn, transformers: [Text]) -> sql.Statement<EventOn> {
   """
-    select entry.transformer, event.meter, event.at, event.kind
+    select distinct entry.transformer, event.meter, event.at, event.kind
     from {turn.stored_entries()} entry join {turn.stored_events()} on event.meter = entry.meter
-    where entry.transformer = any({transformers})
+      and event.at between {entry_matters_from()} and {entry_matters_until()}
+    where entry.transformer = any({transformers}) and entry.transformer is not null
     """
 }
 
-// `events` has to be all of those on the transformers.
-fn refresh_step(turn: Turn, edit tx: Tx, transformers: [Text], events: [Event]) {
-  var missing = Set<Record>()
-  for _, of_one in events.group_by(event => event.transformer) {
-    missing.extend(reconstruction.reconstruct(of_one).map(Record.of))
+// Returns all the stays of the meters that have ever been on these transformers.
+fn stays_around(turn: Turn, edit tx: Tx, transformers: [Text]) -> Stays {
+  Stays(tx.all<Entry>("""
+    select meter, from_day::timestamp at time zone 'Europe/Rome' as start, transformer
+    from {turn.stored_entries()} where meter in (
+      select meter from {turn.stored_entries()} ever where transformer = any({transformers}))
+    """))
+}
+
+// `events` has to be all of those that matter to the transformers.
+fn refresh_step(turn: Turn, edit tx: Tx, transformers: [Text], take events: List<EventOn>) {
+  var by_transformer = Map<Text, List<Event>>()
+  for it in take events {
+    by_transformer.get_or_insert(it.transformer, []).push(it.event)
   }
 
+  history = stays_around(turn, edit tx, transformers)
+  var missing = Set<Record>()
+  for transformer, of_one in by_transformer {
+    // Any others were worked out from just a few of their own transformers' events.
+    for it in reconstruction.reconstruct(history, of_one) {
+      if it.stay(history)?.transformer == transformer { missing.add(Record.of(it)) }
+    }
+  }
+
+  // These include any on a day that's now out of service, and so is no transformer's.
   stored = tx.all<Stored>("""
-    select interruption.*
-    from {turn.stored_entries()} entry join {turn.interruptions()} on interruption.meter = entry.meter
-    where entry.transformer = any({transformers})
+    select * from {turn.interruptions()}
+    where meter in (
+      select meter from {turn.stored_entries()} ever where transformer = any({transformers}))
+    and not exists (
+      select from {turn.stored_entries()} elsewhere
+      where elsewhere.meter = interruption.meter and transformer <> all({transformers})
+        and since <= interruption.day and interruption.day < until)
     """)
   var stale = List<Int>()
   for row in stored {

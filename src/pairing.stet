@@ -8,7 +8,7 @@ pub type Kind = off | on
 pub Kind is Json
 pub Kind is Row
 
-pub data Event { transformer: Text, meter: Text, at: Moment, kind: Kind }
+pub data Event { meter: Text, at: Moment, kind: Kind }
 pub Event is Row
 
 // An off, and the on that the same meter reported next.
@@ -22,16 +22,10 @@ pub data Paired { pairs: List<Pair>, gaps: List<Gap> }
 
 // ## What pairing has to do
 
-pub spec fn is_of(event: Event, transformer: Text, meter: Text) -> Bool {
-  event.transformer == transformer and event.meter == meter
-}
-
 // An event counts unless the same meter reported the opposite at the same instant.
 pub spec fn counts(events: [Event], event: Event) -> Bool {
   events.has(event) and every other in events {
-    if is_of(other, event.transformer, event.meter) and other.at == event.at {
-      other.kind == event.kind
-    }
+    if other.meter == event.meter and other.at == event.at { other.kind == event.kind }
   }
 }
 
@@ -39,17 +33,15 @@ pub spec fn counts(events: [Event], event: Event) -> Bool {
 pub spec fn is_next(events: [Event], a: Event, b: Event) -> Bool {
   counts(events, a)
     and counts(events, b)
-    and is_of(b, a.transformer, a.meter)
+    and b.meter == a.meter
     and a.at < b.at
     and every other in events {
-      if is_of(other, a.transformer, a.meter) and a.at < other.at < b.at {
-        not counts(events, other)
-      }
+      if other.meter == a.meter and a.at < other.at < b.at { not counts(events, other) }
     }
 }
 
 pub spec fn Pair.is_well_formed(self) -> Bool {
-  @off.kind == :off and @on.kind == :on and is_of(@on, @off.transformer, @off.meter)
+  @off.kind == :off and @on.kind == :on and @on.meter == @off.meter
 }
 
 pub spec fn is_pair_from(events: [Event], pair: Pair) -> Bool {
@@ -67,7 +59,7 @@ pub spec fn is_gap_from(events: [Event], gap: Gap) -> Bool {
       }
     } else {
       every other in events {
-        if is_of(other, own.transformer, own.meter) and counts(events, other) {
+        if other.meter == own.meter and counts(events, other) {
           if own.kind == :off { other.at <= own.at } else { own.at <= other.at }
         }
       }
@@ -81,37 +73,28 @@ pub spec fn uses_of(pairs: [Pair], gaps: [Gap], event: Event) -> Int {
     + gaps.count(gap => gap.event == event)
 }
 
-pub spec fn Pair.spans(self, transformer: Text, meter: Text, at: Moment) -> Bool {
-  is_of(@off, transformer, meter) and @off.at <= at <= @on.at
+pub spec fn Pair.spans(self, meter: Text, at: Moment) -> Bool {
+  @off.meter == meter and @off.at <= at <= @on.at
 }
 
 // A gap spans its own event, and every time at which the missing one could have been.
-pub spec fn Gap.spans(self, transformer: Text, meter: Text, at: Moment) -> Bool {
+pub spec fn Gap.spans(self, meter: Text, at: Moment) -> Bool {
   is_open = match @event.kind {
     :off => @event.at < at and if @limit is some(next) { at < next }
     :on => at < @event.at and if @limit is some(last) { last < at }
   }
 
-  is_of(@event, transformer, meter) and (at == @event.at or is_open)
+  @event.meter == meter and (at == @event.at or is_open)
 }
 
 // The number of a meter's pairs and gaps that span this moment.
-pub spec fn depth_at(
-  pairs: [Pair],
-  gaps: [Gap],
-  transformer: Text,
-  meter: Text,
-  at: Moment,
-) -> Int {
-  pairs.count(pair => pair.spans(transformer, meter, at))
-    + gaps.count(gap => gap.spans(transformer, meter, at))
+pub spec fn depth_at(pairs: [Pair], gaps: [Gap], meter: Text, at: Moment) -> Int {
+  pairs.count(pair => pair.spans(meter, at)) + gaps.count(gap => gap.spans(meter, at))
 }
 
 // ## Pairing
 
-fn is_same_meter(a: Event, b: Event) -> Bool {
-  a.meter == b.meter and a.transformer == b.transformer
-}
+fn is_same_meter(a: Event, b: Event) -> Bool { a.meter == b.meter }
 
 fn are_partners(off: Event, on: Event) -> Bool {
   off.kind == :off and on.kind == :on and off.at < on.at and is_same_meter(off, on)
@@ -138,8 +121,7 @@ fn in_order(events: [Event]) -> List<Event> {
   claim every event: Event { result.has(event) == counts(events, event) }
   claim is_in_order(result)
 
-  var sorted =
-    events.sorted_by(event => (event.meter[..], event.transformer[..], event.at, Int(event.kind)))
+  var sorted = events.sorted_by(event => (event.meter[..], event.at, Int(event.kind)))
   sorted.dedup()
   prove every event: Event { sorted.has(event) == events.has(event) }
 
@@ -172,9 +154,7 @@ pub fn pair_up(events: [Event]) -> Paired {
   }
 
   // However its gaps are filled, a meter is never in two interruptions at once.
-  claim every transformer: Text, meter: Text, at: Moment {
-    depth_at(result.pairs, result.gaps, transformer, meter, at) <= 1
-  }
+  claim every meter: Text, at: Moment { depth_at(result.pairs, result.gaps, meter, at) <= 1 }
 
   ordered = in_order(events)
   var pairs = List<Pair>(), gaps = List<Gap>()
@@ -183,9 +163,8 @@ pub fn pair_up(events: [Event]) -> Paired {
       uses_of(pairs, gaps, each) == Int(ordered[..done(ordered, i)].has(each))
     }
 
-    invariant every transformer: Text, meter: Text, at: Moment {
-      depth_at(pairs, gaps, transformer, meter, at)
-        <= Int(is_passed(ordered, done(ordered, i), transformer, meter, at))
+    invariant every meter: Text, at: Moment {
+      depth_at(pairs, gaps, meter, at) <= Int(is_passed(ordered, done(ordered, i), meter, at))
     }
 
     proof what_is_beside(events, ordered, i)

@@ -2,6 +2,7 @@
 part proofs/reconstruction
 
 import ./pairing { Event, Gap, Kind, Pair }
+import ./stays { Stay, Stays }
 
 // Meters whose events are no further apart than this saw the same loss or restoration.
 const clock_tolerance = 5m
@@ -11,6 +12,9 @@ const shortest_quiet_time = 24h
 
 // A pair that's any longer is taken for two interruptions, whatever the neighbors saw.
 const longest_pair = 336h  // 14 days
+
+// The same, for an off and an on that are in different stays.
+pub const longest_pair_across_stays = 24h
 
 // A time is estimated from a report by the meter that it names.
 pub type Edge = reported(Moment) | estimated(Moment, Text) | unknown
@@ -22,7 +26,12 @@ pub fn Edge.time(self) -> Moment? {
   }
 }
 
-pub data Interruption { transformer: Text, meter: Text, start: Edge, end: Edge }
+pub data Interruption { meter: Text, start: Edge, end: Edge }
+
+// Returns the stay that it belongs to, which goes by its start, or by its end if that's unknown.
+pub fn Interruption.stay(self, stays: Stays) -> Stay? {
+  stays.at(@meter, try (@start.time() else @end.time()))
+}
 
 pub type Minutes = Decimal(2)
 
@@ -38,74 +47,76 @@ pub fn Interruption.minutes(self) -> Minutes? {
 }
 
 // A time that isn't marked as estimated is the meter's own report. One that is marked is the report
-// of another meter on the same transformer.
-pub spec fn is_backed(
-  events: [Event],
-  transformer: Text,
-  meter: Text,
-  kind: Kind,
-  edge: Edge,
-) -> Bool {
+// of another meter.
+pub spec fn is_backed(events: [Event], meter: Text, kind: Kind, edge: Edge) -> Bool {
   match edge {
-    :reported(at) => events.has(Event { transformer, meter, at, kind })
+    :reported(at) => events.has(Event { meter, at, kind })
     :estimated(at, neighbor) =>
-      neighbor != meter and events.has(Event { transformer, meter: neighbor, at, kind })
+      neighbor != meter and events.has(Event { meter: neighbor, at, kind })
     :unknown => true
   }
 }
 
 pub spec fn is_sound(events: [Event], it: Interruption) -> Bool {
-  is_backed(events, it.transformer, it.meter, :off, it.start)
-    and is_backed(events, it.transformer, it.meter, :on, it.end)
+  is_backed(events, it.meter, :off, it.start)
+    and is_backed(events, it.meter, :on, it.end)
     and (it.start is :reported(_) or it.end is :reported(_))
     and if it.start.time() is some(start) and it.end.time() is some(end) { start < end }
 }
 
 // Says whether this event is the meter's own report of the interruption's start or end.
 pub spec fn Interruption.rests_on(self, event: Event) -> Bool {
-  pairing.is_of(event, @transformer, @meter)
-    and (if event.kind == :off { @start } else { @end }) == :reported(event.at)
+  event.meter == @meter and (if event.kind == :off { @start } else { @end }) == :reported(event.at)
 }
 
 // An interruption with an unknown time spans just the one that's known.
-pub spec fn Interruption.spans(self, transformer: Text, meter: Text, at: Moment) -> Bool {
-  @transformer == transformer and @meter == meter and match (@start.time(), @end.time()) {
+pub spec fn Interruption.spans(self, meter: Text, at: Moment) -> Bool {
+  @meter == meter and match (@start.time(), @end.time()) {
     (some(start), some(end)) => start <= at <= end
     (start, end) => start == some(at) or end == some(at)
   }
 }
 
+// Says whether the meter was in service, and in the same stay, at each time that's known.
+pub spec fn Interruption.is_in_one_stay(self, stays: Stays) -> Bool {
+  @stay(stays) is some(stay) and if @end.time() is some(end) { stay.has(end) }
+}
+
 // Says whether `other` shows when `it` ended. It's a neighbor's, rests on two reports, and began
 // within five minutes.
-pub spec fn shows_end(other: Interruption, it: Interruption) -> Bool {
-  are_neighbors(other, it)
+pub spec fn shows_end(stays: Stays, other: Interruption, it: Interruption) -> Bool {
+  are_neighbors(stays, other, it)
     and (it.start, other.start, other.end) is (:reported(own), :reported(start), :reported(end))
     and -5m <= start - own <= 5m
     and own < end
 }
 
-pub spec fn shows_start(other: Interruption, it: Interruption) -> Bool {
-  are_neighbors(other, it)
+pub spec fn shows_start(stays: Stays, other: Interruption, it: Interruption) -> Bool {
+  are_neighbors(stays, other, it)
     and (it.end, other.start, other.end) is (:reported(own), :reported(start), :reported(end))
     and -5m <= end - own <= 5m
     and start < own
 }
 
-pub spec fn are_neighbors(a: Interruption, b: Interruption) -> Bool {
-  a.transformer == b.transformer and a.meter != b.meter
+pub spec fn are_neighbors(stays: Stays, other: Interruption, it: Interruption) -> Bool {
+  other.meter != it.meter
+    and other.is_in_one_stay(stays)
+    and other.stay(stays)?.transformer == it.stay(stays)?.transformer
 }
 
-pub spec fn is_unpaired(events: [Event], event: Event) -> Bool {
+pub spec fn is_unpaired(stays: Stays, events: [Event], event: Event) -> Bool {
   every pair: Pair {
-    if pairing.is_pair_from(events, pair) { pair.off != event and pair.on != event }
+    if pairing.is_pair_from(events, pair) and measured(pair).is_in_one_stay(stays) {
+      pair.off != event and pair.on != event
+    }
   }
 }
 
-// Says whether the meter has another event between this one and `at`, so that an interruption
-// can't have run from one to the other.
-pub spec fn is_cut_off(events: [Event], event: Event, at: Moment) -> Bool {
-  any other in events {
-    pairing.is_of(other, event.transformer, event.meter)
+// Says whether the meter has another event between this one and `at`, or its stay doesn't reach
+// that far, so that an interruption can't be estimated to run from one to the other.
+pub spec fn is_cut_off(stays: Stays, events: [Event], event: Event, at: Moment) -> Bool {
+  not (stays.at(event.meter, event.at) is some(stay) and stay.has(at)) or any other in events {
+    other.meter == event.meter
       and pairing.counts(events, other)
       and (event.at < other.at <= at or at <= other.at < event.at)
   }
@@ -113,14 +124,20 @@ pub spec fn is_cut_off(events: [Event], event: Event, at: Moment) -> Bool {
 
 // Says whether `other` shows a time that `it` has left unknown. This leaves out the halves of a
 // pair that was split, which have to keep to their own sides of the quiet time.
-pub spec fn could_supply(events: [Event], other: Interruption, it: Interruption) -> Bool {
+pub spec fn could_supply(
+  stays: Stays,
+  events: [Event],
+  other: Interruption,
+  it: Interruption,
+) -> Bool {
   any event in events {
-    it.rests_on(event) and is_unpaired(events, event) and match (it.start, it.end) {
-      (_, :unknown) =>
-        shows_end(other, it) and other.end is :reported(at) and not is_cut_off(events, event, at)
-      (:unknown, _) => shows_start(other, it)
+    it.rests_on(event) and is_unpaired(stays, events, event) and match (it.start, it.end) {
+      (_, :unknown) => shows_end(stays, other, it)
+        and other.end is :reported(at)
+        and not is_cut_off(stays, events, event, at)
+      (:unknown, _) => shows_start(stays, other, it)
         and other.start is :reported(at)
-        and not is_cut_off(events, event, at)
+        and not is_cut_off(stays, events, event, at)
       else => false
     }
   }
@@ -128,14 +145,12 @@ pub spec fn could_supply(events: [Event], other: Interruption, it: Interruption)
 
 // One neighbor lost power with this meter and got it back, and over a day later one lost power and
 // got it back with this meter.
-pub spec fn looks_like_two(events: [Event], pair: Pair) -> Bool {
+pub spec fn looks_like_two(stays: Stays, events: [Event], pair: Pair) -> Bool {
   any first: Pair, second: Pair {
     pairing.is_pair_from(events, first)
       and pairing.is_pair_from(events, second)
-      and first.off.transformer == pair.off.transformer
-      and first.off.meter != pair.off.meter
-      and second.on.transformer == pair.on.transformer
-      and second.on.meter != pair.on.meter
+      and are_neighbors(stays, measured(first), measured(pair))
+      and are_neighbors(stays, measured(second), measured(pair))
       and -5m <= first.off.at - pair.off.at <= 5m
       and -5m <= second.on.at - pair.on.at <= 5m
       and pair.off.at < first.on.at
@@ -145,7 +160,9 @@ pub spec fn looks_like_two(events: [Event], pair: Pair) -> Bool {
 }
 
 // The events may be of any meters, in any order.
-pub fn reconstruct(events: [Event]) -> List<Interruption> {
+pub fn reconstruct(stays: Stays, reported: [Event]) -> List<Interruption> {
+  // An event on a day out of service counts for nothing.
+  spec events = reported.filter(event => stays.at(event.meter, event.at) is not none)
   claim every interruption in result { is_sound(events, interruption) }
 
   // Each event that counts is in exactly one interruption, and no other is in any.
@@ -154,9 +171,7 @@ pub fn reconstruct(events: [Event]) -> List<Interruption> {
   }
 
   // A meter is never in two interruptions at once, so no minute is counted twice.
-  claim every transformer: Text, meter: Text, at: Moment {
-    result.count(it => it.spans(transformer, meter, at)) <= 1
-  }
+  claim every meter: Text, at: Moment { result.count(it => it.spans(meter, at)) <= 1 }
 
   // No measured interruption is longer than 14 days. Estimates are taken from those alone (below).
   claim every it in result {
@@ -168,12 +183,34 @@ pub fn reconstruct(events: [Event]) -> List<Interruption> {
     if it.start.time() is some(start) and it.end.time() is some(end) { end - start <= 336h + 5m }
   }
 
-  // A meter's off and its next on within 14 days are one interruption, unless the neighbors show
-  // that they're two.
+  // Nobody is counted as off at a time when they weren't a customer.
+  claim every it in result {
+    every at: Moment {
+      if it.spans(it.meter, at) { stays.at(it.meter, at) is not none }
+    }
+  }
+
+  // Only a measured interruption of up to 24 hours reaches into another stay.
+  claim every it in result {
+    it.is_in_one_stay(stays)
+      or ((it.start, it.end) is (:reported(start), :reported(end)) and end - start <= 24h)
+  }
+
+  // A meter's off and its next on within 24 hours are one interruption, if it stayed in service.
   claim every pair: Pair {
     if pairing.is_pair_from(events, pair)
+        and pair.on.at - pair.off.at <= 24h
+        and stays.serve_throughout(pair.off.meter, pair.off.at, pair.on.at) {
+      any it in result { it.rests_on(pair.off) and it.rests_on(pair.on) }
+    }
+  }
+
+  // So are those within 14 days and one stay, unless the neighbors show that they're two.
+  claim every pair: Pair {
+    if pairing.is_pair_from(events, pair)
+        and measured(pair).is_in_one_stay(stays)
         and pair.on.at - pair.off.at <= 336h
-        and not looks_like_two(events, pair) {
+        and not looks_like_two(stays, events, pair) {
       any it in result { it.rests_on(pair.off) and it.rests_on(pair.on) }
     }
   }
@@ -182,7 +219,7 @@ pub fn reconstruct(events: [Event]) -> List<Interruption> {
   claim every it in result {
     if it.end is :estimated(at, neighbor) {
       any other in result {
-        shows_end(other, it) and other.meter == neighbor and other.end == :reported(at)
+        shows_end(stays, other, it) and other.meter == neighbor and other.end == :reported(at)
       }
     }
   }
@@ -190,15 +227,16 @@ pub fn reconstruct(events: [Event]) -> List<Interruption> {
   claim every it in result {
     if it.start is :estimated(at, neighbor) {
       any other in result {
-        shows_start(other, it) and other.meter == neighbor and other.start == :reported(at)
+        shows_start(stays, other, it) and other.meter == neighbor and other.start == :reported(at)
       }
     }
   }
 
   // A lost message's time stays unknown only if no neighbor can supply it.
-  claim every it in result, other in result { not could_supply(events, other, it) }
+  claim every it in result, other in result { not could_supply(stays, events, other, it) }
 
-  as_reported = pairing.pair_up(events)
+  as_reported =
+    pairing.pair_up(reported.filter(event => stays.at(event.meter, event.at) is not none))
   prove every pair: Pair {
     if pairing.is_pair_from(events, pair) { as_reported.pairs.has(pair) }
   } by {
@@ -206,36 +244,32 @@ pub fn reconstruct(events: [Event]) -> List<Interruption> {
   }
 
   prove every pair in as_reported.pairs {
-    if has_quiet_time(as_reported.pairs, pair) { looks_like_two(events, pair) }
+    if has_quiet_time(stays, as_reported.pairs, pair) { looks_like_two(stays, events, pair) }
   }
 
-  paired = split_false_pairs(as_reported)
-  neighbors = Neighbors(paired.pairs)
+  paired = split_false_pairs(stays, as_reported)
+  neighbors = Neighbors(paired.pairs.filter(pair => is_in_one_stay(stays, pair)))
   complete = paired.pairs.map(measured)
-  filled = paired.gaps.map(gap => neighbors.fill(gap))
+  filled = paired.gaps.map(gap => neighbors.fill(stays, within_stay(stays, gap)))
   proof pairs_carry_over(paired.pairs, complete)
   proof gaps_carry_over(paired.gaps, filled)
 
-  prove every i, gap in paired.gaps { is_filled_from(paired.pairs, gap, filled[i]) }
-  prove every i, it in filled, other in complete { not could_supply(events, other, it) } by {
-    unknown_is_forced(events, paired.pairs, paired.gaps[i], it, other)
+  prove every i, gap in paired.gaps { is_filled_from(stays, paired.pairs, gap, filled[i]) }
+  prove every i, it in filled, other in complete { not could_supply(stays, events, other, it) } by {
+    unknown_is_forced(stays, events, paired.pairs, paired.gaps[i], it, other)
   }
 
   complete + filled
 }
 
 fn measured(pair: Pair) -> Interruption {
-  Interruption {
-    transformer: pair.off.transformer,
-    meter: pair.off.meter,
-    start: :reported(pair.off.at),
-    end: :reported(pair.on.at),
-  }
+  Interruption { meter: pair.off.meter, start: :reported(pair.off.at), end: :reported(pair.on.at) }
 }
 
 // If one interruption's on is lost, and so is the next one's off, what's left looks like a pair
 // that lasts for weeks. This makes two gaps of it again, which can't be filled so as to overlap.
-fn split_false_pairs(take paired: pairing.Paired) -> pairing.Paired {
+// It does the same to a pair that can't be believed across a move or a retirement.
+fn split_false_pairs(stays: Stays, take paired: pairing.Paired) -> pairing.Paired {
   proved require every pair in paired.pairs { pair.is_well_formed() }
   claim every pair in result.pairs { (old paired).pairs.has(pair) and not is_too_long(pair) }
   claim every gap in result.gaps {
@@ -244,7 +278,7 @@ fn split_false_pairs(take paired: pairing.Paired) -> pairing.Paired {
   }
 
   claim every pair in (old paired).pairs {
-    result.pairs.has(pair) or is_too_long(pair) or has_quiet_time((old paired).pairs, pair)
+    result.pairs.has(pair) or is_too_long(pair) or has_quiet_time(stays, (old paired).pairs, pair)
   }
 
   claim every event: Event {
@@ -252,29 +286,34 @@ fn split_false_pairs(take paired: pairing.Paired) -> pairing.Paired {
       == pairing.uses_of((old paired).pairs, (old paired).gaps, event)
   }
 
-  claim every transformer: Text, meter: Text, at: Moment {
-    pairing.depth_at(result.pairs, result.gaps, transformer, meter, at)
-      <= pairing.depth_at((old paired).pairs, (old paired).gaps, transformer, meter, at)
+  claim every meter: Text, at: Moment {
+    pairing.depth_at(result.pairs, result.gaps, meter, at)
+      <= pairing.depth_at((old paired).pairs, (old paired).gaps, meter, at)
   }
 
-  neighbors = Neighbors(paired.pairs.filter(pair => not is_too_long(pair)))
+  neighbors =
+    Neighbors(paired.pairs.filter(pair => is_in_one_stay(stays, pair) and not is_too_long(pair)))
   spec given = paired
   var pairs = List<Pair>(), gaps = take paired.gaps
   for i, pair in paired.pairs {
     invariant every seen in given.pairs[..i] {
-      pairs.has(seen) or is_too_long(seen) or has_quiet_time(given.pairs, seen)
+      pairs.has(seen) or is_too_long(seen) or has_quiet_time(stays, given.pairs, seen)
     }
 
     invariant every event: Event {
       pairing.uses_of(pairs, gaps, event) == pairing.uses_of(given.pairs[..i], given.gaps, event)
     }
 
-    invariant every transformer: Text, meter: Text, at: Moment {
-      pairing.depth_at(pairs, gaps, transformer, meter, at)
-        <= pairing.depth_at(given.pairs[..i], given.gaps, transformer, meter, at)
+    invariant every meter: Text, at: Moment {
+      pairing.depth_at(pairs, gaps, meter, at)
+        <= pairing.depth_at(given.pairs[..i], given.gaps, meter, at)
     }
 
-    if (neighbors.quiet_time_in(pair) else halfway_if_too_long(pair)) is some(middle) {
+    if not is_in_one_stay(stays, pair) and not may_cross_stays(stays, pair) {
+      gaps.push(within_stay(stays, Gap { event: pair.off, limit: none }))
+      gaps.push(within_stay(stays, Gap { event: pair.on, limit: none }))
+    } else if (neighbors.quiet_time_in(stays, pair) else halfway_if_too_long(pair))
+        is some(middle) {
       gaps.push(Gap { event: pair.off, limit: middle })
       gaps.push(Gap { event: pair.on, limit: middle })
     } else {
@@ -283,6 +322,25 @@ fn split_false_pairs(take paired: pairing.Paired) -> pairing.Paired {
   }
 
   pairing.Paired { pairs, gaps }
+}
+
+fn is_in_one_stay(stays: Stays, pair: Pair) -> Bool {
+  stays.at(pair.off.meter, pair.off.at) is some(stay) and stay.has(pair.on.at)
+}
+
+fn may_cross_stays(stays: Stays, pair: Pair) -> Bool {
+  pair.on.at - pair.off.at <= longest_pair_across_stays
+    and stays.is_in_service(pair.off.meter, pair.off.at, pair.on.at)
+}
+
+// Narrows the gap to the stay of its event. A limit is itself outside the gap.
+fn within_stay(stays: Stays, gap: Gap) -> Gap {
+  own = gap.event
+  stay = stays.at(own.meter, own.at) else return gap
+  if gap.limit is some(limit) and stay.has(limit) { return gap }
+
+  just_before = Moment.checked_from_micros(stay.start.micros() - 1)
+  Gap { event: own, limit: if own.kind == :off { stay.end } else { just_before } }
 }
 
 fn is_too_long(pair: Pair) -> Bool { pair.on.at - pair.off.at > longest_pair }
@@ -305,35 +363,35 @@ fn Neighbors.new(pairs: [Pair]) -> Neighbors {
   }
 }
 
-fn Neighbors.fill(self, gap: Gap) -> Interruption {
+fn Neighbors.fill(self, stays: Stays, gap: Gap) -> Interruption {
   claim stays_within(result, gap)
-  claim is_filled_from(@by_off, gap, result)
+  claim is_filled_from(stays, @by_off, gap, result)
 
-  Event { transformer, meter, at, kind } = gap.event
-  missing: Edge = if @witness(gap) is some(event) {
+  Event { meter, at, kind } = gap.event
+  missing: Edge = if @witness(stays, gap) is some(event) {
     :estimated(event.at, event.meter)
   } else {
     :unknown
   }
 
   match kind {
-    :off => Interruption { transformer, meter, start: :reported(at), end: missing }
-    :on => Interruption { transformer, meter, start: missing, end: :reported(at) }
+    :off => Interruption { meter, start: :reported(at), end: missing }
+    :on => Interruption { meter, start: missing, end: :reported(at) }
   }
 }
 
 // Returns the neighbor's event that stands in for the one that's missing. It's the median, so that
 // one neighbor with a fault of its own doesn't decide, and of two it gives the shorter
 // interruption.
-fn Neighbors.witness(self, gap: Gap) -> Event? {
+fn Neighbors.witness(self, stays: Stays, gap: Gap) -> Event? {
   claim if result is some(event) {
-    is_witness(@by_off, gap, event)
+    is_witness(stays, @by_off, gap, event)
   } else {
-    every pair in @by_off { not is_evidence(pair, gap) }
+    every pair in @by_off { not is_evidence(stays, pair, gap) }
   }
 
   at = gap.event.at
-  var votes = @votes_for(gap)
+  var votes = @votes_for(stays, gap)
   if votes.is_empty() { return none }
 
   // A neighbor that tripped several times has one vote, for the trip that matches best.
@@ -344,12 +402,12 @@ fn Neighbors.witness(self, gap: Gap) -> Event? {
   votes[(votes.size - 1) / 2].event
 }
 
-fn Neighbors.votes_for(self, gap: Gap) -> List<Vote> {
+fn Neighbors.votes_for(self, stays: Stays, gap: Gap) -> List<Vote> {
   claim every pair in @by_off {
-    if is_evidence(pair, gap) { not result.is_empty() }
+    if is_evidence(stays, pair, gap) { not result.is_empty() }
   }
 
-  claim every vote in result { is_witness(@by_off, gap, vote.event) }
+  claim every vote in result { is_witness(stays, @by_off, gap, vote.event) }
 
   at = gap.event.at
   var votes = List<Vote>()
@@ -358,10 +416,10 @@ fn Neighbors.votes_for(self, gap: Gap) -> List<Vote> {
       nearby = near(@by_off, at, it => it.off.at)
       for i, pair in nearby {
         invariant every seen in nearby[..i] {
-          if could_fill(gap, seen.on) { not votes.is_empty() }
+          if could_fill(stays, gap, seen.on) { not votes.is_empty() }
         }
 
-        if could_fill(gap, pair.on) {
+        if could_fill(stays, gap, pair.on) {
           votes.push(Vote { event: pair.on, skew: apart(pair.off.at, at) })
         }
       }
@@ -370,10 +428,10 @@ fn Neighbors.votes_for(self, gap: Gap) -> List<Vote> {
       nearby = near(@by_on, at, it => it.on.at)
       for i, pair in nearby {
         invariant every seen in nearby[..i] {
-          if could_fill(gap, seen.off) { not votes.is_empty() }
+          if could_fill(stays, gap, seen.off) { not votes.is_empty() }
         }
 
-        if could_fill(gap, pair.off) {
+        if could_fill(stays, gap, pair.off) {
           votes.push(Vote { event: pair.off, skew: apart(pair.on.at, at) })
         }
       }
@@ -388,14 +446,16 @@ type Vote { event: read Event, skew: Int }
 
 fn apart(a: Moment, b: Moment) -> Int { (a - b).micros().abs() }
 
-fn could_fill(gap: Gap, event: Event) -> Bool {
+fn could_fill(stays: Stays, gap: Gap, event: Event) -> Bool {
   own = gap.event
   is_in_gap = match own.kind {
     :off => own.at < event.at and not (gap.limit is some(next) and event.at >= next)
     :on => event.at < own.at and not (gap.limit is some(last) and event.at <= last)
   }
 
-  is_in_gap and event.transformer == own.transformer and event.meter != own.meter
+  is_in_gap
+    and event.meter != own.meter
+    and stays.at(event.meter, event.at)?.transformer == stays.at(own.meter, own.at)?.transformer
 }
 
 // Returns the pairs whose `time` is within the tolerance of `at`.
@@ -412,15 +472,15 @@ fn near(pairs: [Pair], at: Moment, time: pure fn(Pair) -> Moment) -> [Pair] {
 // If the neighbors show that the pair's off and on belong to two interruptions more than a day
 // apart, returns a time between those. Any closer, and the meter may really have stayed off until
 // the transformer was switched off to repair its cable.
-fn Neighbors.quiet_time_in(self, pair: Pair) -> Moment? {
+fn Neighbors.quiet_time_in(self, stays: Stays, pair: Pair) -> Moment? {
   proved require pair.is_well_formed()
-  claim if result is not none { has_quiet_time(@by_off, pair) }
+  claim if result is not none { has_quiet_time(stays, @by_off, pair) }
   claim if result is some(middle) { pair.off.at < middle < pair.on.at }
 
   if pair.on.at - pair.off.at <= shortest_quiet_time { return none }
 
-  restored = try @witness(Gap { event: pair.off, limit: none })
-  lost_again = try @witness(Gap { event: pair.on, limit: none })
+  restored = try @witness(stays, Gap { event: pair.off, limit: none })
+  lost_again = try @witness(stays, Gap { event: pair.on, limit: none })
   quiet = lost_again.at - restored.at
   if quiet > shortest_quiet_time { restored.at + quiet / 2 } else { none }
 }

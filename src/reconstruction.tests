@@ -1,11 +1,16 @@
 import random
 import ./plain
-import ./samples { minute, off, on }
+import ./samples { minute, off, on, undated_entries }
+import ./stays { Entry }
 
 const day = 1440
 
+fn without_moves(events: [Event]) -> List<Interruption> {
+  reconstruct(Stays(undated_entries(events)), events)
+}
+
 fn edges_of(meter: Str, events: [Event]) -> List<(Edge, Edge)> {
-  reconstruct(events).filter(it => it.meter == meter).map(it => (it.start, it.end))
+  without_moves(events).filter(it => it.meter == meter).map(it => (it.start, it.end))
 }
 
 fn reported(at: Int) -> Edge { :reported(minute(at)) }
@@ -93,14 +98,31 @@ test "a meter that stays off for longer than its neighbors is believed" {
 
 test "a length is rounded to a hundredth of a minute" {
   (length, hundredths) = each((1s, 2), (2s, 3), (299ms, 0), (300ms, 1), (90m, 9000))
-  it = Interruption {
-    transformer: "a",
-    meter: "a1",
-    start: reported(0),
-    end: :reported(minute(0) + length),
-  }
+  it = Interruption { meter: "a1", start: reported(0), end: :reported(minute(0) + length) }
 
   expect it.minutes() == some(Minutes.units(hundredths))
+}
+
+test "an estimate may be the first moment of a stay, but not the first of the next" {
+  stays = Stays([
+    Entry { meter: "a1", start: minute(day), transformer: "a" },
+    Entry { meter: "a1", start: minute(2 * day), transformer: "b" },
+    Entry { meter: "a2", start: none, transformer: "a" },
+  ])
+  (early, start, end) = each(
+    (0s, estimated(day, "a2"), Edge.unknown),
+    (1us, Edge.unknown, Edge.estimated(minute(2 * day) - 1us, "a2")),
+  )
+  found = reconstruct(stays, [
+    Event { meter: "a2", at: minute(day) - early, kind: :off },
+    on("a2", day + 9),
+    on("a1", day + 9),
+    off("a1", day + 90),
+    off("a2", day + 90),
+    Event { meter: "a2", at: minute(2 * day) - early, kind: :on },
+  ])
+  expect found.filter(it => it.meter == "a1").map(it => (it.start, it.end))
+    == [(start, reported(day + 9)), (reported(day + 90), end)]
 }
 
 // ## Generated records
@@ -130,7 +152,7 @@ fn events_of(outages: [Outage]) -> List<Event> {
 }
 
 test "a meter's interruptions never overlap" (outages: List<Outage>) {
-  found = reconstruct(events_of(outages))
+  found = without_moves(events_of(outages))
   for i, a in found {
     for b in found[..i].filter(b => b.meter == a.meter) {
       (in_a, in_b) = (a.known_times(), b.known_times())
@@ -143,7 +165,7 @@ fn Interruption.known_times(self) -> List<Moment> { [@start, @end].filter_map(ed
 
 test "each event is in exactly one interruption, unless it's canceled out" (outages: List<Outage>) {
   events = events_of(outages)
-  found = reconstruct(events)
+  found = without_moves(events)
   for event in events {
     is_canceled = events.any(
       other => other.meter == event.meter and other.at == event.at and other.kind != event.kind
@@ -158,14 +180,15 @@ test "each event is in exactly one interruption, unless it's canceled out" (outa
 
 test "order, repeats and other transformers change nothing" (outages: List<Outage>) {
   events = events_of(outages)
-  expect reconstruct(events.reversed() + events) == reconstruct(events)
-  expect reconstruct(events.filter(event => event.transformer == "a"))
-    == reconstruct(events).filter(it => it.transformer == "a")
+  expect without_moves(events.reversed() + events) == without_moves(events)
+  expect without_moves(events.filter(event => event.meter.starts_with("a")))
+    == without_moves(events).filter(it => it.meter.starts_with("a"))
 }
 
 test "the interruptions are those of the plain version" (outages: List<Outage>) {
   events = events_of(outages)
-  expect Set.of(reconstruct(events)) == Set.of(plain.interruptions(events))
+  expect Set.of(without_moves(events))
+    == Set.of(plain.interruptions(undated_entries(events), events))
 }
 
 // Generated outages seldom have enough neighbors to need a median, or to split a pair.
@@ -181,7 +204,8 @@ test "they're still those when many neighbors disagree" (seed: u64) {
   }
 
   rng.shuffle(edit events)
-  expect Set.of(reconstruct(events)) == Set.of(plain.interruptions(events))
+  expect Set.of(without_moves(events))
+    == Set.of(plain.interruptions(undated_entries(events), events))
 }
 
 // The outages are whole weeks and a few minutes apart, so many pairs are near 14 days, and many
@@ -198,5 +222,34 @@ test "they're still those when outages are weeks apart, or last for weeks" (seed
   }
 
   rng.shuffle(edit events)
-  expect Set.of(reconstruct(events)) == Set.of(plain.interruptions(events))
+  expect Set.of(without_moves(events))
+    == Set.of(plain.interruptions(undated_entries(events), events))
+}
+
+// Every event is near midnight, so many pairs and estimates just reach another stay, or just don't.
+test "they're still those when meters move, retire and return" (seed: u64) {
+  var rng = random.new(seed), events = List<Event>(), entries = List<Entry>()
+  meters: List<Text> = ["m1", "m2", "m3", "m4", "m5", "m6"]
+  places: List<Text?> = [some("a"), some("a"), some("b"), none]
+  for meter in meters {
+    if rng.below(4) > 0 { entries.push(Entry { meter, start: none, transformer: "a" }) }
+    for n in 0..5 {
+      if rng.below(3) == 0 {
+        entries.push(Entry { meter, start: minute(n * day), transformer: places[rng.below(4)] })
+      }
+    }
+  }
+
+  for _ in 0..4 {
+    start = rng.below(5) * day - [1, 11][rng.below(2)]
+    end = start + [10, 10, day, 2 * day][rng.below(4)]
+    for meter in meters {
+      if rng.below(3) > 0 { events.push(off(meter, start + rng.below(3))) }
+      if rng.below(3) > 0 { events.push(on(meter, end + rng.below(3))) }
+    }
+  }
+
+  rng.shuffle(edit events)
+  rng.shuffle(edit entries)
+  expect Set.of(reconstruct(Stays(entries), events)) == Set.of(plain.interruptions(entries, events))
 }

@@ -40,8 +40,16 @@ pub fn Stays.at(self, meter: Text, at: Moment) -> Stay? {
   Stay { transformer: try last.transformer, start: last.at, end: own.get(next)?.at }
 }
 
+pub spec fn Stays.serve_throughout(self, meter: Text, from: Moment, to: Moment) -> Bool {
+  every at: Moment {
+    if from <= at <= to { @at(meter, at) is not none }
+  }
+}
+
 // Says whether the meter is in service at both of these times, and at every one between them.
 pub fn Stays.is_in_service(self, meter: Text, from: Moment, to: Moment) -> Bool {
+  claim if from <= to { result == @serve_throughout(meter, from, to) }
+
   var reached = from
   loop {
     stay = @at(meter, reached) else return false

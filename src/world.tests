@@ -9,6 +9,7 @@ import ./league { Average }
 import ./pairing { Event, Kind }
 import ./plain
 import ./reconstruction { Minutes }
+import ./stays { Entry }
 import ./totals { Area }
 
 data Line is Json { id: Text, region: Text }
@@ -193,21 +194,17 @@ fn italian_day(at: Moment) -> Date {
 }
 
 pub fn World.interruptions(self) -> List<Listed> {
-  events = @readings.map(it => Event {
-    transformer: @meters[it.meter].transformer,
-    meter: it.meter,
-    at: it.at,
-    kind: it.kind,
-  })
-
-  plain.interruptions(events).map(it => {
+  events = @readings.map(it => Event { meter: it.meter, at: it.at, kind: it.kind })
+  entries = @meters.map((meter, it) => Entry { meter, start: none, transformer: it.transformer })
+  plain.interruptions(entries, events).map(it => {
+    transformer = @meters[it.meter].transformer
     (started_at, start_estimated_from) = plain.columns(it.start)
     (ended_at, end_estimated_from) = plain.columns(it.end)
     began = started_at else ended_at else panic("one end was reported")
-    line = @transformers[it.transformer].line
+    line = @transformers[transformer].line
     Listed {
       meter: it.meter,
-      transformer: it.transformer,
+      transformer,
       day: italian_day(began),
       status: match (it.start, it.end) {
         (:reported(_), :reported(_)) => "measured"
@@ -217,7 +214,7 @@ pub fn World.interruptions(self) -> List<Listed> {
       is_planned: @works.any((_, work) => {
         is_early = started_at is some(start) and 0s < work.starts_at - start <= 5m
         was_over = ended_at is some(end) and end <= work.starts_at
-        (work.line == line or work.transformer == it.transformer)
+        (work.line == line or work.transformer == transformer)
           and (work.starts_at <= began < work.ends_at or (is_early and not was_over))
       }),
       started_at,

@@ -2,7 +2,7 @@
 part of pairing
 
 spec fn is_before(a: Event, b: Event) -> Bool {
-  (a.meter, a.transformer, a.at, Int(a.kind)) < (b.meter, b.transformer, b.at, Int(b.kind))
+  (a.meter, a.at, Int(a.kind)) < (b.meter, b.at, Int(b.kind))
 }
 
 spec fn is_ascending(events: [Event]) -> Bool {
@@ -51,11 +51,11 @@ spec fn done(ordered: [Event], i: Int) -> Int {
 }
 
 // Says whether this moment is behind a loop that has used the first `n` events.
-spec fn is_passed(ordered: [Event], n: Int, transformer: Text, meter: Text, at: Moment) -> Bool {
+spec fn is_passed(ordered: [Event], n: Int, meter: Text, at: Moment) -> Bool {
   require 0 <= n <= ordered.size
 
-  (any event in ordered[..n] { is_of(event, transformer, meter) })
-    and if n < ordered.size and is_of(ordered[n], transformer, meter) {
+  (any event in ordered[..n] { event.meter == meter })
+    and if n < ordered.size and ordered[n].meter == meter {
       if ordered[n].kind == :off { at < ordered[n].at } else { at <= ordered[n - 1].at }
     }
 }

@@ -4,43 +4,43 @@ part of reconstruction
 // The interruption rests on the gap's event alone, and keeps to the time that the gap spans.
 spec fn stays_within(it: Interruption, gap: Gap) -> Bool {
   (every event: Event { it.rests_on(event) == (gap.event == event) })
-    and every transformer: Text, meter: Text, at: Moment {
-      if it.spans(transformer, meter, at) { gap.spans(transformer, meter, at) }
+    and every meter: Text, at: Moment {
+      if it.spans(meter, at) { gap.spans(meter, at) }
     }
 }
 
 // Says whether this pair could supply the gap's missing time.
-spec fn is_evidence(pair: Pair, gap: Gap) -> Bool {
+spec fn is_evidence(stays: Stays, pair: Pair, gap: Gap) -> Bool {
   match gap.event.kind {
-    :off => -5m <= pair.off.at - gap.event.at <= 5m and could_fill(gap, pair.on)
-    :on => -5m <= pair.on.at - gap.event.at <= 5m and could_fill(gap, pair.off)
+    :off => -5m <= pair.off.at - gap.event.at <= 5m and could_fill(stays, gap, pair.on)
+    :on => -5m <= pair.on.at - gap.event.at <= 5m and could_fill(stays, gap, pair.off)
   }
 }
 
-spec fn is_witness(pairs: [Pair], gap: Gap, event: Event) -> Bool {
+spec fn is_witness(stays: Stays, pairs: [Pair], gap: Gap, event: Event) -> Bool {
   any pair in pairs {
-    is_evidence(pair, gap) and event == if gap.event.kind == :off { pair.on } else { pair.off }
+    is_evidence(stays, pair, gap)
+      and event == if gap.event.kind == :off { pair.on } else { pair.off }
   }
 }
 
-spec fn has_quiet_time(pairs: [Pair], pair: Pair) -> Bool {
+spec fn has_quiet_time(stays: Stays, pairs: [Pair], pair: Pair) -> Bool {
   any first in pairs, second in pairs {
-    is_evidence(first, Gap { event: pair.off, limit: none })
-      and is_evidence(second, Gap { event: pair.on, limit: none })
+    is_evidence(stays, first, Gap { event: pair.off, limit: none })
+      and is_evidence(stays, second, Gap { event: pair.on, limit: none })
       and second.off.at - first.on.at > 24h
   }
 }
 
-spec fn is_filled_from(pairs: [Pair], gap: Gap, it: Interruption) -> Bool {
+spec fn is_filled_from(stays: Stays, pairs: [Pair], gap: Gap, it: Interruption) -> Bool {
   own = gap.event
-  it.transformer == own.transformer
-    and it.meter == own.meter
+  it.meter == own.meter
     and (if own.kind == :off { it.start } else { it.end }) == :reported(own.at)
     and match if own.kind == :off { it.end } else { it.start } {
       :reported(_) => false
-      :unknown => every pair in pairs { not is_evidence(pair, gap) }
+      :unknown => every pair in pairs { not is_evidence(stays, pair, gap) }
       :estimated(at, neighbor) => any pair in pairs {
-        is_evidence(pair, gap)
+        is_evidence(stays, pair, gap)
           and if own.kind == :off {
             pair.on.at == at and pair.on.meter == neighbor
           } else {
@@ -57,9 +57,8 @@ proof fn pairs_carry_over(pairs: [Pair], found: [Interruption]) {
     found.count(it => it.rests_on(event)) == pairing.uses_of(pairs, [], event)
   }
 
-  claim every transformer: Text, meter: Text, at: Moment {
-    found.count(it => it.spans(transformer, meter, at))
-      == pairing.depth_at(pairs, [], transformer, meter, at)
+  claim every meter: Text, at: Moment {
+    found.count(it => it.spans(meter, at)) == pairing.depth_at(pairs, [], meter, at)
   }
 
   if pairs.size > 0 {
@@ -73,9 +72,8 @@ proof fn gaps_carry_over(gaps: [Gap], found: [Interruption]) {
     found.count(it => it.rests_on(event)) == pairing.uses_of([], gaps, event)
   }
 
-  claim every transformer: Text, meter: Text, at: Moment {
-    found.count(it => it.spans(transformer, meter, at))
-      <= pairing.depth_at([], gaps, transformer, meter, at)
+  claim every meter: Text, at: Moment {
+    found.count(it => it.spans(meter, at)) <= pairing.depth_at([], gaps, meter, at)
   }
 
   if gaps.size > 0 {
@@ -93,14 +91,15 @@ proof fn no_pair_is_missed(events: [Event], paired: pairing.Paired, pair: Pair) 
 }
 
 proof fn unknown_is_forced(
+  stays: Stays,
   events: [Event],
   pairs: [Pair],
   gap: Gap,
   it: Interruption,
   other: Interruption,
 ) {
-  require if is_unpaired(events, gap.event) { pairing.is_gap_from(events, gap) }
-  require is_filled_from(pairs, gap, it)
+  require if is_unpaired(stays, events, gap.event) { pairing.is_gap_from(events, gap) }
+  require is_filled_from(stays, pairs, gap, it)
   require any pair in pairs { pair.is_well_formed() and other == measured(pair) }
-  claim not could_supply(events, other, it)
+  claim not could_supply(stays, events, other, it)
 }
