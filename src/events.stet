@@ -40,11 +40,11 @@ fn load_events(turn: Turn, edit tx: Tx, new: NewEvents) -> Loaded {
     after save_events returned _ { interruptions.refresh returned _ }
   }
 
-  transformers = network.transformers_of(turn, edit tx, new.events.map(event => event.meter))
+  meters = network.known_meters(turn, edit tx, new.events.map(event => event.meter))
   now = Clock.now()
   var problems = Problems("events")
   for index, event in new.events {
-    if not transformers.has(event.meter) { problems.add(index, "meter", "hasn't been loaded") }
+    if not meters.has(event.meter) { problems.add(index, "meter", "hasn't been loaded") }
     if not is_plausible(event.at, now) {
       problems.add(index, "at", "must be from {earliest} to an hour from now")
     }
@@ -53,7 +53,12 @@ fn load_events(turn: Turn, edit tx: Tx, new: NewEvents) -> Loaded {
   problems.refuse_if_any()
 
   added = save_events(turn, edit tx, new.events)
-  affected = if added > 0 { Set.of(transformers.values()) } else { Set<Text>() }
+  affected = if added > 0 {
+    interruptions.affected_by(turn, edit tx, meters.keys(), new.events.map(event => event.at))
+  } else {
+    Set<Text>()
+  }
+
   interruptions.refresh(turn, edit tx, affected)
   Loaded { added, repeated: new.events.size - added }
 }
@@ -78,8 +83,8 @@ fn withdraw_event(turn: Turn, edit tx: Tx, event: OneEvent) {
     delete from {turn.events()}
     where meter = {event.meter} and at = {event.at} and kind = {event.kind}
     """)
-  transformers = network.transformers_of(turn, edit tx, [event.meter])
-  interruptions.refresh(turn, edit tx, Set.of(transformers.values()))
+  affected = interruptions.affected_by(turn, edit tx, [event.meter], [event.at])
+  interruptions.refresh(turn, edit tx, affected)
 }
 
 data OfMeter is http.Query { meter: Code }

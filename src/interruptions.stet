@@ -99,6 +99,15 @@ fn events_on(turn: Turn, transformers: [Text]) -> sql.Statement<EventOn> {
     """
 }
 
+// Returns the transformers to which these meters' events at these times may matter.
+pub fn affected_by(turn: Turn, edit tx: Tx, meters: [Text], times: [Moment]) -> Set<Text> {
+  Set.of(tx.all<Text>("""
+    select distinct transformer from {turn.stored_entries()} entry
+    where meter = any({meters}) and transformer is not null
+      and {entry_matters_from()} <= {times.max()} and {times.min()} <= {entry_matters_until()}
+    """))
+}
+
 // Returns all the stays of the meters that have ever been on these transformers.
 fn stays_around(turn: Turn, edit tx: Tx, transformers: [Text]) -> Stays {
   Stays(tx.all<Entry>("""

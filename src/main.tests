@@ -904,6 +904,90 @@ fn rows_of(client: TestClient, name: Str, first: Int = 1, last: Int = 10) -> Lis
   })
 }
 
+fn events_around_a_move() -> List<Text> {
+  [
+    off_at_nine("A", 3, "10:00"),
+    off_at_nine("B", 3),
+    off_at_nine("A", 8, "09:30"),
+    off_at_nine("B", 8),
+    off_at_nine("C", 8),
+  ].flat_map(it => it)
+}
+
+fn expect_no_move(client: TestClient) {
+  expect rows_of(client, "line") == ["L1 2/20/2.0000 180.00 90.0000", "L2 2/20/2.0000 0.00 0.0000"]
+  expect year_of(client, "&line=L2") == "0 0.00 0 0.00 1"
+  expect rows_of(client, "line", last: 5)[0] == "L1 2/10/2.0000 120.00 60.0000"
+  history = client.get("/meter-history?id=A")
+  expect history.int_at("items.size") == 1 and history.json_at("items.0.from") == "null"
+}
+
+fn expect_move(client: TestClient) {
+  expect rows_of(client, "line")
+    == ["L1 1/15/1.5000 120.00 80.0000", "L2 3/25/2.5000 60.00 24.0000"]
+  expect year_of(client, "&line=L1") == "2 120.00 1 60.00 1"
+  expect year_of(client, "&line=L2") == "2 60.00 1 30.00 0"
+  expect rows_of(client, "region") == ["Umbria 4/40/4.0000 180.00 45.0000"]
+  expect rows_of(client, "line", last: 5)[0] == "L1 2/10/2.0000 120.00 60.0000"
+  expect summaries(client, "?transformer=T2") == ["A 01-08 30.00", "C 01-08 30.00 from A"]
+}
+
+test "a move changes nothing before its day" {
+  with_server(() => {
+    elena = load_two_lines()
+    save(elena, "events", events_around_a_move())
+    expect_no_move(elena)
+    save(elena, "meters", [from_the(6, meter("A", "T2"))])
+    expect_move(elena)
+  })
+}
+
+// A and B lose power half an hour before `entry` begins. One of them reports an on, and
+// `expect_that` gets the interruptions on T1 and on T2, whichever of those was loaded last.
+fn across(entry: Str, id: Str, on: Str, expect_that: fn(List<Text>, List<Text>)) {
+  loads = [
+    ("meters", List.filled(1, from_the(6, entry))),
+    ("events", reports_of("A", off: "01-05 22:30:00") + reports_of("B", off: "01-05 22:30:00")),
+    ("events", reports_of(id, on: on)),
+  ]
+  first = each(0..3)
+  with_server(() => {
+    elena = load_two_lines()
+    for (list, records) in loads[first..] + loads[..first] { save(elena, list, records) }
+    expect_that(summaries(elena, "?transformer=T1"), summaries(elena, "?transformer=T2"))
+  })
+}
+
+test "a pair of up to 24 hours across a move is measured, but is no evidence" {
+  (on, minutes) = each(("01-05 23:30:00", "60.00"), ("01-06 22:30:00", "1440.00"))
+  across(meter("A", "T2"), "A", on, (on_t1, on_t2) => {
+    expect on_t1 == ["A 01-05 {minutes}", "B 01-05 unresolved"] and on_t2.is_empty()
+  })
+}
+
+test "a longer pair across a move has lost both of its other halves" {
+  across(meter("A", "T2"), "A", "01-06 22:30:01", (on_t1, on_t2) => {
+    expect on_t1 == ["A 01-05 unresolved", "B 01-05 unresolved"] and on_t2 == ["A 01-06 unresolved"]
+  })
+}
+
+test "an estimate doesn't reach past a move" {
+  across(meter("A", "T2"), "B", "01-05 23:30:00", (on_t1, on_t2) => {
+    expect on_t1 == ["A 01-05 unresolved", "B 01-05 60.00"] and on_t2.is_empty()
+  })
+}
+
+test "an estimate does reach past a change of street" {
+  with_server(() => {
+    elena = load_two_lines()
+    save(elena, "meters", [from_the(6, meter("A", "T1", street: "Via Nuova"))])
+    save(elena, "events", reports_of("A", off: "01-05 22:30:00"))
+    save(elena, "events", reports_of("B", "01-05 22:30:00", "01-05 23:30:00"))
+    expect summaries(elena, "?meter=A") == ["A 01-05 60.00 from B"]
+    expect rows_of(elena, "street")[0] == "Via Roma 1/15/1.5000 120.00 80.0000"
+  })
+}
+
 test "a transformer's customers and planned works are those of its line on each day" {
   with_server(() => {
     elena = load_two_lines()
@@ -1187,6 +1271,35 @@ test "whatever an older build saved, the first report is what the records imply"
   })
 }
 
+// These are the rows that the build before entries saved for `events_around_a_move`.
+const undated_rows: Sql = """
+  insert into town values ('narni', 'Narni');
+  insert into street values ('narni', 'corso', 'Corso');
+  insert into line values ('L1', 'Umbria'), ('L2', 'Umbria');
+  insert into transformer values ('T1', 'L1'), ('T2', 'L2');
+  insert into meter values ('A', 'T1', 'todi', 'via roma'), ('B', 'T1', 'todi', 'via roma'),
+    ('C', 'T2', 'narni', 'corso'), ('D', 'T2', 'narni', 'corso');
+  insert into interruption (meter, started_at, ended_at, end_estimated_from, minutes) values
+    ('A', '2025-01-03 09:00Z', '2025-01-03 10:00Z', null, 60),
+    ('B', '2025-01-03 09:00Z', '2025-01-03 10:00Z', 'A', 60),
+    ('A', '2025-01-08 09:00Z', '2025-01-08 09:30Z', null, 30),
+    ('B', '2025-01-08 09:00Z', '2025-01-08 09:30Z', 'A', 30),
+    ('C', '2025-01-08 09:00Z', null, null, null);
+  insert into event select meter, started_at, 'off' from interruption
+    union select meter, ended_at, 'on' from interruption where meter = 'A'
+  """
+
+test "an older build's records become undated entries, with the same figures" {
+  steps = database.Migrations.steps[..10]
+  test_db.run(main, steps, autostart: false, inserts: [one_street, undated_rows], () => {
+    upgrade()
+    elena = add_account("elena", "engineer")
+    expect_no_move(elena)
+    save(elena, "meters", [from_the(6, meter("A", "T2"))])
+    expect_move(elena)
+  })
+}
+
 // Each of these transformers has one meter, with an outage of months.
 const older_district: Sql = """
   insert into line values ('L1', 'Umbria');
@@ -1267,8 +1380,14 @@ test "each route admits just its own roles" {
 fn set_up_town(name: Str) -> Customer {
   engineer = add_account("engineer of {name}", "engineer")
   _ = load(engineer, "lines", [json.object().put("id", name).put("region", name).finish()])
-  _ = load(engineer, "transformers", [transformer(name, name)])
-  _ = load(engineer, "meters", [meter(name, name, town: name)])
+  _ = load(engineer, "transformers", [
+    transformer(name, name),
+    from_the(6, transformer(name, name)),
+  ])
+  _ = load(engineer, "meters", [
+    meter(name, name, town: name),
+    from_the(6, meter(name, name, town: name)),
+  ])
   outage(engineer, name, "01-10 08:00", "01-10 08:30")
   _ = load(engineer, "planned_works", [
     work(name, "transformer", name, "01-11 08:00", "01-11 12:00"),

@@ -173,13 +173,27 @@ pub fn known_transformers(turn: Turn, edit tx: Tx, ids: [Text]) -> Set<Text> {
 
 // ## Meters
 
-data NewMeter is Json { id: Code, transformer: Code, town: PlaceName, street: PlaceName }
+data NewMeter is Json {
+  id: Code,
+  from: EntryDay?,
+  transformer: Code,
+  town: PlaceName,
+  street: PlaceName,
+}
+
 data NewMeters is Json { meters: List<NewMeter> }
 
 // Towns and streets go by keys that ignore case, so that VIA ROMA and Via Roma are one street.
 data TownRow is Row { key: Text, name: Text }
 data StreetRow is Row { town_key: Text, key: Text, name: Text }
-data MeterRow is Row { meter: Text, transformer: Text, town_key: Text, street_key: Text }
+
+data MeterRow is Row {
+  meter: Text,
+  from_day: Date?,
+  transformer: Text,
+  town_key: Text,
+  street_key: Text,
+}
 
 fn load_meters(turn: Turn, edit tx: Tx, new: NewMeters) -> Saved {
   claim if succeeds {
@@ -192,7 +206,7 @@ fn load_meters(turn: Turn, edit tx: Tx, new: NewMeters) -> Saved {
 
   transformers = known_transformers(turn, edit tx, new.meters.map(meter => meter.transformer))
   var problems = Problems("meters")
-  problems.check_unique(new.meters.map(meter => meter.id))
+  problems.check_unique_entries(new.meters.map(meter => (meter.id, meter.from)))
   for index, meter in new.meters {
     if not transformers.has(meter.transformer) {
       problems.add(index, "transformer", "hasn't been loaded")
@@ -202,28 +216,38 @@ fn load_meters(turn: Turn, edit tx: Tx, new: NewMeters) -> Saved {
   problems.refuse_if_any()
 
   // A meter that moves stops being one transformer's neighbor, and becomes another's.
-  before = transformers_of(turn, edit tx, new.meters.map(meter => meter.id))
-  var affected = Set<Text>()
-  for meter in new.meters {
-    if before.get(meter.id) is some(last) and last != meter.transformer {
-      affected.add(last)
-      affected.add(meter.transformer)
-    }
-  }
-
+  moved = meters_moved_by(turn, edit tx, new.meters)
+  before = transformers_of(turn, edit tx, moved)
   saved = save_meters(turn, edit tx, new.meters)
-  interruptions.refresh(turn, edit tx, affected)
+  interruptions.refresh(turn, edit tx, before.union(transformers_of(turn, edit tx, moved)))
   Saved { saved }
 }
 
-data Supply is Row { id: Text, transformer: Text }
+// Returns those of `ids` that have been loaded.
+pub fn known_meters(turn: Turn, edit tx: Tx, ids: [Text]) -> Set<Text> {
+  Set.of(tx.all<Text>("select id from {turn.stored_meters()} where id = any({ids})"))
+}
 
-// Returns the transformer of each of `meters` that has been loaded.
-pub fn transformers_of(turn: Turn, edit tx: Tx, meters: [Text]) -> Map<Text, Text> {
-  found = tx.all<Supply>(
-    "select meter as id, transformer from {turn.stored_entries()} where meter = any({meters}) and transformer is not null"
-  )
-  Map.of(found, supply => (supply.id, supply.transformer))
+// Returns the stored meters whose stays these entries would change.
+fn meters_moved_by(turn: Turn, edit tx: Tx, entries: [NewMeter]) -> List<Text> {
+  (ids, days) = (entries.map(it => it.id), entries.map(it => it.from))
+  transformers = entries.map(it => it.transformer)
+  tx.all<Text>("""
+    select meter.id
+    from unnest({ids}::text[], {days}::date[], {transformers}::text[]) given (id, day, transformer)
+    join {turn.stored_meters()} on meter.id = given.id
+    left join {turn.stored_entries()} held on held.meter = given.id
+      and coalesce(given.day, '-infinity') between held.since and held.until - 1
+    where held.transformer is distinct from given.transformer
+    """)
+}
+
+// Returns every transformer in these meters' histories.
+fn transformers_of(turn: Turn, edit tx: Tx, meters: [Text]) -> Set<Text> {
+  Set.of(tx.all<Text>("""
+    select distinct transformer from {turn.stored_entries()}
+    where meter = any({meters}) and transformer is not null
+    """))
 }
 
 fn save_meters(turn: Turn, edit tx: Tx, meters: [NewMeter]) -> Int {
@@ -239,7 +263,13 @@ fn save_meters(turn: Turn, edit tx: Tx, meters: [NewMeter]) -> Int {
       name: unicode.trim(meter.street),
     }
 
-    rows.push(MeterRow { meter: meter.id, transformer: meter.transformer, town_key, street_key })
+    rows.push(MeterRow {
+      meter: meter.id,
+      from_day: meter.from,
+      transformer: meter.transformer,
+      town_key,
+      street_key,
+    })
   }
 
   _ = tx.insert_all(turn.towns(), towns.values(), "(key) do update set name = excluded.name")
@@ -249,9 +279,25 @@ fn save_meters(turn: Turn, edit tx: Tx, meters: [NewMeter]) -> Int {
     "(town_key, key) do update set name = excluded.name",
   )
   _ = tx.insert_all(turn.meters(), meters.map(it => IdRow { id: it.id }), "(id) do nothing")
-  tx.insert_all(turn.meter_entries(), rows, """
+  saved = tx.insert_all(turn.meter_entries(), rows, """
     (meter, since) do update set transformer = excluded.transformer, town_key = excluded.town_key,
       street_key = excluded.street_key
+    """)
+  link_meter_entries(turn, edit tx, meters.map(it => it.id))
+  saved
+}
+
+// Ends each of these meters' entries where the next begins.
+fn link_meter_entries(turn: Turn, edit tx: Tx, ids: [Text]) {
+  entries = turn.meter_entries()
+  tx.execute("""
+    insert into {entries} (meter, from_day, transformer, town_key, street_key, until)
+    select meter, from_day, transformer, town_key, street_key, next from (
+      select *, lead(since, 1, 'infinity') over (partition by meter order by since) as next
+      from {entries} where meter = any({ids})
+    ) entry
+    where until <> next
+    on conflict (meter, since) do update set until = excluded.until
     """)
 }
 
