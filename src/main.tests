@@ -7,7 +7,7 @@ import tasks
 import server/access_test { Customer }
 import server/db { Schema }
 import server/scenarios {
-  Reply, TestClient, anonymous, as_user, becomes_true, kill, set_peer, start, wait,
+  Reply, TestClient, anonymous, as_user, becomes_true, kill, move_clock, set_peer, start, wait,
 }
 import server/test_db
 import server/two_worlds
@@ -876,6 +876,8 @@ fn from_the(day: Int, record: Str) -> Text {
   "\{\"from\":\"2025-01-{day.zero_pad(2)}\",{record[1..]}"
 }
 
+fn retirement(id: Str) -> Text { json.object().put("id", id).put("retired", true).finish() }
+
 // A meter's off at 09:00 on that day, and its on, unless that was lost.
 fn off_at_nine(id: Str, day: Int, on: Str? = none) -> List<Text> {
   date = "01-{day.zero_pad(2)}"
@@ -939,6 +941,97 @@ test "a move changes nothing before its day" {
     expect_no_move(elena)
     save(elena, "meters", [from_the(6, meter("A", "T2"))])
     expect_move(elena)
+  })
+}
+
+test "a replaced meter is one customer, and its events out of service count for nothing" {
+  with_server(() => {
+    elena = load_two_lines()
+    save(elena, "meters", [from_the(6, retirement("A")), from_the(6, meter("E", "T1"))])
+    save(elena, "events", off_at_nine("A", 3, "10:00") + reports_of("A", off: "01-06 08:00:00"))
+    save(elena, "events", off_at_nine("E", 4, "09:20"))
+    expect rows_of(elena, "transformer")[0] == "T1 2/20/2.0000 60.00 30.0000"
+    expect summaries(elena) == ["A 01-03 60.00"]
+    expect elena.get("/meters/A").body
+      == `{"id":"A","transformer":null,"line":null,"region":null,"town":null,"street":null,"in_service":false}`
+    expect elena.get("/meter-history?id=A").json_at("items.1")
+      == `{"id":"A","from":"2025-01-06","retired":true,"transformer":null,"town":null,"street":null}`
+    expect elena.get("/events?meter=A").int_at("items.size") == 3
+
+    save(elena, "meters", [from_the(4, meter("E", "T1"))])
+    expect rows_of(elena, "transformer")[0] == "T1 2/22/2.2000 80.00 36.3636"
+  })
+}
+
+test "a new street and an emptied one are averaged over the days when they had customers" {
+  with_server(() => {
+    elena = load_two_lines()
+    save(elena, "meters", ["E", "F"].map(id => from_the(9, meter(id, "T1", street: "Via Nuova"))))
+    save(elena, "events", off_at_nine("E", 10, "10:00") + off_at_nine("C", 2, "09:30"))
+    save(elena, "meters", ["C", "D"].map(id => from_the(4, retirement(id))))
+    expect rows_of(elena, "street")[..2]
+      == ["Via Nuova 2/4/2.0000 60.00 30.0000", "Corso 0/6/2.0000 30.00 15.0000"]
+    expect figures(elena.get("/league/streets?{period()}"), "total.") == "4/30/3.0000 90.00 30.0000"
+    expect rows_of(elena, "street", 4, 8) == ["Via Roma 2/10/2.0000 0.00 0.0000"]
+    narni = add_account("olga", "official", "Narni").get("/town-totals?{period(4, 8)}")
+    expect figures(narni) == "0/0/0.0000 0.00 null"
+
+    save(elena, "meters", [from_the(10, in_corso("C"))])
+    expect rows_of(elena, "street")[1] == "Corso 1/7/1.7500 30.00 17.1429"
+  })
+}
+
+// A scene begins on 1 March 2027, just after 10:00 in Italy.
+test "an entry for a future day takes effect at midnight in Italy" {
+  with_server(() => {
+    elena = load_two_lines()
+    tomorrow = [retirement("A"), meter("E", "T1"), transformer("T1", "L2")].map(
+      record => from_the(2, record).replace("2025-01", "2027-03")
+    )
+    save(elena, "meters", tomorrow[..2])
+    save(elena, "transformers", tomorrow[2..])
+    move_clock(13h + 55m)
+    expect ["A", "E"].map(id => elena.get("/meters/{id}").json_at("line")) == [`"L1"`, "null"]
+    move_clock(10m)
+    expect ["A", "E"].map(id => elena.get("/meters/{id}").json_at("line")) == ["null", `"L2"`]
+  })
+}
+
+test "entries and periods may reach the first and last days of the calendar" {
+  with_server(() => {
+    elena = load_two_lines()
+    save(elena, "events", off_at_nine("A", 3, "10:00"))
+    save(elena, "meters", [
+      from_the(1, in_corso("A")).replace("2025", "0001"),
+      from_the(31, retirement("A")).replace("2025-01", "9999-12"),
+    ])
+    expect figures(elena.get("/league/lines?from=0001-01-01&to=9999-12-31"), "rows.0.")
+      == "2/10956176/3.0000 60.00 20.0000"
+  })
+}
+
+test "a batch with a bad entry names its field, and saves nothing" {
+  with_server(() => {
+    elena = load_two_lines()
+    save(elena, "meters", [from_the(6, meter("E", "T1"))])
+    good = from_the(6, meter("A", "T2"))
+    cases: List<(Text, Text)> = [
+      (from_the(6, meter("A", "T1")), "from"),
+      (good.replace("01-06", "02-30"), "from"),
+      (good.replace("2025", "0000"), "from"),
+      (retirement("A"), "from"),
+      (from_the(7, `{"id":"A","retired":true,"transformer":"T1"}`), "transformer"),
+      (from_the(7, `{"id":"A","retired":true,"street":"Corso"}`), "street"),
+      (from_the(7, `{"id":"A","retired":false,"transformer":"T1","street":"Corso"}`), "town"),
+      (from_the(7, retirement("Z")), "id"),
+      (from_the(6, retirement("E")), "id"),
+    ]
+    for (bad, field) in cases {
+      expect refused_fields(elena, "meters", [good, bad]) == "meters[1].{field}"
+    }
+
+    expect elena.get("/meter-history?id=A").int_at("items.size") == 1
+    save(elena, "meters", [from_the(7, retirement("Z")), from_the(2, meter("Z", "T1"))])
   })
 }
 

@@ -173,12 +173,14 @@ pub fn known_transformers(turn: Turn, edit tx: Tx, ids: [Text]) -> Set<Text> {
 
 // ## Meters
 
+// It has either a place, or `retired` and a date.
 data NewMeter is Json {
   id: Code,
   from: EntryDay?,
-  transformer: Code,
-  town: PlaceName,
-  street: PlaceName,
+  retired: Bool = false,
+  transformer: Code?,
+  town: PlaceName?,
+  street: PlaceName?,
 }
 
 data NewMeters is Json { meters: List<NewMeter> }
@@ -190,9 +192,9 @@ data StreetRow is Row { town_key: Text, key: Text, name: Text }
 data MeterRow is Row {
   meter: Text,
   from_day: Date?,
-  transformer: Text,
-  town_key: Text,
-  street_key: Text,
+  transformer: Text?,
+  town_key: Text? = none,
+  street_key: Text? = none,
 }
 
 fn load_meters(turn: Turn, edit tx: Tx, new: NewMeters) -> Saved {
@@ -204,16 +206,7 @@ fn load_meters(turn: Turn, edit tx: Tx, new: NewMeters) -> Saved {
     after save_meters returned _ { interruptions.refresh returned _ }
   }
 
-  transformers = known_transformers(turn, edit tx, new.meters.map(meter => meter.transformer))
-  var problems = Problems("meters")
-  problems.check_unique_entries(new.meters.map(meter => (meter.id, meter.from)))
-  for index, meter in new.meters {
-    if not transformers.has(meter.transformer) {
-      problems.add(index, "transformer", "hasn't been loaded")
-    }
-  }
-
-  problems.refuse_if_any()
+  check_meters(turn, edit tx, new.meters)
 
   // A meter that moves stops being one transformer's neighbor, and becomes another's.
   moved = meters_moved_by(turn, edit tx, new.meters)
@@ -221,6 +214,49 @@ fn load_meters(turn: Turn, edit tx: Tx, new: NewMeters) -> Saved {
   saved = save_meters(turn, edit tx, new.meters)
   interruptions.refresh(turn, edit tx, before.union(transformers_of(turn, edit tx, moved)))
   Saved { saved }
+}
+
+fn check_meters(turn: Turn, edit tx: Tx, meters: [NewMeter]) {
+  transformers = known_transformers(turn, edit tx, meters.filter_map(meter => meter.transformer))
+  var placed = still_placed(turn, edit tx, meters.filter(meter => meter.retired))
+  for meter in meters {
+    if not meter.retired { placed.add(meter.id) }
+  }
+
+  var problems = Problems("meters")
+  problems.check_unique_entries(meters.map(meter => (meter.id, meter.from)))
+  for index, meter in meters {
+    place: [(Literal, Bool); 3] = [
+      ("transformer", meter.transformer is not none),
+      ("town", meter.town is not none),
+      ("street", meter.street is not none),
+    ]
+    for (field, is_given) in place {
+      if meter.retired and is_given { problems.add(index, field, "can't be in a retirement") }
+      if not meter.retired and not is_given { problems.add(index, field, "is needed") }
+    }
+
+    if meter.retired {
+      if meter.from is none { problems.add(index, "from", "is needed for a retirement") }
+      if not placed.has(meter.id) { problems.add(index, "id", "needs an entry with a place") }
+    } else if meter.transformer is some(id) and not transformers.has(id) {
+      problems.add(index, "transformer", "hasn't been loaded")
+    }
+  }
+
+  problems.refuse_if_any()
+}
+
+// Returns those of the retirements' meters with a stored place that none of them replaces.
+fn still_placed(turn: Turn, edit tx: Tx, retirements: [NewMeter]) -> Set<Text> {
+  (ids, days) = (retirements.map(it => it.id), retirements.map(it => it.from))
+  Set.of(tx.all<Text>("""
+    select distinct meter from (
+      select meter, from_day from {turn.stored_entries()}
+      where meter = any({ids}) and transformer is not null
+      except select * from unnest({ids}::text[], {days}::date[])
+    ) kept where meter is not null
+    """))
 }
 
 // Returns those of `ids` that have been loaded.
@@ -236,9 +272,10 @@ fn meters_moved_by(turn: Turn, edit tx: Tx, entries: [NewMeter]) -> List<Text> {
     select meter.id
     from unnest({ids}::text[], {days}::date[], {transformers}::text[]) given (id, day, transformer)
     join {turn.stored_meters()} on meter.id = given.id
-    left join {turn.stored_entries()} held on held.meter = given.id
-      and coalesce(given.day, '-infinity') between held.since and held.until - 1
-    where held.transformer is distinct from given.transformer
+    where given.transformer is distinct from (
+      select held.transformer from {turn.stored_entries()} held
+      where held.meter = meter.id and held.since <= coalesce(given.day, '-infinity')
+      order by held.since desc limit 1)
     """)
 }
 
@@ -255,21 +292,16 @@ fn save_meters(turn: Turn, edit tx: Tx, meters: [NewMeter]) -> Int {
   var streets = Map<(Text, Text), StreetRow>()
   var rows = List<MeterRow>()
   for meter in meters {
-    (town_key, street_key) = (unicode.name_key(meter.town), unicode.name_key(meter.street))
-    towns[town_key] = TownRow { key: town_key, name: unicode.trim(meter.town) }
-    streets[(town_key, street_key)] = StreetRow {
-      town_key,
-      key: street_key,
-      name: unicode.trim(meter.street),
+    var row = MeterRow { meter: meter.id, from_day: meter.from, transformer: meter.transformer }
+    if meter.town is some(town) and meter.street is some(street) {
+      (town_key, key) = (unicode.name_key(town), unicode.name_key(street))
+      towns[town_key] = TownRow { key: town_key, name: unicode.trim(town) }
+      streets[(town_key, key)] = StreetRow { town_key, key, name: unicode.trim(street) }
+      row.town_key = town_key
+      row.street_key = key
     }
 
-    rows.push(MeterRow {
-      meter: meter.id,
-      from_day: meter.from,
-      transformer: meter.transformer,
-      town_key,
-      street_key,
-    })
+    rows.push(row)
   }
 
   _ = tx.insert_all(turn.towns(), towns.values(), "(key) do update set name = excluded.name")
