@@ -23,7 +23,11 @@ import ./thresholds
 // Only these can change events or meters, and each claims that it then refreshes the interruptions.
 claim never uses access.Turn.events except [events.load_events, events.withdraw_event]
 claim never uses access.Turn.meters except [network.load_meters]
-claim never uses access.Turn.meter_entries except [network.load_meters]
+
+claim never uses access.Turn.meter_entries except [
+  network.load_meters,
+  network.withdraw_meter_entry,
+]
 
 fn add_routes(edit router: http.Router<Text>) {
   // Every row has a key that its sender chose, so a write that's repeated adds nothing.

@@ -941,6 +941,29 @@ test "a move changes nothing before its day" {
     expect_no_move(elena)
     save(elena, "meters", [from_the(6, meter("A", "T2"))])
     expect_move(elena)
+    expect elena.delete("/meter-history?id=A&from=2025-01-06").status() == 204
+    expect_no_move(elena)
+  })
+}
+
+test "a meter's entry can be withdrawn unless it's the only one with a place" {
+  with_server(() => {
+    elena = load_two_lines()
+    save(elena, "meters", [from_the(6, meter("B", "T2")), from_the(8, retirement("B"))])
+    for (query, status) in [
+      ("id=A&from=always", 409),
+      ("id=A&from=2025-01-06", 404),
+      ("id=Z&from=always", 404),
+      ("id=A", 400),
+      ("id=B&from=always", 204),
+      ("id=B&from=always", 404),
+      ("id=B&from=2025-01-06", 409),
+      ("id=B&from=2025-01-08", 204),
+    ] {
+      expect elena.delete("/meter-history?{query}").status() == status
+    }
+
+    expect rows_of(elena, "line") == ["L1 1/10/1.0000 0.00 0.0000", "L2 3/25/2.5000 0.00 0.0000"]
   })
 }
 
@@ -1435,6 +1458,7 @@ const allowed: [(Str, Str, Str)] = [
   ("POST", "/planned-works", "engineer"),
   ("DELETE", "/meters/z9", "engineer"),
   ("DELETE", "/meters", "engineer"),
+  ("DELETE", "/meter-history", "engineer"),
   ("DELETE", "/transformer-history", "engineer"),
   ("DELETE", "/events", "engineer"),
   ("DELETE", "/planned-works", "engineer"),

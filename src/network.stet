@@ -27,6 +27,10 @@ pub fn add_routes(edit router: http.Router<Text>) {
     )
     group.write("DELETE /meters", (by: Engineer, one: ById) => by.in_turn(one.id, remove_meter))
     group.write(
+      "DELETE /meter-history",
+      (by: Engineer, one: OneEntry) => by.in_turn(one, withdraw_meter_entry),
+    )
+    group.write(
       "DELETE /transformer-history",
       (by: Engineer, one: OneEntry) => by.in_turn(one, withdraw_transformer_entry),
     )
@@ -203,6 +207,10 @@ fn load_meters(turn: Turn, edit tx: Tx, new: NewMeters) -> Saved {
   }
 
   claim if succeeds {
+    after access.Turn.meter_entries(_) returned _ { interruptions.refresh returned _ }
+  }
+
+  claim if succeeds {
     after save_meters returned _ { interruptions.refresh returned _ }
   }
 
@@ -363,6 +371,28 @@ fn show_meter_history(employee: Employee, one: ById) -> MeterHistory {
     """)
   if items.is_empty() { fail error.not_found() }
   MeterHistory { items }
+}
+
+fn withdraw_meter_entry(turn: Turn, edit tx: Tx, entry: OneEntry) {
+  claim if succeeds {
+    after access.Turn.meter_entries(_) returned _ { interruptions.refresh returned _ }
+  }
+
+  claim if succeeds {
+    after db.Tx.must_change returned _ { interruptions.refresh returned _ }
+  }
+
+  affected = transformers_of(turn, edit tx, [entry.id])
+  tx.must_change("""
+    delete from {turn.meter_entries()}
+    where meter = {entry.id} and from_day is not distinct from {entry.from.day}
+    """)
+  if transformers_of(turn, edit tx, [entry.id]).is_empty() {
+    fail error.conflict("a meter needs an entry with a place", code: "entry_needed")
+  }
+
+  link_meter_entries(turn, edit tx, [entry.id])
+  interruptions.refresh(turn, edit tx, affected)
 }
 
 // This is for a meter that was loaded by mistake, and would otherwise lower its areas' averages.
