@@ -4,7 +4,6 @@ import error
 import sql { Row }
 import time { Date, DayNumber }
 import server/db { Tx }
-import server/row
 import ./access { Classified, Customer, Employee }
 import ./spans { Span }
 import ./thresholds { Thresholds }
@@ -99,15 +98,33 @@ pub data Day { day: Date, is_storm: Bool, customers: Size, unplanned: Tally }
 // Returns the whole network's days that had an unplanned interruption, in order.
 pub fn days(employee: Employee, edit tx: Tx, period: Period, thresholds: Thresholds) -> List<Day> {
   everyone = employee.customers()
-  customers = row.required(tx.one<Size>("select count(*) from {everyone} customer"))
+  headcounts = headcounts_in(edit tx, period, everyone)
   tallies = tx.all<DayTally>("""
     select day, {tally_columns} from {interruptions_in(period, everyone, thresholds)} interruption
     where not is_planned group by day order by day
     """)
-  tallies.map(it => Day {
-    day: it.day,
-    is_storm: thresholds.is_storm(it.tally.customer_minutes, customers),
-    customers,
-    unplanned: it.tally,
+  tallies.map(it => {
+    customers = headcounts[headcounts.partition_point(count => count.day <= it.day) - 1].customers
+    Day {
+      day: it.day,
+      is_storm: thresholds.is_storm(it.tally.customer_minutes, customers),
+      customers,
+      unplanned: it.tally,
+    }
   })
+}
+
+// The number of customers from this day until the next Headcount's.
+data Headcount is Row { day: Date, customers: Size }
+
+fn headcounts_in(edit tx: Tx, period: Period, customers: sql.Rows<Customer>) -> List<Headcount> {
+  tx.all<Headcount>("""
+    select day, coalesce(sum(sum(change)) over (order by day), 0)::bigint as customers
+    from (
+      select greatest(since, {period.from}) as first, until, count(*) as meters
+      from {customers_during(period, customers)} customer group by first, until
+    ) alike,
+    lateral (values (alike.first, alike.meters), (alike.until, -alike.meters)) changes (day, change)
+    where day <= {period.to} group by day order by day
+    """)
 }

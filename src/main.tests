@@ -1130,6 +1130,29 @@ test "a transformer's customers and planned works are those of its line on each 
   })
 }
 
+test "storm days and towns' totals go by each day's own customers" {
+  with_server(() => {
+    elena = load_two_lines()
+    save(elena, "meters", ["E", "F", "G", "H"].map(id => from_the(6, in_corso(id))))
+    save(elena, "meters", [from_the(6, in_corso("A", "T1"))])
+    save(elena, "events", off_at_nine("A", 3, "10:40") + off_at_nine("A", 8, "10:40"))
+
+    marco = manager_with("marco", `{"storm_minutes_per_customer":20}`)
+    days = marco.get("/days?{period()}")
+    for i, (is_storm, minutes) in [("true", "25.0000"), ("false", "12.5000")] {
+      expect days.json_at("days.{i}.is_storm") == is_storm
+      expect days.json_at("days.{i}.unplanned.minutes_per_customer") == minutes
+    }
+
+    expect marco.get("/league/lines?{period()}").json_at("storm_days") == `["2025-01-03"]`
+    shown = ["Todi", "Narni"].map(town => {
+      figures(add_account(town, "official", town).get("/town-totals?{period()}"))
+    })
+
+    expect shown == ["1/15/1.5000 100.00 66.6667", "7/45/4.5000 100.00 22.2222"]
+  })
+}
+
 // Returns the fields that the refusal of this batch names.
 fn refused_fields(engineer: TestClient, list: Str, records: [Text]) -> Text {
   refused = load(engineer, list, records)
