@@ -4,6 +4,7 @@ import keys { FakeKeys }
 import random
 import sql
 import tasks
+import time
 import server/access_test { Customer }
 import server/db { Schema }
 import server/scenarios {
@@ -1331,6 +1332,30 @@ test "each manager's figures match the records, and storm days and other days ad
   })
 }
 
+// This asks the model for changes alone, so it doesn't share the model's idea of who is where.
+test "a dated entry never changes who an area's customers were on an earlier day" (seed: u64) {
+  set_time_limit(5m)
+
+  with_server(() => {
+    elena = add_account("elena", "engineer")
+    var rng = random.new(seed), model = World()
+    for request in model.build(edit rng) { send(elena, request) }
+    for _ in 0..10 {
+      (day, request) = model.put_dated_entry(edit rng)
+      before = customers_before(elena, day)
+      send(elena, request)
+      expect customers_before(elena, day) == before
+    }
+  })
+}
+
+fn customers_before(client: TestClient, day: time.Date) -> List<Text> {
+  last = day.plus_days(-1) else panic("it's in 2026")
+  ["transformers", "streets"].map(
+    level => client.get("/league/{level}?from=2026-03-01&to={last}").json_at("rows")
+  )
+}
+
 // ## A database that an older build filled
 
 // The server isn't started, and the database is as it was before the 14-day rule.
@@ -1398,7 +1423,7 @@ test "the first reports on an older build's database follow today's rules" {
 test "whatever an older build saved, the first report is what the records imply" (seed: u64) {
   set_time_limit(5m)
 
-  var rng = random.new(seed), model = World()
+  var rng = random.new(seed), model = World(has_dates: false)
   _ = model.build(edit rng)
   for _ in 0..20 { _ = model.change(edit rng) }
   saved = model.interruptions()
@@ -1528,6 +1553,7 @@ fn set_up_town(name: Str) -> Customer {
     meter(name, name, town: name),
     from_the(6, meter(name, name, town: name)),
   ])
+  save(engineer, "meters", [from_the(2, retirement(name))])
   outage(engineer, name, "01-10 08:00", "01-10 08:30")
   _ = load(engineer, "planned_works", [
     work(name, "transformer", name, "01-11 08:00", "01-11 12:00"),
@@ -1576,6 +1602,7 @@ test "an official can't tell what happens in another town" {
 
     expect olga.delete("/meters/Narni").status() == 403
     expect olga.delete("/meters?id=Narni").status() == 403
+    expect olga.delete("/meter-history?id=Narni&from=always").status() == 403
     worlds.also_get(["/town-totals?{january}", "/town-totals?{january}&town=Narni"])
   })
 }

@@ -13,20 +13,56 @@ import ./stays { Entry }
 import ./totals { Area }
 
 data Line is Json { id: Text, region: Text }
-data Transformer is Json { id: Text, line: Text }
-data Meter is Json { id: Text, transformer: Text, town: Text, street: Text }
+data Transformer is Json { id: Text, from: Date?, line: Text }
+
+data Meter is Json {
+  id: Text,
+  from: Date?,
+  retired: Bool = false,
+  transformer: Text? = none,
+  town: Text? = none,
+  street: Text? = none,
+}
+
 data Reading is Json { meter: Text, at: Moment, kind: Kind }
 data Work is Json { id: Text, line: Text?, transformer: Text?, starts_at: Moment, ends_at: Moment }
 
 pub type World {
+  has_dates: Bool,
   lines: Map<Text, Line> = Map(),
-  transformers: Map<Text, Transformer> = Map(),
-  meters: Map<Text, Meter> = Map(),
+  transformers: Map<(Text, Date?), Transformer> = Map(),
+  meters: Map<(Text, Date?), Meter> = Map(),
   readings: Set<Reading> = Set(),
   works: Map<Text, Work> = Map(),
 }
 
-pub fn World.new() -> World { World {} }
+// One without dates has only the records that an older build could have stored.
+pub fn World.new(has_dates: Bool = true) -> World { World { has_dates } }
+
+fn World.loaded_meters(self) -> List<Text> { Set.of(@meters.map((_, it) => it.id)).keys() }
+
+fn first_day(from: Date?) -> Int {
+  if from is some(day) { day.day_number() } else { Int.min_value() }
+}
+
+// Returns all of the meter's names on that day, or none if it's out of service.
+fn World.place_on(self, id: Str, day: Date) -> Area? {
+  entries = @meters.values().filter(it => it.id == id and first_day(it.from) <= day.day_number())
+  meter = try entries.max_by(it => first_day(it.from))
+  transformer = try meter.transformer
+  feeds = @transformers.values()
+    .filter(it => it.id == transformer and first_day(it.from) <= day.day_number())
+  feed = feeds.max_by(it => first_day(it.from)) else panic("it has an undated entry")
+  Area {
+    region: @lines[feed.line].region,
+    line: feed.line,
+    transformer,
+    town: meter.town,
+    street: meter.street,
+  }
+}
+
+fn World.places_on(self, day: Date) -> List<Area> { meter_ids.filter_map(id => @place_on(id, day)) }
 
 // ## Changes
 
@@ -50,28 +86,39 @@ const meter_ids: List<Text> = ["m1", "m2", "m3", "m4", "m5", "m6", "m7", "m8", "
 
 fn pick(edit rng: Rng, choices: [Text]) -> Text { choices[rng.below(choices.size)] }
 
+fn undated(id: Text) -> (Text, Date?) { (id, none) }
+
 fn utc(text: Str) -> Moment { time.parse("2026-{text}:00Z") else panic("it's a time") }
 
 fn draw_time(edit rng: Rng) -> Moment {
   utc("03-27 21:55") + 24h * rng.below(4) + 1h * rng.below(2) + 5m * rng.below(2)
 }
 
+fn World.draw_from(self, edit rng: Rng) -> Date? {
+  if @has_dates and rng.below(4) > 0 { italian_day(draw_time(edit rng)) } else { none }
+}
+
+// Draws the ids and dates of a batch, which often has several entries for one id.
+fn World.draw_keys(self, edit rng: Rng, ids: [Text]) -> List<(Text, Date?)> {
+  few = [pick(edit rng, ids), pick(edit rng, ids)]
+  Set.of(List.filled_by(1 + rng.below(3), _ => (pick(edit rng, few), @draw_from(edit rng)))).keys()
+}
+
 // Makes a network, and returns the requests that load it.
 pub fn World.build(edit self, edit rng: Rng) -> List<Request> {
   [
     @put_lines(edit rng, line_ids),
-    @put_transformers(edit rng, transformer_ids),
-    @put_meters(edit rng, meter_ids),
+    @put_transformers(edit rng, transformer_ids.map(undated)),
+    @put_meters(edit rng, meter_ids.map(undated)),
   ]
 }
 
 // Makes a change, and returns the request that should do the same to the server.
 pub fn World.change(edit self, edit rng: Rng) -> Request {
-  match rng.below(16) {
+  match rng.below(if @has_dates { 22 } else { 16 }) {
     0 => @put_lines(edit rng, [pick(edit rng, line_ids)])
-    1 => @put_transformers(edit rng, [pick(edit rng, transformer_ids)])
-    2..=4 =>
-      @put_meters(edit rng, Set.of([pick(edit rng, meter_ids), pick(edit rng, meter_ids)]).keys())
+    1 => @put_transformers(edit rng, @draw_keys(edit rng, transformer_ids))
+    2..=4 | 16 => @put_meters(edit rng, @draw_keys(edit rng, meter_ids))
     5 => @remove_meter(pick(edit rng, meter_ids))
     6 | 7 => @put_work(edit rng)
     8 => {
@@ -79,6 +126,8 @@ pub fn World.change(edit self, edit rng: Rng) -> Request {
       delete("/planned-works/{id}", if @works.swap_remove(id) is none { 404 } else { 204 })
     }
     9..=11 if @readings.size > 0 => @withdraw(edit rng)
+    17 | 18 if @meters.size > 0 => @withdraw_meter_entry(edit rng)
+    19 => @withdraw_transformer_entry(edit rng)
     else => @add_outage(edit rng)
   }
 }
@@ -89,27 +138,70 @@ fn World.put_lines(edit self, edit rng: Rng, ids: [Text]) -> Request {
   load("lines", json.encode(new))
 }
 
-fn World.put_transformers(edit self, edit rng: Rng, ids: [Text]) -> Request {
-  new = ids.map(id => Transformer { id, line: pick(edit rng, line_ids) })
-  for transformer in new { @transformers[transformer.id] = transformer }
+fn World.put_transformers(edit self, edit rng: Rng, keys: [(Text, Date?)]) -> Request {
+  new = keys.map(((id, from)) => Transformer { id, from, line: pick(edit rng, line_ids) })
+  for it in new { @transformers[(it.id, it.from)] = it }
   load("transformers", json.encode(new))
 }
 
-fn World.put_meters(edit self, edit rng: Rng, ids: [Text]) -> Request {
-  new = ids.map(id => Meter {
-    id,
-    transformer: pick(edit rng, transformer_ids),
-    town: pick(edit rng, ["Todi", "Narni"]),
-    street: pick(edit rng, ["Via Roma", "Via Verdi"]),
+fn World.put_meters(edit self, edit rng: Rng, keys: [(Text, Date?)]) -> Request {
+  new = keys.map(((id, from)) => {
+    if from is not none and rng.below(4) == 0 { return Meter { id, from, retired: true } }
+    Meter {
+      id,
+      from,
+      transformer: pick(edit rng, transformer_ids),
+      town: pick(edit rng, ["Todi", "Narni"]),
+      street: pick(edit rng, ["Via Roma", "Via Verdi"]),
+    }
   })
 
-  for meter in new { @meters[meter.id] = meter }
-  load("meters", json.encode(new))
+  var meters = copy @meters
+  for it in new { meters[(it.id, it.from)] = it }
+  load("meters", json.encode(new), if @replace_meters(meters) { 200 } else { 400 })
+}
+
+// Returns the entry's date too.
+pub fn World.put_dated_entry(edit self, edit rng: Rng) -> (Date, Request) {
+  day = italian_day(draw_time(edit rng))
+  if rng.below(3) == 0 {
+    return (day, @put_transformers(edit rng, [(pick(edit rng, transformer_ids), some(day))]))
+  }
+
+  (day, @put_meters(edit rng, [(pick(edit rng, meter_ids), some(day))]))
+}
+
+// Returns false, and changes nothing, if a meter would have no entry with a place.
+fn World.replace_meters(edit self, meters: Map<(Text, Date?), Meter>) -> Bool {
+  ids = @loaded_meters() + meters.map((_, it) => it.id)
+  is_allowed = ids.all(id => meters.any((_, it) => it.id == id and not it.retired))
+  if is_allowed { @meters = meters }
+  is_allowed
+}
+
+fn entry_path(kind: Str, key: (Text, Date?)) -> Text {
+  "/{kind}-history?id={key.0}&from={key.1.map(day => "{day}") else "always"}"
+}
+
+fn World.withdraw_meter_entry(edit self, edit rng: Rng) -> Request {
+  key = @meters.keys()[rng.below(@meters.size)]
+  var meters = copy @meters
+  _ = meters.swap_remove(key)
+  delete(entry_path("meter", key), if @replace_meters(meters) { 204 } else { 409 })
+}
+
+fn World.withdraw_transformer_entry(edit self, edit rng: Rng) -> Request {
+  key = @transformers.keys()[rng.below(@transformers.size)]
+  if key.1 is none { return delete(entry_path("transformer", key), 409) }
+  _ = @transformers.swap_remove(key)
+  delete(entry_path("transformer", key), 204)
 }
 
 fn World.remove_meter(edit self, id: Str) -> Request {
   if @readings.any(it => it.meter == id) { return delete("/meters/{id}", 409) }
-  delete("/meters/{id}", if @meters.swap_remove(id) is none { 404 } else { 204 })
+  status = if @loaded_meters().has(id) { 204 } else { 404 }
+  @meters.retain((_, it) => it.id != id)
+  delete("/meters/{id}", status)
 }
 
 fn World.put_work(edit self, edit rng: Rng) -> Request {
@@ -130,14 +222,14 @@ fn World.put_work(edit self, edit rng: Rng) -> Request {
 // a second.
 pub fn World.put_work_near_event(edit self, edit rng: Rng) -> Request {
   near = copy rng.choice(@readings.keys()) else return @add_outage(edit rng)
-  transformer = @transformers[@meters[near.meter].transformer]
+  place = @place_on(near.meter, italian_day(near.at)) else return @add_outage(edit rng)
   (length, is_on_line) = ([1m, 4h][rng.below(2)], rng.below(2) == 0)
   edge = near.at + 5m * rng.below(2) + 1s * (rng.below(3) - 1)
   starts_at = if rng.below(4) > 0 { edge } else { edge - length }
   work = Work {
     id: "W1",
-    line: if is_on_line { transformer.line } else { none },
-    transformer: if is_on_line { none } else { transformer.id },
+    line: if is_on_line { place.line } else { none },
+    transformer: if is_on_line { none } else { place.transformer },
     starts_at,
     ends_at: starts_at + length,
   }
@@ -150,7 +242,7 @@ pub fn World.put_work_near_event(edit self, edit rng: Rng) -> Request {
 pub fn World.add_outage(edit self, edit rng: Rng) -> Request {
   start = draw_time(edit rng)
   end = start + [3m, 10m + 7s, 1h][rng.below(3)]
-  ids = if rng.below(4) == 0 { meter_ids } else { @meters.keys() }
+  ids = if rng.below(4) == 0 { meter_ids } else { @loaded_meters() }
   var new = List<Reading>()
   for meter in ids.filter(_ => rng.below(2) == 0) {
     for (kind, at) in [(Kind.off, start), (Kind.on, end)] {
@@ -161,7 +253,10 @@ pub fn World.add_outage(edit self, edit rng: Rng) -> Request {
   }
 
   rng.shuffle(edit new)
-  if not new.all(it => @meters.has(it.meter)) { return load("events", json.encode(new), 400) }
+  if not new.all(it => @loaded_meters().has(it.meter)) {
+    return load("events", json.encode(new), 400)
+  }
+
   @readings.extend(new)
   load("events", json.encode(new))
 }
@@ -193,18 +288,27 @@ fn italian_day(at: Moment) -> Date {
   Date.parse("{local}"[..10]) else panic("it's a date")
 }
 
+fn italian_midnight(day: Date) -> Moment {
+  in_summer = day.start_of_day() - 2h
+  if italian_day(in_summer) == day { in_summer } else { in_summer + 1h }
+}
+
 pub fn World.interruptions(self) -> List<Listed> {
   events = @readings.map(it => Event { meter: it.meter, at: it.at, kind: it.kind })
-  entries = @meters.map((meter, it) => Entry { meter, start: none, transformer: it.transformer })
+  entries = @meters.map((_, it) => Entry {
+    meter: it.id,
+    start: it.from.map(italian_midnight),
+    transformer: it.transformer,
+  })
+
   plain.interruptions(entries, events).map(it => {
-    transformer = @meters[it.meter].transformer
     (started_at, start_estimated_from) = plain.columns(it.start)
     (ended_at, end_estimated_from) = plain.columns(it.end)
     began = started_at else ended_at else panic("one end was reported")
-    line = @transformers[transformer].line
+    place = @place_on(it.meter, italian_day(began)) else panic("its meter was a customer that day")
     Listed {
       meter: it.meter,
-      transformer,
+      transformer: place.transformer else panic("a place has every name"),
       day: italian_day(began),
       status: match (it.start, it.end) {
         (:reported(_), :reported(_)) => "measured"
@@ -214,7 +318,7 @@ pub fn World.interruptions(self) -> List<Listed> {
       is_planned: @works.any((_, work) => {
         is_early = started_at is some(start) and 0s < work.starts_at - start <= 5m
         was_over = ended_at is some(end) and end <= work.starts_at
-        (work.line == line or work.transformer == transformer)
+        (work.line == place.line or work.transformer == place.transformer)
           and (work.starts_at <= began < work.ends_at or (is_early and not was_over))
       }),
       started_at,
@@ -280,8 +384,15 @@ fn tally(listed: [Listed]) -> Tally {
   }
 }
 
-// A row of a league table, less its rank and its averages.
-pub data Row is Json { area: Flat<Area>, customers: Int, unplanned: Tally, planned: Tally }
+// A row of a league table, less its rank and its averages per customer.
+pub data Row is Json {
+  area: Flat<Area>,
+  customers: Int,
+  customer_days: Int,
+  average_customers: Average,
+  unplanned: Tally,
+  planned: Tally,
+}
 
 // Every number that has to add up.
 pub fn Row.numbers(self) -> List<Int> {
@@ -311,8 +422,8 @@ pub fn World.draw_question(self, edit rng: Rng) -> Question {
     question = Question { ..question, from: days[0], to: days[1] }
   }
 
-  if rng.choice(@days(question)) is some((_, own)) {
-    question.storm_over = Average.units(own.customer_minutes.units * 100 / @meters.size)
+  if rng.choice(@days(question)) is some((day, own)) {
+    question.storm_over = Average.units(own.customer_minutes.units * 100 / @places_on(day).size)
   }
 
   question
@@ -333,20 +444,19 @@ pub fn World.days(self, question: Question) -> List<(Date, Tally)> {
 pub fn World.storm_days(self, question: Question) -> List<Date> {
   @days(question)
     .filter(
-      ((_, own)) => own.customer_minutes.units * 100 > question.storm_over.units * @meters.size
+      ((day, own)) => own.customer_minutes.units * 100
+        > question.storm_over.units * @places_on(day).size
     )
     .map(it => it.0)
 }
 
-fn World.area_of(self, meter: Meter, level: Str) -> Area {
-  line = @transformers[meter.transformer].line
-  region = @lines[line].region
+fn area_of(place: Area, level: Str) -> Area {
   match level {
-    "transformers" => Area { region, line, transformer: meter.transformer }
-    "lines" => Area { region, line }
-    "regions" => Area { region }
-    "streets" => Area { town: meter.town, street: meter.street }
-    else => Area { town: meter.town }
+    "transformers" => Area { ..place, town: none, street: none }
+    "lines" => Area { region: place.region, line: place.line }
+    "regions" => Area { region: place.region }
+    "streets" => Area { town: place.town, street: place.street }
+    else => Area { town: place.town }
   }
 }
 
@@ -358,11 +468,20 @@ pub fn World.rows(self, question: Question, level: Str, storms: Str) -> List<Row
     storms == "included" or is_storm == (storms == "only")
   })
 
-  @meters.values().group_by(meter => @area_of(meter, level)).map((area, meters) => {
-    own = counted.filter(it => meters.any(meter => meter.id == it.meter))
+  // For each day, this has an area once for each of its customers.
+  days =
+    question.from.through(question.to).map(day => @places_on(day).map(it => area_of(it, level)))
+  Set.of(days.flat_map(it => it)).map(area => {
+    own = counted.filter(
+      it => @place_on(it.meter, it.day) is some(place) and area_of(place, level) == area
+    )
+    customers = days.map(areas => areas.count(it => it == area))
+    average = customers.sum().mul_div(10_000, customers.count(it => it > 0), :half_up)
     Row {
       area: Flat(area),
-      customers: meters.size,
+      customers: customers[days.size - 1],
+      customer_days: customers.sum(),
+      average_customers: Average.units(average else panic("it had a customer on some day")),
       unplanned: tally(own.filter(it => not it.is_planned)),
       planned: tally(own.filter(it => it.is_planned)),
     }
