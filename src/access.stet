@@ -261,6 +261,11 @@ pub fn Employee.meter_entries(self) -> sql.Rows<MeterEntry> {
     """
 }
 
+// These are enough to count the whole network's customers, and are quicker to read.
+pub fn Employee.entries_in_service(self) -> sql.Rows<MeterEntries> {
+  MeterEntries.rows().read_only().where("transformer is not null")
+}
+
 pub fn Employee.transformer_entries(self) -> sql.Rows<TransformerEntries> {
   TransformerEntries.rows().read_only()
 }
@@ -293,6 +298,9 @@ fn customers_in_town(key: Str) -> sql.Rows<Customer> {
   customers_with(MeterEntries.rows().read_only().where("town_key = {key}"))
 }
 
+// Most rows pass a test of their dates, but Postgres guesses that one in nine will, and then reads
+// every interruption to list a page. `nullif(test, false) is not null` means the same as the test,
+// and it expects that to pass.
 fn customers_with(entries: sql.Rows<MeterEntries>) -> sql.Rows<Customer> {
   """
     select place.meter as id, place.transformer, feed.line, line.region, town.name as town,
@@ -300,7 +308,7 @@ fn customers_with(entries: sql.Rows<MeterEntries>) -> sql.Rows<Customer> {
       least(place.until, feed.until) as until
     from {entries} place
     join {TransformerEntries.rows()} feed on feed.transformer = place.transformer
-      and feed.since < place.until and place.since < feed.until
+      and nullif(feed.since < place.until and place.since < feed.until, false) is not null
     join {Lines.rows()} on line.id = feed.line
     join {Towns.rows()} on town.key = place.town_key
     join {Streets.rows()} on street.town_key = place.town_key and street.key = place.street_key
@@ -353,6 +361,6 @@ pub fn interruptions_of(customers: sql.Rows<Customer>) -> sql.Rows<Classified> {
         where planned_work.line = customer.line and {work_covers_interruption}
       ) as is_planned
     from {Interruptions.rows()} join {customers} customer on customer.id = interruption.meter
-      and customer.since <= interruption.day and interruption.day < customer.until
+      and nullif(customer.since <= day and day < customer.until, false) is not null
     """
 }

@@ -20,8 +20,9 @@ pub fn Period.new(from: Date, to: Date) -> Period {
   Period { from, to }
 }
 
+// `access.customers_with` explains the `nullif`.
 fn customers_during(period: Period, customers: sql.Rows<Customer>) -> sql.Rows<Customer> {
-  customers.where("since <= {period.to} and {period.from} < until")
+  customers.where("nullif(since <= {period.to} and {period.from} < until, false) is not null")
 }
 
 // Returns the interruptions that count. An unresolved one may have any length, so it always does.
@@ -98,7 +99,7 @@ pub data Day { day: Date, is_storm: Bool, customers: Size, unplanned: Tally }
 // Returns the whole network's days that had an unplanned interruption, in order.
 pub fn days(employee: Employee, edit tx: Tx, period: Period, thresholds: Thresholds) -> List<Day> {
   everyone = employee.customers()
-  headcounts = headcounts_in(edit tx, period, everyone)
+  headcounts = headcounts_in(employee, edit tx, period)
   tallies = tx.all<DayTally>("""
     select day, {tally_columns} from {interruptions_in(period, everyone, thresholds)} interruption
     where not is_planned group by day order by day
@@ -117,12 +118,12 @@ pub fn days(employee: Employee, edit tx: Tx, period: Period, thresholds: Thresho
 // The number of customers from this day until the next Headcount's.
 data Headcount is Row { day: Date, customers: Size }
 
-fn headcounts_in(edit tx: Tx, period: Period, customers: sql.Rows<Customer>) -> List<Headcount> {
+fn headcounts_in(employee: Employee, edit tx: Tx, period: Period) -> List<Headcount> {
   tx.all<Headcount>("""
     select day, coalesce(sum(sum(change)) over (order by day), 0)::bigint as customers
     from (
       select greatest(since, {period.from}) as first, until, count(*) as meters
-      from {customers_during(period, customers)} customer group by first, until
+      from {employee.entries_in_service()} where {period.from} < until group by first, until
     ) alike,
     lateral (values (alike.first, alike.meters), (alike.until, -alike.meters)) changes (day, change)
     where day <= {period.to} group by day order by day
