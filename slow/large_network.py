@@ -1,6 +1,9 @@
 #!/usr/bin/env python3
-"""A million customers, in streets of five. One in each street has a planned and an unplanned outage."""
+"""A million customers, in streets of five. One in each street has a planned and an unplanned outage.
+Then they all move to another transformer, on days all through the year.
+"""
 import sys
+from datetime import date, timedelta
 from pathlib import Path
 
 sys.path.append(str(Path(__file__).parent.parent / "test"))
@@ -32,3 +35,16 @@ with serving():
     [day] = call(manager, "GET", f"/days?{YEAR}")["days"]
     town = call(account(name="olga", role="official", town="town 1"), "GET", f"/town-totals?{YEAR}")
     assert day["unplanned"]["minutes_per_customer"] == town["unplanned"]["minutes_per_customer"] == 6
+
+    # A street's customers each move on a different day, but stay on their line.
+    moves = [
+        {"id": it["id"], "from": str(date(2025, 1, 2) + timedelta(n % 364)), "transformer": f"transformer {n // 100 ^ 1}", "town": it["town"], "street": it["street"]}
+        for n, it in enumerate(customers)
+    ]
+    load(engineer, "meters", moves)
+    for name in ["line", "street"]:
+        table = call(manager, "GET", f"/league/{name}s?{YEAR}&storms=excluded&limit=10000")
+        assert table["total"]["customer_days"] == 365 * CUSTOMERS
+        for row in table["rows"]:
+            assert row["customers"] == row["average_customers"] == SIZES[name], row
+            assert row["unplanned"]["minutes_per_customer"] == row["planned"]["minutes_per_customer"] == 6, row

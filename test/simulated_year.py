@@ -3,7 +3,8 @@
 in the largest batches allowed. The reports then have to match what really happened, exactly.
 
 Then it adds a region where the truth can't always be recovered, since transformers are small, clocks
-disagree and any message may be lost. That has to match plain.py.
+disagree and any message may be lost. That has to match plain.py, and so does a third region, whose
+meters move, retire and return.
 
 Set TRANSFORMERS to try a larger network. Each has 50 meters.
 """
@@ -138,6 +139,17 @@ def as_listed(meter, off, on):
     }
 
 
+def check_listed(engineer, period, expected):
+    page = call(engineer, "GET", f"/interruptions?{period}&limit=1000")
+    listed = page["items"]
+    while page.get("next"):
+        page = call(engineer, "GET", f"/interruptions?{period}&limit=1000&after={page['next']}")
+        listed += page["items"]
+    got = Counter(tuple(it[field] for field in expected[0]) for it in listed)
+    wanted = Counter(tuple(it.values()) for it in expected)
+    assert got == wanted, (got - wanted, wanted - got)
+
+
 def check_rural_region(engineer, manager, other_customers):
     customers, events, expected, seen = [], [], [], Counter()
     for t in range(150):
@@ -157,15 +169,7 @@ def check_rural_region(engineer, manager, other_customers):
         load(engineer, "events", [{**it._asdict(), "at": datetime.fromtimestamp(it.at, ROME).isoformat()} for it in events[part::4]])
 
     year = "from=2024-01-01&to=2024-12-31"
-    page = call(engineer, "GET", f"/interruptions?{year}&limit=1000")
-    listed = page["items"]
-    while page.get("next"):
-        page = call(engineer, "GET", f"/interruptions?{year}&limit=1000&after={page['next']}")
-        listed += page["items"]
-    fields = list(expected[0][1])
-    got = Counter(tuple(it[field] for field in fields) for it in listed)
-    wanted = Counter(tuple(it.values()) for _, it in expected)
-    assert got == wanted, (got - wanted, wanted - got)
+    check_listed(engineer, year, [it for _, it in expected])
 
     by_day = Counter()
     for _, it in expected:
@@ -184,6 +188,54 @@ def check_rural_region(engineer, manager, other_customers):
             own = [it for line, it in expected if line == row["line"] and (it["day"] in storm_days) in kept]
             known = [(it["minutes"], it["status"] == "estimated") for it in own if it["status"] != "unresolved"]
             check_figures(row["unplanned"], known, row["customers"], unresolved=len(own) - len(known))
+
+
+def check_changing_region(engineer):
+    """Each village's meters move between its two transformers, in the week when summer time began in 2023."""
+    days = [date(2023, 3, 22) + timedelta(n) for n in range(10)]
+    entries, events, expected, customer_days, seen = [], [], [], Counter(), Counter()
+    villages = [(f"East{n}", f"West{n}") for n in range(100)]
+    for east, west in villages:
+        meters = [f"{east}-{m}" for m in range(8)]
+        where, reported = {}, set()
+        for meter in meters:
+            for day in days:
+                if day == days[0] or rng.random() < 0.3:
+                    transformer = east if day == days[0] else rng.choice([east, east, west, west, None])
+                    place = {"transformer": transformer, "town": "Colle", "street": "Via Bassa"}
+                    entries.append({"id": meter, "from": day.isoformat(), **(place if transformer else {"retired": True})})
+                where[meter, day] = transformer
+
+        for day in rng.sample(days[1:7], 3):
+            start = int(datetime(day.year, day.month, day.day, tzinfo=ROME).timestamp()) - rng.choice([60, 660])
+            end = start + rng.choice([600, 600, 86400])
+            sent = [plain.Event(it, at + 60 * rng.randrange(3), kind) for it in meters for at, kind in [(start, "off"), (end, "on")]]
+            reported.update(event for event in sent if rng.random() > 0.25)
+
+        network = lambda meter, day: where[meter, day]
+        events += [{**it._asdict(), "at": datetime.fromtimestamp(it.at, ROME).isoformat()} for it in sorted(reported)]
+        customer_days.update(filter(None, where.values()))
+        for meter, off, on in plain.interruptions(reported, Counter(), network):
+            ends = [network(meter, plain.day_of(it.at)) for it in (off, on) if it]
+            expected.append({**as_listed(meter, off, on), "transformer": ends[0]})
+            seen["across a move" if ends[0] != ends[-1] else expected[-1]["status"]] += 1
+    print(dict(seen))
+    assert len(seen) == 4 and min(seen.values()) >= 50, "the hard cases have to come up"
+
+    # After each meter's first entry, the rest arrive in any order, mixed in with the events.
+    load(engineer, "lines", [{"id": "Hills", "region": "Hills"}])
+    load(engineer, "transformers", [{"id": it, "line": "Hills"} for village in villages for it in village])
+    load(engineer, "meters", [it for it in entries if it["from"] == days[0].isoformat()])
+    rng.shuffle(entries)
+    rng.shuffle(events)
+    for part in range(4):
+        load(engineer, "events", events[part::4])
+        load(engineer, "meters", entries[part::4])
+
+    period = f"from={days[0]}&to={days[-1]}"
+    check_listed(engineer, period, expected)
+    table = call(engineer, "GET", f"/league/transformers?{period}&region=Hills&limit=1000")
+    assert {row["transformer"]: row["customer_days"] for row in table["rows"]} == customer_days
 
 
 def run():
@@ -212,6 +264,7 @@ def run():
     check_figures(town["unplanned"], local, 30 * METERS_EACH)
 
     check_rural_region(engineer, manager, len(customers))
+    check_changing_region(engineer)
 
 
 with serving():
