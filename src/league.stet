@@ -159,7 +159,9 @@ fn rank(rows: [Part], by: RankBy) -> List<Standing> {
   spec unsorted = standings
   prove unsorted.map(it => it.shown()) == rows
   standings.sort_by(it => name_of(it.area.value))
-  standings.sort_by_int(it => -it.score(by).units)  // This keeps ties in their order.
+
+  // This keeps ties in their order. Subtracting from -1 can't overflow, as negating could.
+  standings.sort_by_int(it => -1 - it.score(by).units)
   spec sorted = standings
   proof permutation_map(sorted, unsorted, it => it.shown())
   prove sorted.sorted((a, b) => a.badness(by) > b.badness(by))
@@ -203,6 +205,11 @@ fn table_of(parts: [Part], level: Level, by: RankBy) -> List<Standing> {
   claim every it in result, measure: Measure {
     totals.amount(it.shown().totals, measure)
       == totals.amount_in(parts, level, it.area.value, measure)
+  }
+
+  // An area is averaged over the days on which any part of it had a customer, and no others.
+  claim every it in result, span: Span {
+    it.summary.value.served.has(span) == totals.is_served_in(parts, level, it.area.value, span)
   }
 
   claim every it in result { is_summary_of(it.summary.value, it.shown().totals) }
@@ -266,6 +273,10 @@ pub fn page_of(parts: [Part], level: Level, by: RankBy, offset: Size, limit: Siz
   claim every i, row in result.rows { row == table_of(parts, level, by)[offset + i] }
 
   claim is_summary_of(result.total, result.total.shown())
+  claim every span: Span {
+    result.total.served.has(span) == any part in parts { part.totals.served.has(span) }
+  }
+
   claim every measure: Measure {
     totals.amount(result.total.shown(), measure)
       == table_of(parts, level, by).sum(it => totals.amount(it.shown().totals, measure))

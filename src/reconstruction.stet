@@ -2,7 +2,7 @@
 part proofs/reconstruction
 
 import ./pairing { Event, Gap, Kind, Pair }
-import ./stays { Stay, Stays }
+import ./stays { Stay, Stays, stays_dont_overlap }
 
 // Meters whose events are no further apart than this saw the same loss or restoration.
 const clock_tolerance = 5m
@@ -243,23 +243,55 @@ pub fn reconstruct(stays: Stays, reported: [Event]) -> List<Interruption> {
     no_pair_is_missed(events, as_reported, pair)
   }
 
+  prove every pair in as_reported.pairs { is_pair_in_service(stays, pair) }
   prove every pair in as_reported.pairs {
-    if has_quiet_time(stays, as_reported.pairs, pair) { looks_like_two(stays, events, pair) }
+    if is_in_one_stay(stays, pair) and has_quiet_time(stays, as_reported.pairs, pair) {
+      looks_like_two(stays, events, pair)
+    }
+  } by {
+    quiet_time_shows_two(stays, events, as_reported.pairs, pair)
   }
 
   paired = split_false_pairs(stays, as_reported)
-  neighbors = Neighbors(paired.pairs.filter(pair => is_in_one_stay(stays, pair)))
+  prove every pair in paired.pairs { is_believed(stays, events, pair) }
+  prove every gap in paired.gaps {
+    events.has(gap.event) and stays.at(gap.event.meter, gap.event.at) is not none
+  }
+
+  prove every gap in paired.gaps { is_as_wide_as_allowed(stays, events, gap) }
+
   complete = paired.pairs.map(measured)
-  filled = paired.gaps.map(gap => neighbors.fill(stays, within_stay(stays, gap)))
+  filled = fill_gaps(stays, paired)
   proof pairs_carry_over(paired.pairs, complete)
   proof gaps_carry_over(paired.gaps, filled)
 
-  prove every i, gap in paired.gaps { is_filled_from(stays, paired.pairs, gap, filled[i]) }
+  prove every i, it in complete { is_plausible(stays, events, it) } by {
+    measured_is_plausible(stays, events, paired.pairs[i])
+  }
+
+  prove every pair in paired.pairs { complete.has(measured(pair)) }
+  prove every i, it in filled {
+    is_plausible(stays, events, it) and is_shown_by(stays, complete, it)
+  } by {
+    filled_is_plausible(stays, events, paired.pairs, paired.gaps[i], it)
+    filled_is_shown(stays, paired.pairs, complete, paired.gaps[i], it)
+  }
+
   prove every i, it in filled, other in complete { not could_supply(stays, events, other, it) } by {
     unknown_is_forced(stays, events, paired.pairs, paired.gaps[i], it, other)
   }
 
   complete + filled
+}
+
+fn fill_gaps(stays: Stays, paired: pairing.Paired) -> List<Interruption> {
+  proved require every gap in paired.gaps { stays.at(gap.event.meter, gap.event.at) is not none }
+  claim result.size == paired.gaps.size
+  claim every i, gap in paired.gaps { stays_within(result[i], gap) }
+  claim every i, gap in paired.gaps { is_filled_from(stays, paired.pairs, gap, result[i]) }
+
+  neighbors = Neighbors(paired.pairs.filter(pair => is_in_one_stay(stays, pair)))
+  paired.gaps.map(gap => neighbors.fill(stays, gap))
 }
 
 fn measured(pair: Pair) -> Interruption {
@@ -270,15 +302,17 @@ fn measured(pair: Pair) -> Interruption {
 // that lasts for weeks. This makes two gaps of it again, which can't be filled so as to overlap.
 // It does the same to a pair that can't be believed across a move or a retirement.
 fn split_false_pairs(stays: Stays, take paired: pairing.Paired) -> pairing.Paired {
-  proved require every pair in paired.pairs { pair.is_well_formed() }
-  claim every pair in result.pairs { (old paired).pairs.has(pair) and not is_too_long(pair) }
+  proved require every pair in paired.pairs { is_pair_in_service(stays, pair) }
+  claim every pair in result.pairs {
+    (old paired).pairs.has(pair) and not is_too_long(pair) and fits_stays(stays, pair)
+  }
+
   claim every gap in result.gaps {
-    (old paired).gaps.has(gap)
-      or any pair in (old paired).pairs { gap.event == pair.off or gap.event == pair.on }
+    (old paired).gaps.has(gap) or any pair in (old paired).pairs { is_half_of(stays, gap, pair) }
   }
 
   claim every pair in (old paired).pairs {
-    result.pairs.has(pair) or is_too_long(pair) or has_quiet_time(stays, (old paired).pairs, pair)
+    result.pairs.has(pair) or may_be_split(stays, (old paired).pairs, pair)
   }
 
   claim every event: Event {
@@ -297,7 +331,7 @@ fn split_false_pairs(stays: Stays, take paired: pairing.Paired) -> pairing.Paire
   var pairs = List<Pair>(), gaps = take paired.gaps
   for i, pair in paired.pairs {
     invariant every seen in given.pairs[..i] {
-      pairs.has(seen) or is_too_long(seen) or has_quiet_time(stays, given.pairs, seen)
+      pairs.has(seen) or may_be_split(stays, given.pairs, seen)
     }
 
     invariant every event: Event {
@@ -310,6 +344,7 @@ fn split_false_pairs(stays: Stays, take paired: pairing.Paired) -> pairing.Paire
     }
 
     if not is_in_one_stay(stays, pair) and not may_cross_stays(stays, pair) {
+      proof halves_keep_apart(stays, pair)
       gaps.push(within_stay(stays, Gap { event: pair.off, limit: none }))
       gaps.push(within_stay(stays, Gap { event: pair.on, limit: none }))
     } else if (neighbors.quiet_time_in(stays, pair) else halfway_if_too_long(pair))
@@ -337,10 +372,16 @@ fn may_cross_stays(stays: Stays, pair: Pair) -> Bool {
 fn within_stay(stays: Stays, gap: Gap) -> Gap {
   own = gap.event
   stay = stays.at(own.meter, own.at) else return gap
-  if gap.limit is some(limit) and stay.has(limit) { return gap }
-
-  just_before = Moment.checked_from_micros(stay.start.micros() - 1)
-  Gap { event: own, limit: if own.kind == :off { stay.end } else { just_before } }
+  match own.kind {
+    :off => {
+      end = stay.end else return gap
+      Gap { event: own, limit: min(end, gap.limit else end) }
+    }
+    :on => {
+      just_before = Moment.checked_from_micros(stay.start.micros() - 1) else return gap
+      Gap { event: own, limit: max(just_before, gap.limit else just_before) }
+    }
+  }
 }
 
 fn is_too_long(pair: Pair) -> Bool { pair.on.at - pair.off.at > longest_pair }
@@ -364,11 +405,13 @@ fn Neighbors.new(pairs: [Pair]) -> Neighbors {
 }
 
 fn Neighbors.fill(self, stays: Stays, gap: Gap) -> Interruption {
+  proved require stays.at(gap.event.meter, gap.event.at) is not none
+  proved require every pair in @by_off { is_in_one_stay(stays, pair) }
   claim stays_within(result, gap)
   claim is_filled_from(stays, @by_off, gap, result)
 
   Event { meter, at, kind } = gap.event
-  missing: Edge = if @witness(stays, gap) is some(event) {
+  missing: Edge = if @witness(stays, within_stay(stays, gap)) is some(event) {
     :estimated(event.at, event.meter)
   } else {
     :unknown
@@ -410,16 +453,19 @@ fn Neighbors.votes_for(self, stays: Stays, gap: Gap) -> List<Vote> {
   claim every vote in result { is_witness(stays, @by_off, gap, vote.event) }
 
   at = gap.event.at
+  transformer = transformer_of(stays, gap.event)
   var votes = List<Vote>()
   match gap.event.kind {
     :off => {
       nearby = near(@by_off, at, it => it.off.at)
       for i, pair in nearby {
         invariant every seen in nearby[..i] {
-          if could_fill(stays, gap, seen.on) { not votes.is_empty() }
+          if could_fill(gap, seen.on) and transformer_of(stays, seen.on) == transformer {
+            not votes.is_empty()
+          }
         }
 
-        if could_fill(stays, gap, pair.on) {
+        if could_fill(gap, pair.on) and transformer_of(stays, pair.on) == transformer {
           votes.push(Vote { event: pair.on, skew: apart(pair.off.at, at) })
         }
       }
@@ -428,10 +474,12 @@ fn Neighbors.votes_for(self, stays: Stays, gap: Gap) -> List<Vote> {
       nearby = near(@by_on, at, it => it.on.at)
       for i, pair in nearby {
         invariant every seen in nearby[..i] {
-          if could_fill(stays, gap, seen.off) { not votes.is_empty() }
+          if could_fill(gap, seen.off) and transformer_of(stays, seen.off) == transformer {
+            not votes.is_empty()
+          }
         }
 
-        if could_fill(stays, gap, pair.off) {
+        if could_fill(gap, pair.off) and transformer_of(stays, pair.off) == transformer {
           votes.push(Vote { event: pair.off, skew: apart(pair.on.at, at) })
         }
       }
@@ -446,16 +494,18 @@ type Vote { event: read Event, skew: Int }
 
 fn apart(a: Moment, b: Moment) -> Int { (a - b).micros().abs() }
 
-fn could_fill(stays: Stays, gap: Gap, event: Event) -> Bool {
+fn transformer_of(stays: Stays, event: Event) -> Str? {
+  stays.at(event.meter, event.at)?.transformer
+}
+
+fn could_fill(gap: Gap, event: Event) -> Bool {
   own = gap.event
   is_in_gap = match own.kind {
     :off => own.at < event.at and not (gap.limit is some(next) and event.at >= next)
     :on => event.at < own.at and not (gap.limit is some(last) and event.at <= last)
   }
 
-  is_in_gap
-    and event.meter != own.meter
-    and stays.at(event.meter, event.at)?.transformer == stays.at(own.meter, own.at)?.transformer
+  is_in_gap and event.meter != own.meter
 }
 
 // Returns the pairs whose `time` is within the tolerance of `at`.
@@ -473,8 +523,11 @@ fn near(pairs: [Pair], at: Moment, time: pure fn(Pair) -> Moment) -> [Pair] {
 // apart, returns a time between those. Any closer, and the meter may really have stayed off until
 // the transformer was switched off to repair its cable.
 fn Neighbors.quiet_time_in(self, stays: Stays, pair: Pair) -> Moment? {
-  proved require pair.is_well_formed()
-  claim if result is not none { has_quiet_time(stays, @by_off, pair) }
+  proved require pair.is_well_formed(), every other in @by_off { is_in_one_stay(stays, other) }
+  claim if result is not none {
+    pair.on.at - pair.off.at > 24h and has_quiet_time(stays, @by_off, pair)
+  }
+
   claim if result is some(middle) { pair.off.at < middle < pair.on.at }
 
   if pair.on.at - pair.off.at <= shortest_quiet_time { return none }

@@ -34,10 +34,21 @@ pub fn Stays.new(entries: [Entry]) -> Stays {
 
 // Returns none if the meter is out of service then.
 pub fn Stays.at(self, meter: Text, at: Moment) -> Stay? {
+  claim if result is some(stay) { stay.has(at) }
+
   own = try @changes.get(meter)
   next = own.partition_point(change => change.at <= at)
   last = try own.get(next - 1)
   Stay { transformer: try last.transformer, start: last.at, end: own.get(next)?.at }
+}
+
+// A meter is never on two transformers at once.
+pub proof fn stays_dont_overlap(stays: Stays, meter: Text, at: Moment) {
+  claim if stays.at(meter, at) is some(stay) {
+    every other: Moment {
+      if stay.has(other) { stays.at(meter, other) == some(stay) }
+    }
+  }
 }
 
 pub spec fn Stays.serve_throughout(self, meter: Text, from: Moment, to: Moment) -> Bool {
@@ -52,6 +63,12 @@ pub fn Stays.is_in_service(self, meter: Text, from: Moment, to: Moment) -> Bool 
 
   var reached = from
   loop {
+    invariant from <= reached and (reached == from or reached <= to)
+    invariant every at: Moment {
+      if from <= at < reached { @at(meter, at) is not none }
+    }
+
+    proof stays_dont_overlap(self, meter, reached)
     stay = @at(meter, reached) else return false
     reached = stay.end else return true
     if reached > to { return true }

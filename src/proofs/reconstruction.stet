@@ -12,8 +12,12 @@ spec fn stays_within(it: Interruption, gap: Gap) -> Bool {
 // Says whether this pair could supply the gap's missing time.
 spec fn is_evidence(stays: Stays, pair: Pair, gap: Gap) -> Bool {
   match gap.event.kind {
-    :off => -5m <= pair.off.at - gap.event.at <= 5m and could_fill(stays, gap, pair.on)
-    :on => -5m <= pair.on.at - gap.event.at <= 5m and could_fill(stays, gap, pair.off)
+    :off => -5m <= pair.off.at - gap.event.at <= 5m
+      and could_fill(gap, pair.on)
+      and transformer_of(stays, pair.on) == transformer_of(stays, gap.event)
+    :on => -5m <= pair.on.at - gap.event.at <= 5m
+      and could_fill(gap, pair.off)
+      and transformer_of(stays, pair.off) == transformer_of(stays, gap.event)
   }
 }
 
@@ -28,8 +32,59 @@ spec fn has_quiet_time(stays: Stays, pairs: [Pair], pair: Pair) -> Bool {
   any first in pairs, second in pairs {
     is_evidence(stays, first, Gap { event: pair.off, limit: none })
       and is_evidence(stays, second, Gap { event: pair.on, limit: none })
+      and is_in_one_stay(stays, first)
+      and is_in_one_stay(stays, second)
       and second.off.at - first.on.at > 24h
   }
+}
+
+spec fn is_pair_in_service(stays: Stays, pair: Pair) -> Bool {
+  pair.is_well_formed()
+    and pair.off.at < pair.on.at
+    and stays.at(pair.off.meter, pair.off.at) is not none
+    and stays.at(pair.on.meter, pair.on.at) is not none
+}
+
+spec fn fits_stays(stays: Stays, pair: Pair) -> Bool {
+  is_in_one_stay(stays, pair)
+    or (pair.on.at - pair.off.at <= 24h
+      and stays.serve_throughout(pair.off.meter, pair.off.at, pair.on.at))
+}
+
+spec fn may_be_split(stays: Stays, pairs: [Pair], pair: Pair) -> Bool {
+  not fits_stays(stays, pair)
+    or is_too_long(pair)
+    or (pair.on.at - pair.off.at > 24h and has_quiet_time(stays, pairs, pair))
+}
+
+// The half of a pair that crossed stays may be filled from anywhere in its own.
+spec fn is_half_of(stays: Stays, gap: Gap, pair: Pair) -> Bool {
+  (gap.event == pair.off or gap.event == pair.on)
+    and (is_in_one_stay(stays, pair) or reaches_end_of_stay(stays, gap))
+}
+
+spec fn reaches_end_of_stay(stays: Stays, gap: Gap) -> Bool {
+  gap == within_stay(stays, Gap { event: gap.event, limit: none })
+}
+
+proof fn halves_keep_apart(stays: Stays, pair: Pair) {
+  require is_pair_in_service(stays, pair), not is_in_one_stay(stays, pair)
+
+  spec first = within_stay(stays, Gap { event: pair.off, limit: none })
+  spec second = within_stay(stays, Gap { event: pair.on, limit: none })
+  claim every meter: Text, at: Moment {
+    Int(first.spans(meter, at)) + Int(second.spans(meter, at)) <= Int(pair.spans(meter, at))
+  }
+
+  stays_dont_overlap(stays, pair.off.meter, pair.off.at)
+  stays_dont_overlap(stays, pair.on.meter, pair.on.at)
+}
+
+spec fn could_estimate(stays: Stays, pair: Pair, gap: Gap) -> Bool {
+  is_evidence(stays, pair, gap)
+    and is_in_one_stay(stays, pair)
+    and stays.at(gap.event.meter, gap.event.at) is some(stay)
+    and stay.has(if gap.event.kind == :off { pair.on.at } else { pair.off.at })
 }
 
 spec fn is_filled_from(stays: Stays, pairs: [Pair], gap: Gap, it: Interruption) -> Bool {
@@ -38,9 +93,9 @@ spec fn is_filled_from(stays: Stays, pairs: [Pair], gap: Gap, it: Interruption) 
     and (if own.kind == :off { it.start } else { it.end }) == :reported(own.at)
     and match if own.kind == :off { it.end } else { it.start } {
       :reported(_) => false
-      :unknown => every pair in pairs { not is_evidence(stays, pair, gap) }
+      :unknown => every pair in pairs { not could_estimate(stays, pair, gap) }
       :estimated(at, neighbor) => any pair in pairs {
-        is_evidence(stays, pair, gap)
+        could_estimate(stays, pair, gap)
           and if own.kind == :off {
             pair.on.at == at and pair.on.meter == neighbor
           } else {
@@ -98,8 +153,108 @@ proof fn unknown_is_forced(
   it: Interruption,
   other: Interruption,
 ) {
-  require if is_unpaired(stays, events, gap.event) { pairing.is_gap_from(events, gap) }
-  require is_filled_from(stays, pairs, gap, it)
+  require is_as_wide_as_allowed(stays, events, gap), is_filled_from(stays, pairs, gap, it)
   require any pair in pairs { pair.is_well_formed() and other == measured(pair) }
   claim not could_supply(stays, events, other, it)
+
+  if other.start is :reported(start) { stays_dont_overlap(stays, other.meter, start) }
+}
+
+spec fn is_as_wide_as_allowed(stays: Stays, events: [Event], gap: Gap) -> Bool {
+  if is_unpaired(stays, events, gap.event) {
+    pairing.is_gap_from(events, gap) or reaches_end_of_stay(stays, gap)
+  }
+}
+
+proof fn quiet_time_shows_two(stays: Stays, events: [Event], pairs: [Pair], pair: Pair) {
+  require pair.is_well_formed(), is_in_one_stay(stays, pair), has_quiet_time(stays, pairs, pair)
+  require every other in pairs { pairing.is_pair_from(events, other) }
+  claim looks_like_two(stays, events, pair)
+
+  stays_dont_overlap(stays, pair.off.meter, pair.off.at)
+  prove every other in pairs {
+    if is_in_one_stay(stays, other) {
+      transformer_of(stays, other.on) == transformer_of(stays, other.off)
+    }
+  } by {
+    stays_dont_overlap(stays, other.off.meter, other.off.at)
+  }
+}
+
+spec fn is_believed(stays: Stays, events: [Event], pair: Pair) -> Bool {
+  events.has(pair.off)
+    and events.has(pair.on)
+    and is_pair_in_service(stays, pair)
+    and not is_too_long(pair)
+    and fits_stays(stays, pair)
+}
+
+// All that `reconstruct` claims of one interruption by itself.
+spec fn is_plausible(stays: Stays, events: [Event], it: Interruption) -> Bool {
+  is_sound(events, it)
+    and (if it.start.time() is some(start) and it.end.time() is some(end) {
+      end - start <= 336h + 5m
+    })
+    and (it.is_in_one_stay(stays)
+      or ((it.start, it.end) is (:reported(start), :reported(end)) and end - start <= 24h))
+    and every at: Moment {
+      if it.spans(it.meter, at) { stays.at(it.meter, at) is not none }
+    }
+}
+
+proof fn measured_is_plausible(stays: Stays, events: [Event], pair: Pair) {
+  require is_believed(stays, events, pair)
+  claim is_plausible(stays, events, measured(pair))
+
+  stays_dont_overlap(stays, pair.off.meter, pair.off.at)
+}
+
+proof fn filled_is_plausible(
+  stays: Stays,
+  events: [Event],
+  pairs: [Pair],
+  gap: Gap,
+  it: Interruption,
+) {
+  require events.has(gap.event), stays.at(gap.event.meter, gap.event.at) is not none
+  require is_filled_from(stays, pairs, gap, it),
+    every pair in pairs { is_believed(stays, events, pair) }
+  claim is_plausible(stays, events, it)
+
+  stays_dont_overlap(stays, gap.event.meter, gap.event.at)
+}
+
+// Says whether any estimate that `it` has is taken from one of `others`.
+spec fn is_shown_by(stays: Stays, others: [Interruption], it: Interruption) -> Bool {
+  (if it.end is :estimated(at, neighbor) {
+    any other in others {
+      shows_end(stays, other, it) and other.meter == neighbor and other.end == :reported(at)
+    }
+  })
+    and if it.start is :estimated(at, neighbor) {
+      any other in others {
+        shows_start(stays, other, it) and other.meter == neighbor and other.start == :reported(at)
+      }
+    }
+}
+
+proof fn filled_is_shown(
+  stays: Stays,
+  pairs: [Pair],
+  complete: [Interruption],
+  gap: Gap,
+  it: Interruption,
+) {
+  require is_filled_from(stays, pairs, gap, it)
+  require every pair in pairs { pair.is_well_formed() and complete.has(measured(pair)) }
+  claim is_shown_by(stays, complete, it)
+
+  stays_dont_overlap(stays, gap.event.meter, gap.event.at)
+  prove every pair in pairs {
+    if is_in_one_stay(stays, pair) {
+      transformer_of(stays, pair.on) == transformer_of(stays, pair.off)
+    }
+  } by {
+    stays_dont_overlap(stays, pair.off.meter, pair.off.at)
+  }
 }
