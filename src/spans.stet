@@ -50,7 +50,7 @@ pub fn count_days(spans: [Span]) -> Int {
     }
   }
 
-  proof count_run(spans, counted_to, last_day, false)
+  proof count_run(spans, counted_to, last_day, false)  // No later day is in any span.
   count
 }
 

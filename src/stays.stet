@@ -68,7 +68,6 @@ pub fn Stays.is_in_service(self, meter: Text, from: Moment, to: Moment) -> Bool 
       if from <= at < reached { @at(meter, at) is not none }
     }
 
-    proof stays_dont_overlap(self, meter, reached)
     stay = @at(meter, reached) else return false
     reached = stay.end else return true
     if reached > to { return true }

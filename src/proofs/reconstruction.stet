@@ -75,9 +75,6 @@ proof fn halves_keep_apart(stays: Stays, pair: Pair) {
   claim every meter: Text, at: Moment {
     Int(first.spans(meter, at)) + Int(second.spans(meter, at)) <= Int(pair.spans(meter, at))
   }
-
-  stays_dont_overlap(stays, pair.off.meter, pair.off.at)
-  stays_dont_overlap(stays, pair.on.meter, pair.on.at)
 }
 
 spec fn could_estimate(stays: Stays, pair: Pair, gap: Gap) -> Bool {
@@ -176,8 +173,6 @@ proof fn quiet_time_shows_two(stays: Stays, events: [Event], pairs: [Pair], pair
     if is_in_one_stay(stays, other) {
       transformer_of(stays, other.on) == transformer_of(stays, other.off)
     }
-  } by {
-    stays_dont_overlap(stays, other.off.meter, other.off.at)
   }
 }
 
@@ -205,8 +200,6 @@ spec fn is_plausible(stays: Stays, events: [Event], it: Interruption) -> Bool {
 proof fn measured_is_plausible(stays: Stays, events: [Event], pair: Pair) {
   require is_believed(stays, events, pair)
   claim is_plausible(stays, events, measured(pair))
-
-  stays_dont_overlap(stays, pair.off.meter, pair.off.at)
 }
 
 proof fn filled_is_plausible(
@@ -220,8 +213,6 @@ proof fn filled_is_plausible(
   require is_filled_from(stays, pairs, gap, it),
     every pair in pairs { is_believed(stays, events, pair) }
   claim is_plausible(stays, events, it)
-
-  stays_dont_overlap(stays, gap.event.meter, gap.event.at)
 }
 
 // Says whether any estimate that `it` has is taken from one of `others`.
@@ -248,13 +239,4 @@ proof fn filled_is_shown(
   require is_filled_from(stays, pairs, gap, it)
   require every pair in pairs { pair.is_well_formed() and complete.has(measured(pair)) }
   claim is_shown_by(stays, complete, it)
-
-  stays_dont_overlap(stays, gap.event.meter, gap.event.at)
-  prove every pair in pairs {
-    if is_in_one_stay(stays, pair) {
-      transformer_of(stays, pair.on) == transformer_of(stays, pair.off)
-    }
-  } by {
-    stays_dont_overlap(stays, pair.off.meter, pair.off.at)
-  }
 }
