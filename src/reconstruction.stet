@@ -286,12 +286,18 @@ pub fn reconstruct(stays: Stays, reported: [Event]) -> List<Interruption> {
 
 fn fill_gaps(stays: Stays, paired: pairing.Paired) -> List<Interruption> {
   proved require every gap in paired.gaps { stays.at(gap.event.meter, gap.event.at) is not none }
+  proved require every pair in paired.pairs { pair.is_well_formed() }
   claim result.size == paired.gaps.size
   claim every i, gap in paired.gaps { stays_within(result[i], gap) }
   claim every i, gap in paired.gaps { is_filled_from(stays, paired.pairs, gap, result[i]) }
 
-  neighbors = Neighbors(paired.pairs.filter(pair => is_in_one_stay(stays, pair)))
-  paired.gaps.map(gap => neighbors.fill(stays, gap))
+  neighbors = Neighbors(stays, paired.pairs.filter(pair => is_in_one_stay(stays, pair)))
+  filled = paired.gaps.map(gap => neighbors.fill(stays, gap))
+  prove every i, gap in paired.gaps { is_filled_from(stays, paired.pairs, gap, filled[i]) } by {
+    other_pairs_fill_nothing(stays, neighbors.pairs(), paired.pairs, gap, filled[i])
+  }
+
+  filled
 }
 
 fn measured(pair: Pair) -> Interruption {
@@ -325,8 +331,10 @@ fn split_false_pairs(stays: Stays, take paired: pairing.Paired) -> pairing.Paire
       <= pairing.depth_at((old paired).pairs, (old paired).gaps, meter, at)
   }
 
-  neighbors =
-    Neighbors(paired.pairs.filter(pair => is_in_one_stay(stays, pair) and not is_too_long(pair)))
+  neighbors = Neighbors(
+    stays,
+    paired.pairs.filter(pair => is_in_one_stay(stays, pair) and not is_too_long(pair)),
+  )
   spec given = paired
   var pairs = List<Pair>(), gaps = take paired.gaps
   for i, pair in paired.pairs {
@@ -343,6 +351,7 @@ fn split_false_pairs(stays: Stays, take paired: pairing.Paired) -> pairing.Paire
         <= pairing.depth_at(given.pairs[..i], given.gaps, meter, at)
     }
 
+    proof quiet_time_remains(stays, neighbors.pairs(), given.pairs, pair)
     if not is_in_one_stay(stays, pair) and not may_cross_stays(stays, pair) {
       proof halves_keep_apart(stays, pair)
       gaps.push(within_stay(stays, Gap { event: pair.off, limit: none }))
@@ -390,25 +399,32 @@ fn halfway_if_too_long(pair: Pair) -> Moment? {
   if is_too_long(pair) { pair.off.at + (pair.on.at - pair.off.at) / 2 } else { none }
 }
 
+// A pair within a stay. Its transformer is kept, since many gaps may ask for it.
+data Placed { pair: Pair, transformer: Str? }
+
 // The pairs that estimates are taken from. An estimate is never taken from another estimate.
-type Neighbors { by_off: List<Pair>, by_on: List<Pair> }
-  claim every pair: Pair { @by_off.has(pair) == @by_on.has(pair) }
-  claim @by_off.sorted((a, b) => a.off.at < b.off.at), @by_on.sorted((a, b) => a.on.at < b.on.at)
+type Neighbors { by_off: List<Placed>, by_on: List<Placed> }
+  claim is_permutation(@by_off, @by_on)
+  claim @by_off.sorted((a, b) => a.pair.off.at < b.pair.off.at)
+  claim @by_on.sorted((a, b) => a.pair.on.at < b.pair.on.at)
 
-fn Neighbors.new(pairs: [Pair]) -> Neighbors {
-  claim every pair: Pair { result.by_off.has(pair) == pairs.has(pair) }
+fn Neighbors.new(stays: Stays, pairs: [Pair]) -> Neighbors {
+  proved require every pair in pairs { pair.is_well_formed() and is_in_one_stay(stays, pair) }
+  claim every pair: Pair { result.pairs().has(pair) == pairs.has(pair) }
+  claim result.are_placed_by(stays)
 
+  placed = pairs.map(pair => Placed { pair, transformer: transformer_of(stays, pair.off) })
   Neighbors {
-    by_off: pairs.sorted_by(pair => pair.off.at),
-    by_on: pairs.sorted_by(pair => pair.on.at),
+    by_off: placed.sorted_by(it => it.pair.off.at),
+    by_on: placed.sorted_by(it => it.pair.on.at),
   }
 }
 
 fn Neighbors.fill(self, stays: Stays, gap: Gap) -> Interruption {
   proved require stays.at(gap.event.meter, gap.event.at) is not none
-  proved require every pair in @by_off { is_in_one_stay(stays, pair) }
+  proved require @are_placed_by(stays)
   claim stays_within(result, gap)
-  claim is_filled_from(stays, @by_off, gap, result)
+  claim is_filled_from(stays, @pairs(), gap, result)
 
   Event { meter, at, kind } = gap.event
   missing: Edge = if @witness(stays, within_stay(stays, gap)) is some(event) {
@@ -427,10 +443,11 @@ fn Neighbors.fill(self, stays: Stays, gap: Gap) -> Interruption {
 // one neighbor with a fault of its own doesn't decide, and of two it gives the shorter
 // interruption.
 fn Neighbors.witness(self, stays: Stays, gap: Gap) -> Event? {
+  proved require @are_placed_by(stays)
   claim if result is some(event) {
-    is_witness(stays, @by_off, gap, event)
+    is_witness(stays, @pairs(), gap, event)
   } else {
-    every pair in @by_off { not is_evidence(stays, pair, gap) }
+    every pair in @pairs() { not is_evidence(stays, pair, gap) }
   }
 
   at = gap.event.at
@@ -446,41 +463,42 @@ fn Neighbors.witness(self, stays: Stays, gap: Gap) -> Event? {
 }
 
 fn Neighbors.votes_for(self, stays: Stays, gap: Gap) -> List<Vote> {
-  claim every pair in @by_off {
+  proved require @are_placed_by(stays)
+  claim every pair in @pairs() {
     if is_evidence(stays, pair, gap) { not result.is_empty() }
   }
 
-  claim every vote in result { is_witness(stays, @by_off, gap, vote.event) }
+  claim every vote in result { is_witness(stays, @pairs(), gap, vote.event) }
 
   at = gap.event.at
   transformer = transformer_of(stays, gap.event)
   var votes = List<Vote>()
   match gap.event.kind {
     :off => {
-      nearby = near(@by_off, at, it => it.off.at)
-      for i, pair in nearby {
+      nearby = near(@by_off, at, it => it.pair.off.at)
+      for i, it in nearby {
         invariant every seen in nearby[..i] {
-          if could_fill(gap, seen.on) and transformer_of(stays, seen.on) == transformer {
+          if could_fill(gap, seen.pair.on) and seen.transformer == transformer {
             not votes.is_empty()
           }
         }
 
-        if could_fill(gap, pair.on) and transformer_of(stays, pair.on) == transformer {
-          votes.push(Vote { event: pair.on, skew: apart(pair.off.at, at) })
+        if could_fill(gap, it.pair.on) and it.transformer == transformer {
+          votes.push(Vote { event: it.pair.on, skew: apart(it.pair.off.at, at) })
         }
       }
     }
     :on => {
-      nearby = near(@by_on, at, it => it.on.at)
-      for i, pair in nearby {
+      nearby = near(@by_on, at, it => it.pair.on.at)
+      for i, it in nearby {
         invariant every seen in nearby[..i] {
-          if could_fill(gap, seen.off) and transformer_of(stays, seen.off) == transformer {
+          if could_fill(gap, seen.pair.off) and seen.transformer == transformer {
             not votes.is_empty()
           }
         }
 
-        if could_fill(gap, pair.off) and transformer_of(stays, pair.off) == transformer {
-          votes.push(Vote { event: pair.off, skew: apart(pair.on.at, at) })
+        if could_fill(gap, it.pair.off) and it.transformer == transformer {
+          votes.push(Vote { event: it.pair.off, skew: apart(it.pair.on.at, at) })
         }
       }
     }
@@ -509,9 +527,9 @@ fn could_fill(gap: Gap, event: Event) -> Bool {
 }
 
 // Returns the pairs whose `time` is within the tolerance of `at`.
-fn near(pairs: [Pair], at: Moment, time: pure fn(Pair) -> Moment) -> [Pair] {
+fn near(pairs: [Placed], at: Moment, time: pure fn(Placed) -> Moment) -> [Placed] {
   proved require pairs.sorted((a, b) => time(a) < time(b))
-  claim every pair: Pair {
+  claim every pair: Placed {
     result.has(pair) == (pairs.has(pair) and -5m <= time(pair) - at <= 5m)
   }
 
@@ -523,9 +541,9 @@ fn near(pairs: [Pair], at: Moment, time: pure fn(Pair) -> Moment) -> [Pair] {
 // apart, returns a time between those. Any closer, and the meter may really have stayed off until
 // the transformer was switched off to repair its cable.
 fn Neighbors.quiet_time_in(self, stays: Stays, pair: Pair) -> Moment? {
-  proved require pair.is_well_formed(), every other in @by_off { is_in_one_stay(stays, other) }
+  proved require pair.is_well_formed(), @are_placed_by(stays)
   claim if result is not none {
-    pair.on.at - pair.off.at > 24h and has_quiet_time(stays, @by_off, pair)
+    pair.on.at - pair.off.at > 24h and has_quiet_time(stays, @pairs(), pair)
   }
 
   claim if result is some(middle) { pair.off.at < middle < pair.on.at }

@@ -9,6 +9,16 @@ spec fn stays_within(it: Interruption, gap: Gap) -> Bool {
     }
 }
 
+spec fn Neighbors.pairs(self) -> [Pair] { @by_off.map(it => it.pair) }
+
+spec fn Neighbors.are_placed_by(self, stays: Stays) -> Bool {
+  every it in @by_off {
+    is_in_one_stay(stays, it.pair)
+      and it.transformer == transformer_of(stays, it.pair.off)
+      and it.transformer == transformer_of(stays, it.pair.on)
+  }
+}
+
 // Says whether this pair could supply the gap's missing time.
 spec fn is_evidence(stays: Stays, pair: Pair, gap: Gap) -> Bool {
   match gap.event.kind {
@@ -100,6 +110,26 @@ spec fn is_filled_from(stays: Stays, pairs: [Pair], gap: Gap, it: Interruption) 
           }
       }
     }
+}
+
+proof fn other_pairs_fill_nothing(
+  stays: Stays,
+  few: [Pair],
+  all: [Pair],
+  gap: Gap,
+  it: Interruption,
+) {
+  require every pair: Pair {
+    few.has(pair) == (all.has(pair) and is_in_one_stay(stays, pair))
+  }
+
+  require is_filled_from(stays, few, gap, it)
+  claim is_filled_from(stays, all, gap, it)
+}
+
+proof fn quiet_time_remains(stays: Stays, few: [Pair], all: [Pair], pair: Pair) {
+  require every other in few { all.has(other) }
+  claim if has_quiet_time(stays, few, pair) { has_quiet_time(stays, all, pair) }
 }
 
 proof fn pairs_carry_over(pairs: [Pair], found: [Interruption]) {
