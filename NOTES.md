@@ -18,6 +18,7 @@
 - A meter's or a transformer's entry holds from the start of its `from`, an Italian day, until that id's next entry. An undated one holds from always. A load replaces only the entry with the same id and `from`. Lines' regions are undated.
 - A meter is out of service before its first entry, and from a retirement until a later entry gives it a place. Its events on those days are kept, but count for nothing unless the history is corrected.
 - A retirement has a date and no place. Every meter has an entry with a place, and every transformer an undated one. A batch that would break that gets 400, as when a retirement would replace a meter's only place, and a withdrawal gets 409.
+- A `from` may be any day in the years 1 to 9999.
 - Removing a meter removes its whole history. Any event prevents that, even one on a day out of service.
 - An interruption belongs wholly to its meter's transformer, line, region, street and town on the interruption's day. Lists, filters, planned works and officials' totals all go by that.
 - A *stay* is a meter's unbroken run of days on one transformer, whatever happens to its street or the transformer's line. The rules below for pairs and estimates apply within a stay, and a neighbor's pair is evidence only if it's within a stay on that transformer. An estimate is never outside the stay of the meter's known event.

@@ -10,7 +10,7 @@ Build it with `stet build`, which writes tmp/main. It needs Postgres 14 or later
 
 To try it on a development database, run `kit/bin/with-database tmp/main` instead. It listens on 127.0.0.1:8080, unless you set HOST and PORT. If clients call it by a name, list that in HOSTS.
 
-**To upgrade,** stop every older copy first, since one that's still running would go on saving interruptions by its own rules. If the rules have changed, the new build works them all out again before it listens, which took about 10 s for 200,000 meters and 1.2 million events. If it's stopped partway, the next start finishes that. An older build then refuses to start on the database.
+**To upgrade,** stop every older copy first, since one that's still running would fail, or go on saving interruptions by its own rules. Meters and transformers from before there were histories become undated entries, with the same figures, which took about 10 s for a million meters. If the rules have changed, the new build works all the interruptions out again before it listens, which took about 10 s for 200,000 meters and 1.2 million events. If it's stopped partway, the next start finishes that. An older build then refuses to start on the database.
 
 ## An example
 Three customers share a transformer. One is without power for 30 minutes, another's restoration message is lost, and the third keeps its power.
@@ -45,7 +45,7 @@ official=$(account '{"name": "Olga", "role": "official", "town": "Todi"}')
 api "$official" '/town-totals?from=2026-01-01&to=2026-12-31'
 ```
 
-Each row of a league table has its `rank`, its names, its `customers`, and these figures for both `unplanned` and `planned` interruptions. The values are the example's.
+Each row of a league table has its `rank`, its names, its `customers` on the period's last day, its `customer_days`, and its `average_customers` over the days on which it had any, which is what averages divide by. It has these figures for both `unplanned` and `planned` interruptions. The values are the example's.
 
 | Figure | Value | Meaning |
 |-|-|-|
@@ -57,9 +57,24 @@ Each row of a league table has its `rank`, its names, its `customers`, and these
 | `minutes_per_customer` | 20.0000 | SAIDI |
 | `minutes_per_interruption` | 30.0000 | CAIDI, or null if there were none |
 
+## A network with a history
+A meter's or a transformer's record may have `from`, an Italian day, past or future. That *entry* holds from the start of that day until the id's next one, and an undated entry holds from always. This replaces M1 with M4, and moves M2 to another street.
+
+```sh
+api "$engineer" /meters --json '{"meters": [
+  {"id": "M1", "from": "2026-06-01", "retired": true},
+  {"id": "M4", "from": "2026-06-01", "transformer": "T1", "town": "Todi", "street": "Via Roma"},
+  {"id": "M2", "from": "2026-09-01", "transformer": "T1", "town": "Todi", "street": "Via Verdi"}]}'
+api "$engineer" '/meter-history?id=M1'
+```
+
+A meter is out of service before its first entry and after a retirement, and its events then count for nothing. An interruption belongs to wherever its meter was on the interruption's day. A *stay* is a meter's unbroken run of days on one transformer, and gaps are filled within those.
+
 ## What to watch for
+- **An undated record still rewrites the past.** It holds from always until the id's first dated entry, so give `from` whenever you connect or move a meter, or move a transformer. A line's region has no date, so changing it rewrites the past too.
+- **An outage across a move is measured only up to 24 hours.** An off and the next on in different stays that are any further apart, or have a day out of service between them, have each lost their other half.
+- **A dated entry can change an interruption that began before its day,** if that or its neighbor's evidence ran past the move. It never changes who the customers were before then.
 - **A real outage of over 14 days isn't counted at its length.** An off and an on that far apart look the same as two outages that each lost a message, so they're counted as two. Each is estimated from a neighbor, or is `unresolved`.
-- **Load a replacement meter under the old one's id.** The network has no history, and a meter that has events can't be removed, so a new id counts that customer twice and lowers the averages. Adding or moving a meter changes past periods' figures too, so keep a copy of any report that's been filed.
 - **Load two towns that share a name under different names.** A town is known by its name, so otherwise an official of either sees their sum.
 - **If you respell a town, give its officials new accounts.** Their old ones show no customers. A change of case alone doesn't matter.
 - **A withdrawn event comes back if it's sent again,** so take it out of any batch that may be resent.
@@ -69,14 +84,17 @@ Each row of a league table has its `rank`, its names, its `customers`, and these
 |-|-|-|
 | Administrator | `POST /accounts`, `GET /accounts`, `DELETE /accounts/:id` | Manages accounts. An official's town has to have been loaded |
 | | `POST /accounts/:id/token` | Issues a token, and ends the last one |
-| Engineers | `POST /lines`, `/transformers`, `/meters`, `/planned-works` | Adds records, or replaces those with the same ids. A planned work has a `line` or a `transformer` |
+| Engineers | `POST /lines`, `/transformers`, `/meters`, `/planned-works` | Adds records, or replaces those with the same id and `from`. A planned work has a `line` or a `transformer` |
 | | `POST /events` | Adds events, in any order. Repeats are ignored |
 | | `DELETE /events?meter&at&kind`, `/meters/:id`, `/planned-works/:id` | Withdraws a wrong record. A meter has to have no events |
+| | `DELETE /meter-history?id&from`, `/transformer-history?id&from` | Withdraws an entry, where `from` is `always` if it's undated. A meter has to keep one with a place, and a transformer its undated one |
 | Managers | `PUT /thresholds` | Replaces the caller's own `storm_minutes_per_customer` and `ignore_up_to_minutes`. Either may be null |
 | Engineers and managers | `GET /league/:level?from&to` | Ranks `transformers`, `lines`, `regions`, `streets` or `towns`, worst first |
 | | `GET /days?from&to` | Lists the days that had unplanned interruptions, and marks the storm days |
 | | `GET /interruptions` | Lists them, by `meter`, `transformer`, `from`, `to`, `longer_than_minutes` or `status`, which is `measured`, `estimated` or `unresolved` |
-| | `GET /meters/:id`, `/events?meter`, `/planned-works`, `/thresholds` | Shows what's stored |
+| | `GET /meters/:id` | Shows whether it's `in_service` today, and its place today, or nulls |
+| | `GET /meter-history?id`, `/transformer-history?id` | Shows all of its entries as `items`, oldest first, in one reply. An unknown id gets 404 |
+| | `GET /events?meter`, `/planned-works`, `/thresholds` | Shows what's stored |
 | Officials | `GET /town-totals?from&to` | Shows their own town's figures |
 | Anyone | `GET /healthz` | Says whether the server is ready |
 
@@ -84,39 +102,41 @@ A league table also takes `storms` (`included`, `excluded` or `only`), `rank_by`
 
 A batch may have 8 MiB, which is about 100,000 events. It's saved whole or not at all, and is safe to send again. A refusal lists the bad fields in `problems`.
 
-A load works through the whole history of each transformer that it touches, so it slows as that grows. On four cores, with 200,000 meters and a year of 1.2 million events, a full batch that touched every transformer took about 20 s, and a league table of the year about 5 s. Engineers' changes take turns, so a small one may wait that long.
+A load works through the whole history of each transformer that it touches, so it slows as that grows. On four cores, with 200,000 meters and a year of 1.2 million events, a full batch that touched every transformer took about 20 s, and a league table of the year about 6 s. Reports slow as entries are added, so load one only when something changes. A table of a million customers took about 13 s, and twice that once each had moved. Engineers' changes take turns, so a small one may wait that long.
 
-One transformer's history has to fit in 1 GiB, which holds over a million events. A league table has 2 GiB, and a million customers in 200,000 streets take about a fifth of that. After a load that makes the network many times larger, a town's report can take a minute until Postgres updates its statistics. It soon does that itself, or you can run `analyze`.
+One transformer's history has to fit in 1 GiB, which holds over a million events. A league table has 2 GiB, and a million customers in 200,000 streets take about a quarter of that, or a third once each has moved. After a load that makes the network many times larger, a town's report can take a minute until Postgres updates its statistics. It soon does that itself, or you can run `analyze`.
 
 ## What's proved, and what's tested
 The proofs cover every input that doesn't overflow, which would fail the request. They can't see what SQL does, so they start from what the database returns.
 
-**Proved, given the events that were read:**
-- No event is lost or used twice. Each is the start or the end of exactly one interruption, unless an off and an on at the same instant cancel out.
+**Proved, given the events that were read and the meters' stays:**
+- No event is lost or used twice. Each is the start or the end of exactly one interruption, unless its meter was out of service, or an off and an on at the same instant cancel out.
 - A meter is never in two interruptions at once, and an interruption ends after it starts.
 - No measured interruption is longer than 14 days, and no estimate comes from a pair that is. An estimated one is at most five minutes longer than that.
-- An off and the meter's next on within 14 days are one measured interruption, unless a neighbor's interruption began with it, and one more than 24 hours later ended with it.
-- Each time is the meter's own report, or unknown, or marked as estimated. An estimate names another meter on the same transformer, which reported both ends of its own interruption, and saw the known end within five minutes.
-- A lost message's time is left unknown only if no such neighbor has a time that falls short of the meter's next event, or after its last. This leaves out the halves of a pair that was split.
+- A meter is in service for all of an interruption. Only a measured one of up to 24 hours reaches into another stay.
+- An off and the meter's next on within 24 hours are one measured interruption, if it was in service throughout. So are those within 14 days and one stay, unless a neighbor's interruption began with it, and one more than 24 hours later ended with it.
+- Each time is the meter's own report, or unknown, or marked as estimated. An estimate names another meter on the same transformer, which reported both ends of its own interruption within one stay, and saw the known end within five minutes.
+- A lost message's time is left unknown only if no such neighbor has a time in the meter's stay that falls short of the meter's next event, or after its last. This leaves out the halves of a pair that was split within a stay.
 - The record that's made for saving has the interruption's meter, times and marks, and its length to the nearest hundredth of a minute.
 
 **Proved, given the database's counts:**
 - A league table has exactly one row for each area, with the sum of that area's counts. The reply holds the requested page of that table, and its `total` is the sum of all of the rows.
-- A line's row is exactly the sum of its transformers' rows, a region's of its lines', and a town's of its streets'. That goes for customers, interruptions and customer-minutes.
-- Each average per customer is the area's total divided by its count of customers, to four places.
+- A line's row is exactly the sum of its transformers' rows, a region's of its lines', and a town's of its streets'. That goes for customers, customer-days, interruptions and customer-minutes.
+- A row's or a total's `average_customers` is its customer-days divided by the number of days on which any part of it had a customer. Each average per customer divides by that, unrounded, and is right to four places.
 - The worst served comes first, and a rank is one more than the number of areas that are served worse.
 - Given a day's minutes and the count of customers, it's a storm day exactly when it's over the manager's threshold.
 
-**Proved of the routes:** the three that can change events, or a meter that has events, call `refresh` after their write, which works the interruptions out again. The compiler refuses other code that asks src/access.stet for that right. Whether they refresh the right transformers, from all of their events, is only tested.
+**Proved of the routes:** the four that can change events, or the entries of a meter that has events, call `refresh` after their write, which works the interruptions out again. The compiler refuses other code that asks src/access.stet for that right. Whether they refresh the right transformers, from all of their events, is only tested.
 
-**Checked by the database on every write:** a saved interruption ends after it starts, and has minutes exactly when both of its times are known. A measured one is no longer than 14 days. The database also works out its `status` from its marks.
+**Checked by the database on every write:** a saved interruption ends after it starts, and has minutes exactly when both of its times are known. A measured one is no longer than 14 days. A meter's entry has a whole place, or else a date and no place. The database also works out its `status` from its marks.
 
 **Only tested:**
-- Which neighbor's time is chosen, that a pair of up to 14 days is split when it should be, with no vote for longer ones, where a pair is divided, how its halves are filled, and that order and repeats change nothing. Generated records are compared with a plain version of the rules, in src/plain.tests.
-- That the saved interruptions match the events. They're compared with a plain copy of the records, in src/world.tests, after each of a drawn series of loads, withdrawals and moves. Other tests overlap those requests, on a slow database or on two copies of the server, or lose a reply.
+- Finding a meter's stay from its entries, which neighbor's time is chosen, that a pair of up to 14 days is split when it should be, with no vote for longer ones, where a pair is divided, how its halves are filled, and that order and repeats change nothing. Generated records are compared with a plain version of the rules, in src/plain.tests.
+- That the saved interruptions match the events. They're compared with a plain copy of the records, in src/world.tests, after each of a drawn series of loads, withdrawals, moves and retirements. That includes each being saved once, though transformers are worked out one at a time. Other tests overlap those requests, on a slow database or on two copies of the server, or lose a reply.
 - That an older build's database gives today's figures from the first report. That's tried on rows that the last build saved, on drawn ones, with a kill partway, and with two copies starting at once.
-- All that's done in SQL, including counting the customers who never lost power, Italian days, planned works, and leaving out storm days and short interruptions. Tables, days and town totals are compared with that same copy, under drawn thresholds. That test also checks that storm days and other days add up to all days, in every count and sum.
+- All that's done in SQL, including counting each day's customers, with those who never lost power, where each interruption counts, Italian days, planned works, and leaving out storm days and short interruptions. Tables, days and town totals are compared with that same copy, under drawn thresholds. That test also checks that storm days and other days add up to all days, in every count and sum. Another checks that a dated entry leaves earlier days' customers alone.
+- That every meter keeps an entry with a place, and every transformer an undated one.
 - Which counts go under planned and unplanned, which names identify an area at each level, the order of tied rows, and the JSON that's sent.
 - Who may call each route, that an official's replies are the same with and without another town's meter and outage, and that one manager's thresholds change nobody else's reports.
-- The built program, at the largest batch. test/simulated_year.py loses 5% of a made-up year's messages, and compares the figures with what really happened. It then adds a region with small transformers, drifting clocks and neighbors who disagree, and compares that with test/plain.py.
+- The built program, at the largest batch. test/simulated_year.py loses 5% of a made-up year's messages, and compares the figures with what really happened. It then adds a region with small transformers, drifting clocks and neighbors who disagree, and one whose meters move and retire, and compares those with test/plain.py.
 - The limits on size, by the scripts in slow/, which the gate doesn't run. Give each the built program in PROGRAM, a free PORT, and an empty database in DATABASE_URL.
