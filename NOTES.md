@@ -1,7 +1,7 @@
 # Notes
 
 ## Open questions about the spec
-- **Does a neighbor's time outside a meter's stay have a vote on whether that meter's pair is split?** It does, just as one beyond the meter's next event does. It only can't be an estimate.
+- **Should an unknown meter's events count once that meter is loaded?** They do. The ticket says to pass over them, but if they were thrown away, loading events before their meter would give other figures than loading them after it, against rule 4. So they're kept, with no limit on how many or how long.
 
 ## Rules that must always hold
 1. Customer-minutes and customer-days add up exactly, from transformers to lines to regions.
@@ -13,12 +13,18 @@
 7. No measured interruption is longer than 14 days, and no estimate comes from a pair that is.
 8. A dated entry never changes who an area's customers were on an earlier day.
 9. Each interruption counts in exactly one place, where its meter was a customer on its day.
+10. An unknown meter never holds up another meter's events.
+11. A load's `added`, `repeated` and `unknown` add up to the number of events in its batch.
 
 ## Other rules
 - A meter's or a transformer's entry holds from the start of its `from`, an Italian day, until that id's next entry. An undated one holds from always. A load replaces only the entry with the same id and `from`. Lines' regions are undated.
 - A meter is out of service before its first entry, and from a retirement until a later entry gives it a place. Its events on those days are kept, but count for nothing unless the history is corrected.
 - A retirement has a date and no place. Every meter has an entry with a place, and every transformer an undated one. A batch that would break that gets 400, as when a retirement would replace a meter's only place, and a withdrawal gets 409.
 - A `from` may be any day in the years 1 to 9999.
+- A meter is *unknown* if it has no entry at all, so one that's retired or not yet in service is known. An event doesn't create a meter, and an unknown one is in no figure and is no evidence for a neighbor.
+- `added` and `repeated` count a batch's events of known meters, and `unknown` counts each copy of the others. `unknown_meters` lists all of those ids, once each, in the order in which they first appear.
+- Anything else that's wrong with an event, such as an impossible date or an id that's empty or over 100 characters, refuses the whole batch, even if its meter is unknown. An id with a NUL character can't be loaded, so it's just unknown.
+- An unknown meter's events are kept, and are its own as soon as it's loaded, so sending them again then gives `repeated`. Until then they aren't listed, but can be withdrawn.
 - Removing a meter removes its whole history. Any event prevents that, even one on a day out of service.
 - An interruption belongs wholly to its meter's transformer, line, region, street and town on the interruption's day. Lists, filters, planned works and officials' totals all go by that.
 - A *stay* is a meter's unbroken run of days on one transformer, whatever happens to its street or the transformer's line. The rules below for pairs and estimates apply within a stay, and a neighbor's pair is evidence only if it's within a stay on that transformer. An estimate is never outside the stay of the meter's known event.
@@ -30,6 +36,7 @@
 - A missing restoration is the median of those of the neighbors that lost power within five minutes of the meter, and got it back before the meter's next event. Each neighbor has one vote, for its interruption that began closest in time, or the earlier of two, and needs both of its own messages. Of two middle times, it's the one that gives the shorter interruption. A missing loss is estimated in the same way, from the other end.
 - A meter that's still without power looks like one whose on was lost. Its estimate is replaced when its own report arrives.
 - A pair is split in two if the neighbors show that its off and its on belong to interruptions with more than 24 hours between them, even if the meter really was off throughout. It's divided in the middle of that time. That goes by the same medians, so several meters with the same pair of up to 14 days can outvote a neighbor that saw two.
+- A neighbor's time outside a meter's stay has a vote on whether that meter's pair is split, just as one beyond the meter's next event does. It only can't be an estimate.
 - A pair of more than 14 days (336 hours) is always split. If the neighbors don't show where, it's divided halfway between its off and its on. It's no evidence for a neighbor, either for an estimate or for whether the neighbor's own pair is split.
 - Each half of a split pair is estimated like any other gap, from pairs that weren't split and strictly on its own side of the division, or else is unresolved.
 - A neighbor may be in another town, so a town's estimated minutes can rest on a report from outside it.
