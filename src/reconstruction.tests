@@ -125,6 +125,16 @@ test "an estimate may be the first moment of a stay, but not the first of the ne
     == [(start, reported(day + 9)), (reported(day + 90), end)]
 }
 
+test "a neighbor's time outside a meter's stay votes on whether its pair is split" {
+  seen = [off("a2", 10), on("a2", 40), off("a2", 3 * day), on("a2", 3 * day + 20)]
+  outlasting = ["a3", "a4"].flat_map(meter => [off(meter, 10), on(meter, 6 * day)])
+  (others, expected) = each((List<Event>(), 2), (outlasting, 1))
+  events = others + seen + [off("a1", 10), on("a1", 3 * day + 20)]
+  moved = Entry { meter: "a1", start: minute(4 * day), transformer: "b" }
+  found = reconstruct(Stays(undated_entries(events) + [moved]), events)
+  expect found.count(it => it.meter == "a1") == expected
+}
+
 // ## Generated records
 // There are few meters and times, so that ties, repeats and neighbors are common.
 
