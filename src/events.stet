@@ -29,9 +29,13 @@ fn is_plausible(at: Moment, now: Moment) -> Bool { earliest <= at <= now + most_
 
 data Reading is Json, Row { meter: Code, at: Moment, kind: Kind }
 data NewEvents is Json { events: List<Reading> }
-data Loaded is Json { added: Int, repeated: Int }
+data Loaded is Json { added: Int, repeated: Int, unknown: Int, unknown_meters: List<Text> }
 
 fn load_events(turn: Turn, edit tx: Tx, new: NewEvents) -> Loaded {
+  claim if succeeds {
+    result.added + result.repeated + result.unknown == new.events.size
+  }
+
   claim if succeeds {
     after access.Turn.events(_) returned _ { interruptions.refresh returned _ }
   }
@@ -40,28 +44,43 @@ fn load_events(turn: Turn, edit tx: Tx, new: NewEvents) -> Loaded {
     after save_events returned _ { interruptions.refresh returned _ }
   }
 
-  meters = network.known_meters(turn, edit tx, new.events.map(event => event.meter))
+  check_times(new.events)
+
+  ids = new.events.map(event => event.meter).filter(could_be_loaded)
+  meters = network.known_meters(turn, edit tx, ids)
+  known = new.events.filter(event => meters.has(event.meter))
+  unknown = new.events.filter(event => not meters.has(event.meter))
+
+  added = save_events(turn, edit tx, known)
+  affected = if added > 0 {
+    interruptions.affected_by(turn, edit tx, meters.keys(), known.map(event => event.at))
+  } else {
+    Set<Text>()
+  }
+
+  interruptions.refresh(turn, edit tx, affected)
+  Loaded {
+    added,
+    repeated: known.size - added,
+    unknown: unknown.size,
+    unknown_meters: Set<Text>.of(unknown.map(event => event.meter)).keys(),
+  }
+}
+
+fn check_times(events: [Reading]) {
   now = Clock.now()
   var problems = Problems("events")
-  for index, event in new.events {
-    if not meters.has(event.meter) { problems.add(index, "meter", "hasn't been loaded") }
+  for index, event in events {
     if not is_plausible(event.at, now) {
       problems.add(index, "at", "must be from {earliest} to an hour from now")
     }
   }
 
   problems.refuse_if_any()
-
-  added = save_events(turn, edit tx, new.events)
-  affected = if added > 0 {
-    interruptions.affected_by(turn, edit tx, meters.keys(), new.events.map(event => event.at))
-  } else {
-    Set<Text>()
-  }
-
-  interruptions.refresh(turn, edit tx, affected)
-  Loaded { added, repeated: new.events.size - added }
 }
+
+// Postgres refuses any statement that's given a NUL, so one such id would hold up its whole batch.
+fn could_be_loaded(id: Code) -> Bool { not id.has(0) }
 
 // Returns the number that weren't repeats.
 fn save_events(turn: Turn, edit tx: Tx, events: [Reading]) -> Int {

@@ -219,21 +219,20 @@ test "an event counts once, however it's repeated" {
   with_server(() => {
     elena = load_network()
     (off, on) = (event("a1", "off", "01-10 08:00"), event("a1", "on", "01-10 08:30"))
-    expect load(elena, "events", [on, off, on]).body == `{"added":2,"repeated":1}`
+    expect load(elena, "events", [on, off, on]).body
+      == `{"added":2,"repeated":1,"unknown":0,"unknown_meters":[]}`
     in_local_time = `{"meter":"a1","at":"2026-01-10T09:00:00+01:00","kind":"off"}`
-    expect load(elena, "events", [in_local_time]).body == `{"added":0,"repeated":1}`
+    expect load(elena, "events", [in_local_time]).body
+      == `{"added":0,"repeated":1,"unknown":0,"unknown_meters":[]}`
     expect elena.get("/events?meter=a1").int_at("items.size") == 2
     expect elena.get("/interruptions").int_at("items.size") == 1
   })
 }
 
-test "a batch with an unknown meter or an impossible time is refused" {
+test "a batch with an impossible time is refused" {
   with_server(() => {
     elena = load_network()
     good = event("a1", "off", "01-10 08:00")
-    expect load(elena, "events", [good, event("z9", "on", "01-10 08:30")])
-        .text_at("problems.0.field")
-      == "events[1].meter"
     for at in [
       "1970-01-01T00:00:00Z", "2000-01-01T00:00:00Z", "2027-03-01T11:00:00Z", "2026-01-10T08:30:00",
     ] {
@@ -1189,10 +1188,83 @@ test "a transformer always has an undated entry" {
   })
 }
 
+// ## Unknown meters
+
+// Loads the events, and returns the reply's `added`, `repeated`, `unknown` and `unknown_meters`.
+fn counts_of(engineer: TestClient, events: [Text]) -> Text {
+  reply = load(engineer, "events", events)
+  expect reply.status() == 200
+  ["added", "repeated", "unknown", "unknown_meters"].map(it => reply.json_at(it)).join(" ")
+}
+
+test "an unknown meter's events are passed over, and the rest are taken" {
+  with_server(() => {
+    elena = load_two_lines()
+    mixed = off_at_nine("A", 3, "10:00") + off_at_nine("X", 3, "09:30")
+    for counts in [`2 0 2 ["X"]`, `0 2 2 ["X"]`] {
+      expect counts_of(elena, mixed) == counts
+      expect rows_of(elena, "line")[0] == "L1 2/20/2.0000 60.00 30.0000"
+      expect year_of(elena) == "1 60.00 0 0.00 0"
+      expect elena.get("/meters/X").status() == 404 and elena.delete("/meters/X").status() == 404
+      expect elena.get("/events?meter=X").int_at("items.size") == 0
+    }
+  })
+}
+
+test "an unknown meter is no evidence for a neighbor" {
+  with_server(() => {
+    elena = load_two_lines()
+    expect counts_of(elena, off_at_nine("B", 3) + off_at_nine("X", 3, "09:30")) == `1 0 2 ["X"]`
+    expect year_of(elena, "&line=L1") == "0 0.00 0 0.00 1"
+    expect summaries(elena) == ["B 01-03 unresolved"]
+  })
+}
+
+test "a batch may have only unknown meters, which are listed once each, in order" {
+  with_server(() => {
+    elena = load_two_lines()
+    offs = ["Y", "X", "Y", "a"].flat_map(id => off_at_nine(id, 3))
+    expect counts_of(elena, offs) == `0 0 4 ["Y","X","a"]`
+    expect summaries(elena).is_empty()
+  })
+}
+
+test "a garbled id is just another unknown meter" {
+  with_server(() => {
+    elena = load_two_lines()
+    offs = ["A\u{0}", "A ", "A", "NULL", `{"A",\}`].flat_map(id => off_at_nine(id, 3))
+    expect counts_of(elena, offs) == `1 0 4 ["A\u0000","A ","NULL","{\"A\",\\}"]`
+    expect summaries(elena) == ["A 01-03 unresolved"]
+  })
+}
+
+test "a meter that's out of service is known" {
+  with_server(() => {
+    elena = load_two_lines()
+    save(elena, "meters", [from_the(2, retirement("B")), from_the(6, meter("E", "T1"))])
+    expect counts_of(elena, off_at_nine("B", 3) + off_at_nine("E", 3)) == "2 0 0 []"
+    expect counts_of(elena, []) == "0 0 0 []"
+  })
+}
+
+test "anything else that's wrong with an unknown meter's event refuses the batch" {
+  with_server(() => {
+    elena = load_two_lines()
+    good = off_at_nine("A", 3, "10:00")
+    reset = `{"meter":"X","at":"2000-01-01T09:00:00Z","kind":"off"}`
+    expect refused_fields(elena, "events", good + [reset]) == "events[2].at"
+    expect refused_fields(elena, "events", good + off_at_nine("", 3)) == "events[2].meter"
+    expect elena.get("/events?meter=A").int_at("items.size") == 0
+    expect refused_fields(elena, "meters", [meter("X", "T9")]) == "meters[0].transformer"
+  })
+}
+
 // ## Drawn changes, against a plain copy of the records
 
 fn send(engineer: TestClient, request: world.Request) {
-  expect engineer.call(request.method, request.path, request.body).status() == request.status
+  reply = engineer.call(request.method, request.path, request.body)
+  expect reply.status() == request.status
+  if request.reply is some(body) { expect reply.body == body }
 }
 
 fn expect_interruptions(client: TestClient, model: World, filter: Str = "") {

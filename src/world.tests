@@ -66,8 +66,8 @@ fn World.places_on(self, day: Date) -> List<Area> { meter_ids.filter_map(id => @
 
 // ## Changes
 
-// An engineer's request, and the status that it should get.
-pub data Request { method: Text, path: Text, body: Text = "", status: Int }
+// An engineer's request, and the status that it should get. A load of events has its reply too.
+pub data Request { method: Text, path: Text, body: Text = "", status: Int, reply: Text? = none }
 
 fn load(list: Str, records: Str, status: Int = 200) -> Request {
   Request {
@@ -238,7 +238,7 @@ pub fn World.put_work_near_event(edit self, edit rng: Rng) -> Request {
   load("planned_works", json.encode([work]))
 }
 
-// A third of the messages are lost. Some batches name a meter that has been removed.
+// A third of the messages are lost, and a few come twice. Some name a meter that has been removed.
 pub fn World.add_outage(edit self, edit rng: Rng) -> Request {
   start = draw_time(edit rng)
   end = start + [3m, 10m + 7s, 1h][rng.below(3)]
@@ -252,13 +252,32 @@ pub fn World.add_outage(edit self, edit rng: Rng) -> Request {
     }
   }
 
+  new.append(new.filter(_ => rng.below(8) == 0))
   rng.shuffle(edit new)
-  if not new.all(it => @loaded_meters().has(it.meter)) {
-    return load("events", json.encode(new), 400)
+  Request { ..load("events", json.encode(new)), reply: json.encode(@put_readings(new)) }
+}
+
+data Loaded is Json {
+  added: Int = 0,
+  repeated: Int = 0,
+  unknown: Int = 0,
+  unknown_meters: List<Text>,
+}
+
+fn World.put_readings(edit self, new: [Reading]) -> Loaded {
+  var loaded = Loaded { unknown_meters: [] }
+  for it in new {
+    if not @loaded_meters().has(it.meter) {
+      loaded.unknown += 1
+      loaded.unknown_meters.push_unique(it.meter)
+    } else if @readings.add(it) {
+      loaded.added += 1
+    } else {
+      loaded.repeated += 1
+    }
   }
 
-  @readings.extend(new)
-  load("events", json.encode(new))
+  loaded
 }
 
 fn World.withdraw(edit self, edit rng: Rng) -> Request {
