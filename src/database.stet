@@ -168,5 +168,9 @@ pub Migrations is db.Schema {
         analyze transformer_entry, meter_entry
         """,
     ).block_rollback(),
+    // An event may come before its meter. An older build wouldn't count it when the meter is
+    // loaded.
+    db.step("keep_unknown_meters_events", "alter table event drop constraint event_meter_fkey")
+      .block_rollback(),
   ]
 }

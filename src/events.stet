@@ -51,6 +51,9 @@ fn load_events(turn: Turn, edit tx: Tx, new: NewEvents) -> Loaded {
   known = new.events.filter(event => meters.has(event.meter))
   unknown = new.events.filter(event => not meters.has(event.meter))
 
+  // These count once their meter is loaded, so that the order of loads doesn't change the figures.
+  _ = save_events(turn, edit tx, unknown.filter(event => could_be_loaded(event.meter)))
+
   added = save_events(turn, edit tx, known)
   affected = if added > 0 {
     interruptions.affected_by(turn, edit tx, meters.keys(), known.map(event => event.at))
@@ -109,5 +112,7 @@ fn withdraw_event(turn: Turn, edit tx: Tx, event: OneEvent) {
 data OfMeter is http.Query { meter: Code }
 
 fn list_events(employee: Employee, of: OfMeter, paging: owned.Wanted<1000>) -> Page<Reading> {
-  db.page<Reading>(employee.events().where("meter = {of.meter}"), "at, kind", paging.page())
+  events =
+    employee.events().where("meter = (select id from {employee.meters()} where id = {of.meter})")
+  db.page<Reading>(events, "at, kind", paging.page())
 }

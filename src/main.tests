@@ -1259,6 +1259,49 @@ test "anything else that's wrong with an unknown meter's event refuses the batch
   })
 }
 
+test "the figures are the same whether a meter or its events are loaded first" {
+  entry = each(meter("X", "T1"), from_the(3, meter("X", "T1")))
+  loads = [
+    ("meters", List.filled(1, entry)),
+    ("events", off_at_nine("B", 3) + off_at_nine("X", 3)),
+    ("events", reports_of("X", on: "01-03 09:30:00")),
+  ]
+  first = each(0..3)
+  with_server(() => {
+    elena = load_two_lines()
+    for (list, records) in loads[first..] + loads[..first] { save(elena, list, records) }
+    expect summaries(elena) == ["B 01-03 30.00 from X", "X 01-03 30.00"]
+    expect counts_of(elena, off_at_nine("X", 3, "09:30")) == "0 2 0 []"
+    expect year_of(elena) == "2 60.00 1 30.00 0"
+    expect elena.delete("/meters/X").status() == 409
+  })
+}
+
+test "a meter and its events may be loaded at the same time" {
+  with_server(() => {
+    elena = load_two_lines()
+    _ = simulate(only: [], () => tasks.map_index(3, i => match i {
+      0 => save(elena, "events", off_at_nine("X", 3) + off_at_nine("B", 3))
+      1 => save(elena, "meters", [meter("X", "T1")])
+      else => save(elena, "events", reports_of("X", on: "01-03 09:30:00"))
+    }))
+
+    expect summaries(elena) == ["B 01-03 30.00 from X", "X 01-03 30.00"]
+  })
+}
+
+test "an event that was withdrawn or refused doesn't count when its meter is loaded" {
+  with_server(() => {
+    elena = load_two_lines()
+    save(elena, "events", off_at_nine("X", 3))
+    expect elena.delete("/events?meter=X&kind=off&at=2025-01-03T09:00:00Z").status() == 204
+    reset = `{"meter":"A","at":"2000-01-01T09:00:00Z","kind":"off"}`
+    expect refused_fields(elena, "events", off_at_nine("X", 4) + [reset]) == "events[1].at"
+    save(elena, "meters", [meter("X", "T1")])
+    expect summaries(elena).is_empty()
+  })
+}
+
 // ## Drawn changes, against a plain copy of the records
 
 fn send(engineer: TestClient, request: world.Request) {

@@ -272,17 +272,17 @@ pub fn known_meters(turn: Turn, edit tx: Tx, ids: [Text]) -> Set<Text> {
   Set.of(tx.all<Text>("select id from {turn.stored_meters()} where id = any({ids})"))
 }
 
-// Returns the stored meters whose stays these entries would change.
+// Returns the meters with events whose stays these entries would change, even if they're new.
 fn meters_moved_by(turn: Turn, edit tx: Tx, entries: [NewMeter]) -> List<Text> {
   (ids, days) = (entries.map(it => it.id), entries.map(it => it.from))
   transformers = entries.map(it => it.transformer)
   tx.all<Text>("""
-    select meter.id
+    select given.id
     from unnest({ids}::text[], {days}::date[], {transformers}::text[]) given (id, day, transformer)
-    join {turn.stored_meters()} on meter.id = given.id
-    where given.transformer is distinct from (
+    where exists (select from {turn.stored_events()} where event.meter = given.id)
+    and given.transformer is distinct from (
       select held.transformer from {turn.stored_entries()} held
-      where held.meter = meter.id and held.since <= coalesce(given.day, '-infinity')
+      where held.meter = given.id and held.since <= coalesce(given.day, '-infinity')
       order by held.since desc limit 1)
     """)
 }
@@ -397,6 +397,7 @@ fn withdraw_meter_entry(turn: Turn, edit tx: Tx, entry: OneEntry) {
 
 // This is for a meter that was loaded by mistake, and would otherwise lower its areas' averages.
 fn remove_meter(turn: Turn, edit tx: Tx, id: Text) {
+  if known_meters(turn, edit tx, [id]).is_empty() { fail error.not_found() }
   if tx.one<Int>("select 1 from {turn.stored_events()} where meter = {id} limit 1") is not none {
     fail error.conflict("that meter has events", code: "has_events")
   }

@@ -82,7 +82,7 @@ fn delete(path: Str, status: Int) -> Request { Request { method: "DELETE", path,
 
 const line_ids: List<Text> = ["L1", "L2", "L3"]
 const transformer_ids: List<Text> = ["T1", "T2", "T3"]
-const meter_ids: List<Text> = ["m1", "m2", "m3", "m4", "m5", "m6", "m7", "m8", "m9"]
+const meter_ids: List<Text> = ["m1", "m2", "m3", "m4", "m5", "m6", "m7", "m8", "m9", "m10"]
 
 fn pick(edit rng: Rng, choices: [Text]) -> Text { choices[rng.below(choices.size)] }
 
@@ -104,12 +104,12 @@ fn World.draw_keys(self, edit rng: Rng, ids: [Text]) -> List<(Text, Date?)> {
   Set.of(List.filled_by(1 + rng.below(3), _ => (pick(edit rng, few), @draw_from(edit rng)))).keys()
 }
 
-// Makes a network, and returns the requests that load it.
+// Makes a network, and returns the requests that load it. The last meter is unknown at first.
 pub fn World.build(edit self, edit rng: Rng) -> List<Request> {
   [
     @put_lines(edit rng, line_ids),
     @put_transformers(edit rng, transformer_ids.map(undated)),
-    @put_meters(edit rng, meter_ids.map(undated)),
+    @put_meters(edit rng, meter_ids[..9].map(undated)),
   ]
 }
 
@@ -198,10 +198,10 @@ fn World.withdraw_transformer_entry(edit self, edit rng: Rng) -> Request {
 }
 
 fn World.remove_meter(edit self, id: Str) -> Request {
+  if not @loaded_meters().has(id) { return delete("/meters/{id}", 404) }
   if @readings.any(it => it.meter == id) { return delete("/meters/{id}", 409) }
-  status = if @loaded_meters().has(id) { 204 } else { 404 }
   @meters.retain((_, it) => it.id != id)
-  delete("/meters/{id}", status)
+  delete("/meters/{id}", 204)
 }
 
 fn World.put_work(edit self, edit rng: Rng) -> Request {
@@ -238,11 +238,11 @@ pub fn World.put_work_near_event(edit self, edit rng: Rng) -> Request {
   load("planned_works", json.encode([work]))
 }
 
-// A third of the messages are lost, and a few come twice. Some name a meter that has been removed.
+// A third of the messages are lost, and a few come twice. Some are of unknown meters.
 pub fn World.add_outage(edit self, edit rng: Rng) -> Request {
   start = draw_time(edit rng)
   end = start + [3m, 10m + 7s, 1h][rng.below(3)]
-  ids = if rng.below(4) == 0 { meter_ids } else { @loaded_meters() }
+  ids = if rng.below(2) == 0 { meter_ids } else { @loaded_meters() }
   var new = List<Reading>()
   for meter in ids.filter(_ => rng.below(2) == 0) {
     for (kind, at) in [(Kind.off, start), (Kind.on, end)] {
@@ -267,10 +267,11 @@ data Loaded is Json {
 fn World.put_readings(edit self, new: [Reading]) -> Loaded {
   var loaded = Loaded { unknown_meters: [] }
   for it in new {
+    is_new = @readings.add(it)
     if not @loaded_meters().has(it.meter) {
       loaded.unknown += 1
       loaded.unknown_meters.push_unique(it.meter)
-    } else if @readings.add(it) {
+    } else if is_new {
       loaded.added += 1
     } else {
       loaded.repeated += 1
@@ -350,8 +351,9 @@ pub fn World.interruptions(self) -> List<Listed> {
 }
 
 // Returns statements that fill a database with these records, and with `saved` as their
-// interruptions, whether or not those are right.
+// interruptions, whether or not those are right. An older build had no events of unknown meters.
 pub fn World.inserts(self, saved: [Listed]) -> List<Sql> {
+  readings = @readings.keys().filter(it => @loaded_meters().has(it.meter))
   meters: Sql = """
     (select id, transformer, town, street
       from json_to_recordset({json.encode(@meters.values())}::json)
@@ -363,7 +365,7 @@ pub fn World.inserts(self, saved: [Listed]) -> List<Sql> {
     "insert into town select distinct lower(town), town from {meters}",
     "insert into street select distinct lower(town), lower(street), street from {meters}",
     "insert into meter select id, transformer, lower(town), lower(street) from {meters}",
-    insert_into("event", json.encode(@readings.keys())),
+    insert_into("event", json.encode(readings)),
     insert_into("planned_work", json.encode(@works.values())),
     """
       insert into interruption
