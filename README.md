@@ -70,7 +70,17 @@ api "$engineer" '/meter-history?id=M1'
 
 A meter is out of service before its first entry and after a retirement, and its events then count for nothing. An interruption belongs to wherever its meter was on the interruption's day. A *stay* is a meter's unbroken run of days on one transformer, and gaps are filled within those.
 
+## Unknown meters
+A meter with no entry at all is *unknown*, and doesn't hold up the rest of a batch of events. The reply counts the known meters' events as `added` or `repeated`, and the others as `unknown`, and lists their ids.
+
+```json
+{"added": 2, "repeated": 0, "unknown": 2, "unknown_meters": ["X"]}
+```
+
+Those events are in no figure and no list. They're kept, though, and count as soon as their meter is loaded, so the batch needn't be sent again.
+
 ## What to watch for
+- **A 200 doesn't mean that every event counts,** so check `unknown`. Ids are matched exactly, and a misspelled one is just an unknown meter.
 - **An undated record still rewrites the past.** It holds from always until the id's first dated entry, so give `from` whenever you connect or move a meter, or move a transformer. A line's region has no date, so changing it rewrites the past too.
 - **An outage across a move is measured only up to 24 hours.** An off and the next on in different stays that are any further apart, or have a day out of service between them, have each lost their other half.
 - **A dated entry can change an interruption that began before its day,** if that or its neighbor's evidence ran past the move. It never changes who the customers were before then.
@@ -85,7 +95,7 @@ A meter is out of service before its first entry and after a retirement, and its
 | Administrator | `POST /accounts`, `GET /accounts`, `DELETE /accounts/:id` | Manages accounts. An official's town has to have been loaded |
 | | `POST /accounts/:id/token` | Issues a token, and ends the last one |
 | Engineers | `POST /lines`, `/transformers`, `/meters`, `/planned-works` | Adds records, or replaces those with the same id and `from`. A planned work has a `line` or a `transformer` |
-| | `POST /events` | Adds events, in any order. Repeats are ignored |
+| | `POST /events` | Adds events, in any order. Repeats are ignored, and unknown meters are listed |
 | | `DELETE /events?meter&at&kind`, `/meters/:id`, `/planned-works/:id` | Withdraws a wrong record. A meter has to have no events |
 | | `DELETE /meter-history?id&from`, `/transformer-history?id&from` | Withdraws an entry, where `from` is `always` if it's undated. A meter has to keep one with a place, and a transformer its undated one |
 | Managers | `PUT /thresholds` | Replaces the caller's own `storm_minutes_per_customer` and `ignore_up_to_minutes`. Either may be null |
@@ -126,13 +136,14 @@ The proofs cover every input that doesn't overflow, which would fail the request
 - The worst served comes first, and a rank is one more than the number of areas that are served worse.
 - Given a day's minutes and the count of customers, it's a storm day exactly when it's over the manager's threshold.
 
-**Proved of the routes:** the four that can change events, or the entries of a meter that has events, call `refresh` after their write, which works the interruptions out again. The compiler refuses other code that asks src/access.stet for that right. Whether they refresh the right transformers, from all of their events, is only tested.
+**Proved of the routes:** the four that can change events, or the entries of a meter that has events, call `refresh` after their write, which works the interruptions out again. The compiler refuses other code that asks src/access.stet for that right. Whether they refresh the right transformers, from all of their events, is only tested. A load's `added`, `repeated` and `unknown` add up to the number of events in its batch. Which of those an event goes under is only tested.
 
 **Checked by the database on every write:** a saved interruption ends after it starts, and has minutes exactly when both of its times are known. A measured one is no longer than 14 days. A meter's entry has a whole place, or else a date and no place. The database also works out its `status` from its marks.
 
 **Only tested:**
 - Finding a meter's stay from its entries, which neighbor's time is chosen, that a pair of up to 14 days is split when it should be, with no vote for longer ones, where a pair is divided, how its halves are filled, and that order and repeats change nothing. Generated records are compared with a plain version of the rules, in src/plain.tests.
 - That the saved interruptions match the events. They're compared with a plain copy of the records, in src/world.tests, after each of a drawn series of loads, withdrawals, moves and retirements. That includes each being saved once, though transformers are worked out one at a time. Other tests overlap those requests, on a slow database or on two copies of the server, or lose a reply.
+- That an unknown meter holds up no other meter's events and is in no figure, and that its own count once it's loaded, in either order or at the same time. Each drawn load's reply is compared with that copy too. test/unknown_meters.py sends a storm's 100,000 events, and the largest batch of unknown meters.
 - That an older build's database gives today's figures from the first report. That's tried on rows that the last build saved, on drawn ones, with a kill partway, and with two copies starting at once.
 - All that's done in SQL, including counting each day's customers, with those who never lost power, where each interruption counts, Italian days, planned works, and leaving out storm days and short interruptions. Tables, days and town totals are compared with that same copy, under drawn thresholds. That test also checks that storm days and other days add up to all days, in every count and sum. Another checks that a dated entry leaves earlier days' customers alone.
 - That every meter keeps an entry with a place, and every transformer an undated one.
