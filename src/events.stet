@@ -48,8 +48,7 @@ fn load_events(turn: Turn, edit tx: Tx, new: NewEvents) -> Loaded {
 
   ids = new.events.map(event => event.meter).filter(could_be_loaded)
   meters = network.known_meters(turn, edit tx, ids)
-  known = new.events.filter(event => meters.has(event.meter))
-  unknown = new.events.filter(event => not meters.has(event.meter))
+  (known, unknown) = known_and_unknown(new.events, meters)
 
   // These count once their meter is loaded, so that the order of loads doesn't change the figures.
   _ = save_events(turn, edit tx, unknown.filter(event => could_be_loaded(event.meter)))
@@ -80,6 +79,12 @@ fn check_times(events: [Reading]) {
   }
 
   problems.refuse_if_any()
+}
+
+fn known_and_unknown(events: [Reading], meters: Set<Text>) -> (List<Reading>, List<Reading>) {
+  claim result.0.size + result.1.size == events.size
+
+  (events.filter(it => meters.has(it.meter)), events.filter(it => not meters.has(it.meter)))
 }
 
 // Postgres refuses any statement that's given a NUL, so one such id would hold up its whole batch.
