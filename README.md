@@ -117,28 +117,30 @@ A load works through the whole history of each transformer that it touches, so i
 One transformer's history has to fit in 1 GiB, which holds over a million events. A league table has 2 GiB, and a million customers in 200,000 streets take about a quarter of that, or a third once each has moved. After a load that makes the network many times larger, a town's report can take a minute until Postgres updates its statistics. It soon does that itself, or you can run `analyze`.
 
 ## What's proved, and what's tested
-The proofs cover every input that doesn't overflow, which would fail the request. They can't see what SQL does, so they start from what the database returns.
+The proofs cover every input that doesn't overflow, which would fail the request. They can't see what SQL does, so they start from what the database returns. Reading the right records, and saving the results, is only tested.
 
 **Proved, given the events that were read and the meters' stays:**
 - No event is lost or used twice. Each is the start or the end of exactly one interruption, unless its meter was out of service, or an off and an on at the same instant cancel out.
 - A meter is never in two interruptions at once, and an interruption ends after it starts.
 - No measured interruption is longer than 14 days, and no estimate comes from a pair that is. An estimated one is at most five minutes longer than that.
 - A meter is in service for all of an interruption. Only a measured one of up to 24 hours reaches into another stay.
-- An off and the meter's next on within 24 hours are one measured interruption, if it was in service throughout. So are those within 14 days and one stay, unless a neighbor's interruption began with it, and one more than 24 hours later ended with it.
-- Each time is the meter's own report, or unknown, or marked as estimated. An estimate names another meter on the same transformer, which reported both ends of its own interruption within one stay, and saw the known end within five minutes.
-- A lost message's time is left unknown only if no such neighbor has a time in the meter's stay that falls short of the meter's next event, or after its last. This leaves out the halves of a pair that was split within a stay.
+- An off and the meter's next on within 24 hours are one measured interruption, if it was in service throughout. Within one stay they may be up to 14 days apart, unless the neighbors saw two outages: one that began with the off, and another, over 24 hours after it was over, that ended with the on.
+- Each time is the meter's own report, or unknown, or marked as estimated. An estimate is the report of a named neighbor on the same transformer. That neighbor reported both its off and its on within one stay, and saw the meter's known off or on within five minutes of it.
+- A missing time is estimated whenever such a neighbor has one that fits, which means that it's in the meter's stay and doesn't reach another of the meter's events. For the halves of a pair that was split within a stay, that's only tested.
 - The record that's made for saving has the interruption's meter, times and marks, and its length to the nearest hundredth of a minute.
 
 **Proved, given the database's counts:**
-- A league table has exactly one row for each area, with the sum of that area's counts. The reply holds the requested page of that table, and its `total` is the sum of all of the rows.
+- A league table has exactly one row for each area, with the sum of that area's counts. A transformer that changed line in the period is one area under each line. The reply holds the requested page of that table, and its `total` is the sum of all of the rows.
 - A line's row is exactly the sum of its transformers' rows, a region's of its lines', and a town's of its streets'. That goes for customers, customer-days, interruptions and customer-minutes.
-- A row's or a total's `average_customers` is its customer-days divided by the number of days on which any part of it had a customer. Each average per customer divides by that, unrounded, and is right to four places.
-- The worst served comes first, and a rank is one more than the number of areas that are served worse.
-- Given a day's minutes and the count of customers, it's a storm day exactly when it's over the manager's threshold.
+- In a league table, `average_customers` is an area's customer-days divided by the number of days on which it had any customer. Each average per customer divides by that, unrounded, and is right to four places. `/town-totals` and `/days` use the same arithmetic, but their replies are only tested.
+- The worst served comes first, by the unplanned average that's shown, and a rank is one more than the number of areas that are served worse.
+- A day is a storm day exactly when its minutes per customer are over the threshold. Finding that day's minutes and customers, using the caller's own threshold, and setting the day aside are only tested.
 
-**Proved of the routes:** the four that can change events, or the entries of a meter that has events, call `refresh` after their write, which works the interruptions out again. The compiler refuses other code that asks src/access.stet for that right. Whether they refresh the right transformers, from all of their events, is only tested. A load's `added`, `repeated` and `unknown` add up to the number of events in its batch. Which of those an event goes under is only tested.
+**Proved of the routes:**
+- A route that changes events, or the entries of a meter that has events, then calls `refresh`, which works interruptions out again. There are four, and the compiler refuses any other that asks src/access.stet for that right. Whether they refresh the right transformers, from all of their events, is only tested.
+- When a batch of events is taken, `added`, `repeated` and `unknown` add up to the number of events in it. Which of those an event goes under, and the ids in `unknown_meters`, are only tested.
 
-**Checked by the database on every write:** a saved interruption ends after it starts, and has minutes exactly when both of its times are known. A measured one is no longer than 14 days. A meter's entry has a whole place, or else a date and no place. The database also works out its `status` from its marks.
+**Checked by the database on every write:** a saved interruption ends after it starts, and has minutes exactly when both of its times are known. A measured one is no longer than 14 days. The database works out its `status` from its marks. A meter's entry has a whole place, or else a date and no place.
 
 **Only tested:**
 - Finding a meter's stay from its entries, which neighbor's time is chosen, that a pair of up to 14 days is split when it should be, with no vote for longer ones, where a pair is divided, how its halves are filled, and that order and repeats change nothing. Generated records are compared with a plain version of the rules, in src/plain.tests.
