@@ -1302,6 +1302,76 @@ test "an event that was withdrawn or refused doesn't count when its meter is loa
   })
 }
 
+// ## Slips in a query
+
+// Loads these meters, on T1, and an hour without power for A. Returns the engineer who did so.
+fn load_one_hour(meters: [Text]) -> TestClient {
+  elena = add_account("elena", "engineer")
+  save(elena, "lines", [`{"id":"L1","region":"Umbria"}`])
+  save(elena, "transformers", [transformer("T1", "L1")])
+  for it in meters { save(elena, "meters", [it]) }
+  save(elena, "events", off_at_nine("A", 3, "10:00"))
+  elena
+}
+
+// Returns the fields that a refusal lists.
+fn problems_of(reply: Reply) -> List<Text> {
+  expect reply.status() == 400
+  List.filled_by(reply.int_at("problems.size"), i => reply.text_at("problems.{i}.field"))
+}
+
+test "a name that a route doesn't take is refused" {
+  with_server(() => {
+    elena = load_one_hour([meter("A", "T1"), meter("B", "T1")])
+    marco = manager_with("marco", `{"storm_minutes_per_customer":25}`)
+    lines = "/league/lines?{period()}"
+    expect marco.get("{lines}&storms=excluded").json_at("total.unplanned.customer_minutes")
+      == "0.00"
+    expect problems_of(marco.get("{lines}&storm=excluded&twon=Todi")) == ["storm", "twon"]
+    for path in ["/days", "/interruptions"] {
+      expect problems_of(marco.get("{path}?{period()}&town=Todi")) == ["town"]
+    }
+
+    olga = add_account("olga", "official", "Todi")
+    expect problems_of(olga.get("/town-totals?{period()}&storms=excluded")) == ["storms"]
+
+    withdrawal = "/events?meter=A&kind=off&at=2025-01-03T09:00:00Z&dry_run=true"
+    expect problems_of(elena.delete(withdrawal)) == ["dry_run"]
+    expect elena.get("/events?meter=A").int_at("items.size") == 2
+    expect marco.delete(withdrawal).status() == 403
+    expect anonymous().delete(withdrawal).status() == 401
+  })
+}
+
+test "an unknown name is listed once, as in a body, beside the query's other problems" {
+  with_server(() => {
+    elena = load_network()
+    expect elena.get("/days?{january}&x=1&x=2").json_at("problems")
+      == elena.post("/lines", `{"lines":[],"x":1}`).json_at("problems")
+    expect problems_of(elena.get("/days?form=2026-01-01&to=2026-01-31")).sorted()
+      == ["form", "from"]
+    expect problems_of(elena.get("/interruptions?limit=0&status=x&y")).sorted()
+      == ["limit", "status", "y"]
+  })
+}
+
+test "an empty filter is refused, and one that matches nothing gives an empty table" {
+  with_server(() => {
+    elena = load_one_hour([meter("A", "T1"), meter("B", "T1")])
+    for name in ["town", "line", "region"] {
+      expect problems_of(elena.get("/league/lines?{period()}&{name}=")) == [name]
+    }
+
+    for name in ["meter", "transformer"] {
+      expect problems_of(elena.get("/interruptions?{name}=")) == [name]
+    }
+
+    for town in ["Narni", "%20", "x".repeat(101)] {
+      expect elena.get("/league/lines?{period()}&town={town}").json_at("rows") == "[]"
+    }
+  })
+}
+
 // ## Drawn changes, against a plain copy of the records
 
 fn send(engineer: TestClient, request: world.Request) {
