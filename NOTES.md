@@ -2,6 +2,7 @@
 
 ## Open questions about the spec
 - **Should an unknown meter's events count once that meter is loaded?** They do. The ticket says to pass over them, but if they were thrown away, loading events before their meter would give other figures than loading them after it, against rule 4. So they're kept, with no limit on how many or how long.
+- **Should a route that reads no query refuse one?** It doesn't, since the ticket names only those that read one. So `DELETE /meters?id=M9&dry_run=true` gets 400, but `DELETE /meters/M9?dry_run=true` removes the meter, and `POST /events?dry_run=true` saves its batch.
 
 ## Rules that must always hold
 1. Customer-minutes and customer-days add up exactly, from transformers to lines to regions.
@@ -15,6 +16,7 @@
 9. Each interruption counts in exactly one place, where its meter was a customer on its day.
 10. An unknown meter never holds up another meter's events.
 11. A load's `added`, `repeated` and `unknown` add up to the number of events in its batch.
+12. A report never answers as if part of its query hadn't been sent.
 
 ## Other rules
 - A meter's or a transformer's entry holds from the start of its `from`, an Italian day, until that id's next entry. An undated one holds from always. A load replaces only the entry with the same id and `from`. Lines' regions are undated.
@@ -53,4 +55,4 @@
 - Engineers' changes take turns, so one may wait for the loads before it. It's given up, unsaved, if waiting and working take five minutes. Reports don't wait for them.
 - A town is known by its name alone. Towns and streets are matched without regard to case, and shown as they were last spelled. Accents, apostrophes and spaces inside a name have to match. Ids and regions are matched exactly.
 - The limits on history and on streets that README.md gives are enough for the utility.
-- A query's unknown fields are ignored, so a misspelled filter filters nothing.
+- Any empty value in a query gets 400, apart from `after=`, which asks for the first page. A filter that matches nothing gives an empty table or list.

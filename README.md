@@ -108,7 +108,7 @@ Those events are in no figure and no list. They're kept, though, and count as so
 | Officials | `GET /town-totals?from&to` | Shows their own town's figures |
 | Anyone | `GET /healthz` | Says whether the server is ready |
 
-A league table also takes `storms` (`included`, `excluded` or `only`), `rank_by` (`minutes` or `interruptions`), `region`, `line`, `town`, `limit` (100, and at most 10,000) and `offset`. The lists of records take a `limit` of up to 1,000, and the last page's `next` as `after`. A meter's or a planned work's id can also go in the query, as in `DELETE /meters?id=M9%0D`, which works for those that a path can't hold.
+A league table also takes `storms` (`included`, `excluded` or `only`), `rank_by` (`minutes` or `interruptions`), `region`, `line`, `town`, `limit` (100, and at most 10,000) and `offset`. The lists of records take a `limit` of up to 1,000, and the last page's `next` as `after`. A meter's or a planned work's id can also go in the query, as in `DELETE /meters?id=M9%0D`, which works for those that a path can't hold. A route that reads a query refuses any name that it doesn't take, and any empty filter, with 400, and lists those in `problems`.
 
 A batch may have 8 MiB, which is about 100,000 events. It's saved whole or not at all, and is safe to send again. A refusal lists the bad fields in `problems`.
 
@@ -150,6 +150,7 @@ The proofs cover every input that doesn't overflow, which would fail the request
 - All that's done in SQL, including counting each day's customers, with those who never lost power, where each interruption counts, Italian days, planned works, and leaving out storm days and short interruptions. Tables, days and town totals are compared with that same copy, under drawn thresholds. That test also checks that storm days and other days add up to all days, in every count and sum. Another checks that a dated entry leaves earlier days' customers alone.
 - That every meter keeps an entry with a place, and every transformer an undated one.
 - Which counts go under planned and unplanned, which names identify an area at each level, the order of tied rows, and the JSON that's sent.
+- That each route that reads a query refuses drawn slips in it, and then withdraws nothing.
 - Who may call each route, that an official's replies are the same with and without another town's meter and outage, and that one manager's thresholds change nobody else's reports.
 - The built program, at the largest batch. test/simulated_year.py loses 5% of a made-up year's messages, and compares the figures with what really happened. It then adds a region with small transformers, drifting clocks and neighbors who disagree, and one whose meters move and retire, and compares those with test/plain.py.
 - The limits on size, by the scripts in slow/, which the gate doesn't run. Give each the built program in PROGRAM, a free PORT, and an empty database in DATABASE_URL.

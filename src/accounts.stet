@@ -6,10 +6,10 @@ import unicode
 import server/auth
 import server/db { Page, Tx }
 import server/http { Created, Staff }
-import server/owned
 import server/verbs { Verbs }
 import ./access { Role }
 import ./network { PlaceName }
+import ./queries { Only, Paging }
 
 pub fn add_routes(edit router: http.Router<Text>) {
   router.read("GET /accounts", list_accounts)
@@ -24,7 +24,7 @@ data NewAccount is Json { name: Name, role: Role, town: PlaceName? }
 data Account is Json, Row { id: Int, name: Text, role: Role, town: Text? }
 data Town is Row { key: Text, name: Text }
 
-fn list_accounts(admin: Staff<Text>, paging: owned.Wanted<1000>) -> Page<Account> {
+fn list_accounts(admin: Staff<Text>, paging: Paging, _: Only<Paging>) -> Page<Account> {
   accounts: sql.Rows<Account> = """
     select account.id, account.name, role, town.name as town
     from {access.accounts_for_admin(admin)}

@@ -3,18 +3,21 @@ import json { Json }
 import sql { Row }
 import server/db { Page, Tx }
 import server/http
-import server/owned
 import server/verbs { Verbs }
 import ./access { Employee, Engineer, Turn }
 import ./batches { Code, Problems }
 import ./interruptions
 import ./network
 import ./pairing { Kind }
+import ./queries { Only, Paging }
 
 pub fn add_routes(edit router: http.Router<Text>) {
   router.with(batches.limits, group => {
     group.write("POST /events", (by: Engineer, new: NewEvents) => by.in_turn(new, load_events))
-    group.write("DELETE /events", (by: Engineer, one: OneEvent) => by.in_turn(one, withdraw_event))
+    group.write(
+      "DELETE /events",
+      (by: Engineer, one: OneEvent, _: Only<OneEvent>) => by.in_turn(one, withdraw_event),
+    )
   })
 
   router.read("GET /events", list_events)
@@ -116,7 +119,12 @@ fn withdraw_event(turn: Turn, edit tx: Tx, event: OneEvent) {
 
 data OfMeter is http.Query { meter: Code }
 
-fn list_events(employee: Employee, of: OfMeter, paging: owned.Wanted<1000>) -> Page<Reading> {
+fn list_events(
+  employee: Employee,
+  of: OfMeter,
+  paging: Paging,
+  _: Only<OfMeter, Paging>,
+) -> Page<Reading> {
   events =
     employee.events().where("meter = (select id from {employee.meters()} where id = {of.meter})")
   db.page<Reading>(events, "at, kind", paging.page())

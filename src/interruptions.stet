@@ -6,10 +6,10 @@ import sql { Row }
 import time { Date }
 import server/db { Page, Tx }
 import server/http
-import server/owned
 import server/verbs { Verbs }
 import ./access { Employee, Status, Turn }
 import ./pairing { Event }
+import ./queries { Only, Paging, Sought }
 import ./reconstruction { Edge, Interruption, Minutes, longest_pair_across_stays }
 import ./stays { Entry, Stays }
 
@@ -190,19 +190,22 @@ Listed is Json { writes_null = true }
 // The id and `dated_at` only put the rows in order.
 data InOrder is Row { id: Int, dated_at: Moment, listed: Listed }
 
-data Filter is http.Query {
-  meter: Text?,
-  transformer: Text?,
+data Filter {
+  meter: Sought?,
+  transformer: Sought?,
   from: Date?,
   to: Date?,
   status: Status?,
   longer_than_minutes: Minutes?,
 }
 
+Filter is http.Query { null_is_none = false }
+
 fn list_interruptions(
   employee: Employee,
   filter: Filter,
-  paging: owned.Wanted<1000>,
+  paging: Paging,
+  _: Only<Filter, Paging>,
 ) -> Page<Listed> {
   var rows = access.interruptions_of(employee.customers())
   if filter.meter is some(meter) { rows = rows.where("meter = {meter}") }

@@ -765,7 +765,9 @@ test "an official sees their own town's totals, whatever the managers' threshold
   with_server(() => {
     _ = load_january()
     _ = manager_with("marco", `{"storm_minutes_per_customer":0,"ignore_up_to_minutes":3}`)
-    todi = add_account("olga", "official", "TODI").get("/town-totals?{january}&town=Narni")
+    olga = add_account("olga", "official", "TODI")
+    expect problems_of(olga.get("/town-totals?{january}&town=Narni")) == ["town"]
+    todi = olga.get("/town-totals?{january}")
     expect todi.text_at("town") == "Todi" and todi.int_at("customers") == 6
     expect todi.json_at("unplanned.customer_minutes") == "93.00"
     expect todi.json_at("unplanned.estimated_minutes") == "30.00"

@@ -12,6 +12,7 @@ import server/verbs { Verbs }
 import ./access { Employee, Engineer, Turn }
 import ./batches { ById, Code, Problems, Saved }
 import ./interruptions
+import ./queries { Only }
 
 pub fn add_routes(edit router: http.Router<Text>) {
   router.with(batches.limits, group => {
@@ -25,19 +26,24 @@ pub fn add_routes(edit router: http.Router<Text>) {
       "DELETE /meters/:id*",
       (by: Engineer, id: http.WithSlashes) => by.in_turn(id.text, remove_meter),
     )
-    group.write("DELETE /meters", (by: Engineer, one: ById) => by.in_turn(one.id, remove_meter))
+    group.write(
+      "DELETE /meters",
+      (by: Engineer, one: ById, _: Only<ById>) => by.in_turn(one.id, remove_meter),
+    )
     group.write(
       "DELETE /meter-history",
-      (by: Engineer, one: OneEntry) => by.in_turn(one, withdraw_meter_entry),
+      (by: Engineer, one: OneEntry, _: Only<OneEntry>) => by.in_turn(one, withdraw_meter_entry),
     )
     group.write(
       "DELETE /transformer-history",
-      (by: Engineer, one: OneEntry) => by.in_turn(one, withdraw_transformer_entry),
+      (by: Engineer, one: OneEntry, _: Only<OneEntry>) => by.in_turn(
+        one, withdraw_transformer_entry,
+      ),
     )
   })
 
   router.read("GET /meters/:id*", (by: Employee, id: http.WithSlashes) => show_meter(by, id.text))
-  router.read("GET /meters", (by: Employee, one: ById) => show_meter(by, one.id))
+  router.read("GET /meters", (by: Employee, one: ById, _: Only<ById>) => show_meter(by, one.id))
   router.read("GET /meter-history", show_meter_history)
   router.read("GET /transformer-history", show_transformer_history)
 }
@@ -161,7 +167,7 @@ TransformerEntry is Json {
 
 data TransformerHistory is Json { items: List<TransformerEntry> }
 
-fn show_transformer_history(employee: Employee, one: ById) -> TransformerHistory {
+fn show_transformer_history(employee: Employee, one: ById, _: Only<ById>) -> TransformerHistory {
   items = db.all<TransformerEntry>("""
     select transformer as id, from_day, line from {employee.transformer_entries()}
     where transformer = {one.id} order by since
@@ -365,7 +371,7 @@ fn show_meter(employee: Employee, id: Str) -> MeterToday {
 
 data MeterHistory is Json { items: List<access.MeterEntry> }
 
-fn show_meter_history(employee: Employee, one: ById) -> MeterHistory {
+fn show_meter_history(employee: Employee, one: ById, _: Only<ById>) -> MeterHistory {
   items = db.all<access.MeterEntry>("""
     select * from {employee.meter_entries()} entry where id = {one.id} order by from_day nulls first
     """)

@@ -5,11 +5,11 @@ import json { Json }
 import sql { Row }
 import server/db { Page, Tx }
 import server/http
-import server/owned
 import server/verbs { Verbs }
 import ./access { Employee, Engineer, Turn }
 import ./batches { ById, Code, Problems, Saved }
 import ./network
+import ./queries { Only, Paging }
 
 pub fn add_routes(edit router: http.Router<Text>) {
   router.with(batches.limits, group => {
@@ -20,7 +20,7 @@ pub fn add_routes(edit router: http.Router<Text>) {
     )
     group.write(
       "DELETE /planned-works",
-      (by: Engineer, one: ById) => by.in_turn(one.id, cancel_work),
+      (by: Engineer, one: ById, _: Only<ById>) => by.in_turn(one.id, cancel_work),
     )
   })
 
@@ -68,7 +68,7 @@ fn load_works(turn: Turn, edit tx: Tx, new: NewWorks) -> Saved {
   Saved { saved }
 }
 
-fn list_works(employee: Employee, paging: owned.Wanted<1000>) -> Page<Work> {
+fn list_works(employee: Employee, paging: Paging, _: Only<Paging>) -> Page<Work> {
   db.page<Work>(employee.planned_works(), "starts_at, id", paging.page())
 }
 

@@ -10,6 +10,7 @@ import server/verbs { Verbs }
 import ./access { Classified, Employee, Official }
 import ./counting { Period }
 import ./league { Figures, RankBy, Summary }
+import ./queries { Only, Sought }
 import ./thresholds { Thresholds }
 import ./totals { Level }
 
@@ -32,17 +33,19 @@ type Limit = Int where 1 <= it <= 10_000
 type Storms = included | excluded | only
 Storms is Json
 
-data LeagueQuery is http.Query {
+data LeagueQuery {
   from: Date,
   to: Date,
   storms: Storms = :included,
   rank_by: RankBy = :minutes,
-  region: Text?,
-  line: Text?,
-  town: Text?,
+  region: Sought?,
+  line: Sought?,
+  town: Sought?,
   limit: Limit = 100,
   offset: Size = 0,
 }
+
+LeagueQuery is http.Query { null_is_none = false }
 
 data LeagueTable is Json {
   from: Date,
@@ -53,7 +56,13 @@ data LeagueTable is Json {
   page: Flat<league.Page>,
 }
 
-fn show_league(employee: Employee, edit tx: Tx, level: Str, query: LeagueQuery) -> LeagueTable {
+fn show_league(
+  employee: Employee,
+  edit tx: Tx,
+  level: Str,
+  query: LeagueQuery,
+  _: Only<LeagueQuery>,
+) -> LeagueTable {
   // The reply has the page that was asked for, made from all that the database counted.
   claim if succeeds and Level.from_name(level) is some(asked) {
     last counting.parts returned counted
@@ -105,7 +114,7 @@ data PeriodQuery is http.Query { from: Date, to: Date }
 data DayFigures is Json { day: Date, is_storm: Bool, unplanned: Figures }
 data Days is Json { from: Date, to: Date, thresholds: Thresholds, days: List<DayFigures> }
 
-fn show_days(employee: Employee, edit tx: Tx, query: PeriodQuery) -> Days {
+fn show_days(employee: Employee, edit tx: Tx, query: PeriodQuery, _: Only<PeriodQuery>) -> Days {
   period = Period(query.from, query.to)
   own = thresholds.of(employee, edit tx)
   days = counting.days(employee, edit tx, period, own).map(it => {
@@ -124,7 +133,12 @@ fn show_days(employee: Employee, edit tx: Tx, query: PeriodQuery) -> Days {
 data TownTotals is Json { town: Text, from: Date, to: Date, summary: Flat<Summary> }
 
 // No manager's thresholds apply, so a town is shown all that its people went through.
-fn show_town_totals(official: Official, edit tx: Tx, query: PeriodQuery) -> TownTotals {
+fn show_town_totals(
+  official: Official,
+  edit tx: Tx,
+  query: PeriodQuery,
+  _: Only<PeriodQuery>,
+) -> TownTotals {
   period = Period(query.from, query.to)
   customers = official.customers()
   parts = counting.parts(
