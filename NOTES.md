@@ -1,7 +1,6 @@
 # Notes
 
 ## Open questions about the spec
-- **Should an unknown meter's events count once that meter is loaded?** They do. The ticket says to pass over them, but if they were thrown away, loading events before their meter would give other figures than loading them after it, against rule 4. So they're kept, with no limit on how many or how long.
 - **Should a route that reads no query refuse one?** It doesn't, since the ticket names only those that read one. So `DELETE /meters?id=M9&dry_run=true` gets 400, but `DELETE /meters/M9?dry_run=true` removes the meter, and `POST /events?dry_run=true` saves its batch.
 
 ## Rules that must always hold
@@ -14,7 +13,7 @@
 7. No measured interruption is longer than 14 days, and no estimate comes from a pair that is.
 8. A dated entry never changes who an area's customers were on an earlier day.
 9. Each interruption counts in exactly one place, where its meter was a customer on its day.
-10. An unknown meter never holds up another meter's events.
+10. An unknown meter never holds up another meter's events. Its own are kept, with no limit on how many or how long, and count once it's loaded.
 11. A load's `added`, `repeated` and `unknown` add up to the number of events in its batch.
 12. A report never answers as if part of its query hadn't been sent.
 
@@ -26,7 +25,7 @@
 - A meter is *unknown* if it has no entry at all, so one that's retired or not yet in service is known. An event doesn't create a meter, and an unknown one is in no figure and is no evidence for a neighbor.
 - `added` and `repeated` count a batch's events of known meters, and `unknown` counts each copy of the others. `unknown_meters` lists all of those ids, once each, in the order in which they first appear.
 - Anything else that's wrong with an event, such as an impossible date or an id that's empty or over 100 characters, refuses the whole batch, even if its meter is unknown. An id with a NUL character can't be loaded, so it's just unknown.
-- An unknown meter's events are kept, and are its own as soon as it's loaded, so sending them again then gives `repeated`. Until then they aren't listed, but can be withdrawn.
+- Once an unknown meter is loaded, sending its events again gives `repeated`. Until then they aren't listed, but can be withdrawn.
 - Removing a meter removes its whole history. Any event prevents that, even one on a day out of service.
 - An interruption belongs wholly to its meter's transformer, line, region, street and town on the interruption's day. Lists, filters, planned works and officials' totals all go by that.
 - A *stay* is a meter's unbroken run of days on one transformer, whatever happens to its street or the transformer's line. The rules below for pairs and estimates apply within a stay, and a neighbor's pair is evidence only if it's within a stay on that transformer. An estimate is never outside the stay of the meter's known event.
