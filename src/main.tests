@@ -1451,6 +1451,39 @@ test "no route answers as if part of its query hadn't been sent" (seed: u64) {
   })
 }
 
+// ## Spellings of towns and streets
+
+const aquilas: [Str] = ["L'Aquila", "L’Aquila"]
+
+// Only one of the four lost power, for an hour.
+const one_in_four: Str = "4/40/4.0000 60.00 15.0000"
+
+fn expect_one_row(client: TestClient, level: Str, filter: Str = "") {
+  table = client.get("/league/{level}?{period()}{filter}")
+  expect table.int_at("row_count") == 1 and figures(table, "rows.0.") == one_in_four
+}
+
+test "a street is one street, whichever apostrophes and however many spaces it has" {
+  with_server(() => {
+    elena = load_one_hour([
+      meter("A", "T1", "L'Aquila", "Via dell'Olmo"),
+      meter("B", "T1", "L’Aquila", "Via dell'Olmo"),
+      meter("C", "T1", "L'Aquila", "Via dell’Olmo"),
+      meter("D", "T1", "L'Aquila", "Via  dell'Olmo"),
+    ])
+    expect_one_row(elena, "streets")
+    expect rows_of(elena, "street") == ["Via  dell'Olmo {one_in_four}"]
+    for town in aquilas {
+      expect_one_row(elena, "towns", "&town={town.percent_encode()}")
+      totals = add_account(town, "official", town).get("/town-totals?{period()}")
+      expect totals.text_at("town") == "L'Aquila" and figures(totals) == one_in_four
+    }
+
+    save(elena, "meters", [meter("E", "T1", "Forlì"), meter("F", "T1", "Forli")])
+    expect rows_of(elena, "town").size == 3
+  })
+}
+
 // ## Drawn changes, against a plain copy of the records
 
 fn send(engineer: TestClient, request: world.Request) {
@@ -1725,6 +1758,45 @@ test "an older build's records become undated entries, with the same figures" {
     expect_no_move(elena)
     save(elena, "meters", [from_the(6, meter("A", "T2"))])
     expect_move(elena)
+  })
+}
+
+// These are the rows that the build before spellings were matched saved for one street.
+const respelled_rows: Sql = """
+  insert into line values ('L1', 'Umbria');
+  insert into transformer values ('T1');
+  insert into transformer_entry (transformer, line) values ('T1', 'L1');
+  insert into town values ('l''aquila', 'L''Aquila'), ('l’aquila', 'L’Aquila');
+  insert into street values
+    ('l''aquila', 'via dell''olmo', 'Via dell''Olmo'), ('l’aquila', 'via dell''olmo', 'Via dell''Olmo'),
+    ('l''aquila', 'via dell’olmo', 'Via dell’Olmo'), ('l''aquila', 'via  dell''olmo', 'Via  dell''Olmo');
+  insert into meter values ('A'), ('B'), ('C'), ('D');
+  insert into meter_entry (meter, transformer, town_key, street_key) values
+    ('A', 'T1', 'l''aquila', 'via dell''olmo'), ('B', 'T1', 'l’aquila', 'via dell''olmo'),
+    ('C', 'T1', 'l''aquila', 'via dell’olmo'), ('D', 'T1', 'l''aquila', 'via  dell''olmo');
+  insert into event values ('A', '2025-01-03 09:00Z', 'off'), ('A', '2025-01-03 10:00Z', 'on');
+  insert into interruption (meter, started_at, ended_at, minutes)
+    values ('A', '2025-01-03 09:00Z', '2025-01-03 10:00Z', 60)
+  """
+
+// Returns a statement that adds an official whose token is `token_of(name)`.
+fn older_official(name: Str, town_key: Str) -> Sql {
+  """
+    insert into account (name, role, token_hash, town_key)
+    values ({name}, 'official', sha256(convert_to({token_of(name)}, 'UTF8')), {town_key})
+    """
+}
+
+fn token_of(name: Str) -> Text { name.pad_start(64, '0') }
+
+test "an older build's spellings become one street, and its officials see the whole town" {
+  inserts = [respelled_rows, older_official("a", "l'aquila"), older_official("b", "l’aquila")]
+  test_db.run(main, database.Migrations.steps[..12], autostart: false, inserts: inserts, () => {
+    upgrade()
+    expect_one_row(add_account("elena", "engineer"), "streets")
+    for name in ["a", "b"] {
+      expect figures(with_token(name, token_of(name)).get("/town-totals?{period()}")) == one_in_four
+    }
   })
 }
 
