@@ -5,6 +5,7 @@ import random
 import sql
 import tasks
 import time
+import unicode
 import server/access_test { Customer }
 import server/db { Schema }
 import server/scenarios {
@@ -1763,9 +1764,6 @@ test "an older build's records become undated entries, with the same figures" {
 
 // These are the rows that the build before spellings were matched saved for one street.
 const respelled_rows: Sql = """
-  insert into line values ('L1', 'Umbria');
-  insert into transformer values ('T1');
-  insert into transformer_entry (transformer, line) values ('T1', 'L1');
   insert into town values ('l''aquila', 'L''Aquila'), ('l’aquila', 'L’Aquila');
   insert into street values
     ('l''aquila', 'via dell''olmo', 'Via dell''Olmo'), ('l’aquila', 'via dell''olmo', 'Via dell''Olmo'),
@@ -1790,12 +1788,117 @@ fn older_official(name: Str, town_key: Str) -> Sql {
 fn token_of(name: Str) -> Text { name.pad_start(64, '0') }
 
 test "an older build's spellings become one street, and its officials see the whole town" {
-  inserts = [respelled_rows, older_official("a", "l'aquila"), older_official("b", "l’aquila")]
+  inserts = [
+    one_transformer,
+    respelled_rows,
+    older_official("a", "l'aquila"),
+    older_official("b", "l’aquila"),
+  ]
   test_db.run(main, database.Migrations.steps[..12], autostart: false, inserts: inserts, () => {
     upgrade()
     expect_one_row(add_account("elena", "engineer"), "streets")
     for name in ["a", "b"] {
       expect figures(with_token(name, token_of(name)).get("/town-totals?{period()}")) == one_in_four
+    }
+  })
+}
+
+// No two of these are the same name.
+const place_names: [Str] = [
+  "Sant'Eusanio d'Ò", "Sant'Eusanio d'O", "Sant' Eusanio d'O", "Sant Eusanio d O", "SantEusaniod'O",
+]
+
+// A town and a street, as positions in `place_names`, and as someone spelled them.
+data Address { place: (Int, Int), town: Text, street: Text }
+
+fn respell(edit rng: random.Rng, name: Str) -> Text {
+  spelled = name.char_list().map(c => match c {
+    '\'' => "{["'", "’"][rng.below(2)]}"
+    ' ' => " ".repeat(1 + rng.below(3))
+    else => "{c}"
+  })
+
+  if rng.below(2) == 0 { spelled.join("") } else { spelled.join("").upper_ascii() }
+}
+
+fn draw_address(edit rng: random.Rng) -> Address {
+  place = (rng.below(3), rng.below(place_names.size))
+  Address {
+    place,
+    town: respell(edit rng, place_names[place.0]),
+    street: respell(edit rng, place_names[place.1]),
+  }
+}
+
+// Returns what that build saved for a meter, which has a second entry from the 6th, and its
+// official.
+fn older_customer(id: Str, address: Address) -> List<Sql> {
+  (town, street) = (unicode.name_key(address.town), unicode.name_key(address.street))
+  [
+    "insert into town values ({town}, {address.town}) on conflict do nothing",
+    "insert into street values ({town}, {street}, {address.street}) on conflict do nothing",
+    "insert into meter values ({id})",
+    """
+      insert into meter_entry (meter, from_day, until, transformer, town_key, street_key) values
+        ({id}, null, '2025-01-06', 'T1', {town}, {street}),
+        ({id}, '2025-01-06', 'infinity', 'T1', {town}, {street})
+      """,
+    older_official(id, town),
+  ]
+}
+
+const one_transformer: Sql = """
+  insert into line values ('L1', 'Umbria');
+  insert into transformer values ('T1');
+  insert into transformer_entry (transformer, line) values ('T1', 'L1')
+  """
+
+// There's a row for each place, with one of its spellings, and all of its customers.
+fn expect_places(client: TestClient, addresses: [Address]) {
+  table = client.get("/league/streets?{period()}")
+  expect table.int_at("row_count") == Set.of(addresses.map(it => it.place)).size
+  for i in 0..table.int_at("row_count") {
+    town = addresses.first_where(it => it.town == table.text_at("rows.{i}.town"))?.place.0
+    street = addresses.first_where(it => it.street == table.text_at("rows.{i}.street"))?.place.1
+    expect table.int_at("rows.{i}.customer_days")
+      == 10 * addresses.count(it => town == it.place.0 and street == it.place.1)
+  }
+}
+
+test "a place has all of its customers, however it's spelled and whichever build loaded them" (
+  seed: u64,
+) {
+  set_time_limit(5m)
+
+  var rng = random.new(seed)
+  addresses = List.filled_by(24, _ => draw_address(edit rng))
+  stored = rng.below(addresses.size + 1)
+  var inserts: List<Sql> = [one_transformer]
+  for i, address in addresses[..stored] { inserts.append(older_customer("{i + 10}", address)) }
+
+  test_db.run(main, database.Migrations.steps[..12], autostart: false, inserts: inserts, () => {
+    upgrade()
+    elena = add_account("elena", "engineer")
+    expect_places(elena, addresses[..stored])
+
+    for i in stored..addresses.size {
+      save(elena, "meters", [meter("{i + 10}", "T1", addresses[i].town, addresses[i].street)])
+    }
+
+    expect_places(elena, addresses)
+    for i, address in addresses {
+      (id, town) = ("{i + 10}", respell(edit rng, place_names[address.place.0]))
+      official = if i < stored {
+        with_token(id, token_of(id))
+      } else {
+        add_account(id, "official", town)
+      }
+
+      customers = addresses.count(it => it.place.0 == address.place.0)
+      expect official.get("/town-totals?{period()}").int_at("customers") == customers
+      expect elena.get("/league/towns?{period()}&town={town.percent_encode()}")
+          .int_at("total.customers")
+        == customers
     }
   })
 }
