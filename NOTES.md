@@ -52,6 +52,7 @@
 - A storm day is one whose unplanned minutes per customer, across the whole network's customers on that day, are over the manager's threshold. It's set aside for every area. There's no default, so `storms=excluded` and `storms=only` get 409 until one is set. Planned work on a storm day stays with the other days.
 - `ignore_up_to_minutes` leaves interruptions of that length or less out of a manager's league tables and days, before storm days are found. Engineers and officials have no thresholds.
 - Engineers' changes take turns, so one may wait for the loads before it. It's given up, unsaved, if waiting and working take five minutes. Reports don't wait for them.
-- A town is known by its name alone. Towns and streets are matched without regard to case, and shown as they were last spelled. Accents, apostrophes and spaces inside a name have to match. Ids and regions are matched exactly.
+- A town is known by its name alone. In the names of towns and streets, case doesn't matter, `'` and `’` are the same, and a run of spaces is the same as one. That goes for loads, the `town` filter and officials' accounts. Accents and all other characters have to match, including a no-break space. Ids and regions are matched exactly.
+- A name is shown as it was last spelled. Where an upgrade made several stored names one, any of them is shown until the next load that has it.
 - The limits on history and on streets that README.md gives are enough for the utility.
 - Any empty value in a query gets 400, apart from `after=`, which asks for the first page. A filter that matches nothing gives an empty table or list.

@@ -86,7 +86,7 @@ Those events are in no figure and no list. They're kept, though, and count as so
 - **A dated entry can change an interruption that began before its day,** if that or its neighbor's evidence ran past the move. It never changes who the customers were before then.
 - **A real outage of over 14 days isn't counted at its length.** An off and an on that far apart look the same as two outages that each lost a message, so they're counted as two. Each is estimated from a neighbor, or is `unresolved`.
 - **Load two towns that share a name under different names.** A town is known by its name, so otherwise an official of either sees their sum.
-- **If you respell a town, give its officials new accounts.** Their old ones show no customers. A change of case alone doesn't matter.
+- **If you respell a town, give its officials new accounts.** Their old ones show no customers. Case doesn't matter, and nor does `’` for `'`, or a run of spaces for one.
 - **A withdrawn event comes back if it's sent again,** so take it out of any batch that may be resent.
 
 ## Routes
@@ -150,6 +150,7 @@ The proofs cover every input that doesn't overflow, which would fail the request
 - All that's done in SQL, including counting each day's customers, with those who never lost power, where each interruption counts, Italian days, planned works, and leaving out storm days and short interruptions. Tables, days and town totals are compared with that same copy, under drawn thresholds. That test also checks that storm days and other days add up to all days, in every count and sum. Another checks that a dated entry leaves earlier days' customers alone.
 - That every meter keeps an entry with a place, and every transformer an undated one.
 - Which counts go under planned and unplanned, which names identify an area at each level, the order of tied rows, and the JSON that's sent.
+- That a town's or a street's spellings are one place, in loads, filters, officials' accounts and an older build's database.
 - That each route that reads a query refuses drawn slips in it, and then withdraws nothing.
 - Who may call each route, that an official's replies are the same with and without another town's meter and outage, and that one manager's thresholds change nobody else's reports.
 - The built program, at the largest batch. test/simulated_year.py loses 5% of a made-up year's messages, and compares the figures with what really happened. It then adds a region with small transformers, drifting clocks and neighbors who disagree, and one whose meters move and retire, and compares those with test/plain.py.

@@ -12,5 +12,8 @@ limits src/main.stet
   // Interruptions are only ever worked out from events.
   only src/interruptions may use src/access.Turn.interruptions, src/access.Turn.outdated
 
+  // Every town and street is matched by one rule.
+  only src/places may use unicode.name_key
+
   // Only catching up at startup takes a turn without an engineer.
   only src/access, src/interruptions may use src/access.take_turn

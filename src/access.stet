@@ -6,7 +6,6 @@ import json { Json }
 import keys
 import sql { Row }
 import time { Date }
-import unicode
 import server/auth
 import server/db { Tx }
 import server/http { SignedIn, Staff }
@@ -14,6 +13,7 @@ import server/marks
 import server/slots
 import server/tables
 import server/verbs { NoDatabase }
+import ./places
 import ./reconstruction { Minutes }
 
 // ## Callers
@@ -289,7 +289,7 @@ pub fn Employee.customers(self) -> sql.Rows<Customer> {
 }
 
 pub fn Employee.customers_in(self, town: Str) -> sql.Rows<Customer> {
-  customers_in_town(unicode.name_key(town))
+  customers_in_town(places.key_of(town))
 }
 
 pub fn Official.customers(self) -> sql.Rows<Customer> { customers_in_town(@town_key) }

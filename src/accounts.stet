@@ -2,13 +2,13 @@
 import error
 import json { Json }
 import sql { Row }
-import unicode
 import server/auth
 import server/db { Page, Tx }
 import server/http { Created, Staff }
 import server/verbs { Verbs }
 import ./access { Role }
 import ./network { PlaceName }
+import ./places
 import ./queries { Only, Paging }
 
 pub fn add_routes(edit router: http.Router<Text>) {
@@ -51,7 +51,7 @@ fn town_of(admin: Staff<Text>, edit tx: Tx, new: NewAccount) -> Town? {
     fail error.with_field(error.bad_request("is only for an official"), "town")
   }
 
-  key = unicode.name_key(error.check_field("town", new.town, "is needed for an official"))
+  key = places.key_of(error.check_field("town", new.town, "is needed for an official"))
   found = tx.one<Town>("select key, name from {access.towns_for_admin(admin)} where key = {key}")
   error.check_field("town", found, "hasn't been loaded")
 }

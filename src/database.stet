@@ -172,5 +172,25 @@ pub Migrations is db.Schema {
     // loaded.
     db.step("keep_unknown_meters_events", "alter table event drop constraint event_meter_fkey")
       .block_rollback(),
+    // This gives the saved keys of towns and streets the form that `places.key_of` does. Where
+    // several become one, any of their names is kept. An older build would save the old forms
+    // again.
+    db.step(
+      "merge_spellings",
+      """
+        create function merged(key text) returns text language sql immutable
+          return regexp_replace(replace(key, '’', ''''), '  +', ' ', 'g');
+        insert into town select merged(key), name from town where key <> merged(key)
+          on conflict do nothing;
+        insert into street select merged(town_key), merged(key), name from street
+          where (town_key, key) <> (merged(town_key), merged(key)) on conflict do nothing;
+        update meter_entry set town_key = merged(town_key), street_key = merged(street_key)
+          where (town_key, street_key) <> (merged(town_key), merged(street_key));
+        update account set town_key = merged(town_key) where town_key <> merged(town_key);
+        delete from street where (town_key, key) <> (merged(town_key), merged(key));
+        delete from town where key <> merged(key);
+        drop function merged
+        """,
+    ).block_rollback(),
   ]
 }

@@ -12,6 +12,7 @@ import server/verbs { Verbs }
 import ./access { Employee, Engineer, Turn }
 import ./batches { ById, Code, Problems, Saved }
 import ./interruptions
+import ./places
 import ./queries { Only }
 
 pub fn add_routes(edit router: http.Router<Text>) {
@@ -195,7 +196,7 @@ data NewMeter is Json {
 
 data NewMeters is Json { meters: List<NewMeter> }
 
-// Towns and streets go by keys that ignore case, so that VIA ROMA and Via Roma are one street.
+// Towns and streets go by `places.key_of`, so that VIA ROMA and Via Roma are one street.
 data TownRow is Row { key: Text, name: Text }
 data StreetRow is Row { town_key: Text, key: Text, name: Text }
 
@@ -308,7 +309,7 @@ fn save_meters(turn: Turn, edit tx: Tx, meters: [NewMeter]) -> Int {
   for meter in meters {
     var row = MeterRow { meter: meter.id, from_day: meter.from, transformer: meter.transformer }
     if meter.town is some(town) and meter.street is some(street) {
-      (town_key, key) = (unicode.name_key(town), unicode.name_key(street))
+      (town_key, key) = (places.key_of(town), places.key_of(street))
       towns[town_key] = TownRow { key: town_key, name: unicode.trim(town) }
       streets[(town_key, key)] = StreetRow { town_key, key, name: unicode.trim(street) }
       row.town_key = town_key

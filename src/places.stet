@@ -1,0 +1,8 @@
+// Says when two spellings are the name of one town, or of one street.
+import unicode
+
+// Case, the kind of apostrophe and the length of a run of spaces make no difference, but accents
+// do. Keys are saved, so a change here needs a migration like `merge_spellings`.
+pub fn key_of(name: Str) -> Text {
+  unicode.name_key(name).replace("’", "'").split(' ').filter(word => not word.is_empty()).join(" ")
+}
