@@ -16,6 +16,7 @@
 10. An unknown meter never holds up another meter's events. Its own are kept, with no limit on how many or how long, and count once it's loaded.
 11. A load's `added`, `repeated` and `unknown` add up to the number of events in its batch.
 12. A report never answers as if part of its query hadn't been sent.
+13. At the sizes that README.md allows, no load or report fails for want of memory or time.
 
 ## Other rules
 - A meter's or a transformer's entry holds from the start of its `from`, an Italian day, until that id's next entry. An undated one holds from always. A load replaces only the entry with the same id and `from`. Lines' regions are undated.

@@ -114,7 +114,7 @@ A batch may have 8 MiB, which is about 100,000 events. It's saved whole or not a
 
 A load works through the whole history of each transformer that it touches, so it slows as that grows. On four cores, with 200,000 meters and a year of 1.2 million events, a full batch that touched every transformer took about 20 s, and a league table of the year about 6 s. Reports slow as entries are added, so load one only when something changes. A table of a million customers took about 13 s, and twice that once each had moved. Engineers' changes take turns, so a small one may wait that long.
 
-One transformer's history has to fit in 1 GiB, which holds over a million events. A league table has 2 GiB, and a million customers in 200,000 streets take about a quarter of that, or a third once each has moved. After a load that makes the network many times larger, a town's report can take a minute until Postgres updates its statistics. It soon does that itself, or you can run `analyze`.
+One transformer's history has to fit in 1 GiB, which holds over a million events. A report has 2 GiB. A table of streets or towns takes about a quarter of that for a million customers in 200,000 streets, however those are divided among towns, and other reports take far less. After a load that makes the network many times larger, a town's report can take a minute until Postgres updates its statistics. It soon does that itself, or you can run `analyze`.
 
 ## What's proved, and what's tested
 The proofs cover every input that doesn't overflow, which would fail the request. They can't see what SQL does, so they start from what the database returns. Reading the right records, and saving the results, is only tested.

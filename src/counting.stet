@@ -1,5 +1,4 @@
-// Has the database count customers and interruptions, for each street on each transformer, or
-// for each day.
+// Has the database count customers and interruptions, for each area or for each day.
 import error
 import sql { Row }
 import time { Date, DayNumber }
@@ -7,7 +6,7 @@ import server/db { Tx }
 import ./access { Classified, Customer, Employee }
 import ./spans { Span }
 import ./thresholds { Thresholds }
-import ./totals { Area, Part, Tally, Totals }
+import ./totals { Area, Level, Part, Tally, Totals }
 
 // Days in Italian time, including both ends.
 pub type Period { pub readonly from: Date, pub readonly to: Date }
@@ -60,10 +59,28 @@ fn Served.totals(self) -> Totals {
 
 data Interrupted is Row { area: Area, is_planned: Bool, tally: Tally }
 
+// What the counts are divided by. A report's memory goes by the number of parts.
+pub type Grain = transformers | streets | undivided
+
+// Levels that have to add up to each other are made from the same counts.
+pub table grain_of(level: Level) -> Grain {
+  :transformers or :lines or :regions => :transformers
+  :streets or :towns                  => :streets
+}
+
+fn Grain.area_columns(self) -> sql.Fragment<Area> {
+  match self {
+    :transformers => "region, line, transformer, null as town, null as street"
+    :streets => "null as region, null as line, null as transformer, town, street"
+    :undivided => "null as region, null as line, null as transformer, null as town, null as street"
+  }
+}
+
 // Customers are counted apart from interruptions, so those who never lost power are included.
 pub fn parts(
   edit tx: Tx,
   period: Period,
+  grain: Grain,
   customers: sql.Rows<Customer>,
   interruptions: sql.Rows<Classified>,
 ) -> List<Part> {
@@ -73,16 +90,15 @@ pub fn parts(
       sum(meters * (last - first + 1))::bigint as customer_days,
       array_agg(first - date 'epoch') as firsts, array_agg(last - date 'epoch') as lasts
     from (
-      select region, line, transformer, town, street, greatest(since, {period.from}) as first,
+      select {grain.area_columns()}, greatest(since, {period.from}) as first,
         least(until - 1, {period.to}) as last, count(*) as meters
-      from {customers_during(period, customers)} customer
-      group by region, line, transformer, town, street, first, last
+      from {customers_during(period, customers)} customer group by 1, 2, 3, 4, 5, first, last
     ) alike
     group by region, line, transformer, town, street
     """)
   interrupted = tx.all<Interrupted>("""
-    select region, line, transformer, town, street, is_planned, {tally_columns}
-    from {interruptions} interruption group by region, line, transformer, town, street, is_planned
+    select {grain.area_columns()}, is_planned, {tally_columns}
+    from {interruptions} interruption group by 1, 2, 3, 4, 5, is_planned
     """)
 
   served.map(it => Part { area: it.area, totals: it.totals() })

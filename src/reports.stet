@@ -15,12 +15,9 @@ import ./thresholds { Thresholds }
 import ./totals { Level }
 
 pub fn add_routes(edit router: http.Router<Text>) {
-  router.with(http.Options { cpu: 10s, time_limit: 5m }, group => {
-    // A table takes about 2 KB for each street on each transformer, whatever its level.
-    group.with(
-      http.Options { memory: 2 << 30 },
-      large => large.query("GET /league/:level", show_league),
-    )
+  // The memory is for a table of streets or towns, which takes about 2 KB for each street.
+  router.with(http.Options { memory: 2 << 30, cpu: 10s, time_limit: 5m }, group => {
+    group.query("GET /league/:level", show_league)
     group.query("GET /days", show_days)
     group.query("GET /town-totals", show_town_totals)
   })
@@ -88,7 +85,7 @@ fn show_league(
   if query.line is some(line) { customers = customers.where("line = {line}") }
 
   counted = query.storms.select(counting.interruptions_in(period, customers, own), storm_days)
-  parts = counting.parts(edit tx, period, customers, counted)
+  parts = counting.parts(edit tx, period, counting.grain_of(areas), customers, counted)
   LeagueTable {
     from: period.from,
     to: period.to,
@@ -144,6 +141,7 @@ fn show_town_totals(
   parts = counting.parts(
     edit tx,
     period,
+    :undivided,
     customers,
     counting.interruptions_in(period, customers, Thresholds {}),
   )
