@@ -114,7 +114,7 @@ A batch may have 8 MiB, which is about 100,000 events. It's saved whole or not a
 
 A load works through the whole history of each transformer that it touches, so it slows as that grows. On four cores, with 200,000 meters and a year of 1.2 million events, a full batch that touched every transformer took about 20 s, and a league table of the year about 6 s. Reports slow as entries are added, so load one only when something changes. A table of a million customers took about 13 s, and twice that once each had moved. Engineers' changes take turns, so a small one may wait that long.
 
-One transformer's history has to fit in 1 GiB, which holds over a million events. A report has 2 GiB. A table of streets or towns takes about a quarter of that for a million customers in 200,000 streets, however those are divided among towns, and other reports take far less. After a load that makes the network many times larger, a town's report can take a minute until Postgres updates its statistics. It soon does that itself, or you can run `analyze`.
+One transformer's history has to fit in 1 GiB, which holds over a million events. A report has 2 GiB. A table of streets or towns takes about a quarter of that for a million customers in 200,000 streets, however those are divided among towns, and other reports take far less. A town's report doesn't rely on Postgres's statistics, so it's as quick just after a load as later. It reads the whole network's interruptions in the period once, which took 0.3 s for two million.
 
 ## What's proved, and what's tested
 The proofs cover every input that doesn't overflow, which would fail the request. They can't see what SQL does, so they start from what the database returns. Reading the right records, and saving the results, is only tested.
@@ -154,4 +154,5 @@ The proofs cover every input that doesn't overflow, which would fail the request
 - That each route that reads a query refuses drawn slips in it, and then withdraws nothing.
 - Who may call each route, that an official's replies are the same with and without another town's meter and outage, and that one manager's thresholds change nobody else's reports.
 - The built program, at the largest batch. test/simulated_year.py loses 5% of a made-up year's messages, and compares the figures with what really happened. It then adds a region with small transformers, drifting clocks and neighbors who disagree, and one whose meters move and retire, and compares those with test/plain.py.
+- That a town's reports are quick however out of date Postgres's statistics are, by test/stale_statistics.py.
 - The limits on size, by the scripts in slow/, which the gate doesn't run. Give each the built program in PROGRAM, a free PORT, and an empty database in DATABASE_URL.

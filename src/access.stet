@@ -288,14 +288,25 @@ pub fn Employee.customers(self) -> sql.Rows<Customer> {
   customers_with(MeterEntries.rows().read_only())
 }
 
-pub fn Employee.customers_in(self, town: Str) -> sql.Rows<Customer> {
-  customers_in_town(places.key_of(town))
+pub fn Employee.customers_in(self, edit tx: Tx, town: Str) -> sql.Rows<Customer> {
+  customers_in_town(edit tx, places.key_of(town))
 }
 
-pub fn Official.customers(self) -> sql.Rows<Customer> { customers_in_town(@town_key) }
+pub fn Official.customers(self, edit tx: Tx) -> sql.Rows<Customer> {
+  customers_in_town(edit tx, @town_key)
+}
 
-fn customers_in_town(key: Str) -> sql.Rows<Customer> {
-  customers_with(MeterEntries.rows().read_only().where("town_key = {key}"))
+// Postgres takes a town or a day that's newer than its statistics for one row, and may then compare
+// each of one table's rows with each of another's. So the rest of the transaction joins by hashing,
+// which reads each table once, whatever was expected. A plain `=` would leave the join with the
+// table of towns nothing to hash. A filter by line does that, harmlessly, but Postgres then prices
+// the plan so high that it would spend seconds compiling it.
+fn customers_in_town(edit tx: Tx, key: Text) -> sql.Rows<Customer> {
+  _ = tx.all<Text>("""
+    select set_config(name, 'off', true)
+    from unnest(array['enable_nestloop', 'enable_mergejoin', 'jit']) name
+    """)
+  customers_with(MeterEntries.rows().read_only().where("town_key = any(array[{key}::text])"))
 }
 
 // Most rows pass a test of their dates, but Postgres guesses that one in nine will, and then reads

@@ -80,7 +80,7 @@ fn show_league(
   }
 
   var customers = employee.customers()
-  if query.town is some(town) { customers = employee.customers_in(town) }
+  if query.town is some(town) { customers = employee.customers_in(edit tx, town) }
   if query.region is some(region) { customers = customers.where("region = {region}") }
   if query.line is some(line) { customers = customers.where("line = {line}") }
 
@@ -137,7 +137,7 @@ fn show_town_totals(
   _: Only<PeriodQuery>,
 ) -> TownTotals {
   period = Period(query.from, query.to)
-  customers = official.customers()
+  customers = official.customers(edit tx)
   parts = counting.parts(
     edit tx,
     period,

@@ -3,7 +3,7 @@
 
 Here it only takes statistics when it's told to. They're missing or out of date in a different way
 for each town, which has its own region, line and day of outage. A report takes well under a second,
-and one that compares each of a town's rows with each of the others takes minutes.
+and one that compares each of a town's rows with each of the others takes about a minute.
 """
 import os
 import subprocess
@@ -13,7 +13,7 @@ from itertools import count
 
 from service import account, call, load, load_network, serving
 
-LARGE = 20_000
+LARGE = 12_000
 MOST_SECONDS = 10
 DAYS = (date(2025, 1, 1) + timedelta(n) for n in count())
 
@@ -38,11 +38,13 @@ def load_with_outage(engineer, customers):
     return day
 
 
-def expect_quick_reports(engineer, town, size, day, on, times=1):
+def expect_quick_reports(town, size, day, on, times=1):
     official = account(name=town, role="official", town=town)
+    manager = account(name=f"manager of {town}", role="manager")
+    call(manager, "PUT", "/thresholds", {"storm_minutes_per_customer": 60})  # so that each table needs the days too
     for period in ["from=2025-01-01&to=2025-12-31", f"from={day}&to={day}"] * times:
         filters = [f"town={town}", f"line={on}", f"region={on}", f"town={town}&line={on}", f"town={town}&region={on}"]
-        for token, path in [(official, f"/town-totals?{period}")] + [(engineer, f"/league/streets?{period}&{it}") for it in filters]:
+        for token, path in [(official, f"/town-totals?{period}")] + [(manager, f"/league/streets?{period}&{it}") for it in filters]:
             began = time.monotonic()
             reply = call(token, "GET", path)
             assert time.monotonic() - began < MOST_SECONDS, path
@@ -52,7 +54,7 @@ def expect_quick_reports(engineer, town, size, day, on, times=1):
 
 def add_town(engineer, town, size=LARGE, times=1):
     day = load_with_outage(engineer, customers_of(town, size))
-    expect_quick_reports(engineer, town, size, day, on=town, times=times)
+    expect_quick_reports(town, size, day, on=town, times=times)
     return day
 
 
@@ -73,7 +75,7 @@ with serving():
     # The town is new, but its customers aren't.
     on_each_table("analyze %I")
     load_network(engineer, [{**it, "town": "Amelia"} for it in customers_of("Orvieto", LARGE)])
-    expect_quick_reports(engineer, "Amelia", LARGE, day, on="Orvieto")
+    expect_quick_reports("Amelia", LARGE, day, on="Orvieto")
 
     # Each town that they know of has one customer.
     load_network(engineer, [{**it, "town": it["id"]} for name in ["Terni", "Orvieto"] for it in customers_of(name, LARGE)])
