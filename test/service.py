@@ -27,7 +27,7 @@ def call(token, method, path, body=None, port=PORT):
     )
     began = time.monotonic()
     with urllib.request.urlopen(request) as reply:
-        answer = json.loads(reply.read(), parse_float=Decimal)
+        answer = json.loads(reply.read() or "null", parse_float=Decimal)
     print(f"{time.monotonic() - began:6.2f} s  {method} {path}", flush=True)
     return answer
 
@@ -61,8 +61,8 @@ def load_network(engineer, customers):
     load(engineer, "meters", [{key: c[key] for key in ["id", "transformer", "town", "street"]} for c in customers])
 
 
-def wait_until_serving(server, port):
-    deadline = time.monotonic() + 60
+def wait_until_serving(server, port, patience):
+    deadline = time.monotonic() + patience
     while server.poll() is None and time.monotonic() < deadline:
         try:
             return urllib.request.urlopen(f"http://127.0.0.1:{port}/healthz").close()
@@ -72,10 +72,10 @@ def wait_until_serving(server, port):
 
 
 @contextmanager
-def serving(port=PORT):
+def serving(port=PORT, patience=60):
     with subprocess.Popen([os.environ["PROGRAM"]], env={**os.environ, "ADMIN_TOKEN": ADMIN, "PORT": str(port)}) as server:
         try:
-            wait_until_serving(server, port)
+            wait_until_serving(server, port, patience)
             yield
         finally:
             server.terminate()
