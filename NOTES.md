@@ -2,6 +2,7 @@
 
 ## Open questions about the spec
 - **Should a route that reads no query refuse one?** It doesn't, since the ticket names only those that read one. So `DELETE /meters?id=M9&dry_run=true` gets 400, but `DELETE /meters/M9?dry_run=true` removes the meter, and `POST /events?dry_run=true` saves its batch.
+- **Does one change ever have to work through more than about 20 million events?** A change works through all of the history of each transformer that it touches, and is given up after five minutes. That's enough for some twenty transformers with a million events each, so a batch that touches more has to be sent in parts. README.md now gives that as a limit. Lifting it would mean working out only the part of a history that changed.
 
 ## Rules that must always hold
 1. Customer-minutes and customer-days add up exactly, from transformers to lines to regions.

@@ -114,7 +114,7 @@ A batch may have 8 MiB, which is about 100,000 events. It's saved whole or not a
 
 A load works through the whole history of each transformer that it touches, so it slows as that grows. On four cores, with 200,000 meters and a year of 1.2 million events, a full batch that touched every transformer took about 20 s, and a league table of the year about 6 s. Reports slow as entries are added, so load one only when something changes. A table of a million customers took about 13 s, and twice that once each had moved. Engineers' changes take turns, so a small one may wait that long.
 
-One transformer's history has to fit in 1 GiB, which holds over a million events. A report has 2 GiB. A table of streets or towns takes about a quarter of that for a million customers in 200,000 streets, however those are divided among towns, and other reports take far less. A town's report doesn't rely on Postgres's statistics, so it's as quick just after a load as later. It reads the whole network's interruptions in the period once, which took 0.3 s for two million.
+One transformer may have a million events, however many of its messages were lost. Any change to it then takes about 10 s, or up to 40 s if they're pure noise, and about 1 GiB of the 2 GiB that a change has. A change's five minutes are enough for about 20 million events, on all of the transformers that it touches together. A report has 2 GiB. A table of streets or towns takes about a quarter of that for a million customers in 200,000 streets, however those are divided among towns, and other reports take far less. A town's report doesn't rely on Postgres's statistics, so it's as quick just after a load as later. It reads the whole network's interruptions in the period once, which took 0.3 s for two million.
 
 ## What's proved, and what's tested
 The proofs cover every input that doesn't overflow, which would fail the request. They can't see what SQL does, so they start from what the database returns. Reading the right records, and saving the results, is only tested.
@@ -144,6 +144,7 @@ The proofs cover every input that doesn't overflow, which would fail the request
 
 **Only tested:**
 - Finding a meter's stay from its entries, which neighbor's time is chosen, that a pair of up to 14 days is split when it should be, with no vote for longer ones, where a pair is divided, how its halves are filled, and that order and repeats change nothing. Generated records are compared with a plain version of the rules, in src/plain.tests.
+- That finding many gaps' medians at once gives the same as counting each one's votes, and that every kind of change and an upgrade get through histories with many lost messages, by test/lost_messages.py.
 - That the saved interruptions match the events. They're compared with a plain copy of the records, in src/world.tests, after each of a drawn series of loads, withdrawals, moves and retirements. That includes each being saved once, though transformers are worked out one at a time. Other tests overlap those requests, on a slow database or on two copies of the server, or lose a reply.
 - That an unknown meter holds up no other meter's events and is in no figure, and that its own count once it's loaded, in either order or at the same time. Each drawn load's reply is compared with that copy too. test/unknown_meters.py sends a storm's 100,000 events, and the largest batch of unknown meters.
 - That an older build's database gives today's figures from the first report. That's tried on rows that the last build saved, on drawn ones, with a kill partway, and with two copies starting at once.

@@ -5,8 +5,9 @@ import time { Date }
 import server/http
 
 // This has room for about 100,000 events. The time includes the wait for a turn. The
-// memory is for the longest history of one transformer, and only one change runs at a time.
-pub const limits = http.Options { max_body: 8 << 20, memory: 1 << 30, cpu: 10s, time_limit: 5m }
+// memory and the CPU time are for the longest history of one transformer, and only one change runs
+// at a time.
+pub const limits = http.Options { max_body: 8 << 20, memory: 2 << 30, cpu: 60s, time_limit: 5m }
 
 // The utility's own id for a line, a transformer, a meter or a planned work.
 pub type Code = Text where 1 <= it.char_count() <= 100

@@ -61,7 +61,7 @@ fn main() {
   // Transactions behave as if they ran one at a time, across all copies of the server. So what a
   // handler has checked is still true when it commits. Engineers' changes really do take turns.
   var opened = db.open_from_settings(db.all_serializable())
-  opened.idle_transaction_timeout = 15s  // A load may compute for 10 s between two statements.
+  opened.idle_transaction_timeout = 90s  // A load may compute for 60 s between two statements.
   opened.migrate<database.Migrations>()
   with Db = opened { interruptions.catch_up() }
 

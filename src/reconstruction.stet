@@ -1,11 +1,9 @@
 // Works out interruptions from events, taking the times that are missing from neighboring meters.
 part proofs/reconstruction
 
+import ./medians { Question, Trip }
 import ./pairing { Event, Gap, Kind, Pair }
 import ./stays { Stay, Stays, stays_dont_overlap }
-
-// Meters whose events are no further apart than this saw the same loss or restoration.
-const clock_tolerance = 5m
 
 // See `Neighbors.quiet_time_in`.
 const shortest_quiet_time = 24h
@@ -291,10 +289,12 @@ fn fill_gaps(stays: Stays, paired: pairing.Paired) -> List<Interruption> {
   claim every i, gap in paired.gaps { stays_within(result[i], gap) }
   claim every i, gap in paired.gaps { is_filled_from(stays, paired.pairs, gap, result[i]) }
 
-  neighbors = Neighbors(stays, paired.pairs.filter(pair => is_in_one_stay(stays, pair)))
+  evidence = paired.pairs.filter(pair => is_in_one_stay(stays, pair))
+  narrowed = paired.gaps.map(gap => within_stay(stays, gap))
+  neighbors = Neighbors(stays, evidence, narrowed)
   filled = paired.gaps.map(gap => neighbors.fill(stays, gap))
   prove every i, gap in paired.gaps { is_filled_from(stays, paired.pairs, gap, filled[i]) } by {
-    other_pairs_fill_nothing(stays, neighbors.pairs(), paired.pairs, gap, filled[i])
+    other_pairs_fill_nothing(stays, evidence, paired.pairs, gap, filled[i])
   }
 
   filled
@@ -331,10 +331,9 @@ fn split_false_pairs(stays: Stays, take paired: pairing.Paired) -> pairing.Paire
       <= pairing.depth_at((old paired).pairs, (old paired).gaps, meter, at)
   }
 
-  neighbors = Neighbors(
-    stays,
-    paired.pairs.filter(pair => is_in_one_stay(stays, pair) and not is_too_long(pair)),
-  )
+  evidence = paired.pairs.filter(pair => is_in_one_stay(stays, pair) and not is_too_long(pair))
+  ends = paired.pairs.flat_map(ends_in_doubt)
+  neighbors = Neighbors(stays, evidence, ends)
   spec given = paired
   var pairs = List<Pair>(), gaps = take paired.gaps
   for i, pair in paired.pairs {
@@ -351,7 +350,7 @@ fn split_false_pairs(stays: Stays, take paired: pairing.Paired) -> pairing.Paire
         <= pairing.depth_at(given.pairs[..i], given.gaps, meter, at)
     }
 
-    proof quiet_time_remains(stays, neighbors.pairs(), given.pairs, pair)
+    proof quiet_time_remains(stays, evidence, given.pairs, pair)
     if not is_in_one_stay(stays, pair) and not may_cross_stays(stays, pair) {
       proof halves_keep_apart(stays, pair)
       gaps.push(within_stay(stays, Gap { event: pair.off, limit: none }))
@@ -399,32 +398,114 @@ fn halfway_if_too_long(pair: Pair) -> Moment? {
   if is_too_long(pair) { pair.off.at + (pair.on.at - pair.off.at) / 2 } else { none }
 }
 
-// A pair within a stay. Its transformer is kept, since many gaps may ask for it.
-data Placed { pair: Pair, transformer: Str? }
+// What the pairs show about some gaps, whose votes are all counted at once. An estimate is never
+// taken from another estimate.
+type Neighbors {
+  pairs: [Pair],
+  gaps: [Gap],
+  meters: Set<Str>,
+  chosen: Map<Side, Map<Question, Trip>>,
+}
 
-// The pairs that estimates are taken from. An estimate is never taken from another estimate.
-type Neighbors { by_off: List<Placed>, by_on: List<Placed> }
-  claim is_permutation(@by_off, @by_on)
-  claim @by_off.sorted((a, b) => a.pair.off.at < b.pair.off.at)
-  claim @by_on.sorted((a, b) => a.pair.on.at < b.pair.on.at)
+// Gaps have the same neighbors if they're on one transformer, and their known events are of one
+// kind.
+data Side { transformer: Str?, known: Kind }
 
-fn Neighbors.new(stays: Stays, pairs: [Pair]) -> Neighbors {
+// These let pairs and gaps be grouped without being copied.
+data Placed { pair: read Pair }
+data Asked { gap: read Gap }
+
+fn Neighbors.new(stays: Stays, pairs: [Pair], gaps: [Gap]) -> Neighbors {
   proved require every pair in pairs { pair.is_well_formed() and is_in_one_stay(stays, pair) }
-  claim every pair: Pair { result.pairs().has(pair) == pairs.has(pair) }
-  claim result.are_placed_by(stays)
+  claim result.pairs == pairs and result.gaps == gaps and result.have_voted(stays)
 
-  placed = pairs.map(pair => Placed { pair, transformer: transformer_of(stays, pair.off) })
-  Neighbors {
-    by_off: placed.sorted_by(it => it.pair.off.at),
-    by_on: placed.sorted_by(it => it.pair.on.at),
+  meters = Set.of(pairs.map(pair => pair.off.meter[..]).sorted())
+  placed = pairs.map(pair => Placed { pair }).group_by(it => transformer_of(stays, it.pair.off))
+  asked = gaps.map(gap => Asked { gap }).group_by(it => side_of(stays, it.gap.event))
+  prove every pair in pairs {
+    placed.get(transformer_of(stays, pair.off)) is some(near) and any it in near { it.pair == pair }
+  }
+
+  prove every transformer, near in placed {
+    every it in near {
+      pairs.has(it.pair) and transformer_of(stays, it.pair.off) == transformer
+    }
+  }
+
+  prove every gap in gaps {
+    asked.get(side_of(stays, gap.event)) is some(own) and any it in own { it.gap == gap }
+  }
+
+  prove every pair in pairs {
+    meters.has(pair.off.meter) and transformer_of(stays, pair.on) == transformer_of(stays, pair.off)
+  }
+
+  var chosen = Map<Side, Map<Question, Trip>>()
+  for side, own in asked {
+    invariant every gap in gaps {
+      if chosen.get(side_of(stays, gap.event)) is some(trips) {
+        is_chosen_from(stays, meters, pairs, gap, trips.get(question_of(meters, gap)))
+      } else {
+        _rest.has(side_of(stays, gap.event)) or not placed.has(transformer_of(stays, gap.event))
+      }
+    }
+
+    // Of two trips that are equally close, the earlier has the vote.
+    near = placed.get(side.transformer) else continue
+    trips = near.map(it => trip_of(meters, it.pair, side.known))
+    questions = own.map(it => question_of(meters, it.gap))
+    found = medians.choose(trips, questions, tie: if side.known == :off { :lower } else { :higher })
+    prove every gap in gaps {
+      if side_of(stays, gap.event) == side {
+        is_chosen_from(stays, meters, pairs, gap, found.get(question_of(meters, gap)))
+      }
+    } by {
+      median_is_evidence(
+        stays,
+        meters,
+        pairs,
+        near,
+        trips,
+        gap,
+        found.get(question_of(meters, gap)),
+      )
+    }
+
+    chosen[side] = found
+  }
+
+  Neighbors { pairs, gaps, meters, chosen }
+}
+
+fn side_of(stays: Stays, event: Event) -> Side {
+  Side { transformer: transformer_of(stays, event), known: event.kind }
+}
+
+// Those are in order of id. A meter that has no pair is nobody's neighbor, and needs no number.
+fn number_of(meters: Set<Str>, event: Event) -> Int { meters.position(event.meter) else -1 }
+
+fn question_of(meters: Set<Str>, gap: Gap) -> Question {
+  sign = if gap.event.kind == :off { 1 } else { -1 }
+  Question {
+    meter: number_of(meters, gap.event),
+    at: sign * gap.event.at.micros(),
+    limit: if gap.limit is some(at) { sign * at.micros() } else { Int.max_value() },
+  }
+}
+
+fn trip_of(meters: Set<Str>, pair: Pair, known: Kind) -> Trip {
+  meter = number_of(meters, pair.off)
+  match known {
+    :off => Trip { meter, near: pair.off.at.micros(), far: pair.on.at.micros() }
+    :on => Trip { meter, near: -pair.on.at.micros(), far: -pair.off.at.micros() }
   }
 }
 
 fn Neighbors.fill(self, stays: Stays, gap: Gap) -> Interruption {
   proved require stays.at(gap.event.meter, gap.event.at) is not none
-  proved require @are_placed_by(stays)
+  proved require @have_voted(stays), @gaps.has(within_stay(stays, gap))
   claim stays_within(result, gap)
-  claim is_filled_from(stays, @pairs(), gap, result)
+  claim is_filled_from(stays, @pairs, gap, result)
 
   Event { meter, at, kind } = gap.event
   missing: Edge = if @witness(stays, within_stay(stays, gap)) is some(event) {
@@ -443,107 +524,44 @@ fn Neighbors.fill(self, stays: Stays, gap: Gap) -> Interruption {
 // one neighbor with a fault of its own doesn't decide, and of two it gives the shorter
 // interruption.
 fn Neighbors.witness(self, stays: Stays, gap: Gap) -> Event? {
-  proved require @are_placed_by(stays)
+  proved require @have_voted(stays), @gaps.has(gap)
   claim if result is some(event) {
-    is_witness(stays, @pairs(), gap, event)
+    is_witness(stays, @pairs, gap, event)
   } else {
-    every pair in @pairs() { not is_evidence(stays, pair, gap) }
+    every pair in @pairs { not is_evidence(stays, pair, gap) }
   }
 
-  at = gap.event.at
-  var votes = @votes_for(stays, gap)
-  if votes.is_empty() { return none }
-
-  // A neighbor that tripped several times has one vote, for the trip that matches best.
-  votes.sort_by(vote => (vote.event.meter[..], vote.skew))
-  votes.dedup_by(vote => vote.event.meter[..])
-
-  votes.sort_by_int(vote => apart(vote.event.at, at))
-  votes[(votes.size - 1) / 2].event
+  trip = try @chosen_for(stays, gap)
+  (micros, kind) = if gap.event.kind == :off { (trip.far, Kind.on) } else { (-trip.far, Kind.off) }
+  Event {
+    meter: @meters.key_at(trip.meter),
+    at: Moment.checked_from_micros(micros) else panic("it was reported"),
+    kind,
+  }
 }
 
-fn Neighbors.votes_for(self, stays: Stays, gap: Gap) -> List<Vote> {
-  proved require @are_placed_by(stays)
-  claim every pair in @pairs() {
-    if is_evidence(stays, pair, gap) { not result.is_empty() }
-  }
-
-  claim every vote in result { is_witness(stays, @pairs(), gap, vote.event) }
-
-  at = gap.event.at
-  transformer = transformer_of(stays, gap.event)
-  var votes = List<Vote>()
-  match gap.event.kind {
-    :off => {
-      nearby = near(@by_off, at, it => it.pair.off.at)
-      for i, it in nearby {
-        invariant every seen in nearby[..i] {
-          if could_fill(gap, seen.pair.on) and seen.transformer == transformer {
-            not votes.is_empty()
-          }
-        }
-
-        if could_fill(gap, it.pair.on) and it.transformer == transformer {
-          votes.push(Vote { event: it.pair.on, skew: apart(it.pair.off.at, at) })
-        }
-      }
-    }
-    :on => {
-      nearby = near(@by_on, at, it => it.pair.on.at)
-      for i, it in nearby {
-        invariant every seen in nearby[..i] {
-          if could_fill(gap, seen.pair.off) and seen.transformer == transformer {
-            not votes.is_empty()
-          }
-        }
-
-        if could_fill(gap, it.pair.off) and it.transformer == transformer {
-          votes.push(Vote { event: it.pair.off, skew: apart(it.pair.on.at, at) })
-        }
-      }
-    }
-  }
-
-  votes
+fn Neighbors.chosen_for(self, stays: Stays, gap: Gap) -> Trip? {
+  (try @chosen.get(side_of(stays, gap.event))).get(question_of(@meters, gap))
 }
-
-// `skew` is how far the other half of the neighbor's pair is from the event that has the gap.
-type Vote { event: read Event, skew: Int }
-
-fn apart(a: Moment, b: Moment) -> Int { (a - b).micros().abs() }
 
 fn transformer_of(stays: Stays, event: Event) -> Str? {
   stays.at(event.meter, event.at)?.transformer
 }
 
-fn could_fill(gap: Gap, event: Event) -> Bool {
-  own = gap.event
-  is_in_gap = match own.kind {
-    :off => own.at < event.at and not (gap.limit is some(next) and event.at >= next)
-    :on => event.at < own.at and not (gap.limit is some(last) and event.at <= last)
-  }
-
-  is_in_gap and event.meter != own.meter
-}
-
-// Returns the pairs whose `time` is within the tolerance of `at`.
-fn near(pairs: [Placed], at: Moment, time: pure fn(Placed) -> Moment) -> [Placed] {
-  proved require pairs.sorted((a, b) => time(a) < time(b))
-  claim every pair: Placed {
-    result.has(pair) == (pairs.has(pair) and -5m <= time(pair) - at <= 5m)
-  }
-
-  rest = pairs[pairs.partition_point(pair => time(pair) < at - clock_tolerance)..]
-  rest[..rest.partition_point(pair => time(pair) <= at + clock_tolerance)]
+// The gaps that `Neighbors.quiet_time_in` asks about.
+fn ends_in_doubt(pair: Pair) -> List<Gap> {
+  if pair.on.at - pair.off.at <= shortest_quiet_time { return [] }
+  [Gap { event: pair.off, limit: none }, Gap { event: pair.on, limit: none }]
 }
 
 // If the neighbors show that the pair's off and on belong to two interruptions more than a day
 // apart, returns a time between those. Any closer, and the meter may really have stayed off until
 // the transformer was switched off to repair its cable.
 fn Neighbors.quiet_time_in(self, stays: Stays, pair: Pair) -> Moment? {
-  proved require pair.is_well_formed(), @are_placed_by(stays)
+  proved require pair.is_well_formed(), @have_voted(stays)
+  proved require every gap in ends_in_doubt(pair) { @gaps.has(gap) }
   claim if result is not none {
-    pair.on.at - pair.off.at > 24h and has_quiet_time(stays, @pairs(), pair)
+    pair.on.at - pair.off.at > 24h and has_quiet_time(stays, @pairs, pair)
   }
 
   claim if result is some(middle) { pair.off.at < middle < pair.on.at }

@@ -218,6 +218,25 @@ test "they're still those when many neighbors disagree" (seed: u64) {
     == Set.of(plain.interruptions(undated_entries(events), events))
 }
 
+// There are enough gaps here to be divided, and a meter often has several trips near each.
+test "they're still those when many meters keep tripping" (seed: u64) {
+  set_time_limit(2m)
+
+  var rng = random.new(seed), events = List<Event>()
+  for n in 0..14 {
+    meter = if n < 12 { "a{n}" } else { "b{n}" }
+    for start in [0, 2 * day] {
+      for _ in 0..rng.below(8) {
+        at = start + rng.below(14)
+        events.push(if rng.below(2) == 0 { off(meter, at) } else { on(meter, at) })
+      }
+    }
+  }
+
+  expect Set.of(without_moves(events))
+    == Set.of(plain.interruptions(undated_entries(events), events))
+}
+
 // The outages are whole weeks and a few minutes apart, so many pairs are near 14 days, and many
 // neighbors' times are near the middle of a longer one.
 test "they're still those when outages are weeks apart, or last for weeks" (seed: u64) {

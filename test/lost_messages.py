@@ -45,10 +45,10 @@ def expect_interruptions(engineer, line, count):
     assert figures["interruptions"] + figures["unresolved"] == count, (line, figures, count)
 
 
-def change_everything(engineer, line, history):
+def change_everything(engineer, line, history, id_length):
     """Returns the number of interruptions that are left."""
     place = {"transformer": line, "line": line, "region": "Umbria", "town": "Todi", "street": "Via Roma"}
-    customers = [{"id": f"{line}-IT001E{n:08}", **place} for n in range(len(history))]
+    customers = [{"id": f"{line}-{n}".rjust(id_length, "0"), **place} for n in range(len(history))]
     events = [{"meter": it["id"], "at": (FIRST + timedelta(seconds=at)).isoformat(), "kind": kind} for it, own in zip(customers, history) for at, kind in own]
     count = len(events) - sum((a[1], b[1]) == ("off", "on") for own in history for a, b in pairwise(own))
 
@@ -72,7 +72,7 @@ with serving():
     engineer = account(name="elena", role="engineer")
     for n, (name, draw) in enumerate(HISTORIES.items()):
         print(name, flush=True)
-        counts[f"L{n}"] = change_everything(engineer, f"L{n}", draw())
+        counts[f"L{n}"] = change_everything(engineer, f"L{n}", draw(), id_length=[14, 100][n % 2])
 
 outdate = "delete from interruption; insert into outdated select id from transformer"
 subprocess.run(["psql", os.environ["DATABASE_URL"], "-c", outdate], check=True)

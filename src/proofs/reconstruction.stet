@@ -9,14 +9,14 @@ spec fn stays_within(it: Interruption, gap: Gap) -> Bool {
     }
 }
 
-spec fn Neighbors.pairs(self) -> [Pair] { @by_off.map(it => it.pair) }
-
-spec fn Neighbors.are_placed_by(self, stays: Stays) -> Bool {
-  every it in @by_off {
-    is_in_one_stay(stays, it.pair)
-      and it.transformer == transformer_of(stays, it.pair.off)
-      and it.transformer == transformer_of(stays, it.pair.on)
+spec fn could_fill(gap: Gap, event: Event) -> Bool {
+  own = gap.event
+  is_in_gap = match own.kind {
+    :off => own.at < event.at and not (gap.limit is some(next) and event.at >= next)
+    :on => event.at < own.at and not (gap.limit is some(last) and event.at <= last)
   }
+
+  is_in_gap and event.meter != own.meter
 }
 
 // Says whether this pair could supply the gap's missing time.
@@ -28,6 +28,85 @@ spec fn is_evidence(stays: Stays, pair: Pair, gap: Gap) -> Bool {
     :on => -5m <= pair.on.at - gap.event.at <= 5m
       and could_fill(gap, pair.off)
       and transformer_of(stays, pair.off) == transformer_of(stays, gap.event)
+  }
+}
+
+// Each gap has the trip of a pair that's evidence for it, if any is.
+spec fn Neighbors.have_voted(self, stays: Stays) -> Bool {
+  (every pair in @pairs {
+    pair.is_well_formed() and is_in_one_stay(stays, pair) and @meters.has(pair.off.meter)
+  })
+    and every gap in @gaps {
+      is_chosen_from(stays, @meters, @pairs, gap, @chosen_for(stays, gap))
+    }
+}
+
+spec fn is_chosen_from(
+  stays: Stays,
+  meters: Set<Str>,
+  pairs: [Pair],
+  gap: Gap,
+  chosen: Trip?,
+) -> Bool {
+  if chosen is some(trip) {
+    any pair in pairs {
+      is_evidence(stays, pair, gap) and trip == trip_of(meters, pair, gap.event.kind)
+    }
+  } else {
+    every pair in pairs { not is_evidence(stays, pair, gap) }
+  }
+}
+
+// A trip fits a gap's question just when its pair, on that transformer, is evidence for the gap.
+proof fn fits_if_evidence(stays: Stays, meters: Set<Str>, pair: Pair, gap: Gap) {
+  require pair.is_well_formed(), meters.has(pair.off.meter)
+  require transformer_of(stays, pair.on) == transformer_of(stays, pair.off)
+  claim is_evidence(stays, pair, gap)
+    == (transformer_of(stays, pair.off) == transformer_of(stays, gap.event)
+      and medians.fits(trip_of(meters, pair, gap.event.kind), question_of(meters, gap)))
+}
+
+proof fn median_is_evidence(
+  stays: Stays,
+  meters: Set<Str>,
+  pairs: [Pair],
+  near: [Placed],
+  trips: [Trip],
+  gap: Gap,
+  chosen: Trip?,
+) {
+  require every pair in pairs {
+    pair.is_well_formed()
+      and meters.has(pair.off.meter)
+      and transformer_of(stays, pair.on) == transformer_of(stays, pair.off)
+  }
+
+  require every it in near {
+    pairs.has(it.pair) and transformer_of(stays, it.pair.off) == transformer_of(stays, gap.event)
+  }
+
+  require every pair in pairs {
+    if transformer_of(stays, pair.off) == transformer_of(stays, gap.event) {
+      any it in near { it.pair == pair }
+    }
+  }
+
+  require trips.size == near.size,
+    every i, it in near { trips[i] == trip_of(meters, it.pair, gap.event.kind) }
+  require if chosen is some(trip) {
+    trips.has(trip) and medians.fits(trip, question_of(meters, gap))
+  } else {
+    every trip in trips { not medians.fits(trip, question_of(meters, gap)) }
+  }
+
+  claim is_chosen_from(stays, meters, pairs, gap, chosen)
+
+  prove every pair in pairs {
+    is_evidence(stays, pair, gap)
+      == (transformer_of(stays, pair.off) == transformer_of(stays, gap.event)
+        and medians.fits(trip_of(meters, pair, gap.event.kind), question_of(meters, gap)))
+  } by {
+    fits_if_evidence(stays, meters, pair, gap)
   }
 }
 
