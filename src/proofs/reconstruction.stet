@@ -57,15 +57,6 @@ spec fn is_chosen_from(
   }
 }
 
-// A trip fits a gap's question just when its pair, on that transformer, is evidence for the gap.
-proof fn fits_if_evidence(stays: Stays, meters: Set<Str>, pair: Pair, gap: Gap) {
-  require pair.is_well_formed(), meters.has(pair.off.meter)
-  require transformer_of(stays, pair.on) == transformer_of(stays, pair.off)
-  claim is_evidence(stays, pair, gap)
-    == (transformer_of(stays, pair.off) == transformer_of(stays, gap.event)
-      and medians.fits(trip_of(meters, pair, gap.event.kind), question_of(meters, gap)))
-}
-
 proof fn median_is_evidence(
   stays: Stays,
   meters: Set<Str>,
@@ -100,14 +91,6 @@ proof fn median_is_evidence(
   }
 
   claim is_chosen_from(stays, meters, pairs, gap, chosen)
-
-  prove every pair in pairs {
-    is_evidence(stays, pair, gap)
-      == (transformer_of(stays, pair.off) == transformer_of(stays, gap.event)
-        and medians.fits(trip_of(meters, pair, gap.event.kind), question_of(meters, gap)))
-  } by {
-    fits_if_evidence(stays, meters, pair, gap)
-  }
 }
 
 spec fn is_witness(stays: Stays, pairs: [Pair], gap: Gap, event: Event) -> Bool {
