@@ -10,7 +10,7 @@ Build it with `stet build`, which writes tmp/main. It needs Postgres 14 or later
 
 To try it on a development database, run `kit/bin/with-database tmp/main` instead. It listens on 127.0.0.1:8080, unless you set HOST and PORT. If clients call it by a name, list that in HOSTS.
 
-**To upgrade,** stop every older copy first, since one that's still running would fail, or go on saving interruptions by its own rules. Meters and transformers from before there were histories become undated entries, with the same figures, which took about 10 s for a million meters. If the rules have changed, the new build works all the interruptions out again before it listens, which took about 10 s for 200,000 meters and 1.2 million events. If it's stopped partway, the next start finishes that. An older build then refuses to start on the database.
+**To upgrade,** stop every older copy first, since one that's still running would fail, or go on saving interruptions by its own rules. Meters and transformers from before there were histories become undated entries, with the same figures, which took about 10 s for a million meters. Spellings of a town or a street that are now the same become one, and officials' accounts follow them, which took 2 s for a million meters, or two minutes if every name needed it. If the rules have changed, the new build works all the interruptions out again before it listens, which took about 10 s for 200,000 meters and 1.2 million events. If it's stopped partway, the next start finishes that. An older build then refuses to start on the database.
 
 ## An example
 Three customers share a transformer. One is without power for 30 minutes, another's restoration message is lost, and the third keeps its power.
@@ -131,7 +131,7 @@ The proofs cover every input that doesn't overflow, which would fail the request
 
 **Proved, given the database's counts:**
 - A league table has exactly one row for each area, with the sum of that area's counts. A transformer that changed line in the period is one area under each line. The reply holds the requested page of that table, and its `total` is the sum of all of the rows.
-- A line's row is exactly the sum of its transformers' rows, a region's of its lines', and a town's of its streets'. That goes for customers, customer-days, interruptions and customer-minutes.
+- A line's row is exactly the sum of its transformers' rows, a region's of its lines', and a town's of its streets'. That goes for customers, customer-days, interruptions and customer-minutes. The database counts by transformer for the first three of those levels, and by street for the other two, so that those two counts agree is only tested.
 - In a league table, `average_customers` is an area's customer-days divided by the number of days on which it had any customer. Each average per customer divides by that, unrounded, and is right to four places. `/town-totals` and `/days` use the same arithmetic, but their replies are only tested.
 - The worst served comes first, by the unplanned average that's shown, and a rank is one more than the number of areas that are served worse.
 - A day is a storm day exactly when its minutes per customer are over the threshold. Finding that day's minutes and customers, using the caller's own threshold, and setting the day aside are only tested.

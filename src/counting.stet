@@ -62,10 +62,14 @@ data Interrupted is Row { area: Area, is_planned: Bool, tally: Tally }
 // What the counts are divided by. A report's memory goes by the number of parts.
 pub type Grain = transformers | streets | undivided
 
-// Levels that have to add up to each other are made from the same counts.
 pub table grain_of(level: Level) -> Grain {
   :transformers or :lines or :regions => :transformers
   :streets or :towns                  => :streets
+}
+
+// Levels that have to add up to each other are made from the same counts.
+claim every narrow: Level, wide: Level {
+  if totals.is_within(narrow, wide) { grain_of(narrow) == grain_of(wide) }
 }
 
 fn Grain.area_columns(self) -> sql.Fragment<Area> {
