@@ -1,6 +1,6 @@
 # Power Interruption League Table
 
-An HTTP service on Postgres that turns smart meters' power-loss records into interruption figures per customer. Engineers load the network, the meters' events and planned works. The service pairs the events, and fills gaps from meters on the same transformer. Managers rank lines and streets with and without storm days, and town officials see their town's totals. NOTES.md has the exact rules, and the questions that the spec leaves open.
+An HTTP service on Postgres that turns smart meters' power-loss records into interruption figures per customer. Engineers load the network, the meters' events and planned works. The service pairs the events, and fills gaps from meters on the same transformer. Managers rank lines and streets with and without storm days, and town officials see their town's totals. NOTES.md has the rules that must always hold, and the finer points.
 
 ## Running it
 Build it with `stet build`, which writes tmp/main. It needs Postgres 14 or later, and creates its own tables.
@@ -88,6 +88,7 @@ Those events are in no figure and no list. They're kept, though, and count as so
 - **Load two towns that share a name under different names.** A town is known by its name, so otherwise an official of either sees their sum.
 - **If you respell a town, give its officials new accounts.** Their old ones show no customers. Case doesn't matter, and nor does `’` for `'`, or a run of spaces for one.
 - **A withdrawn event comes back if it's sent again,** so take it out of any batch that may be resent.
+- **A route that reads no query ignores one.** So `DELETE /meters/M9?dry_run=true` removes the meter, and `POST /events?dry_run=true` saves its batch.
 
 ## Routes
 | Who | Route | What it does |
@@ -114,7 +115,7 @@ A batch may have 8 MiB, which is about 100,000 events. It's saved whole or not a
 
 A load works through the whole history of each transformer that it touches, so it slows as that grows. On four cores, with 200,000 meters and a year of 1.2 million events, a full batch that touched every transformer took about 20 s, and a league table of the year about 6 s. Reports slow as entries are added, so load one only when something changes. A table of a million customers took about 13 s, and twice that once each had moved. Engineers' changes take turns, so a small one may wait that long.
 
-One transformer may have a million events, however many of its messages were lost. Any change to it then takes about 10 s, or up to 40 s if they're pure noise, and about 1 GiB of the 2 GiB that a change has. A change's five minutes are enough for about 20 million events, on all of the transformers that it touches together. A report has 2 GiB. A table of streets or towns takes about a quarter of that for a million customers in 200,000 streets, however those are divided among towns, and other reports take far less. A town's report doesn't rely on Postgres's statistics, so it's as quick just after a load as later. It reads the whole network's interruptions in the period once, which took 0.3 s for two million.
+One transformer may have a million events, however many of its messages were lost. Any change to it then takes about 10 s, or up to 40 s if they're pure noise, and about 1 GiB of the 2 GiB that a change has. A change's five minutes are enough for about 20 million events, on all of the transformers that it touches together, which is an estimate from smaller runs. A batch that touches more has to be sent in parts. A report has 2 GiB. A table of streets or towns takes about a quarter of that for a million customers in 200,000 streets, however those are divided among towns, and other reports take far less. A town's report doesn't rely on Postgres's statistics, so it's as quick just after a load as later. It reads the whole network's interruptions in the period once, which took 0.3 s for two million.
 
 ## What's proved, and what's tested
 The proofs cover every input that doesn't overflow, which would fail the request. They can't see what SQL does, so they start from what the database returns. Reading the right records, and saving the results, is only tested.
