@@ -13,6 +13,10 @@ import server/scenarios {
 }
 import server/test_db
 import server/two_worlds
+import ./scenes/records {
+  dated, event, from_the, in_corso, january, line, march_work, meter, off, on, outage, period,
+  retirement, transformer, work,
+}
 import ./world { Listed, Question, World }
 
 with scenarios
@@ -72,15 +76,10 @@ test "a token ends when it's replaced, or its account is removed" {
 //     Marche  L3  T4  d1 d2 in Corso Italia, Fano
 fn load_network() -> TestClient {
   elena = add_account("elena", "engineer")
-  lines = [("L1", "Umbria"), ("L2", "Umbria"), ("L3", "Marche")]
-  expect load(
-    elena,
-    "lines",
-    lines.map(((id, region)) => json.object().put("id", id).put("region", region).finish()),
-  ).status() == 200
+  save(elena, "lines", [line("L1"), line("L2"), line("L3", "Marche")])
 
   transformers = [("T1", "L1"), ("T2", "L1"), ("T3", "L2"), ("T4", "L3")]
-  expect load(elena, "transformers", transformers.map(((id, line)) => transformer(id, line)))
+  expect load(elena, "transformers", transformers.map(((id, fed_by)) => transformer(id, fed_by)))
       .status()
     == 200
 
@@ -90,26 +89,15 @@ fn load_network() -> TestClient {
     ("b1 b2", "T2", "Todi", "Via Verdi"),
     ("c1 c2", "T3", "Narni", "Via Roma"),
     ("d1 d2", "T4", "Fano", "Corso Italia"),
-  ].flat_map(((ids, on, town, street)) => ids.words().map(id => meter(id, on, town, street)))
+  ].flat_map(
+    ((ids, fed_by, town, street)) => ids.words().map(id => meter(id, fed_by, town, street))
+  )
   expect load(elena, "meters", meters).int_at("saved") == 10
   elena
 }
 
 fn load(client: TestClient, list: Str, records: [Text]) -> Reply {
   client.post("/{list.replace("_", "-")}", "\{\"{list}\":[{records.join(",")}]}")
-}
-
-fn transformer(id: Str, line: Str) -> Text {
-  json.object().put("id", id).put("line", line).finish()
-}
-
-fn meter(id: Str, on: Str, town: Str = "Todi", street: Str = "Via Roma") -> Text {
-  json.object()
-    .put("id", id)
-    .put("transformer", on)
-    .put("town", town)
-    .put("street", street)
-    .finish()
 }
 
 test "a meter follows its transformer to another line" {
@@ -167,34 +155,23 @@ test "a record with no date is one undated entry, which the next one replaces" {
 
 // ## Events and interruptions
 
-// `at` is a time in 2026, in UTC, as in "01-10 08:00".
-fn event(meter_id: Str, kind: Str, at: Str) -> Text {
-  json.object().put("meter", meter_id).put("at", "2026-{at}:00Z").put("kind", kind).finish()
-}
-
-// Loads an off and an on for each of the meters, whose ids are separated by spaces.
-fn outage(engineer: TestClient, meters: Str, from: Str, to: Str) {
-  records = meters.words().list().flat_map(id => [event(id, "off", from), event(id, "on", to)])
-  expect load(engineer, "events", records).status() == 200
-}
-
 test "an estimate is marked, and gives way to the meter's own report" {
   with_server(() => {
     elena = load_network()
-    _ = load(elena, "events", [event("a1", "off", "01-10 08:00")])
-    outage(elena, "b1", "01-10 08:00", "01-10 08:10")
+    _ = load(elena, "events", off("a1", "01-10 08:00"))
+    save(elena, "events", outage("b1", "01-10 08:00", "01-10 08:10"))
     unresolved = elena.get("/interruptions?meter=a1")
     expect unresolved.text_at("items.0.status") == "unresolved"
       and unresolved.json_at("items.0.minutes") == "null"
 
-    outage(elena, "a2", "01-10 08:00", "01-10 08:30")
+    save(elena, "events", outage("a2", "01-10 08:00", "01-10 08:30"))
     estimated = elena.get("/interruptions?status=estimated")
     expect estimated.int_at("items.size") == 1 and estimated.text_at("items.0.meter") == "a1"
-    expect estimated.text_at("items.0.ended_at") == "2026-01-10T08:30:00.000Z"
+    expect estimated.text_at("items.0.ended_at") == "2025-01-10T08:30:00.000Z"
     expect estimated.text_at("items.0.end_estimated_from") == "a2"
     expect estimated.json_at("items.0.minutes") == "30.00"
 
-    _ = load(elena, "events", [event("a1", "on", "01-10 08:45")])
+    _ = load(elena, "events", on("a1", "01-10 08:45"))
     measured = elena.get("/interruptions?meter=a1")
     expect measured.int_at("items.size") == 1 and measured.text_at("items.0.status") == "measured"
     expect measured.json_at("items.0.minutes") == "45.00"
@@ -205,11 +182,8 @@ test "an estimate is marked, and gives way to the meter's own report" {
 test "a meter that moves takes its evidence from one transformer to the other" {
   with_server(() => {
     elena = load_network()
-    _ = load(elena, "events", [
-      event("a1", "off", "01-10 08:00"),
-      event("b1", "off", "01-10 08:00"),
-    ])
-    outage(elena, "a2", "01-10 08:00", "01-10 08:30")
+    _ = load(elena, "events", off("a1", "01-10 08:00") + off("b1", "01-10 08:00"))
+    save(elena, "events", outage("a2", "01-10 08:00", "01-10 08:30"))
     expect load(elena, "meters", [meter("a2", "T2")]).status() == 200
     expect elena.get("/interruptions?meter=a1").text_at("items.0.status") == "unresolved"
     expect elena.get("/interruptions?meter=b1").text_at("items.0.end_estimated_from") == "a2"
@@ -219,11 +193,11 @@ test "a meter that moves takes its evidence from one transformer to the other" {
 test "an event counts once, however it's repeated" {
   with_server(() => {
     elena = load_network()
-    (off, on) = (event("a1", "off", "01-10 08:00"), event("a1", "on", "01-10 08:30"))
-    expect load(elena, "events", [on, off, on]).body
+    (lost, restored) = (off("a1", "01-10 08:00"), on("a1", "01-10 08:30"))
+    expect load(elena, "events", restored + lost + restored).body
       == `{"added":2,"repeated":1,"unknown":0,"unknown_meters":[]}`
-    in_local_time = `{"meter":"a1","at":"2026-01-10T09:00:00+01:00","kind":"off"}`
-    expect load(elena, "events", [in_local_time]).body
+    in_local_time = event("a1", "off", "2025-01-10T09:00:00+01:00")
+    expect load(elena, "events", in_local_time).body
       == `{"added":0,"repeated":1,"unknown":0,"unknown_meters":[]}`
     expect elena.get("/events?meter=a1").int_at("items.size") == 2
     expect elena.get("/interruptions").int_at("items.size") == 1
@@ -233,12 +207,12 @@ test "an event counts once, however it's repeated" {
 test "a batch with an impossible time is refused" {
   with_server(() => {
     elena = load_network()
-    good = event("a1", "off", "01-10 08:00")
+    good = off("a1", "01-10 08:00")
     for at in [
-      "1970-01-01T00:00:00Z", "2000-01-01T00:00:00Z", "2027-03-01T11:00:00Z", "2026-01-10T08:30:00",
+      "1970-01-01T00:00:00Z", "2000-01-01T00:00:00Z", "2027-03-01T11:00:00Z", "2025-01-10T08:30:00",
     ] {
-      bad = json.object().put("meter", "a1").put("at", at).put("kind", "on").finish()
-      expect load(elena, "events", [good, bad]).text_at("problems.0.field") == "events[1].at"
+      expect load(elena, "events", good + event("a1", "on", at)).text_at("problems.0.field")
+        == "events[1].at"
     }
 
     expect elena.get("/events?meter=a1").int_at("items.size") == 0
@@ -248,13 +222,15 @@ test "a batch with an impossible time is refused" {
 test "interruptions are listed in order, by the Italian day on which they began" {
   with_server(() => {
     elena = load_network()
-    outage(elena, "a1", "07-01 22:00", "07-01 22:10")  // midnight in summer
-    outage(elena, "b1", "01-10 22:59", "01-11 02:00")  // just before midnight in winter
+    save(elena, "events", outage("a1", "07-01 22:00", "07-01 22:10"))  // midnight in summer
+
+    // just before midnight in winter
+    save(elena, "events", outage("b1", "01-10 22:59", "01-11 02:00"))
     first = elena.get("/interruptions?limit=1")
-    expect first.text_at("items.0.day") == "2026-01-10"
+    expect first.text_at("items.0.day") == "2025-01-10"
     expect elena.get("/interruptions?after={first.text_at("next")}").text_at("items.0.day")
-      == "2026-07-02"
-    for filter in ["from=2026-07-02", "to=2026-01-10", "transformer=T2", "longer_than_minutes=10"] {
+      == "2025-07-02"
+    for filter in ["from=2025-07-02", "to=2025-01-10", "transformer=T2", "longer_than_minutes=10"] {
       expect elena.get("/interruptions?{filter}").int_at("items.size") == 1
     }
   })
@@ -263,14 +239,14 @@ test "interruptions are listed in order, by the Italian day on which they began"
 test "engineers who load one outage's events at the same time all count" {
   with_server(() => {
     elena = load_network()
-    records = [
-      event("a1", "off", "01-10 08:00"),
-      event("a2", "off", "01-10 08:00"),
-      event("a2", "on", "01-10 08:30"),
-      event("a3", "on", "01-10 08:30"),
+    batches = [
+      off("a1", "01-10 08:00"),
+      off("a2", "01-10 08:00"),
+      on("a2", "01-10 08:30"),
+      on("a3", "01-10 08:30"),
     ]
     expect tasks
-      .map_index(4, i => load(elena, "events", [records[i]]).status())
+      .map_index(4, i => load(elena, "events", batches[i]).status())
       .all(status => status == 200)
     expect elena.get("/interruptions").int_at("items.size") == 3
     expect elena.get("/interruptions?status=estimated").int_at("items.size") == 2
@@ -281,12 +257,12 @@ test "engineers who load one outage's events at the same time all count" {
 test "a load, a move and a withdrawal at the same time leave no stale estimate" {
   with_server(() => {
     elena = load_network()
-    _ = load(elena, "events", ["a1", "a2", "b1"].map(id => event(id, "off", "01-10 08:00")))
-    outage(elena, "b2", "01-10 08:00", "01-10 08:10")
+    _ = load(elena, "events", ["a1", "a2", "b1"].flat_map(id => off(id, "01-10 08:00")))
+    save(elena, "events", outage("b2", "01-10 08:00", "01-10 08:10"))
     statuses = simulate(only: [], () => tasks.map_index(3, i => match i {
-      0 => load(elena, "events", [event("a2", "on", "01-10 08:30")]).status()
+      0 => load(elena, "events", on("a2", "01-10 08:30")).status()
       1 => load(elena, "meters", [meter("a2", "T2")]).status()
-      else => elena.delete("/events?meter=b2&kind=on&at=2026-01-10T08:10:00Z").status()
+      else => elena.delete("/events?meter=b2&kind=on&at=2025-01-10T08:10:00Z").status()
     }))
 
     expect statuses == [200, 200, 204]
@@ -310,14 +286,13 @@ fn load_district(engineer: TestClient) -> List<Text> {
 test "a long load is saved while other events keep arriving" {
   with_server(() => {
     elena = load_network()
-    storm = load_district(elena).map(id => event(id, "off", "01-10 08:00"))
+    storm = load_district(elena).flat_map(id => off(id, "01-10 08:00"))
 
     set_peer("sql", :slow(100ms))
     statuses = tasks.map_index(2, i => match i {
       0 => List.filled(1, load(elena, "events", storm).status())
       else => List.filled_by(100, n => {
-        load(elena, "events", [event("S99", "off", "02-01 1{n / 60}:{(n % 60).zero_pad(2)}")])
-          .status()
+        load(elena, "events", off("S99", "02-01 1{n / 60}:{(n % 60).zero_pad(2)}")).status()
       })
     })
 
@@ -330,7 +305,7 @@ test "a long load is saved while other events keep arriving" {
 test "changes that wait for a long load don't hold up a report" {
   with_server(() => {
     elena = load_network()
-    storm = load_district(elena).map(id => event(id, "off", "01-10 08:00"))
+    storm = load_district(elena).flat_map(id => off(id, "01-10 08:00"))
     set_peer("sql", :slow(100ms))
     _ = tasks.map_index(42, i => match i {
       0 => expect load(elena, "events", storm).status() == 200
@@ -340,8 +315,7 @@ test "changes that wait for a long load don't hold up a report" {
       }
       else => {
         wait(1s)
-        expect load(elena, "events", [event("S0", "off", "02-01 08:{i.zero_pad(2)}")]).status()
-          == 200
+        expect load(elena, "events", off("S0", "02-01 08:{i.zero_pad(2)}")).status() == 200
       }
     })
   })
@@ -351,7 +325,7 @@ test "changes that wait for a long load don't hold up a report" {
 test "a batch that's sent again after a lost reply counts once" {
   with_server(() => {
     elena = load_network()
-    records = [event("a1", "off", "01-10 08:00"), event("a1", "on", "01-10 08:30")]
+    records = outage("a1", "01-10 08:00", "01-10 08:30")
     _ = simulate(only: [:lost_reply], () => load(elena, "events", records))
     expect load(elena, "events", records).status() == 200
     expect elena.get("/interruptions?status=measured").int_at("items.size") == 1
@@ -361,15 +335,7 @@ test "a batch that's sent again after a lost reply counts once" {
 
 // ## Pairs of more than 14 days
 
-// A meter's off and its on, unless one was lost. Those are times in 2025, in UTC, as in "01-10
-// 09:00:00".
-fn reports_of(id: Str, off: Str? = none, on: Str? = none) -> List<Text> {
-  [("off", off), ("on", on)].filter_map(((kind, at)) => {
-    json.object().put("meter", id).put("at", "2025-{try at}Z").put("kind", kind).finish()
-  })
-}
-
-fn long_pair(id: Str) -> List<Text> { reports_of(id, "01-10 09:00:00", "06-10 09:30:00") }
+fn long_pair(id: Str) -> List<Text> { outage(id, "01-10 09:00", "06-10 09:30") }
 
 // Loads the network and these events, and returns the engineer.
 fn load_reports(events: [List<Text>]) -> TestClient {
@@ -408,7 +374,7 @@ fn year_of(client: TestClient, filter: Str = "") -> Text {
 
 test "two lost messages aren't an outage of months, for the meter or its neighbor" {
   with_server(() => {
-    elena = load_reports([long_pair("a1"), reports_of("a2", off: "01-10 09:00:00")])
+    elena = load_reports([long_pair("a1"), off("a2", "01-10 09:00")])
     expect summaries(elena) == ["a1 01-10 unresolved", "a1 06-10 unresolved", "a2 01-10 unresolved"]
     expect year_of(elena) == "0 0.00 0 0.00 3"
   })
@@ -416,7 +382,7 @@ test "two lost messages aren't an outage of months, for the meter or its neighbo
 
 test "each half of a long pair is estimated by itself" {
   with_server(() => {
-    elena = load_reports([long_pair("a1"), reports_of("a2", "01-10 09:00:00", "01-10 09:40:00")])
+    elena = load_reports([long_pair("a1"), outage("a2", "01-10 09:00", "01-10 09:40")])
     expect summaries(elena) == ["a1 01-10 40.00 from a2", "a1 06-10 unresolved", "a2 01-10 40.00"]
     expect year_of(elena) == "2 80.00 1 40.00 1"
   })
@@ -428,8 +394,8 @@ test "long pairs don't outvote a neighbor that saw two interruptions" {
       long_pair("a1"),
       long_pair("a3"),
       long_pair("a4"),
-      reports_of("a2", "01-10 09:00:00", "01-10 09:40:00"),
-      reports_of("a2", "06-10 09:00:00", "06-10 09:30:00"),
+      outage("a2", "01-10 09:00", "01-10 09:40"),
+      outage("a2", "06-10 09:00", "06-10 09:30"),
     ])
     for id in ["a1", "a3", "a4"] {
       expect summaries(elena, "?meter={id}")
@@ -443,8 +409,8 @@ test "long pairs don't outvote a neighbor that saw two interruptions" {
 test "a pair of exactly 14 days is measured, and one of a second more is divided halfway" {
   with_server(() => {
     elena = load_reports([
-      reports_of("a1", "01-10 09:00:00", "01-24 09:00:00"),
-      reports_of("a2", "01-10 09:00:00", "01-24 09:00:01"),
+      outage("a1", "01-10 09:00", "01-24 09:00"),
+      outage("a2", "01-10 09:00", "01-24 09:00:01"),
     ])
     expect summaries(elena) == ["a1 01-10 20160.00", "a2 01-10 unresolved", "a2 01-24 unresolved"]
   })
@@ -453,25 +419,15 @@ test "a pair of exactly 14 days is measured, and one of a second more is divided
 test "a long pair is divided in its quiet time, if the neighbors show one" {
   with_server(() => {
     elena = load_reports([
-      reports_of("a1", "01-01 09:00:00", "01-16 09:00:00"),
-      reports_of("a2", "01-01 09:00:00", "01-11 09:00:00"),
-      reports_of("a2", "01-16 08:00:00", "01-16 09:00:00"),
+      outage("a1", "01-01 09:00", "01-16 09:00"),
+      outage("a2", "01-01 09:00", "01-11 09:00"),
+      outage("a2", "01-16 08:00", "01-16 09:00"),
     ])
     expect summaries(elena, "?meter=a1") == ["a1 01-01 14400.00 from a2", "a1 01-16 60.00 from a2"]
   })
 }
 
 // ## Planned works
-
-// `on` is "line" or "transformer".
-fn work(id: Str, on: Str, part: Str, from: Str, to: Str) -> Text {
-  json.object()
-    .put("id", id)
-    .put(on, part)
-    .put("starts_at", "2026-{from}:00Z")
-    .put("ends_at", "2026-{to}:00Z")
-    .finish()
-}
 
 // Returns the meters that have had a planned interruption.
 fn planned(client: TestClient) -> Text {
@@ -484,17 +440,12 @@ fn planned(client: TestClient) -> Text {
     .join(" ")
 }
 
-// Work from 08:00 to 12:00 on 4 March 2025.
-fn march_work(on: Str, part: Str) -> Text {
-  work(part, on, part, "03-04 08:00", "03-04 12:00").replace("2026", "2025")
-}
-
 test "an interruption that runs into planned work may begin five minutes early" {
-  (on, part) = each(("transformer", "T1"), ("line", "L1"))
+  (kind, part) = each(("transformer", "T1"), ("line", "L1"))
   with_server(() => {
     elena = load_network()
     _ = load(elena, "meters", [meter("a5", "T1"), meter("a6", "T1")])
-    _ = load(elena, "planned_works", [march_work(on, part)])
+    _ = load(elena, "planned_works", [march_work(kind, part)])
     _ = load(
       elena,
       "events",
@@ -505,7 +456,7 @@ test "an interruption that runs into planned work may begin five minutes early" 
         ("a4", "07:56:00", "08:00:00"),
         ("a5", "12:00:00", "12:10:00"),
         ("a6", "11:00:00", "15:00:00"),
-      ].flat_map(((id, from, to)) => reports_of(id, "03-04 {from}", "03-04 {to}")),
+      ].flat_map(((id, from, to)) => outage(id, "03-04 {from}", "03-04 {to}")),
     )
 
     expect summaries(elena) == [
@@ -522,10 +473,7 @@ test "an interruption that runs into planned work may begin five minutes early" 
 
 test "just before planned work, a lone off is planned, and a lone on isn't" {
   with_server(() => {
-    elena = load_reports([
-      reports_of("a1", off: "03-04 07:58:00"),
-      reports_of("b1", on: "03-04 07:58:00"),
-    ])
+    elena = load_reports([off("a1", "03-04 07:58"), on("b1", "03-04 07:58")])
     _ = load(elena, "planned_works", [march_work("line", "L1")])
     expect summaries(elena) == ["a1 03-04 unresolved planned", "b1 03-04 unresolved"]
   })
@@ -534,10 +482,10 @@ test "just before planned work, a lone off is planned, and a lone on isn't" {
 test "an interruption is planned if it begins during work on its transformer or its line" {
   with_server(() => {
     elena = load_network()
-    outage(elena, "a1 b1 c1", "01-10 08:00", "01-10 13:00")
-    outage(elena, "a2", "01-10 07:59", "01-10 09:00")
-    outage(elena, "a3", "01-10 12:00", "01-10 13:00")
-    outage(elena, "a4", "01-10 07:54", "01-10 09:00")
+    save(elena, "events", outage("a1 b1 c1", "01-10 08:00", "01-10 13:00"))
+    save(elena, "events", outage("a2", "01-10 07:59", "01-10 09:00"))
+    save(elena, "events", outage("a3", "01-10 12:00", "01-10 13:00"))
+    save(elena, "events", outage("a4", "01-10 07:54", "01-10 09:00"))
 
     _ = load(elena, "planned_works", [
       work("W1", "transformer", "T1", "01-10 08:00", "01-10 12:00"),
@@ -558,7 +506,7 @@ test "planned work needs one known place, and has to end after it starts" {
       work("W1", "line", "T1", "01-10 08:00", "01-10 12:00"),
       work("W2", "transformer", "L1", "01-10 08:00", "01-10 12:00"),
       work("W3", "line", "L1", "01-10 08:00", "01-10 08:00"),
-      `{"id":"W4","starts_at":"2026-01-10T08:00:00Z","ends_at":"2026-01-10T12:00:00Z"}`,
+      `{"id":"W4","starts_at":"2025-01-10T08:00:00Z","ends_at":"2025-01-10T12:00:00Z"}`,
       work("W5", "line", "L1", "01-10 08:00", "01-10 12:00"),
     ])
     expect refused.status() == 400 and refused.int_at("problem_count") == 4
@@ -567,8 +515,6 @@ test "planned work needs one known place, and has to end after it starts" {
 }
 
 // ## League tables
-
-const january: Str = "from=2026-01-01&to=2026-01-31"
 
 // Returns each row's rank, its name, and one of its unplanned figures.
 fn standings(client: TestClient, path: Str, name: Str, figure: Str = "customer_minutes") -> Text {
@@ -583,13 +529,13 @@ fn standings(client: TestClient, path: Str, name: Str, figure: Str = "customer_m
 // Loads the network and a month of outages, and returns the engineer.
 fn load_january() -> TestClient {
   elena = load_network()
-  outage(elena, "a1 a2", "01-10 08:00", "01-10 08:30")
-  _ = load(elena, "events", [event("a3", "off", "01-10 08:00"), event("b1", "off", "01-12 08:00")])
-  outage(elena, "a4", "01-15 08:00", "01-15 08:03")
-  outage(elena, "c1 c2", "01-20 22:00", "01-21 03:00")
-  outage(elena, "b1 b2", "01-20 09:00", "01-20 11:00")
+  save(elena, "events", outage("a1 a2", "01-10 08:00", "01-10 08:30"))
+  _ = load(elena, "events", off("a3", "01-10 08:00") + off("b1", "01-12 08:00"))
+  save(elena, "events", outage("a4", "01-15 08:00", "01-15 08:03"))
+  save(elena, "events", outage("c1 c2", "01-20 22:00", "01-21 03:00"))
+  save(elena, "events", outage("b1 b2", "01-20 09:00", "01-20 11:00"))
   _ = load(elena, "planned_works", [work("W1", "transformer", "T2", "01-20 09:00", "01-20 12:00")])
-  outage(elena, "d1", "01-31 23:00", "01-31 23:10")  // It's February in Italy.
+  save(elena, "events", outage("d1", "01-31 23:00", "01-31 23:10"))  // It's February in Italy.
   elena
 }
 
@@ -655,9 +601,9 @@ test "a table needs a level and a period" {
     elena = load_january()
     expect elena.get("/league/planets?{january}").status() == 404
     expect elena.get("/league/lines").int_at("problem_count") == 2
-    expect elena.get("/league/lines?from=2026-02-01&to=2026-01-31").status() == 400
-    expect elena.get("/league/lines?from=0000-01-01&to=2026-01-31").status() == 400
-    expect standings(elena, "/league/lines?from=2026-02-01&to=9999-12-31&limit=1", "line")
+    expect elena.get("/league/lines?from=2025-02-01&to=2025-01-31").status() == 400
+    expect elena.get("/league/lines?from=0000-01-01&to=2025-01-31").status() == 400
+    expect standings(elena, "/league/lines?from=2025-02-01&to=9999-12-31&limit=1", "line")
       == "1 L3 10.00"
   })
 }
@@ -681,12 +627,12 @@ test "lines are ranked with and without storm days" {
 
     // The planned work on that day isn't the storm's.
     without = marco.get("{lines}&storms=excluded")
-    expect without.json_at("storm_days") == `["2026-01-20"]`
+    expect without.json_at("storm_days") == `["2025-01-20"]`
     expect without.json_at("total.planned.customer_minutes") == "240.00"
     expect marco.get("{lines}&storms=only").json_at("total.planned.customer_minutes") == "0.00"
 
     // A storm day is the whole network's, whichever part is asked about.
-    expect marco.get("{lines}&region=Marche").json_at("storm_days") == `["2026-01-20"]`
+    expect marco.get("{lines}&region=Marche").json_at("storm_days") == `["2025-01-20"]`
   })
 }
 
@@ -695,7 +641,7 @@ test "a storm day is one whose unplanned minutes are over the threshold" {
     _ = load_january()
     marco = manager_with("marco", `{"storm_minutes_per_customer":60}`)
     days = marco.get("/days?{january}")
-    expect days.int_at("days.size") == 4 and days.text_at("days.3.day") == "2026-01-20"
+    expect days.int_at("days.size") == 4 and days.text_at("days.3.day") == "2025-01-20"
     expect days.json_at("days.3.unplanned.minutes_per_customer") == "60.0000"
     expect days.json_at("days.3.is_storm") == "false"
     expect standings(marco, "/league/regions?{january}&storms=excluded&limit=1", "region")
@@ -753,7 +699,7 @@ test "storm days and thresholds don't bring in anything from outside the period"
   with_server(() => {
     _ = load_january()
     marco = manager_with("marco", `{"storm_minutes_per_customer":20,"ignore_up_to_minutes":3}`)
-    february = marco.get("/league/lines?from=2026-02-01&to=2026-02-28&storms=excluded")
+    february = marco.get("/league/lines?from=2025-02-01&to=2025-02-28&storms=excluded")
     expect february.json_at("total.unplanned.customer_minutes") == "10.00"
     expect february.json_at("total.planned.customer_minutes") == "0.00"
     expect february.int_at("total.unplanned.unresolved") == 0
@@ -799,14 +745,14 @@ test "an official needs a town that has been loaded, and nobody else has one" {
 test "withdrawing an event also withdraws the estimates that were taken from it" {
   with_server(() => {
     elena = load_network()
-    outage(elena, "a1", "01-10 08:00", "01-10 08:30")
-    _ = load(elena, "events", [event("a2", "off", "01-10 08:00")])
-    wrong = "/events?meter=a1&kind=on&at=2026-01-10T08:30:00Z"
+    save(elena, "events", outage("a1", "01-10 08:00", "01-10 08:30"))
+    _ = load(elena, "events", off("a2", "01-10 08:00"))
+    wrong = "/events?meter=a1&kind=on&at=2025-01-10T08:30:00Z"
     expect elena.delete(wrong).status() == 204
     expect elena.delete(wrong).status() == 404
     expect elena.get("/interruptions?status=unresolved").int_at("items.size") == 2
 
-    expect elena.delete("/events?meter=a1&kind=off&at=2026-01-10T08:00:00Z").status() == 204
+    expect elena.delete("/events?meter=a1&kind=off&at=2025-01-10T08:00:00Z").status() == 204
     expect elena.get("/interruptions?meter=a1").int_at("items.size") == 0
   })
 }
@@ -855,7 +801,6 @@ test "whatever id a record was loaded with, it can be withdrawn" (seed: u64) {
 }
 
 // ## A network with a history
-// These are in January 2025, when an Italian day begins at 23:00 UTC.
 
 // Loads four customers, all undated, and returns the engineer who did so.
 //
@@ -863,7 +808,7 @@ test "whatever id a record was loaded with, it can be withdrawn" (seed: u64) {
 //             L2  T2  C D in Corso, Narni
 fn load_two_lines() -> TestClient {
   elena = add_account("elena", "engineer")
-  save(elena, "lines", [`{"id":"L1","region":"Umbria"}`, `{"id":"L2","region":"Umbria"}`])
+  save(elena, "lines", [line("L1"), line("L2")])
   save(elena, "transformers", [transformer("T1", "L1"), transformer("T2", "L2")])
   save(elena, "meters", [meter("A", "T1"), meter("B", "T1"), in_corso("C"), in_corso("D")])
   elena
@@ -871,25 +816,6 @@ fn load_two_lines() -> TestClient {
 
 fn save(engineer: TestClient, list: Str, records: [Text]) {
   expect load(engineer, list, records).status() == 200
-}
-
-fn in_corso(id: Str, on: Str = "T2") -> Text { meter(id, on, "Narni", "Corso") }
-
-fn from_the(day: Int, record: Str) -> Text {
-  "\{\"from\":\"2025-01-{day.zero_pad(2)}\",{record[1..]}"
-}
-
-fn retirement(id: Str) -> Text { json.object().put("id", id).put("retired", true).finish() }
-
-// A meter's off at 09:00 on that day, and its on, unless that was lost.
-fn off_at_nine(id: Str, day: Int, on: Str? = none) -> List<Text> {
-  date = "01-{day.zero_pad(2)}"
-  off = reports_of(id, off: "{date} 09:00:00")
-  if on is some(at) { off + reports_of(id, on: "{date} {at}:00") } else { off }
-}
-
-fn period(first: Int = 1, last: Int = 10) -> Text {
-  "from=2025-01-{first.zero_pad(2)}&to=2025-01-{last.zero_pad(2)}"
 }
 
 // Returns the customers, customer-days and average customers, and then the unplanned minutes, in
@@ -911,11 +837,11 @@ fn rows_of(client: TestClient, name: Str, first: Int = 1, last: Int = 10) -> Lis
 
 fn events_around_a_move() -> List<Text> {
   [
-    off_at_nine("A", 3, "10:00"),
-    off_at_nine("B", 3),
-    off_at_nine("A", 8, "09:30"),
-    off_at_nine("B", 8),
-    off_at_nine("C", 8),
+    outage("A", "01-03 09:00", "01-03 10:00"),
+    off("B", "01-03 09:00"),
+    outage("A", "01-08 09:00", "01-08 09:30"),
+    off("B", "01-08 09:00"),
+    off("C", "01-08 09:00"),
   ].flat_map(it => it)
 }
 
@@ -974,8 +900,8 @@ test "a replaced meter is one customer, and its events out of service count for 
   with_server(() => {
     elena = load_two_lines()
     save(elena, "meters", [from_the(6, retirement("A")), from_the(6, meter("E", "T1"))])
-    save(elena, "events", off_at_nine("A", 3, "10:00") + reports_of("A", off: "01-06 08:00:00"))
-    save(elena, "events", off_at_nine("E", 4, "09:20"))
+    save(elena, "events", outage("A", "01-03 09:00", "01-03 10:00") + off("A", "01-06 08:00"))
+    save(elena, "events", outage("E", "01-04 09:00", "01-04 09:20"))
     expect rows_of(elena, "transformer")[0] == "T1 2/20/2.0000 60.00 30.0000"
     expect summaries(elena) == ["A 01-03 60.00"]
     expect elena.get("/meters/A").body
@@ -993,7 +919,11 @@ test "a new street and an emptied one are averaged over the days when they had c
   with_server(() => {
     elena = load_two_lines()
     save(elena, "meters", ["E", "F"].map(id => from_the(9, meter(id, "T1", street: "Via Nuova"))))
-    save(elena, "events", off_at_nine("E", 10, "10:00") + off_at_nine("C", 2, "09:30"))
+    save(
+      elena,
+      "events",
+      outage("E", "01-10 09:00", "01-10 10:00") + outage("C", "01-02 09:00", "01-02 09:30"),
+    )
     save(elena, "meters", ["C", "D"].map(id => from_the(4, retirement(id))))
     expect rows_of(elena, "street")[..2]
       == ["Via Nuova 2/4/2.0000 60.00 30.0000", "Corso 0/6/2.0000 30.00 15.0000"]
@@ -1012,7 +942,7 @@ test "an entry for a future day takes effect at midnight in Italy" {
   with_server(() => {
     elena = load_two_lines()
     tomorrow = [retirement("A"), meter("E", "T1"), transformer("T1", "L2")].map(
-      record => from_the(2, record).replace("2025-01", "2027-03")
+      record => dated("2027-03-02", record)
     )
     save(elena, "meters", tomorrow[..2])
     save(elena, "transformers", tomorrow[2..])
@@ -1026,10 +956,10 @@ test "an entry for a future day takes effect at midnight in Italy" {
 test "entries and periods may reach the first and last days of the calendar" {
   with_server(() => {
     elena = load_two_lines()
-    save(elena, "events", off_at_nine("A", 3, "10:00"))
+    save(elena, "events", outage("A", "01-03 09:00", "01-03 10:00"))
     save(elena, "meters", [
-      from_the(1, in_corso("A")).replace("2025", "0001"),
-      from_the(31, retirement("A")).replace("2025-01", "9999-12"),
+      dated("0001-01-01", in_corso("A")),
+      dated("9999-12-31", retirement("A")),
     ])
     expect figures(elena.get("/league/lines?from=0001-01-01&to=9999-12-31"), "rows.0.")
       == "2/10956176/3.0000 60.00 20.0000"
@@ -1043,8 +973,8 @@ test "a batch with a bad entry names its field, and saves nothing" {
     good = from_the(6, meter("A", "T2"))
     cases: List<(Text, Text)> = [
       (from_the(6, meter("A", "T1")), "from"),
-      (good.replace("01-06", "02-30"), "from"),
-      (good.replace("2025", "0000"), "from"),
+      (dated("2025-02-30", meter("A", "T2")), "from"),
+      (dated("0000-01-06", meter("A", "T2")), "from"),
       (retirement("A"), "from"),
       (from_the(7, `{"id":"A","retired":true,"transformer":"T1"}`), "transformer"),
       (from_the(7, `{"id":"A","retired":true,"street":"Corso"}`), "street"),
@@ -1063,11 +993,11 @@ test "a batch with a bad entry names its field, and saves nothing" {
 
 // A and B lose power half an hour before `entry` begins. One of them reports an on, and
 // `expect_that` gets the interruptions on T1 and on T2, whichever of those was loaded last.
-fn across(entry: Str, id: Str, on: Str, expect_that: fn(List<Text>, List<Text>)) {
+fn across(entry: Str, id: Str, restored_at: Str, expect_that: fn(List<Text>, List<Text>)) {
   loads = [
     ("meters", List.filled(1, from_the(6, entry))),
-    ("events", reports_of("A", off: "01-05 22:30:00") + reports_of("B", off: "01-05 22:30:00")),
-    ("events", reports_of(id, on: on)),
+    ("events", off("A", "01-05 22:30") + off("B", "01-05 22:30")),
+    ("events", on(id, restored_at)),
   ]
   first = each(0..3)
   with_server(() => {
@@ -1078,8 +1008,8 @@ fn across(entry: Str, id: Str, on: Str, expect_that: fn(List<Text>, List<Text>))
 }
 
 test "a pair of up to 24 hours across a move is measured, but is no evidence" {
-  (on, minutes) = each(("01-05 23:30:00", "60.00"), ("01-06 22:30:00", "1440.00"))
-  across(meter("A", "T2"), "A", on, (on_t1, on_t2) => {
+  (restored_at, minutes) = each(("01-05 23:30", "60.00"), ("01-06 22:30", "1440.00"))
+  across(meter("A", "T2"), "A", restored_at, (on_t1, on_t2) => {
     expect on_t1 == ["A 01-05 {minutes}", "B 01-05 unresolved"] and on_t2.is_empty()
   })
 }
@@ -1091,7 +1021,7 @@ test "a longer pair across a move has lost both of its other halves" {
 }
 
 test "an estimate doesn't reach past a move" {
-  across(meter("A", "T2"), "B", "01-05 23:30:00", (on_t1, on_t2) => {
+  across(meter("A", "T2"), "B", "01-05 23:30", (on_t1, on_t2) => {
     expect on_t1 == ["A 01-05 unresolved", "B 01-05 60.00"] and on_t2.is_empty()
   })
 }
@@ -1100,8 +1030,8 @@ test "an estimate does reach past a change of street" {
   with_server(() => {
     elena = load_two_lines()
     save(elena, "meters", [from_the(6, meter("A", "T1", street: "Via Nuova"))])
-    save(elena, "events", reports_of("A", off: "01-05 22:30:00"))
-    save(elena, "events", reports_of("B", "01-05 22:30:00", "01-05 23:30:00"))
+    save(elena, "events", off("A", "01-05 22:30"))
+    save(elena, "events", outage("B", "01-05 22:30", "01-05 23:30"))
     expect summaries(elena, "?meter=A") == ["A 01-05 60.00 from B"]
     expect rows_of(elena, "street")[0] == "Via Roma 1/15/1.5000 120.00 80.0000"
   })
@@ -1111,10 +1041,12 @@ test "a transformer's customers and planned works are those of its line on each 
   with_server(() => {
     elena = load_two_lines()
     save(elena, "transformers", [from_the(6, transformer("T1", "L2"))])
-    save(elena, "planned_works", [
-      work("W1", "line", "L1", "01-02 00:00", "01-10 00:00").replace("2026", "2025"),
-    ])
-    save(elena, "events", off_at_nine("A", 3, "10:00") + off_at_nine("A", 8, "10:00"))
+    save(elena, "planned_works", [work("W1", "line", "L1", "01-02 00:00", "01-10 00:00")])
+    save(
+      elena,
+      "events",
+      outage("A", "01-03 09:00", "01-03 10:00") + outage("A", "01-08 09:00", "01-08 10:00"),
+    )
     expect summaries(elena) == ["A 01-03 60.00 planned", "A 01-08 60.00"]
     expect rows_of(elena, "line") == ["L2 4/30/3.0000 60.00 20.0000", "L1 0/10/2.0000 0.00 0.0000"]
     expect elena.get("/league/lines?{period()}").json_at("rows.1.planned.minutes_per_customer")
@@ -1138,7 +1070,11 @@ test "storm days and towns' totals go by each day's own customers" {
     elena = load_two_lines()
     save(elena, "meters", ["E", "F", "G", "H"].map(id => from_the(6, in_corso(id))))
     save(elena, "meters", [from_the(6, in_corso("A", "T1"))])
-    save(elena, "events", off_at_nine("A", 3, "10:40") + off_at_nine("A", 8, "10:40"))
+    save(
+      elena,
+      "events",
+      outage("A", "01-03 09:00", "01-03 10:40") + outage("A", "01-08 09:00", "01-08 10:40"),
+    )
 
     marco = manager_with("marco", `{"storm_minutes_per_customer":20}`)
     days = marco.get("/days?{period()}")
@@ -1203,7 +1139,7 @@ fn counts_of(engineer: TestClient, events: [Text]) -> Text {
 test "an unknown meter's events are passed over, and the rest are taken" {
   with_server(() => {
     elena = load_two_lines()
-    mixed = off_at_nine("A", 3, "10:00") + off_at_nine("X", 3, "09:30")
+    mixed = outage("A", "01-03 09:00", "01-03 10:00") + outage("X", "01-03 09:00", "01-03 09:30")
     for counts in [`2 0 2 ["X"]`, `0 2 2 ["X"]`] {
       expect counts_of(elena, mixed) == counts
       expect rows_of(elena, "line")[0] == "L1 2/20/2.0000 60.00 30.0000"
@@ -1217,7 +1153,8 @@ test "an unknown meter's events are passed over, and the rest are taken" {
 test "an unknown meter is no evidence for a neighbor" {
   with_server(() => {
     elena = load_two_lines()
-    expect counts_of(elena, off_at_nine("B", 3) + off_at_nine("X", 3, "09:30")) == `1 0 2 ["X"]`
+    expect counts_of(elena, off("B", "01-03 09:00") + outage("X", "01-03 09:00", "01-03 09:30"))
+      == `1 0 2 ["X"]`
     expect year_of(elena, "&line=L1") == "0 0.00 0 0.00 1"
     expect summaries(elena) == ["B 01-03 unresolved"]
   })
@@ -1226,7 +1163,7 @@ test "an unknown meter is no evidence for a neighbor" {
 test "a batch may have only unknown meters, which are listed once each, in order" {
   with_server(() => {
     elena = load_two_lines()
-    offs = ["Y", "X", "Y", "a"].flat_map(id => off_at_nine(id, 3))
+    offs = ["Y", "X", "Y", "a"].flat_map(id => off(id, "01-03 09:00"))
     expect counts_of(elena, offs) == `0 0 4 ["Y","X","a"]`
     expect summaries(elena).is_empty()
   })
@@ -1235,7 +1172,7 @@ test "a batch may have only unknown meters, which are listed once each, in order
 test "a garbled id is just another unknown meter" {
   with_server(() => {
     elena = load_two_lines()
-    offs = ["A\u{0}", "A ", "A", "NULL", `{"A",\}`].flat_map(id => off_at_nine(id, 3))
+    offs = ["A\u{0}", "A ", "A", "NULL", `{"A",\}`].flat_map(id => off(id, "01-03 09:00"))
     expect counts_of(elena, offs) == `1 0 4 ["A\u0000","A ","NULL","{\"A\",\\}"]`
     expect summaries(elena) == ["A 01-03 unresolved"]
   })
@@ -1245,7 +1182,7 @@ test "a meter that's out of service is known" {
   with_server(() => {
     elena = load_two_lines()
     save(elena, "meters", [from_the(2, retirement("B")), from_the(6, meter("E", "T1"))])
-    expect counts_of(elena, off_at_nine("B", 3) + off_at_nine("E", 3)) == "2 0 0 []"
+    expect counts_of(elena, off("B", "01-03 09:00") + off("E", "01-03 09:00")) == "2 0 0 []"
     expect counts_of(elena, []) == "0 0 0 []"
   })
 }
@@ -1253,10 +1190,10 @@ test "a meter that's out of service is known" {
 test "anything else that's wrong with an unknown meter's event refuses the batch" {
   with_server(() => {
     elena = load_two_lines()
-    good = off_at_nine("A", 3, "10:00")
-    reset = `{"meter":"X","at":"2000-01-01T09:00:00Z","kind":"off"}`
-    expect refused_fields(elena, "events", good + [reset]) == "events[2].at"
-    expect refused_fields(elena, "events", good + off_at_nine("", 3)) == "events[2].meter"
+    good = outage("A", "01-03 09:00", "01-03 10:00")
+    reset = event("X", "off", "2000-01-01T09:00:00Z")
+    expect refused_fields(elena, "events", good + reset) == "events[2].at"
+    expect refused_fields(elena, "events", good + off("", "01-03 09:00")) == "events[2].meter"
     expect elena.get("/events?meter=A").int_at("items.size") == 0
     expect refused_fields(elena, "meters", [meter("X", "T9")]) == "meters[0].transformer"
   })
@@ -1266,15 +1203,15 @@ test "the figures are the same whether a meter or its events are loaded first" {
   entry = each(meter("X", "T1"), from_the(3, meter("X", "T1")))
   loads = [
     ("meters", List.filled(1, entry)),
-    ("events", off_at_nine("B", 3) + off_at_nine("X", 3)),
-    ("events", reports_of("X", on: "01-03 09:30:00")),
+    ("events", off("B", "01-03 09:00") + off("X", "01-03 09:00")),
+    ("events", on("X", "01-03 09:30")),
   ]
   first = each(0..3)
   with_server(() => {
     elena = load_two_lines()
     for (list, records) in loads[first..] + loads[..first] { save(elena, list, records) }
     expect summaries(elena) == ["B 01-03 30.00 from X", "X 01-03 30.00"]
-    expect counts_of(elena, off_at_nine("X", 3, "09:30")) == "0 2 0 []"
+    expect counts_of(elena, outage("X", "01-03 09:00", "01-03 09:30")) == "0 2 0 []"
     expect year_of(elena) == "2 60.00 1 30.00 0"
     expect elena.delete("/meters/X").status() == 409
   })
@@ -1284,9 +1221,9 @@ test "a meter and its events may be loaded at the same time" {
   with_server(() => {
     elena = load_two_lines()
     _ = simulate(only: [], () => tasks.map_index(3, i => match i {
-      0 => save(elena, "events", off_at_nine("X", 3) + off_at_nine("B", 3))
+      0 => save(elena, "events", off("X", "01-03 09:00") + off("B", "01-03 09:00"))
       1 => save(elena, "meters", [meter("X", "T1")])
-      else => save(elena, "events", reports_of("X", on: "01-03 09:30:00"))
+      else => save(elena, "events", on("X", "01-03 09:30"))
     }))
 
     expect summaries(elena) == ["B 01-03 30.00 from X", "X 01-03 30.00"]
@@ -1296,10 +1233,10 @@ test "a meter and its events may be loaded at the same time" {
 test "an event that was withdrawn or refused doesn't count when its meter is loaded" {
   with_server(() => {
     elena = load_two_lines()
-    save(elena, "events", off_at_nine("X", 3))
+    save(elena, "events", off("X", "01-03 09:00"))
     expect elena.delete("/events?meter=X&kind=off&at=2025-01-03T09:00:00Z").status() == 204
-    reset = `{"meter":"A","at":"2000-01-01T09:00:00Z","kind":"off"}`
-    expect refused_fields(elena, "events", off_at_nine("X", 4) + [reset]) == "events[1].at"
+    reset = event("A", "off", "2000-01-01T09:00:00Z")
+    expect refused_fields(elena, "events", off("X", "01-04 09:00") + reset) == "events[1].at"
     save(elena, "meters", [meter("X", "T1")])
     expect summaries(elena).is_empty()
   })
@@ -1310,10 +1247,10 @@ test "an event that was withdrawn or refused doesn't count when its meter is loa
 // Loads these meters, on T1, and an hour without power for A. Returns the engineer who did so.
 fn load_one_hour(meters: [Text]) -> TestClient {
   elena = add_account("elena", "engineer")
-  save(elena, "lines", [`{"id":"L1","region":"Umbria"}`])
+  save(elena, "lines", [line("L1")])
   save(elena, "transformers", [transformer("T1", "L1")])
   for it in meters { save(elena, "meters", [it]) }
-  save(elena, "events", off_at_nine("A", 3, "10:00"))
+  save(elena, "events", outage("A", "01-03 09:00", "01-03 10:00"))
   elena
 }
 
@@ -1351,7 +1288,7 @@ test "an unknown name is listed once, as in a body, beside the query's other pro
     elena = load_network()
     expect elena.get("/days?{january}&x=1&x=2").json_at("problems")
       == elena.post("/lines", `{"lines":[],"x":1}`).json_at("problems")
-    expect problems_of(elena.get("/days?form=2026-01-01&to=2026-01-31")).sorted()
+    expect problems_of(elena.get("/days?form=2025-01-01&to=2025-01-31")).sorted()
       == ["form", "from"]
     expect problems_of(elena.get("/interruptions?limit=0&status=x&y")).sorted()
       == ["limit", "status", "y"]
@@ -1530,7 +1467,7 @@ test "the right interruptions are planned, however near to them a work starts or
   })
 }
 
-// The district's outage is in January, and the drawn ones are in March.
+// The district's outage is in January 2025, and the drawn ones are in March 2026.
 test "no change is refused or undone by others, however long they take" (seed: u64) {
   set_time_limit(5m)
 
@@ -1542,7 +1479,7 @@ test "no change is refused or undone by others, however long they take" (seed: u
     drawn = List.filled_by(60, _ => model.change(edit rng))
 
     // Only the first meter reports both ends, and many of the others move to its transformer.
-    storm = ids.map(id => event(id, "off", "01-10 08:00")) + [event("S0", "on", "01-10 08:30")]
+    storm = ids.flat_map(id => off(id, "01-10 08:00")) + on("S0", "01-10 08:30")
     moves = ids.first_items(100 + rng.below(100)).map(id => meter(id, "S0"))
     set_peer("sql", :slow(50ms * (2 + rng.below(4))))
     _ = tasks.map_index(3, i => match i {
@@ -1983,7 +1920,7 @@ test "each route admits just its own roles" {
 
 fn set_up_town(name: Str) -> Customer {
   engineer = add_account("engineer of {name}", "engineer")
-  _ = load(engineer, "lines", [json.object().put("id", name).put("region", name).finish()])
+  _ = load(engineer, "lines", [line(name, name)])
   _ = load(engineer, "transformers", [
     transformer(name, name),
     from_the(6, transformer(name, name)),
@@ -1993,7 +1930,7 @@ fn set_up_town(name: Str) -> Customer {
     from_the(6, meter(name, name, town: name)),
   ])
   save(engineer, "meters", [from_the(2, retirement(name))])
-  outage(engineer, name, "01-10 08:00", "01-10 08:30")
+  save(engineer, "events", outage(name, "01-10 08:00", "01-10 08:30"))
   _ = load(engineer, "planned_works", [
     work(name, "transformer", name, "01-11 08:00", "01-11 12:00"),
   ])
@@ -2026,17 +1963,14 @@ test "an official can't tell what happens in another town" {
 
   two_worlds.run(with_server, worlds => {
     elena = add_account("elena", "engineer")
-    _ = load(elena, "lines", [`{"id":"Todi","region":"Todi"}`])
+    _ = load(elena, "lines", [line("Todi", "Todi")])
     _ = load(elena, "transformers", [transformer("Todi", "Todi")])
     _ = load(elena, "meters", [meter("Todi", "Todi", "Todi", "Todi")])
-    outage(elena, "Todi", "01-10 08:00", "01-10 08:30")
+    save(elena, "events", outage("Todi", "01-10 08:00", "01-10 08:30"))
     olga = add_account("olga", "official", "Todi")
     _ = worlds.secretly(owner: elena, outsiders: [olga], () => {
       _ = load(elena, "meters", [meter("Narni", "Todi", "Narni", "Todi")])
-      load(elena, "events", [
-        event("Narni", "off", "01-10 08:00"),
-        event("Narni", "on", "01-10 08:30"),
-      ])
+      load(elena, "events", outage("Narni", "01-10 08:00", "01-10 08:30"))
     })
 
     expect olga.delete("/meters/Narni").status() == 403
