@@ -17,11 +17,13 @@ import ./scenes/records {
   dated, event, from_the, in_corso, january, line, march_work, meter, off, on, outage, period,
   retirement, transformer, work,
 }
+import ./scenes/setup {
+  add_account, admin, admin_token, load, load_district, load_january, load_network, load_one_hour,
+  load_two_lines, manager_with, save, set_thresholds, with_token,
+}
 import ./world { Listed, Question, World }
 
 with scenarios
-
-const admin_token: Str = "the admin's token for tests"
 
 // The test database accepts any client, so its password is empty.
 with Keys, KeyChecks =
@@ -30,18 +32,6 @@ with Keys, KeyChecks =
 fn with_server(scene: fn()) { test_db.run(main, database.Migrations.steps, scene) }
 
 // ## Accounts
-
-fn with_token(name: Str, token: Str) -> TestClient {
-  as_user(name).with_header("authorization", "Bearer {token}")
-}
-
-fn admin() -> TestClient { with_token("admin", admin_token) }
-
-fn add_account(name: Str, role: Str, town: Text? = none) -> TestClient {
-  body = json.object().put("name", name).put("role", role).put("town", town).finish()
-  id = admin().post("/accounts", body).int_at("id")
-  with_token(name, admin().post("/accounts/{id}/token", "").text_at("token"))
-}
 
 test "only the administrator manages accounts" {
   with_server(() => {
@@ -68,44 +58,12 @@ test "a token ends when it's replaced, or its account is removed" {
 
 // ## The network
 
-// Loads ten customers, and returns the engineer who did so.
-//
-//     Umbria  L1  T1  a1 a2 a3 in Via Roma, Todi, and a4 in Via Verdi, Todi
-//                 T2  b1 b2 in Via Verdi, Todi
-//             L2  T3  c1 c2 in Via Roma, Narni
-//     Marche  L3  T4  d1 d2 in Corso Italia, Fano
-fn load_network() -> TestClient {
-  elena = add_account("elena", "engineer")
-  save(elena, "lines", [line("L1"), line("L2"), line("L3", "Marche")])
-
-  transformers = [("T1", "L1"), ("T2", "L1"), ("T3", "L2"), ("T4", "L3")]
-  expect load(elena, "transformers", transformers.map(((id, fed_by)) => transformer(id, fed_by)))
-      .status()
-    == 200
-
-  meters = [
-    ("a1 a2 a3", "T1", "Todi", "Via Roma"),
-    ("a4", "T1", "Todi", "Via Verdi"),
-    ("b1 b2", "T2", "Todi", "Via Verdi"),
-    ("c1 c2", "T3", "Narni", "Via Roma"),
-    ("d1 d2", "T4", "Fano", "Corso Italia"),
-  ].flat_map(
-    ((ids, fed_by, town, street)) => ids.words().map(id => meter(id, fed_by, town, street))
-  )
-  expect load(elena, "meters", meters).int_at("saved") == 10
-  elena
-}
-
-fn load(client: TestClient, list: Str, records: [Text]) -> Reply {
-  client.post("/{list.replace("_", "-")}", "\{\"{list}\":[{records.join(",")}]}")
-}
-
 test "a meter follows its transformer to another line" {
   with_server(() => {
     elena = load_network()
     expect elena.get("/meters/a4").body
       == `{"id":"a4","transformer":"T1","line":"L1","region":"Umbria","town":"Todi","street":"Via Verdi","in_service":true}`
-    expect load(elena, "transformers", [transformer("T1", "L3")]).status() == 200
+    save(elena, "transformers", [transformer("T1", "L3")])
     expect elena.get("/meters/a4").text_at("region") == "Marche"
     expect elena.get("/meters/z9").status() == 404
   })
@@ -132,7 +90,7 @@ test "a bad batch saves nothing, and the reply lists its problems" {
 test "a street is one street however it's capitalized, and an id may have a slash" {
   with_server(() => {
     elena = load_network()
-    expect load(elena, "meters", [meter("e/1", "T1", "todi", " VIA ROMA ")]).status() == 200
+    save(elena, "meters", [meter("e/1", "T1", "todi", " VIA ROMA ")])
     expect elena.get("/meters/e%2F1").text_at("street") == "VIA ROMA"
     expect elena.get("/meters/a1").text_at("street") == "VIA ROMA"
   })
@@ -141,10 +99,10 @@ test "a street is one street however it's capitalized, and an id may have a slas
 test "a record with no date is one undated entry, which the next one replaces" {
   with_server(() => {
     elena = load_network()
-    expect load(elena, "meters", [meter("a1", "T2")]).status() == 200
+    save(elena, "meters", [meter("a1", "T2")])
     expect elena.get("/meter-history?id=a1").json_at("items")
       == `[{"id":"a1","from":null,"retired":false,"transformer":"T2","town":"Todi","street":"Via Roma"}]`
-    expect load(elena, "transformers", [transformer("T1", "L3")]).status() == 200
+    save(elena, "transformers", [transformer("T1", "L3")])
     expect elena.get("/transformer-history?id=T1").json_at("items")
       == `[{"id":"T1","from":null,"line":"L3"}]`
     for path in ["/meter-history?id=z9", "/transformer-history?id=T9"] {
@@ -158,7 +116,7 @@ test "a record with no date is one undated entry, which the next one replaces" {
 test "an estimate is marked, and gives way to the meter's own report" {
   with_server(() => {
     elena = load_network()
-    _ = load(elena, "events", off("a1", "01-10 08:00"))
+    save(elena, "events", off("a1", "01-10 08:00"))
     save(elena, "events", outage("b1", "01-10 08:00", "01-10 08:10"))
     unresolved = elena.get("/interruptions?meter=a1")
     expect unresolved.text_at("items.0.status") == "unresolved"
@@ -171,7 +129,7 @@ test "an estimate is marked, and gives way to the meter's own report" {
     expect estimated.text_at("items.0.end_estimated_from") == "a2"
     expect estimated.json_at("items.0.minutes") == "30.00"
 
-    _ = load(elena, "events", on("a1", "01-10 08:45"))
+    save(elena, "events", on("a1", "01-10 08:45"))
     measured = elena.get("/interruptions?meter=a1")
     expect measured.int_at("items.size") == 1 and measured.text_at("items.0.status") == "measured"
     expect measured.json_at("items.0.minutes") == "45.00"
@@ -182,9 +140,9 @@ test "an estimate is marked, and gives way to the meter's own report" {
 test "a meter that moves takes its evidence from one transformer to the other" {
   with_server(() => {
     elena = load_network()
-    _ = load(elena, "events", off("a1", "01-10 08:00") + off("b1", "01-10 08:00"))
+    save(elena, "events", off("a1", "01-10 08:00") + off("b1", "01-10 08:00"))
     save(elena, "events", outage("a2", "01-10 08:00", "01-10 08:30"))
-    expect load(elena, "meters", [meter("a2", "T2")]).status() == 200
+    save(elena, "meters", [meter("a2", "T2")])
     expect elena.get("/interruptions?meter=a1").text_at("items.0.status") == "unresolved"
     expect elena.get("/interruptions?meter=b1").text_at("items.0.end_estimated_from") == "a2"
   })
@@ -257,7 +215,7 @@ test "engineers who load one outage's events at the same time all count" {
 test "a load, a move and a withdrawal at the same time leave no stale estimate" {
   with_server(() => {
     elena = load_network()
-    _ = load(elena, "events", ["a1", "a2", "b1"].flat_map(id => off(id, "01-10 08:00")))
+    save(elena, "events", ["a1", "a2", "b1"].flat_map(id => off(id, "01-10 08:00")))
     save(elena, "events", outage("b2", "01-10 08:00", "01-10 08:10"))
     statuses = simulate(only: [], () => tasks.map_index(3, i => match i {
       0 => load(elena, "events", on("a2", "01-10 08:30")).status()
@@ -272,14 +230,6 @@ test "a load, a move and a withdrawal at the same time leave no stale estimate" 
       expect elena.get("/interruptions?meter={id}").json_at("items.0.end_estimated_from") == `"a2"`
     }
   })
-}
-
-// Adds 200 transformers to L1, each with a meter of the same id, and returns those.
-fn load_district(engineer: TestClient) -> List<Text> {
-  ids = List.filled_by(200, i => "S{i}")
-  _ = load(engineer, "transformers", ids.map(id => transformer(id, "L1")))
-  expect load(engineer, "meters", ids.map(id => meter(id, id))).status() == 200
-  ids
 }
 
 // The slow database makes this batch take seconds, as a full one does.
@@ -308,14 +258,14 @@ test "changes that wait for a long load don't hold up a report" {
     storm = load_district(elena).flat_map(id => off(id, "01-10 08:00"))
     set_peer("sql", :slow(100ms))
     _ = tasks.map_index(42, i => match i {
-      0 => expect load(elena, "events", storm).status() == 200
+      0 => save(elena, "events", storm)
       1 => {
         wait(2s)
         expect elena.get("/league/lines?{january}").int_at("total.unplanned.unresolved") == 0
       }
       else => {
         wait(1s)
-        expect load(elena, "events", off("S0", "02-01 08:{i.zero_pad(2)}")).status() == 200
+        save(elena, "events", off("S0", "02-01 08:{i.zero_pad(2)}"))
       }
     })
   })
@@ -327,7 +277,7 @@ test "a batch that's sent again after a lost reply counts once" {
     elena = load_network()
     records = outage("a1", "01-10 08:00", "01-10 08:30")
     _ = simulate(only: [:lost_reply], () => load(elena, "events", records))
-    expect load(elena, "events", records).status() == 200
+    save(elena, "events", records)
     expect elena.get("/interruptions?status=measured").int_at("items.size") == 1
     expect elena.get("/interruptions").int_at("items.size") == 1
   })
@@ -335,14 +285,7 @@ test "a batch that's sent again after a lost reply counts once" {
 
 // ## Pairs of more than 14 days
 
-fn long_pair(id: Str) -> List<Text> { outage(id, "01-10 09:00", "06-10 09:30") }
-
-// Loads the network and these events, and returns the engineer.
-fn load_reports(events: [List<Text>]) -> TestClient {
-  elena = load_network()
-  expect load(elena, "events", events.flat_map(it => it)).status() == 200
-  elena
-}
+fn long_pair(ids: Str) -> List<Text> { outage(ids, "01-10 09:00", "06-10 09:30") }
 
 // Returns each interruption's meter, day and length, and the neighbor that any estimate is from.
 fn summaries(client: TestClient, filter: Str = "") -> List<Text> {
@@ -374,7 +317,8 @@ fn year_of(client: TestClient, filter: Str = "") -> Text {
 
 test "two lost messages aren't an outage of months, for the meter or its neighbor" {
   with_server(() => {
-    elena = load_reports([long_pair("a1"), off("a2", "01-10 09:00")])
+    elena = load_network()
+    save(elena, "events", long_pair("a1") + off("a2", "01-10 09:00"))
     expect summaries(elena) == ["a1 01-10 unresolved", "a1 06-10 unresolved", "a2 01-10 unresolved"]
     expect year_of(elena) == "0 0.00 0 0.00 3"
   })
@@ -382,7 +326,8 @@ test "two lost messages aren't an outage of months, for the meter or its neighbo
 
 test "each half of a long pair is estimated by itself" {
   with_server(() => {
-    elena = load_reports([long_pair("a1"), outage("a2", "01-10 09:00", "01-10 09:40")])
+    elena = load_network()
+    save(elena, "events", long_pair("a1") + outage("a2", "01-10 09:00", "01-10 09:40"))
     expect summaries(elena) == ["a1 01-10 40.00 from a2", "a1 06-10 unresolved", "a2 01-10 40.00"]
     expect year_of(elena) == "2 80.00 1 40.00 1"
   })
@@ -390,13 +335,14 @@ test "each half of a long pair is estimated by itself" {
 
 test "long pairs don't outvote a neighbor that saw two interruptions" {
   with_server(() => {
-    elena = load_reports([
-      long_pair("a1"),
-      long_pair("a3"),
-      long_pair("a4"),
-      outage("a2", "01-10 09:00", "01-10 09:40"),
-      outage("a2", "06-10 09:00", "06-10 09:30"),
-    ])
+    elena = load_network()
+    save(
+      elena,
+      "events",
+      long_pair("a1 a3 a4")
+        + outage("a2", "01-10 09:00", "01-10 09:40")
+        + outage("a2", "06-10 09:00", "06-10 09:30"),
+    )
     for id in ["a1", "a3", "a4"] {
       expect summaries(elena, "?meter={id}")
         == ["{id} 01-10 40.00 from a2", "{id} 06-10 30.00 from a2"]
@@ -408,21 +354,26 @@ test "long pairs don't outvote a neighbor that saw two interruptions" {
 
 test "a pair of exactly 14 days is measured, and one of a second more is divided halfway" {
   with_server(() => {
-    elena = load_reports([
-      outage("a1", "01-10 09:00", "01-24 09:00"),
-      outage("a2", "01-10 09:00", "01-24 09:00:01"),
-    ])
+    elena = load_network()
+    save(
+      elena,
+      "events",
+      outage("a1", "01-10 09:00", "01-24 09:00") + outage("a2", "01-10 09:00", "01-24 09:00:01"),
+    )
     expect summaries(elena) == ["a1 01-10 20160.00", "a2 01-10 unresolved", "a2 01-24 unresolved"]
   })
 }
 
 test "a long pair is divided in its quiet time, if the neighbors show one" {
   with_server(() => {
-    elena = load_reports([
-      outage("a1", "01-01 09:00", "01-16 09:00"),
-      outage("a2", "01-01 09:00", "01-11 09:00"),
-      outage("a2", "01-16 08:00", "01-16 09:00"),
-    ])
+    elena = load_network()
+    save(
+      elena,
+      "events",
+      outage("a1", "01-01 09:00", "01-16 09:00")
+        + outage("a2", "01-01 09:00", "01-11 09:00")
+        + outage("a2", "01-16 08:00", "01-16 09:00"),
+    )
     expect summaries(elena, "?meter=a1") == ["a1 01-01 14400.00 from a2", "a1 01-16 60.00 from a2"]
   })
 }
@@ -444,9 +395,9 @@ test "an interruption that runs into planned work may begin five minutes early" 
   (kind, part) = each(("transformer", "T1"), ("line", "L1"))
   with_server(() => {
     elena = load_network()
-    _ = load(elena, "meters", [meter("a5", "T1"), meter("a6", "T1")])
-    _ = load(elena, "planned_works", [march_work(kind, part)])
-    _ = load(
+    save(elena, "meters", [meter("a5", "T1"), meter("a6", "T1")])
+    save(elena, "planned_works", [march_work(kind, part)])
+    save(
       elena,
       "events",
       [
@@ -473,8 +424,9 @@ test "an interruption that runs into planned work may begin five minutes early" 
 
 test "just before planned work, a lone off is planned, and a lone on isn't" {
   with_server(() => {
-    elena = load_reports([off("a1", "03-04 07:58"), on("b1", "03-04 07:58")])
-    _ = load(elena, "planned_works", [march_work("line", "L1")])
+    elena = load_network()
+    save(elena, "events", off("a1", "03-04 07:58") + on("b1", "03-04 07:58"))
+    save(elena, "planned_works", [march_work("line", "L1")])
     expect summaries(elena) == ["a1 03-04 unresolved planned", "b1 03-04 unresolved"]
   })
 }
@@ -487,11 +439,9 @@ test "an interruption is planned if it begins during work on its transformer or 
     save(elena, "events", outage("a3", "01-10 12:00", "01-10 13:00"))
     save(elena, "events", outage("a4", "01-10 07:54", "01-10 09:00"))
 
-    _ = load(elena, "planned_works", [
-      work("W1", "transformer", "T1", "01-10 08:00", "01-10 12:00"),
-    ])
+    save(elena, "planned_works", [work("W1", "transformer", "T1", "01-10 08:00", "01-10 12:00")])
     expect planned(elena) == "a1 a2"
-    _ = load(elena, "planned_works", [work("W1", "line", "L1", "01-10 08:00", "01-10 12:00")])
+    save(elena, "planned_works", [work("W1", "line", "L1", "01-10 08:00", "01-10 12:00")])
     expect planned(elena) == "a1 a2 b1"
     expect elena.get("/planned-works").int_at("items.size") == 1
     expect elena.delete("/planned-works/W1").status() == 204
@@ -524,19 +474,6 @@ fn standings(client: TestClient, path: Str, name: Str, figure: Str = "customer_m
       "{reply.int_at("rows.{i}.rank")} {reply.text_at("rows.{i}.{name}")} {reply.json_at("rows.{i}.unplanned.{figure}")}"
     })
     .join(", ")
-}
-
-// Loads the network and a month of outages, and returns the engineer.
-fn load_january() -> TestClient {
-  elena = load_network()
-  save(elena, "events", outage("a1 a2", "01-10 08:00", "01-10 08:30"))
-  _ = load(elena, "events", off("a3", "01-10 08:00") + off("b1", "01-12 08:00"))
-  save(elena, "events", outage("a4", "01-15 08:00", "01-15 08:03"))
-  save(elena, "events", outage("c1 c2", "01-20 22:00", "01-21 03:00"))
-  save(elena, "events", outage("b1 b2", "01-20 09:00", "01-20 11:00"))
-  _ = load(elena, "planned_works", [work("W1", "transformer", "T2", "01-20 09:00", "01-20 12:00")])
-  save(elena, "events", outage("d1", "01-31 23:00", "01-31 23:10"))  // It's February in Italy.
-  elena
 }
 
 test "averages include the customers who never lost power" {
@@ -610,12 +547,6 @@ test "a table needs a level and a period" {
 
 // ## Thresholds and storm days
 
-fn manager_with(name: Str, own: Str) -> TestClient {
-  manager = add_account(name, "manager")
-  expect manager.put("/thresholds", own).status() == 200
-  manager
-}
-
 test "lines are ranked with and without storm days" {
   with_server(() => {
     _ = load_january()
@@ -647,7 +578,7 @@ test "a storm day is one whose unplanned minutes are over the threshold" {
     expect standings(marco, "/league/regions?{january}&storms=excluded&limit=1", "region")
       == "1 Umbria 693.00"
 
-    _ = marco.put("/thresholds", `{"storm_minutes_per_customer":59.9999}`)
+    set_thresholds(marco, `{"storm_minutes_per_customer":59.9999}`)
     expect marco.get("/days?{january}").json_at("days.3.is_storm") == "true"
   })
 }
@@ -680,9 +611,7 @@ test "a manager's thresholds change nothing that anyone else is sent" {
     ]
     marco = add_account("marco", "manager")
     (before, own_before) = (others.map(reports_for), reports_for(marco))
-    expect marco.put("/thresholds", `{"storm_minutes_per_customer":1,"ignore_up_to_minutes":30}`)
-        .status()
-      == 200
+    set_thresholds(marco, `{"storm_minutes_per_customer":1,"ignore_up_to_minutes":30}`)
     expect others.map(reports_for) == before
     expect reports_for(marco) != own_before
   })
@@ -746,7 +675,7 @@ test "withdrawing an event also withdraws the estimates that were taken from it"
   with_server(() => {
     elena = load_network()
     save(elena, "events", outage("a1", "01-10 08:00", "01-10 08:30"))
-    _ = load(elena, "events", off("a2", "01-10 08:00"))
+    save(elena, "events", off("a2", "01-10 08:00"))
     wrong = "/events?meter=a1&kind=on&at=2025-01-10T08:30:00Z"
     expect elena.delete(wrong).status() == 204
     expect elena.delete(wrong).status() == 404
@@ -769,10 +698,8 @@ test "a meter can be removed only if it has no events" {
 
 // Loads a meter and a planned work with this id, and then withdraws them.
 fn expect_withdrawable(engineer: TestClient, id: Str) {
-  expect load(engineer, "meters", [meter(id, "T1")]).status() == 200
-  expect load(engineer, "planned_works", [work(id, "line", "L1", "01-10 08:00", "01-10 12:00")])
-      .status()
-    == 200
+  save(engineer, "meters", [meter(id, "T1")])
+  save(engineer, "planned_works", [work(id, "line", "L1", "01-10 08:00", "01-10 12:00")])
 
   named = "?id={id.percent_encode()}"
   expect engineer.get("/meters{named}").text_at("id") == id
@@ -801,22 +728,6 @@ test "whatever id a record was loaded with, it can be withdrawn" (seed: u64) {
 }
 
 // ## A network with a history
-
-// Loads four customers, all undated, and returns the engineer who did so.
-//
-//     Umbria  L1  T1  A B in Via Roma, Todi
-//             L2  T2  C D in Corso, Narni
-fn load_two_lines() -> TestClient {
-  elena = add_account("elena", "engineer")
-  save(elena, "lines", [line("L1"), line("L2")])
-  save(elena, "transformers", [transformer("T1", "L1"), transformer("T2", "L2")])
-  save(elena, "meters", [meter("A", "T1"), meter("B", "T1"), in_corso("C"), in_corso("D")])
-  elena
-}
-
-fn save(engineer: TestClient, list: Str, records: [Text]) {
-  expect load(engineer, list, records).status() == 200
-}
 
 // Returns the customers, customer-days and average customers, and then the unplanned minutes, in
 // all and per customer. `at` is the path to those in the reply.
@@ -1244,16 +1155,6 @@ test "an event that was withdrawn or refused doesn't count when its meter is loa
 
 // ## Slips in a query
 
-// Loads these meters, on T1, and an hour without power for A. Returns the engineer who did so.
-fn load_one_hour(meters: [Text]) -> TestClient {
-  elena = add_account("elena", "engineer")
-  save(elena, "lines", [line("L1")])
-  save(elena, "transformers", [transformer("T1", "L1")])
-  for it in meters { save(elena, "meters", [it]) }
-  save(elena, "events", outage("A", "01-03 09:00", "01-03 10:00"))
-  elena
-}
-
 // Returns the fields that a refusal lists.
 fn problems_of(reply: Reply) -> List<Text> {
   expect reply.status() == 400
@@ -1483,8 +1384,8 @@ test "no change is refused or undone by others, however long they take" (seed: u
     moves = ids.first_items(100 + rng.below(100)).map(id => meter(id, "S0"))
     set_peer("sql", :slow(50ms * (2 + rng.below(4))))
     _ = tasks.map_index(3, i => match i {
-      0 => expect load(elena, "events", storm).status() == 200
-      1 => expect load(elena, "meters", moves).status() == 200
+      0 => save(elena, "events", storm)
+      1 => save(elena, "meters", moves)
       else => for request in drawn { send(elena, request) }
     })
 
@@ -1551,7 +1452,7 @@ test "each manager's figures match the records, and storm days and other days ad
         own = json.object()
           .put("storm_minutes_per_customer", asked.storm_over)
           .put("ignore_up_to_minutes", asked.ignore_up_to)
-        expect manager.put("/thresholds", own.finish()).status() == 200
+        set_thresholds(manager, own.finish())
         asked
       })
 
@@ -1920,20 +1821,15 @@ test "each route admits just its own roles" {
 
 fn set_up_town(name: Str) -> Customer {
   engineer = add_account("engineer of {name}", "engineer")
-  _ = load(engineer, "lines", [line(name, name)])
-  _ = load(engineer, "transformers", [
-    transformer(name, name),
-    from_the(6, transformer(name, name)),
-  ])
-  _ = load(engineer, "meters", [
+  save(engineer, "lines", [line(name, name)])
+  save(engineer, "transformers", [transformer(name, name), from_the(6, transformer(name, name))])
+  save(engineer, "meters", [
     meter(name, name, town: name),
     from_the(6, meter(name, name, town: name)),
   ])
   save(engineer, "meters", [from_the(2, retirement(name))])
   save(engineer, "events", outage(name, "01-10 08:00", "01-10 08:30"))
-  _ = load(engineer, "planned_works", [
-    work(name, "transformer", name, "01-11 08:00", "01-11 12:00"),
-  ])
+  save(engineer, "planned_works", [work(name, "transformer", name, "01-11 08:00", "01-11 12:00")])
 
   official = add_account(name, "official", name)
   expect official.get("/town-totals?{january}").int_at("customers") == 1
@@ -1963,13 +1859,13 @@ test "an official can't tell what happens in another town" {
 
   two_worlds.run(with_server, worlds => {
     elena = add_account("elena", "engineer")
-    _ = load(elena, "lines", [line("Todi", "Todi")])
-    _ = load(elena, "transformers", [transformer("Todi", "Todi")])
-    _ = load(elena, "meters", [meter("Todi", "Todi", "Todi", "Todi")])
+    save(elena, "lines", [line("Todi", "Todi")])
+    save(elena, "transformers", [transformer("Todi", "Todi")])
+    save(elena, "meters", [meter("Todi", "Todi", "Todi", "Todi")])
     save(elena, "events", outage("Todi", "01-10 08:00", "01-10 08:30"))
     olga = add_account("olga", "official", "Todi")
     _ = worlds.secretly(owner: elena, outsiders: [olga], () => {
-      _ = load(elena, "meters", [meter("Narni", "Todi", "Narni", "Todi")])
+      save(elena, "meters", [meter("Narni", "Todi", "Narni", "Todi")])
       load(elena, "events", outage("Narni", "01-10 08:00", "01-10 08:30"))
     })
 
