@@ -21,7 +21,10 @@ import ./scenes/setup {
   add_account, admin, admin_token, load, load_district, load_january, load_network, load_one_hour,
   load_two_lines, manager_with, save, set_thresholds, with_token,
 }
-import ./world { Listed, Question, World }
+import ./scenes/shown {
+  figures, interruptions_of, planned_meters, problems_of, rows_of, standings, summaries, year_of,
+}
+import ./world { Question, World }
 
 with scenarios
 
@@ -287,34 +290,6 @@ test "a batch that's sent again after a lost reply counts once" {
 
 fn long_pair(ids: Str) -> List<Text> { outage(ids, "01-10 09:00", "06-10 09:30") }
 
-// Returns each interruption's meter, day and length, and the neighbor that any estimate is from.
-fn summaries(client: TestClient, filter: Str = "") -> List<Text> {
-  json.decode<List<Listed>>(client.get("/interruptions{filter}").json_at("items"))
-    .map(it => {
-      var words = "{it.meter} {"{it.day}"[5..]} "
-      words.add(if it.minutes is some(length) { "{length}" } else { "unresolved" })
-      if (it.start_estimated_from else it.end_estimated_from) is some(id) {
-        words.add(" from {id}")
-      }
-
-      if it.is_planned { words.add(" planned") }
-      words
-    })
-    .sorted()
-}
-
-// Returns the unplanned interruptions of 2025 and their minutes, the same for those that are
-// estimated, and the number that are unresolved.
-fn year_of(client: TestClient, filter: Str = "") -> Text {
-  table = client.get("/league/lines?from=2025-01-01&to=2025-12-31{filter}")
-  [
-    "interruptions", "customer_minutes", "estimated_interruptions", "estimated_minutes",
-    "unresolved",
-  ]
-    .map(figure => table.json_at("total.unplanned.{figure}"))
-    .join(" ")
-}
-
 test "two lost messages aren't an outage of months, for the meter or its neighbor" {
   with_server(() => {
     elena = load_network()
@@ -380,17 +355,6 @@ test "a long pair is divided in its quiet time, if the neighbors show one" {
 
 // ## Planned works
 
-// Returns the meters that have had a planned interruption.
-fn planned(client: TestClient) -> Text {
-  items = json.parse(client.get("/interruptions").body)
-  items.at("items")
-    .items()
-    .filter(it => it.at("is_planned").bool())
-    .map(it => it.at("meter").text())
-    .sorted()
-    .join(" ")
-}
-
 test "an interruption that runs into planned work may begin five minutes early" {
   (kind, part) = each(("transformer", "T1"), ("line", "L1"))
   with_server(() => {
@@ -440,12 +404,12 @@ test "an interruption is planned if it begins during work on its transformer or 
     save(elena, "events", outage("a4", "01-10 07:54", "01-10 09:00"))
 
     save(elena, "planned_works", [work("W1", "transformer", "T1", "01-10 08:00", "01-10 12:00")])
-    expect planned(elena) == "a1 a2"
+    expect planned_meters(elena) == "a1 a2"
     save(elena, "planned_works", [work("W1", "line", "L1", "01-10 08:00", "01-10 12:00")])
-    expect planned(elena) == "a1 a2 b1"
+    expect planned_meters(elena) == "a1 a2 b1"
     expect elena.get("/planned-works").int_at("items.size") == 1
     expect elena.delete("/planned-works/W1").status() == 204
-    expect planned(elena) == ""
+    expect planned_meters(elena) == ""
   })
 }
 
@@ -465,16 +429,6 @@ test "planned work needs one known place, and has to end after it starts" {
 }
 
 // ## League tables
-
-// Returns each row's rank, its name, and one of its unplanned figures.
-fn standings(client: TestClient, path: Str, name: Str, figure: Str = "customer_minutes") -> Text {
-  reply = client.get(path)
-  List
-    .filled_by(reply.int_at("rows.size"), i => {
-      "{reply.int_at("rows.{i}.rank")} {reply.text_at("rows.{i}.{name}")} {reply.json_at("rows.{i}.unplanned.{figure}")}"
-    })
-    .join(", ")
-}
 
 test "averages include the customers who never lost power" {
   with_server(() => {
@@ -610,14 +564,14 @@ test "a manager's thresholds change nothing that anyone else is sent" {
       add_account("olga", "official", "Todi"),
     ]
     marco = add_account("marco", "manager")
-    (before, own_before) = (others.map(reports_for), reports_for(marco))
+    (before, own_before) = (others.map(fetch_reports), fetch_reports(marco))
     set_thresholds(marco, `{"storm_minutes_per_customer":1,"ignore_up_to_minutes":30}`)
-    expect others.map(reports_for) == before
-    expect reports_for(marco) != own_before
+    expect others.map(fetch_reports) == before
+    expect fetch_reports(marco) != own_before
   })
 }
 
-fn reports_for(client: TestClient) -> List<Text> {
+fn fetch_reports(client: TestClient) -> List<Text> {
   tables = ["included", "excluded", "only"].map(storms => "/league/lines?{january}&storms={storms}")
   (tables + ["/days?{january}", "/town-totals?{january}", "/thresholds", "/interruptions"]).map(
     path => client.get(path).body
@@ -728,23 +682,6 @@ test "whatever id a record was loaded with, it can be withdrawn" (seed: u64) {
 }
 
 // ## A network with a history
-
-// Returns the customers, customer-days and average customers, and then the unplanned minutes, in
-// all and per customer. `at` is the path to those in the reply.
-fn figures(reply: Reply, at: Str = "") -> Text {
-  counts = ["customers", "customer_days", "average_customers"].map(it => reply.json_at("{at}{it}"))
-  minutes =
-    ["customer_minutes", "minutes_per_customer"].map(it => reply.json_at("{at}unplanned.{it}"))
-  "{counts.join("/")} {minutes.join(" ")}"
-}
-
-// Returns each row's name and figures. `name` is the level, in the singular.
-fn rows_of(client: TestClient, name: Str, first: Int = 1, last: Int = 10) -> List<Text> {
-  table = client.get("/league/{name}s?{period(first, last)}")
-  List.filled_by(table.int_at("rows.size"), i => {
-    "{table.text_at("rows.{i}.{name}")} {figures(table, "rows.{i}.")}"
-  })
-}
 
 fn events_around_a_move() -> List<Text> {
   [
@@ -894,7 +831,7 @@ test "a batch with a bad entry names its field, and saves nothing" {
       (from_the(6, retirement("E")), "id"),
     ]
     for (bad, field) in cases {
-      expect refused_fields(elena, "meters", [good, bad]) == "meters[1].{field}"
+      expect problems_of(load(elena, "meters", [good, bad])) == ["meters[1].{field}"]
     }
 
     expect elena.get("/meter-history?id=A").int_at("items.size") == 1
@@ -1003,24 +940,15 @@ test "storm days and towns' totals go by each day's own customers" {
   })
 }
 
-// Returns the fields that the refusal of this batch names.
-fn refused_fields(engineer: TestClient, list: Str, records: [Text]) -> Text {
-  refused = load(engineer, list, records)
-  expect refused.status() == 400
-  List
-    .filled_by(refused.int_at("problems.size"), i => refused.text_at("problems.{i}.field"))
-    .join(" ")
-}
-
 test "a transformer always has an undated entry" {
   with_server(() => {
     elena = load_two_lines()
-    dated = from_the(6, transformer("T3", "L1"))
-    expect refused_fields(elena, "transformers", [dated]) == "transformers[0].from"
-    expect refused_fields(elena, "transformers", [transformer("T3", "L2"), dated, dated])
-      == "transformers[2].from"
+    later = from_the(6, transformer("T3", "L1"))
+    expect problems_of(load(elena, "transformers", [later])) == ["transformers[0].from"]
+    expect problems_of(load(elena, "transformers", [transformer("T3", "L2"), later, later]))
+      == ["transformers[2].from"]
     expect elena.get("/transformer-history?id=T3").status() == 404
-    expect load(elena, "transformers", [dated, transformer("T3", "L2")]).int_at("saved") == 2
+    expect load(elena, "transformers", [later, transformer("T3", "L2")]).int_at("saved") == 2
 
     for (query, status) in [
       ("id=T1&from=always", 409),
@@ -1103,10 +1031,10 @@ test "anything else that's wrong with an unknown meter's event refuses the batch
     elena = load_two_lines()
     good = outage("A", "01-03 09:00", "01-03 10:00")
     reset = event("X", "off", "2000-01-01T09:00:00Z")
-    expect refused_fields(elena, "events", good + reset) == "events[2].at"
-    expect refused_fields(elena, "events", good + off("", "01-03 09:00")) == "events[2].meter"
+    expect problems_of(load(elena, "events", good + reset)) == ["events[2].at"]
+    expect problems_of(load(elena, "events", good + off("", "01-03 09:00"))) == ["events[2].meter"]
     expect elena.get("/events?meter=A").int_at("items.size") == 0
-    expect refused_fields(elena, "meters", [meter("X", "T9")]) == "meters[0].transformer"
+    expect problems_of(load(elena, "meters", [meter("X", "T9")])) == ["meters[0].transformer"]
   })
 }
 
@@ -1147,19 +1075,13 @@ test "an event that was withdrawn or refused doesn't count when its meter is loa
     save(elena, "events", off("X", "01-03 09:00"))
     expect elena.delete("/events?meter=X&kind=off&at=2025-01-03T09:00:00Z").status() == 204
     reset = event("A", "off", "2000-01-01T09:00:00Z")
-    expect refused_fields(elena, "events", off("X", "01-04 09:00") + reset) == "events[1].at"
+    expect problems_of(load(elena, "events", off("X", "01-04 09:00") + reset)) == ["events[1].at"]
     save(elena, "meters", [meter("X", "T1")])
     expect summaries(elena).is_empty()
   })
 }
 
 // ## Slips in a query
-
-// Returns the fields that a refusal lists.
-fn problems_of(reply: Reply) -> List<Text> {
-  expect reply.status() == 400
-  List.filled_by(reply.int_at("problems.size"), i => reply.text_at("problems.{i}.field"))
-}
 
 test "a name that a route doesn't take is refused" {
   with_server(() => {
@@ -1332,8 +1254,7 @@ fn send(engineer: TestClient, request: world.Request) {
 }
 
 fn expect_interruptions(client: TestClient, model: World, filter: Str = "") {
-  page = client.get("/interruptions?limit=1000{filter}")
-  listed = json.decode<List<Listed>>(page.json_at("items"))
+  listed = interruptions_of(client, "?limit=1000{filter}")
   expected = model.interruptions()
   expect listed.filter(it => not expected.has(it)) == expected.filter(it => not listed.has(it))
   expect listed.size == expected.size
@@ -1550,7 +1471,7 @@ test "the first reports on an older build's database follow today's rules" {
     expect year_of(elena, "&line=a") == "0 0.00 0 0.00 3"
     expect year_of(elena, "&line=b") == "2 80.00 1 40.00 1"
     expect year_of(elena, "&line=c") == "3 259.02 0 0.00 0"
-    expect planned(elena) == "c1 c2 c6"
+    expect planned_meters(elena) == "c1 c2 c6"
     expect summaries(elena, "?meter=d1") == ["d1 01-10 40.00 from d2", "d1 01-14 30.00 from d2"]
   })
 }
