@@ -34,6 +34,25 @@ with Keys, KeyChecks =
 
 fn with_server(scene: fn()) { test_db.run(main, database.Migrations.steps, scene) }
 
+// The builds whose databases are tried, each with the number of migrations that it had.
+table OlderBuild     | migrations: Int {
+  before_14_day_rule | 8
+  before_entries     | 10
+  before_spellings   | 12
+}
+
+// The database is as that build left it, with these rows. The server isn't started.
+fn with_older_database(build: OlderBuild, inserts: [Sql], scene: fn()) {
+  steps = database.Migrations.steps[..build.migrations]
+  test_db.run(main, steps, autostart: false, inserts: inserts, scene)
+}
+
+// Starts the server, and returns as soon as it answers.
+fn upgrade() {
+  start([])
+  expect becomes_true(5m, () => anonymous().get("/healthz").end is :status(200))
+}
+
 // ## Accounts
 
 test "only the administrator manages accounts" {
@@ -1415,24 +1434,13 @@ fn customers_before(client: TestClient, day: time.Date) -> List<Text> {
 
 // ## A database that an older build filled
 
-// The server isn't started, and the database is as it was before the 14-day rule.
-fn with_older_database(inserts: [Sql], scene: fn()) {
-  test_db.run(main, database.Migrations.steps[..8], autostart: false, inserts: inserts, scene)
-}
-
-// Returns as soon as the server answers.
-fn upgrade() {
-  start([])
-  expect becomes_true(5m, () => anonymous().get("/healthz").end is :status(200))
-}
-
 const one_street: Sql = """
   insert into town values ('todi', 'Todi');
   insert into street values ('todi', 'via roma', 'Via Roma')
   """
 
-// These are the rows that the older build saved. Each letter has a transformer and a line. On d,
-// none is over 14 days, but the long pairs of d3 and d4 kept d1's from being split.
+// These are the rows that the build before the 14-day rule saved. Each letter has a transformer and
+// a line. On d, none is over 14 days, but the long pairs of d3 and d4 kept d1's from being split.
 const older_rows: Sql = """
   insert into line select id, 'Umbria' from unnest(array['a', 'b', 'c', 'd']) id;
   insert into transformer select id, id from line;
@@ -1465,7 +1473,7 @@ const older_rows: Sql = """
   """
 
 test "the first reports on an older build's database follow today's rules" {
-  with_older_database([one_street, older_rows], () => {
+  with_older_database(:before_14_day_rule, [one_street, older_rows], () => {
     upgrade()
     elena = add_account("elena", "engineer")
     expect year_of(elena, "&line=a") == "0 0.00 0 0.00 3"
@@ -1486,7 +1494,7 @@ test "whatever an older build saved, the first report is what the records imply"
   saved = model.interruptions()
   for _ in 0..4 { _ = model.add_outage(edit rng) }
 
-  with_older_database(model.inserts(saved), () => {
+  with_older_database(:before_14_day_rule, model.inserts(saved), () => {
     upgrade()
     expect_interruptions(add_account("elena", "engineer"), model)
   })
@@ -1511,8 +1519,7 @@ const undated_rows: Sql = """
   """
 
 test "an older build's records become undated entries, with the same figures" {
-  steps = database.Migrations.steps[..10]
-  test_db.run(main, steps, autostart: false, inserts: [one_street, undated_rows], () => {
+  with_older_database(:before_entries, [one_street, undated_rows], () => {
     upgrade()
     elena = add_account("elena", "engineer")
     expect_no_move(elena)
@@ -1553,7 +1560,7 @@ test "an older build's spellings become one street, and its officials see the wh
     older_official("a", "l'aquila"),
     older_official("b", "l’aquila"),
   ]
-  test_db.run(main, database.Migrations.steps[..12], autostart: false, inserts: inserts, () => {
+  with_older_database(:before_spellings, inserts, () => {
     upgrade()
     expect_one_row(add_account("elena", "engineer"), "streets")
     for name in ["a", "b"] {
@@ -1589,7 +1596,7 @@ fn draw_address(edit rng: random.Rng) -> Address {
   }
 }
 
-// Returns what that build saved for a meter, which has a second entry from the 6th, and its
+// Returns what the older build saved for a meter, which has a second entry from the 6th, and its
 // official.
 fn older_customer(id: Str, address: Address) -> List<Sql> {
   (town, street) = (unicode.name_key(address.town), unicode.name_key(address.street))
@@ -1635,7 +1642,7 @@ test "a place has all of its customers, however it's spelled and whichever build
   var inserts: List<Sql> = [one_transformer]
   for i, address in addresses[..stored] { inserts.append(older_customer("{i + 10}", address)) }
 
-  test_db.run(main, database.Migrations.steps[..12], autostart: false, inserts: inserts, () => {
+  with_older_database(:before_spellings, inserts, () => {
     upgrade()
     elena = add_account("elena", "engineer")
     expect_places(elena, addresses[..stored])
@@ -1678,7 +1685,7 @@ test "an upgrade that's cut short is finished before the first report" {
   set_time_limit(5m)
 
   killed_after = 1s * each(0..12)
-  with_older_database([one_street, older_district], () => {
+  with_older_database(:before_14_day_rule, [one_street, older_district], () => {
     set_peer("sql", :slow(100ms))
     start([])
     wait(killed_after)
