@@ -1,24 +1,21 @@
 // These tests run the real server beside an empty database, on a simulated network and clock.
 import json
-import keys { FakeKeys }
 import random
 import sql
 import tasks
 import time
 import unicode
-import server/access_test { Customer }
 import server/db { Schema }
 import server/scenarios {
   Reply, TestClient, anonymous, as_user, becomes_true, kill, move_clock, set_peer, start, wait,
 }
 import server/test_db
-import server/two_worlds
 import ./scenes/records {
   dated, event, from_the, in_corso, january, line, march_work, meter, off, on, outage, period,
   retirement, transformer, work,
 }
 import ./scenes/setup {
-  add_account, admin, admin_token, load, load_district, load_january, load_network, load_one_hour,
+  add_account, admin, load, load_district, load_january, load_network, load_one_hour,
   load_two_lines, manager_with, save, set_thresholds, with_token,
 }
 import ./scenes/shown {
@@ -26,56 +23,27 @@ import ./scenes/shown {
 }
 import ./world { Question, World }
 
-with scenarios
+with main
 
-// The test database accepts any client, so its password is empty.
-with Keys, KeyChecks =
-  FakeKeys.with_keys([("DATABASE_URL", "".bytes), ("ADMIN_TOKEN", admin_token.bytes)])
-
-fn with_server(scene: fn()) { test_db.run(main, database.Migrations.steps, scene) }
+pub fn with_server(scene: fn()) { test_db.run(main, database.Migrations.steps, scene) }
 
 // The builds whose databases are tried, each with the number of migrations that it had.
-table OlderBuild     | migrations: Int {
+pub table OlderBuild | migrations: Int {
   before_14_day_rule | 8
   before_entries     | 10
   before_spellings   | 12
 }
 
 // The database is as that build left it, with these rows. The server isn't started.
-fn with_older_database(build: OlderBuild, inserts: [Sql], scene: fn()) {
+pub fn with_older_database(build: OlderBuild, inserts: [Sql], scene: fn()) {
   steps = database.Migrations.steps[..build.migrations]
   test_db.run(main, steps, autostart: false, inserts: inserts, scene)
 }
 
 // Starts the server, and returns as soon as it answers.
-fn upgrade() {
+pub fn upgrade() {
   start([])
   expect becomes_true(5m, () => anonymous().get("/healthz").end is :status(200))
-}
-
-// ## Accounts
-
-test "only the administrator manages accounts" {
-  with_server(() => {
-    elena = add_account("elena", "engineer")
-    expect admin().get("/accounts").json_at("items")
-      == `[{"id":1,"name":"elena","role":"engineer"}]`
-    expect admin().post("/accounts", `{"name":"elena","role":"manager"}`).status() == 409
-    expect admin().post("/accounts", `{"name":"root","role":"admin"}`).status() == 400
-    expect anonymous().get("/accounts").status() == 401
-    expect elena.get("/accounts").status() == 403
-    expect elena.post("/accounts/1/token", "").status() == 403
-  })
-}
-
-test "a token ends when it's replaced, or its account is removed" {
-  with_server(() => {
-    (elena, marco) = (add_account("elena", "engineer"), add_account("marco", "manager"))
-    expect admin().post("/accounts/1/token", "").status() == 201
-    expect admin().delete("/accounts/2").status() == 204
-    expect admin().delete("/accounts/2").status() == 404
-    expect elena.get("/accounts").status() == 401 and marco.get("/accounts").status() == 401
-  })
 }
 
 // ## The network
@@ -608,40 +576,6 @@ test "storm days and thresholds don't bring in anything from outside the period"
   })
 }
 
-// ## Town officials
-
-test "an official sees their own town's totals, whatever the managers' thresholds" {
-  with_server(() => {
-    _ = load_january()
-    _ = manager_with("marco", `{"storm_minutes_per_customer":0,"ignore_up_to_minutes":3}`)
-    olga = add_account("olga", "official", "TODI")
-    expect problems_of(olga.get("/town-totals?{january}&town=Narni")) == ["town"]
-    todi = olga.get("/town-totals?{january}")
-    expect todi.text_at("town") == "Todi" and todi.int_at("customers") == 6
-    expect todi.json_at("unplanned.customer_minutes") == "93.00"
-    expect todi.json_at("unplanned.estimated_minutes") == "30.00"
-    expect todi.json_at("planned.customer_minutes") == "240.00"
-    expect not todi.contains("Via") and not todi.contains("Narni")
-
-    fano = add_account("oreste", "official", "Fano").get("/town-totals?{january}")
-    expect fano.int_at("customers") == 2 and fano.json_at("unplanned.customer_minutes") == "0.00"
-    expect admin().get("/accounts").text_at("items.3.town") == "Fano"
-  })
-}
-
-test "an official needs a town that has been loaded, and nobody else has one" {
-  with_server(() => {
-    _ = load_network()
-    for body in [
-      `{"name":"olga","role":"official"}`,
-      `{"name":"olga","role":"official","town":"Atlantis"}`,
-      `{"name":"marco","role":"manager","town":"Todi"}`,
-    ] {
-      expect admin().post("/accounts", body).text_at("problems.0.field") == "town"
-    }
-  })
-}
-
 // ## Corrections
 
 test "withdrawing an event also withdraws the estimates that were taken from it" {
@@ -1097,137 +1031,6 @@ test "an event that was withdrawn or refused doesn't count when its meter is loa
     expect problems_of(load(elena, "events", off("X", "01-04 09:00") + reset)) == ["events[1].at"]
     save(elena, "meters", [meter("X", "T1")])
     expect summaries(elena).is_empty()
-  })
-}
-
-// ## Slips in a query
-
-test "a name that a route doesn't take is refused" {
-  with_server(() => {
-    elena = load_one_hour([meter("A", "T1"), meter("B", "T1")])
-    marco = manager_with("marco", `{"storm_minutes_per_customer":25}`)
-    lines = "/league/lines?{period()}"
-    expect marco.get("{lines}&storms=excluded").json_at("total.unplanned.customer_minutes")
-      == "0.00"
-    expect problems_of(marco.get("{lines}&storm=excluded&twon=Todi")) == ["storm", "twon"]
-    for path in ["/days", "/interruptions"] {
-      expect problems_of(marco.get("{path}?{period()}&town=Todi")) == ["town"]
-    }
-
-    olga = add_account("olga", "official", "Todi")
-    expect problems_of(olga.get("/town-totals?{period()}&storms=excluded")) == ["storms"]
-
-    withdrawal = "/events?meter=A&kind=off&at=2025-01-03T09:00:00Z&dry_run=true"
-    expect problems_of(elena.delete(withdrawal)) == ["dry_run"]
-    expect elena.get("/events?meter=A").int_at("items.size") == 2
-    expect marco.delete(withdrawal).status() == 403
-    expect anonymous().delete(withdrawal).status() == 401
-  })
-}
-
-test "an unknown name is listed once, as in a body, beside the query's other problems" {
-  with_server(() => {
-    elena = load_network()
-    expect elena.get("/days?{january}&x=1&x=2").json_at("problems")
-      == elena.post("/lines", `{"lines":[],"x":1}`).json_at("problems")
-    expect problems_of(elena.get("/days?form=2025-01-01&to=2025-01-31")).sorted()
-      == ["form", "from"]
-    expect problems_of(elena.get("/interruptions?limit=0&status=x&y")).sorted()
-      == ["limit", "status", "y"]
-  })
-}
-
-test "an empty filter is refused, and one that matches nothing gives an empty table" {
-  with_server(() => {
-    elena = load_one_hour([meter("A", "T1"), meter("B", "T1")])
-    for name in ["town", "line", "region"] {
-      expect problems_of(elena.get("/league/lines?{period()}&{name}=")) == [name]
-    }
-
-    for name in ["meter", "transformer"] {
-      expect problems_of(elena.get("/interruptions?{name}=")) == [name]
-    }
-
-    for town in ["Narni", "%20", "x".repeat(101)] {
-      expect elena.get("/league/lines?{period()}&town={town}").json_at("rows") == "[]"
-    }
-  })
-}
-
-// Each route that reads a query, with a caller and every name that it takes, apart from `after`.
-const queries_taken: [(Str, Str, Str)] = [
-  ("admin", "GET /accounts", "limit=5"),
-  ("engineer", "GET /meters", "id=A"),
-  ("engineer", "GET /meter-history", "id=A"),
-  ("engineer", "GET /transformer-history", "id=T1"),
-  ("engineer", "GET /events", "meter=A&limit=5"),
-  ("engineer", "GET /planned-works", "limit=5"),
-  (
-    "engineer",
-    "GET /interruptions",
-    "meter=A&transformer=T1&from=2025-01-01&to=2025-01-10&status=measured&longer_than_minutes=1&limit=5",
-  ),
-  (
-    "engineer",
-    "GET /league/lines",
-    "from=2025-01-01&to=2025-01-10&storms=included&rank_by=minutes&region=Umbria&line=L1&town=Todi&limit=5&offset=0",
-  ),
-  ("engineer", "GET /days", "from=2025-01-01&to=2025-01-10"),
-  ("official", "GET /town-totals", "from=2025-01-01&to=2025-01-10"),
-  ("engineer", "DELETE /events", "meter=A&at=2025-01-03T09:00:00Z&kind=off"),
-  ("engineer", "DELETE /meter-history", "id=A&from=2025-01-06"),
-  ("engineer", "DELETE /transformer-history", "id=T1&from=2025-01-06"),
-  ("engineer", "DELETE /meters", "id=B"),
-  ("engineer", "DELETE /planned-works", "id=L1"),
-]
-
-fn names_in(query: Str) -> List<Text> { query.split('&').map(pair => copy pair.cut('=').0) }
-
-// The right request comes last, so a withdrawal would get 404 if a refused one had been carried
-// out.
-test "no route answers as if part of its query hadn't been sent" (seed: u64) {
-  set_time_limit(5m)
-
-  with_server(() => {
-    elena = load_one_hour([meter("A", "T1"), meter("B", "T1"), from_the(6, meter("A", "T1"))])
-    save(elena, "transformers", [from_the(6, transformer("T1", "L1"))])
-    save(elena, "planned_works", [march_work("line", "L1")])
-    olga = add_account("olga", "official", "Todi")
-
-    var rng = random.new(seed)
-    others = queries_taken.flat_map(it => names_in(it.2)) + ["after", "dry_run", "", "città"]
-    for (role, route, query) in queries_taken {
-      client = match role {
-        "admin" => admin()
-        "official" => olga
-        else => elena
-      }
-
-      [method, path] = route.words().list() else panic("it's a route")
-      own = names_in(query)
-      taken = if own.has("limit") and not own.has("offset") { own + ["after"] } else { own }
-
-      near = own.flat_map(it => [it.upper_ascii(), "{it}s", it[1..], " {it}", "{it}[]"])
-      wrong = [others, near].flat_map(names => {
-        var slips = Set.of(names).keys().filter(name => not taken.has(name))
-        rng.shuffle(edit slips)
-        copy slips.first_items(rng.below(3))
-      })
-
-      if not wrong.is_empty() {
-        extra = wrong.map(name => name.percent_encode() + ["=x", "=1", "="][rng.below(3)]).join("&")
-        expect Set.of(problems_of(client.call(method, "{path}?{extra}&{query}", "")))
-          == Set.of(wrong)
-      }
-
-      empty = own[rng.below(own.size)]
-      rest = query.split('&').filter(pair => not pair.starts_with("{empty}=")).join("&")
-      expect problems_of(client.call(method, "{path}?{rest}&{empty}=", "")) == [empty]
-
-      first_page = if taken.has("after") { "&after=" } else { "" }
-      expect client.call(method, "{path}?{query}{first_page}", "").status()
-        == if method == "GET" { 200 } else { 204 }
-    }
   })
 }
 
@@ -1693,113 +1496,5 @@ test "an upgrade that's cut short is finished before the first report" {
 
     upgrade()
     expect year_of(add_account("elena", "engineer")) == "0 0.00 0 0.00 90"
-  })
-}
-
-// ## Who may do what
-
-// Each route, with the callers whom it doesn't turn away.
-const allowed: [(Str, Str, Str)] = [
-  ("GET", "/accounts", "admin"),
-  ("POST", "/accounts", "admin"),
-  ("POST", "/accounts/99/token", "admin"),
-  ("DELETE", "/accounts/99", "admin"),
-  ("POST", "/lines", "engineer"),
-  ("POST", "/transformers", "engineer"),
-  ("POST", "/meters", "engineer"),
-  ("POST", "/events", "engineer"),
-  ("POST", "/planned-works", "engineer"),
-  ("DELETE", "/meters/z9", "engineer"),
-  ("DELETE", "/meters", "engineer"),
-  ("DELETE", "/meter-history", "engineer"),
-  ("DELETE", "/transformer-history", "engineer"),
-  ("DELETE", "/events", "engineer"),
-  ("DELETE", "/planned-works", "engineer"),
-  ("DELETE", "/planned-works/W9", "engineer"),
-  ("GET", "/meters/a1", "engineer manager"),
-  ("GET", "/meters", "engineer manager"),
-  ("GET", "/meter-history?id=a1", "engineer manager"),
-  ("GET", "/transformer-history?id=T1", "engineer manager"),
-  ("GET", "/events", "engineer manager"),
-  ("GET", "/planned-works", "engineer manager"),
-  ("GET", "/interruptions", "engineer manager"),
-  ("GET", "/league/streets", "engineer manager"),
-  ("GET", "/days", "engineer manager"),
-  ("GET", "/thresholds", "engineer manager"),
-  ("PUT", "/thresholds", "manager"),
-  ("GET", "/town-totals", "official"),
-]
-
-test "each route admits just its own roles" {
-  with_server(() => {
-    engineer = load_network()
-    callers = [
-      ("admin", admin()),
-      ("engineer", engineer),
-      ("manager", add_account("marco", "manager")),
-      ("official", add_account("olga", "official", "Todi")),
-    ]
-    for (method, path, roles) in allowed {
-      expect anonymous().call(method, path, "").status() == 401
-      admitted = callers.filter(((_, client)) => client.call(method, path, "").status() != 403)
-      expect admitted.map(((role, _)) => role).join(" ") == roles
-    }
-  })
-}
-
-fn set_up_town(name: Str) -> Customer {
-  engineer = add_account("engineer of {name}", "engineer")
-  save(engineer, "lines", [line(name, name)])
-  save(engineer, "transformers", [transformer(name, name), from_the(6, transformer(name, name))])
-  save(engineer, "meters", [
-    meter(name, name, town: name),
-    from_the(6, meter(name, name, town: name)),
-  ])
-  save(engineer, "meters", [from_the(2, retirement(name))])
-  save(engineer, "events", outage(name, "01-10 08:00", "01-10 08:30"))
-  save(engineer, "planned_works", [work(name, "transformer", name, "01-11 08:00", "01-11 12:00")])
-
-  official = add_account(name, "official", name)
-  expect official.get("/town-totals?{january}").int_at("customers") == 1
-  Customer {
-    people: [official],
-    staff: [
-      engineer,
-      manager_with("manager of {name}", `{"storm_minutes_per_customer":5}`),
-      admin(),
-    ],
-    staff_only: ["/* except /town-totals /healthz"],
-  }
-}
-
-// This finds each route by itself, including any that's added later.
-test "no route shows an official more than their own town's totals" {
-  set_time_limit(5m)
-
-  // These end the tokens that the test signs in with. The table of roles above covers them.
-  access_test.run(with_server, set_up_town, [:untested("/accounts/:id/*")])
-}
-
-// This runs with and without the other town, and compares all that the official is sent. It tries
-// each word of the scene in each input, so the scene has as few as it can.
-test "an official can't tell what happens in another town" {
-  set_time_limit(5m)
-
-  two_worlds.run(with_server, worlds => {
-    elena = add_account("elena", "engineer")
-    save(elena, "lines", [line("Todi", "Todi")])
-    save(elena, "transformers", [transformer("Todi", "Todi")])
-    save(elena, "meters", [meter("Todi", "Todi", "Todi", "Todi")])
-    save(elena, "events", outage("Todi", "01-10 08:00", "01-10 08:30"))
-    olga = add_account("olga", "official", "Todi")
-    _ = worlds.secretly(owner: elena, outsiders: [olga], () => {
-      save(elena, "meters", [meter("Narni", "Todi", "Narni", "Todi")])
-      load(elena, "events", outage("Narni", "01-10 08:00", "01-10 08:30"))
-    })
-
-    expect olga.delete("/meters/Narni").status() == 403
-    expect olga.delete("/meters?id=Narni").status() == 403
-    expect olga.delete("/meter-history?id=Narni&from=always").status() == 403
-    worlds.also_get(["/town-totals?{january}", "/town-totals?{january}&town=Narni"])
   })
 }

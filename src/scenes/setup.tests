@@ -1,11 +1,10 @@
 // Gives scenes their callers, and the records that they start with.
 import json
 import server/scenarios { Reply, TestClient, as_user }
+import ../main { admin_token }
 import ./records { in_corso, line, meter, off, outage, transformer, work }
 
 // ## Callers
-
-pub const admin_token: Str = "the admin's token for tests"
 
 pub fn with_token(name: Str, token: Str) -> TestClient {
   as_user(name).with_header("authorization", "Bearer {token}")
