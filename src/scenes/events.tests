@@ -3,8 +3,8 @@ import tasks
 import server/scenarios { set_peer, wait }
 import ../main { with_server }
 import ./records { event, january, meter, off, on, outage }
-import ./setup { load, load_district, load_network, save }
-import ./shown { summaries, year_of }
+import ./setup { load, load_district, load_network, load_three_meters, save }
+import ./shown { problems_of, summaries, year_of }
 
 with main
 
@@ -29,6 +29,19 @@ test "an estimate is marked, and gives way to the meter's own report" {
     expect measured.int_at("items.size") == 1 and measured.text_at("items.0.status") == "measured"
     expect measured.json_at("items.0.minutes") == "45.00"
     expect measured.json_at("items.0.end_estimated_from") == "null"
+  })
+}
+
+test "of a neighbor's two trips that are equally close, the earlier has its vote" {
+  with_server(() => {
+    elena = load_three_meters()
+    save(elena, "events", outage("B", "01-03 09:00", "01-03 09:03"))
+    save(elena, "events", outage("B", "01-03 09:04", "01-03 09:30") + off("A", "01-03 09:02"))
+    expect summaries(elena, "?meter=A") == ["A 01-03 1.00 from B"]
+
+    save(elena, "events", outage("B", "01-03 15:00", "01-03 15:08"))
+    save(elena, "events", outage("B", "01-03 15:09", "01-03 15:12") + on("C", "01-03 15:10"))
+    expect summaries(elena, "?meter=C") == ["C 01-03 10.00 from B"]
   })
 }
 
@@ -69,6 +82,17 @@ test "a batch with an impossible time is refused" {
     }
 
     expect elena.get("/events?meter=a1").int_at("items.size") == 0
+  })
+}
+
+test "a refusal lists the first thousand problems, and counts them all" {
+  with_server(() => {
+    elena = load_three_meters()
+    resets = List.filled(1001, event("A", "on", "1970-01-01T00:00:00Z")).flat_map(it => it)
+    refused = load(elena, "events", off("A", "01-03 09:00") + resets)
+    expect problems_of(refused) == List.filled_by(1000, i => "events[{i + 1}].at")
+    expect refused.int_at("problem_count") == 1001
+    expect elena.get("/events?meter=A").int_at("items.size") == 0
   })
 }
 

@@ -4,7 +4,7 @@ import ../main { with_server }
 import ./records {
   dated, from_the, in_corso, line, meter, off, on, outage, period, retirement, transformer, work,
 }
-import ./setup { add_account, load, load_two_lines, manager_with, save }
+import ./setup { add_account, load, load_three_meters, load_two_lines, manager_with, save }
 import ./shown { figures, problems_of, rows_of, standings, summaries, year_of }
 
 with main
@@ -86,6 +86,18 @@ test "a replaced meter is one customer, and its events out of service count for 
 
     save(elena, "meters", [from_the(4, meter("E", "T1"))])
     expect rows_of(elena, "transformer")[0] == "T1 2/22/2.2000 80.00 36.3636"
+  })
+}
+
+test "a retired meter can be removed with its history, unless it has any event" {
+  with_server(() => {
+    elena = load_three_meters()
+    save(elena, "meters", ["B", "C"].map(id => from_the(2, retirement(id))))
+    save(elena, "events", off("B", "01-03 09:00"))
+    expect elena.delete("/meters/B").status() == 409
+    expect elena.delete("/meters/C").status() == 204
+    expect elena.get("/meter-history?id=C").status() == 404
+    expect elena.get("/league/lines?{period()}").int_at("total.customer_days") == 11
   })
 }
 

@@ -3,7 +3,9 @@ import random
 import server/scenarios { anonymous }
 import ../main { with_server }
 import ./records { from_the, january, line, march_work, meter, off, period, transformer }
-import ./setup { add_account, admin, load_network, load_one_hour, manager_with, save }
+import ./setup {
+  add_account, admin, load_network, load_one_hour, load_three_meters, manager_with, save,
+}
 import ./shown { problems_of }
 
 with main
@@ -28,6 +30,15 @@ test "a name that a route doesn't take is refused" {
     expect elena.get("/events?meter=A").int_at("items.size") == 2
     expect marco.delete(withdrawal).status() == 403
     expect anonymous().delete(withdrawal).status() == 401
+  })
+}
+
+test "a repeated filter is refused, and a route that reads no query ignores one" {
+  with_server(() => {
+    elena = load_three_meters()
+    expect problems_of(elena.get("/league/lines?{period()}&town=Todi&town=Narni")) == ["town"]
+    expect elena.get("/meters/A?x=1").status() == 200
+    expect problems_of(elena.get("/meters?id=A&x=1")) == ["x"]
   })
 }
 

@@ -1,8 +1,10 @@
 // League tables, and managers' thresholds.
 import server/scenarios { TestClient }
 import ../main { with_server }
-import ./records { january, line }
-import ./setup { add_account, admin, load_january, manager_with, set_thresholds }
+import ./records { event, january, line, outage, period }
+import ./setup {
+  add_account, admin, load_january, load_three_meters, manager_with, save, set_thresholds,
+}
 import ./shown { standings }
 
 with main
@@ -78,6 +80,22 @@ test "a table needs a level and a period" {
   })
 }
 
+test "the day on which summer time ends has 25 hours" {
+  with_server(() => {
+    elena = load_three_meters()
+    save(elena, "events", event("A", "off", "2025-10-26T02:30:00+02:00"))
+    save(elena, "events", event("A", "on", "2025-10-26T02:30:00+01:00"))
+    save(elena, "events", outage("B", "10-26 22:59", "10-26 23:09"))
+    save(elena, "events", outage("C", "10-26 23:00", "10-26 23:20"))
+    october = elena.get("/days?from=2025-10-01&to=2025-10-31")
+    expect october.int_at("days.size") == 2
+    for i, (day, minutes) in [("2025-10-26", "70.00"), ("2025-10-27", "20.00")] {
+      expect october.text_at("days.{i}.day") == day
+      expect october.json_at("days.{i}.unplanned.customer_minutes") == minutes
+    }
+  })
+}
+
 // ## Thresholds and storm days
 
 test "lines are ranked with and without storm days" {
@@ -131,6 +149,17 @@ test "each manager has their own thresholds" {
     expect elena.put("/thresholds", `{}`).status() == 403
     expect marco.put("/thresholds", `{"storm_minutes_per_customer":-1}`).status() == 400
     expect admin().delete("/accounts/2").status() == 204
+  })
+}
+
+test "thresholds are replaced whole" {
+  with_server(() => {
+    _ = load_three_meters()
+    marco = manager_with("marco", `{"storm_minutes_per_customer":25,"ignore_up_to_minutes":3}`)
+    set_thresholds(marco, `{"ignore_up_to_minutes":3}`)
+    expect marco.get("/thresholds").body
+      == `{"storm_minutes_per_customer":null,"ignore_up_to_minutes":3.00}`
+    expect marco.get("/league/lines?{period()}&storms=excluded").status() == 409
   })
 }
 

@@ -101,12 +101,23 @@ pub fn load_two_lines() -> TestClient {
   elena
 }
 
-// Loads these meters, on T1, and an hour without power for A. Returns the engineer who did so.
-pub fn load_one_hour(meters: [Text]) -> TestClient {
+// Loads T1, on L1 in Umbria, and then these meters, one at a time. Returns the engineer.
+pub fn load_one_transformer(meters: [Text]) -> TestClient {
   elena = add_account("elena", "engineer")
   save(elena, "lines", [line("L1")])
   save(elena, "transformers", [transformer("T1", "L1")])
   for it in meters { save(elena, "meters", [it]) }
+  elena
+}
+
+// The same, with A, B and C in Via Roma, Todi.
+pub fn load_three_meters() -> TestClient {
+  load_one_transformer(["A", "B", "C"].map(id => meter(id, "T1")))
+}
+
+// Loads these meters, on T1, and an hour without power for A. Returns the engineer.
+pub fn load_one_hour(meters: [Text]) -> TestClient {
+  elena = load_one_transformer(meters)
   save(elena, "events", outage("A", "01-03 09:00", "01-03 10:00"))
   elena
 }

@@ -5,8 +5,8 @@ import unicode
 import server/scenarios { TestClient }
 import ../main { upgrade, with_older_database, with_server }
 import ./records { event, line, meter, off, on, period, transformer }
-import ./setup { add_account, load_one_hour, save, with_token }
-import ./shown { figures, rows_of }
+import ./setup { add_account, load_one_hour, load_three_meters, save, with_token }
+import ./shown { figures, rows_of, standings }
 
 with main
 
@@ -38,6 +38,20 @@ test "a street is one street, whichever apostrophes and however many spaces it h
 
     save(elena, "meters", [meter("E", "T1", "Forlì"), meter("F", "T1", "Forli")])
     expect rows_of(elena, "town").size == 3
+  })
+}
+
+test "a no-break space has to match exactly, and so does the case of a region or a line" {
+  with_server(() => {
+    elena = load_three_meters()
+    save(elena, "meters", [meter("B", "T1", street: "Via\u{a0}Roma")])
+    expect standings(elena, "/league/streets?{period()}", "street")
+      == "1 Via Roma 0.00, 1 Via\u{a0}Roma 0.00"
+    expect rows_of(elena, "street")
+      == ["Via Roma 2/20/2.0000 0.00 0.0000", "Via\u{a0}Roma 1/10/1.0000 0.00 0.0000"]
+    for (filter, rows) in [("region=umbria", 0), ("line=l1", 0), ("town=todi&line=L1", 1)] {
+      expect elena.get("/league/lines?{period()}&{filter}").int_at("rows.size") == rows
+    }
   })
 }
 
