@@ -45,7 +45,7 @@ pub fn choose(trips: [Trip], questions: [Question], tie: Tie) -> Map<Question, T
 
   ballots.sort_by_int(it => it.trip.far)
 
-  Map.of_pairs(count(ballots, questions, :at))
+  Map.of_pairs(medians_of(ballots, questions, :at))
 }
 
 // A trip votes on the questions from `first` to `last`. But from `yields_from` on, the meter's next
@@ -84,18 +84,30 @@ fn first_closer_to(higher: Trip, lower: Trip, tie: Tie) -> Int {
 
 data Point { at: Int, limit: Int }
 
-// Says whether it votes on every question from `low` to `high`, leaving aside its own meter's. If
-// those are swapped, it says whether it may vote on any.
-fn Ballot.covers(self, low: Point, high: Point) -> Bool {
+// The least and the greatest `at` and `limit` of some questions.
+data Bounds { low: Point, high: Point }
+
+// Says whether it votes on every question in the bounds, leaving aside its own meter's.
+fn Ballot.votes_on_all(self, bounds: Bounds) -> Bool {
+  Bounds { low, high } = bounds
   @first <= low.at
     and high.at <= @last
     and @trip.far < low.limit
     and not (@yields_from <= high.at and @next_far < high.limit)
 }
 
+// If this is false, it votes on no question in the bounds.
+fn Ballot.may_vote_on_any(self, bounds: Bounds) -> Bool {
+  Bounds { low, high } = bounds
+  @first <= high.at
+    and low.at <= @last
+    and @trip.far < high.limit
+    and not (@yields_from <= low.at and @next_far < low.limit)
+}
+
 fn Ballot.votes_on(self, question: Question) -> Bool {
   point = Point { at: question.at, limit: question.limit }
-  @covers(point, point) and @trip.meter != question.meter
+  @votes_on_all(Bounds { low: point, high: point }) and @trip.meter != question.meter
 }
 
 type Axis = at | limit
@@ -103,9 +115,14 @@ type Axis = at | limit
 // This many questions, or ballots, aren't worth dividing.
 const few = 8
 
-// The ballots are in order of their votes. Questions that are close together get nearly the same
-// votes, so this halves them again and again, and each half keeps just the ballots that it needs.
-fn count(ballots: [Ballot], take questions: List<Question>, axis: Axis) -> List<(Question, Trip)> {
+// Returns each question that has a vote, with its median. The ballots are in order of their votes.
+// Questions that are close together get nearly the same votes, so this halves them again and again,
+// and each half keeps just the ballots that it needs.
+fn medians_of(
+  ballots: [Ballot],
+  take questions: List<Question>,
+  axis: Axis,
+) -> List<(Question, Trip)> {
   claim every it in result {
     any ballot in ballots { ballot.trip == it.1 and ballot.votes_on(it.0) }
   }
@@ -127,7 +144,7 @@ fn count(ballots: [Ballot], take questions: List<Question>, axis: Axis) -> List<
   questions.sort_by_int(it => if axis == :at { it.at } else { it.limit })
   upper = questions.split_off(questions.size / 2)
   other = if axis == :at { Axis.limit } else { Axis.at }
-  count(needed, questions, other) + count(needed, upper, other)
+  medians_of(needed, questions, other) + medians_of(needed, upper, other)
 }
 
 fn median(ballots: [Ballot], question: Question) -> Trip? {
@@ -162,9 +179,11 @@ fn needed_for(ballots: [Ballot], questions: [Question]) -> List<Ballot> {
     high = Point { at: max(high.at, it.at), limit: max(high.limit, it.limit) }
   }
 
+  bounds = Bounds { low, high }
   askers = Set.of(questions.map(it => it.meter))
-  is_sure = ballots.map(it => it.covers(low, high) and not askers.has(it.trip.meter))
-  (sure, possible) = (is_sure.count(it => it), ballots.count(it => it.covers(high, low)))
+  is_sure = ballots.map(it => it.votes_on_all(bounds) and not askers.has(it.trip.meter))
+  sure = is_sure.count(it => it)
+  possible = ballots.count(it => it.may_vote_on_any(bounds))
   spare = max(0, sure - (possible - sure) - 1) / 2
 
   var needed = List<Ballot>(), seen = 0
@@ -172,17 +191,17 @@ fn needed_for(ballots: [Ballot], questions: [Question]) -> List<Ballot> {
   for i, ballot in ballots {
     invariant seen == is_sure[..i].count(it => it) and every it in needed { ballots.has(it) }
     invariant every j in 0..i {
-      if not is_sure[j] and ballots[j].covers(high, low) { needed.has(ballots[j]) }
+      if not is_sure[j] and ballots[j].may_vote_on_any(bounds) { needed.has(ballots[j]) }
     }
 
     invariant if seen > spare {
-      any it in needed { it.covers(low, high) and not askers.has(it.trip.meter) }
+      any it in needed { it.votes_on_all(bounds) and not askers.has(it.trip.meter) }
     }
 
     if is_sure[i] {
       if spare <= seen < sure - spare { needed.push(ballot) }
       seen += 1
-    } else if ballot.covers(high, low) {
+    } else if ballot.may_vote_on_any(bounds) {
       needed.push(ballot)
     }
   }
