@@ -2,8 +2,7 @@
 // each with so many neighbors, that counting every gap's votes could take hours.
 //
 // Times are in microseconds, and rise from the end of an interruption that's known to the end
-// that's missing. So where that's the start, they're negated. Meters go by numbers, and equal votes
-// are in the order of those.
+// that's missing. Meters go by numbers, and equal votes are in the order of those.
 part proofs/medians
 
 // Meters whose events are no further apart than this saw the same loss or restoration.

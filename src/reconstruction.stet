@@ -1,7 +1,7 @@
 // Works out interruptions from events, taking the times that are missing from neighboring meters.
 part proofs/reconstruction
 
-import ./medians { Question, Trip }
+import ./medians { Question, Tie, Time, Trip }
 import ./pairing { Event, Gap, Kind, Pair }
 import ./stays { Stay, Stays, stays_dont_overlap }
 
@@ -450,11 +450,10 @@ fn Neighbors.new(stays: Stays, pairs: [Pair], gaps: [Gap]) -> Neighbors {
       }
     }
 
-    // Of two trips that are equally close, the earlier has the vote.
     near = placed.get(side.transformer) else continue
     trips = near.map(it => trip_of(meters, it.pair, side.known))
     questions = own.map(it => question_of(meters, it.gap))
-    found = medians.choose(trips, questions, tie: if side.known == :off { :lower } else { :higher })
+    found = medians.choose(trips, questions, earlier_wins(side.known))
     prove every gap in gaps {
       if side_of(stays, gap.event) == side {
         is_chosen_from(stays, meters, pairs, gap, found.get(question_of(meters, gap)))
@@ -481,23 +480,45 @@ fn side_of(stays: Stays, event: Event) -> Side {
   Side { transformer: transformer_of(stays, event), known: event.kind }
 }
 
-// Those are in order of id. A meter that has no pair is nobody's neighbor, and needs no number.
+// `medians` only looks for a missing time that's later than the known one. So where the known event
+// is an on, time runs backward: these negate each time on its way there, and again on its way back.
+fn to_time(known: Kind, at: Moment) -> Time {
+  if known == :off { at.micros() } else { -at.micros() }
+}
+
+fn from_time(known: Kind, time: Time) -> Moment {
+  Moment.checked_from_micros(if known == :off { time } else { -time }) else panic("it was reported")
+}
+
+// Of a neighbor's two trips that are equally close, the earlier has its vote.
+fn earlier_wins(known: Kind) -> Tie {
+  if known == :off { :lower } else { :higher }
+}
+
+// A meter's number is its position in `meters`, which is in order of id. One that has no pair is
+// nobody's neighbor, and needs no number.
 fn number_of(meters: Set<Str>, event: Event) -> Int { meters.position(event.meter) else -1 }
 
 fn question_of(meters: Set<Str>, gap: Gap) -> Question {
-  sign = if gap.event.kind == :off { 1 } else { -1 }
+  known = gap.event.kind
   Question {
     meter: number_of(meters, gap.event),
-    at: sign * gap.event.at.micros(),
-    limit: if gap.limit is some(at) { sign * at.micros() } else { Int.max_value() },
+    at: to_time(known, gap.event.at),
+    limit: if gap.limit is some(at) { to_time(known, at) } else { Int.max_value() },
   }
 }
 
 fn trip_of(meters: Set<Str>, pair: Pair, known: Kind) -> Trip {
-  meter = number_of(meters, pair.off)
-  match known {
-    :off => Trip { meter, near: pair.off.at.micros(), far: pair.on.at.micros() }
-    :on => Trip { meter, near: -pair.on.at.micros(), far: -pair.off.at.micros() }
+  (near, far) = if known == :off { (pair.off.at, pair.on.at) } else { (pair.on.at, pair.off.at) }
+  Trip { meter: number_of(meters, pair.off), near: to_time(known, near), far: to_time(known, far) }
+}
+
+// Returns the neighbor's event at the far end of the trip.
+fn far_event(meters: Set<Str>, trip: Trip, known: Kind) -> Event {
+  Event {
+    meter: meters.key_at(trip.meter),
+    at: from_time(known, trip.far),
+    kind: if known == :off { :on } else { :off },
   }
 }
 
@@ -531,13 +552,7 @@ fn Neighbors.witness(self, stays: Stays, gap: Gap) -> Event? {
     every pair in @pairs { not is_evidence(stays, pair, gap) }
   }
 
-  trip = try @chosen_for(stays, gap)
-  (micros, kind) = if gap.event.kind == :off { (trip.far, Kind.on) } else { (-trip.far, Kind.off) }
-  Event {
-    meter: @meters.key_at(trip.meter),
-    at: Moment.checked_from_micros(micros) else panic("it was reported"),
-    kind,
-  }
+  far_event(@meters, try @chosen_for(stays, gap), gap.event.kind)
 }
 
 fn Neighbors.chosen_for(self, stays: Stays, gap: Gap) -> Trip? {
@@ -548,7 +563,7 @@ fn transformer_of(stays: Stays, event: Event) -> Str? {
   stays.at(event.meter, event.at)?.transformer
 }
 
-// The gaps that `Neighbors.quiet_time_in` asks about.
+// If the pair is long enough to have a quiet time, returns its off and its on as gaps.
 fn ends_in_doubt(pair: Pair) -> List<Gap> {
   if pair.on.at - pair.off.at <= shortest_quiet_time { return [] }
   [Gap { event: pair.off, limit: none }, Gap { event: pair.on, limit: none }]
@@ -566,10 +581,9 @@ fn Neighbors.quiet_time_in(self, stays: Stays, pair: Pair) -> Moment? {
 
   claim if result is some(middle) { pair.off.at < middle < pair.on.at }
 
-  if pair.on.at - pair.off.at <= shortest_quiet_time { return none }
-
-  restored = try @witness(stays, Gap { event: pair.off, limit: none })
-  lost_again = try @witness(stays, Gap { event: pair.on, limit: none })
+  [after_off, before_on] = ends_in_doubt(pair) else return none
+  restored = try @witness(stays, after_off)
+  lost_again = try @witness(stays, before_on)
   quiet = lost_again.at - restored.at
   if quiet > shortest_quiet_time { restored.at + quiet / 2 } else { none }
 }
