@@ -1,11 +1,11 @@
 // Works out interruptions from events, taking the times that are missing from neighboring meters.
 part proofs/reconstruction
 
-import ./medians { Question, Tie, Time, Trip }
+import ./neighbors { Neighbors, is_evidence }
 import ./pairing { Event, Gap, Kind, Pair }
-import ./stays { Stay, Stays, stays_dont_overlap }
+import ./stays { Stay, Stays, is_in_one_stay, stays_dont_overlap, transformer_of, within_stay }
 
-// See `Neighbors.quiet_time_in`.
+// See `quiet_time_in`.
 const shortest_quiet_time = 24h
 
 // A pair that's any longer is taken for two interruptions, whatever the neighbors saw.
@@ -292,7 +292,7 @@ fn fill_gaps(stays: Stays, paired: pairing.Paired) -> List<Interruption> {
   evidence = paired.pairs.filter(pair => is_in_one_stay(stays, pair))
   narrowed = paired.gaps.map(gap => within_stay(stays, gap))
   neighbors = Neighbors(stays, evidence, narrowed)
-  filled = paired.gaps.map(gap => neighbors.fill(stays, gap))
+  filled = paired.gaps.map(gap => fill(stays, neighbors, gap))
   prove every i, gap in paired.gaps { is_filled_from(stays, paired.pairs, gap, filled[i]) } by {
     other_pairs_fill_nothing(stays, evidence, paired.pairs, gap, filled[i])
   }
@@ -355,7 +355,7 @@ fn split_false_pairs(stays: Stays, take paired: pairing.Paired) -> pairing.Paire
       proof halves_keep_apart(stays, pair)
       gaps.push(within_stay(stays, Gap { event: pair.off, limit: none }))
       gaps.push(within_stay(stays, Gap { event: pair.on, limit: none }))
-    } else if (neighbors.quiet_time_in(stays, pair) else halfway_if_too_long(pair))
+    } else if (quiet_time_in(stays, neighbors, pair) else halfway_if_too_long(pair))
         is some(middle) {
       gaps.push(Gap { event: pair.off, limit: middle })
       gaps.push(Gap { event: pair.on, limit: middle })
@@ -367,29 +367,9 @@ fn split_false_pairs(stays: Stays, take paired: pairing.Paired) -> pairing.Paire
   pairing.Paired { pairs, gaps }
 }
 
-fn is_in_one_stay(stays: Stays, pair: Pair) -> Bool {
-  stays.at(pair.off.meter, pair.off.at) is some(stay) and stay.has(pair.on.at)
-}
-
 fn may_cross_stays(stays: Stays, pair: Pair) -> Bool {
   pair.on.at - pair.off.at <= longest_pair_across_stays
     and stays.is_in_service(pair.off.meter, pair.off.at, pair.on.at)
-}
-
-// Narrows the gap to the stay of its event. A limit is itself outside the gap.
-fn within_stay(stays: Stays, gap: Gap) -> Gap {
-  own = gap.event
-  stay = stays.at(own.meter, own.at) else return gap
-  match own.kind {
-    :off => {
-      end = stay.end else return gap
-      Gap { event: own, limit: min(end, gap.limit else end) }
-    }
-    :on => {
-      just_before = Moment.checked_from_micros(stay.start.micros() - 1) else return gap
-      Gap { event: own, limit: max(just_before, gap.limit else just_before) }
-    }
-  }
 }
 
 fn is_too_long(pair: Pair) -> Bool { pair.on.at - pair.off.at > longest_pair }
@@ -398,138 +378,20 @@ fn halfway_if_too_long(pair: Pair) -> Moment? {
   if is_too_long(pair) { pair.off.at + (pair.on.at - pair.off.at) / 2 } else { none }
 }
 
-// What the pairs show about some gaps, whose votes are all counted at once. An estimate is never
-// taken from another estimate.
-type Neighbors {
-  pairs: [Pair],
-  gaps: [Gap],
-  meters: Set<Str>,
-  chosen: Map<Side, Map<Question, Trip>>,
+// If the pair is long enough to have a quiet time, returns its off and its on as gaps.
+fn ends_in_doubt(pair: Pair) -> List<Gap> {
+  if pair.on.at - pair.off.at <= shortest_quiet_time { return [] }
+  [Gap { event: pair.off, limit: none }, Gap { event: pair.on, limit: none }]
 }
 
-// Gaps have the same neighbors if they're on one transformer, and their known events are of one
-// kind.
-data Side { transformer: Str?, known: Kind }
-
-// These let pairs and gaps be grouped without being copied.
-data Placed { pair: read Pair }
-data Asked { gap: read Gap }
-
-fn Neighbors.new(stays: Stays, pairs: [Pair], gaps: [Gap]) -> Neighbors {
-  proved require every pair in pairs { pair.is_well_formed() and is_in_one_stay(stays, pair) }
-  claim result.pairs == pairs and result.gaps == gaps and result.have_voted(stays)
-
-  meters = Set.of(pairs.map(pair => pair.off.meter[..]).sorted())
-  placed = pairs.map(pair => Placed { pair }).group_by(it => transformer_of(stays, it.pair.off))
-  asked = gaps.map(gap => Asked { gap }).group_by(it => side_of(stays, it.gap.event))
-  prove every pair in pairs {
-    placed.get(transformer_of(stays, pair.off)) is some(near) and any it in near { it.pair == pair }
-  }
-
-  prove every transformer, near in placed {
-    every it in near {
-      pairs.has(it.pair) and transformer_of(stays, it.pair.off) == transformer
-    }
-  }
-
-  prove every gap in gaps {
-    asked.get(side_of(stays, gap.event)) is some(own) and any it in own { it.gap == gap }
-  }
-
-  prove every pair in pairs {
-    meters.has(pair.off.meter) and transformer_of(stays, pair.on) == transformer_of(stays, pair.off)
-  }
-
-  var chosen = Map<Side, Map<Question, Trip>>()
-  for side, own in asked {
-    invariant every gap in gaps {
-      if chosen.get(side_of(stays, gap.event)) is some(trips) {
-        is_chosen_from(stays, meters, pairs, gap, trips.get(question_of(meters, gap)))
-      } else {
-        _rest.has(side_of(stays, gap.event)) or not placed.has(transformer_of(stays, gap.event))
-      }
-    }
-
-    near = placed.get(side.transformer) else continue
-    trips = near.map(it => trip_of(meters, it.pair, side.known))
-    questions = own.map(it => question_of(meters, it.gap))
-    found = medians.choose(trips, questions, earlier_wins(side.known))
-    prove every gap in gaps {
-      if side_of(stays, gap.event) == side {
-        is_chosen_from(stays, meters, pairs, gap, found.get(question_of(meters, gap)))
-      }
-    } by {
-      median_is_evidence(
-        stays,
-        meters,
-        pairs,
-        near,
-        trips,
-        gap,
-        found.get(question_of(meters, gap)),
-      )
-    }
-
-    chosen[side] = found
-  }
-
-  Neighbors { pairs, gaps, meters, chosen }
-}
-
-fn side_of(stays: Stays, event: Event) -> Side {
-  Side { transformer: transformer_of(stays, event), known: event.kind }
-}
-
-// `medians` only looks for a missing time that's later than the known one. So where the known event
-// is an on, time runs backward: these negate each time on its way there, and again on its way back.
-fn to_time(known: Kind, at: Moment) -> Time {
-  if known == :off { at.micros() } else { -at.micros() }
-}
-
-fn from_time(known: Kind, time: Time) -> Moment {
-  Moment.checked_from_micros(if known == :off { time } else { -time }) else panic("it was reported")
-}
-
-// Of a neighbor's two trips that are equally close, the earlier has its vote.
-fn earlier_wins(known: Kind) -> Tie {
-  if known == :off { :lower } else { :higher }
-}
-
-// A meter's number is its position in `meters`, which is in order of id. One that has no pair is
-// nobody's neighbor, and needs no number.
-fn number_of(meters: Set<Str>, event: Event) -> Int { meters.position(event.meter) else -1 }
-
-fn question_of(meters: Set<Str>, gap: Gap) -> Question {
-  known = gap.event.kind
-  Question {
-    meter: number_of(meters, gap.event),
-    at: to_time(known, gap.event.at),
-    limit: if gap.limit is some(at) { to_time(known, at) } else { Int.max_value() },
-  }
-}
-
-fn trip_of(meters: Set<Str>, pair: Pair, known: Kind) -> Trip {
-  (near, far) = if known == :off { (pair.off.at, pair.on.at) } else { (pair.on.at, pair.off.at) }
-  Trip { meter: number_of(meters, pair.off), near: to_time(known, near), far: to_time(known, far) }
-}
-
-// Returns the neighbor's event at the far end of the trip.
-fn far_event(meters: Set<Str>, trip: Trip, known: Kind) -> Event {
-  Event {
-    meter: meters.key_at(trip.meter),
-    at: from_time(known, trip.far),
-    kind: if known == :off { :on } else { :off },
-  }
-}
-
-fn Neighbors.fill(self, stays: Stays, gap: Gap) -> Interruption {
+fn fill(stays: Stays, neighbors: Neighbors, gap: Gap) -> Interruption {
   proved require stays.at(gap.event.meter, gap.event.at) is not none
-  proved require @have_voted(stays), @gaps.has(within_stay(stays, gap))
+  proved require neighbors.have_voted(stays), neighbors.gaps.has(within_stay(stays, gap))
   claim stays_within(result, gap)
-  claim is_filled_from(stays, @pairs, gap, result)
+  claim is_filled_from(stays, neighbors.pairs, gap, result)
 
   Event { meter, at, kind } = gap.event
-  missing: Edge = if @witness(stays, within_stay(stays, gap)) is some(event) {
+  missing: Edge = if neighbors.witness(stays, within_stay(stays, gap)) is some(event) {
     :estimated(event.at, event.meter)
   } else {
     :unknown
@@ -541,49 +403,21 @@ fn Neighbors.fill(self, stays: Stays, gap: Gap) -> Interruption {
   }
 }
 
-// Returns the neighbor's event that stands in for the one that's missing. It's the median, so that
-// one neighbor with a fault of its own doesn't decide, and of two it gives the shorter
-// interruption.
-fn Neighbors.witness(self, stays: Stays, gap: Gap) -> Event? {
-  proved require @have_voted(stays), @gaps.has(gap)
-  claim if result is some(event) {
-    is_witness(stays, @pairs, gap, event)
-  } else {
-    every pair in @pairs { not is_evidence(stays, pair, gap) }
-  }
-
-  far_event(@meters, try @chosen_for(stays, gap), gap.event.kind)
-}
-
-fn Neighbors.chosen_for(self, stays: Stays, gap: Gap) -> Trip? {
-  (try @chosen.get(side_of(stays, gap.event))).get(question_of(@meters, gap))
-}
-
-fn transformer_of(stays: Stays, event: Event) -> Str? {
-  stays.at(event.meter, event.at)?.transformer
-}
-
-// If the pair is long enough to have a quiet time, returns its off and its on as gaps.
-fn ends_in_doubt(pair: Pair) -> List<Gap> {
-  if pair.on.at - pair.off.at <= shortest_quiet_time { return [] }
-  [Gap { event: pair.off, limit: none }, Gap { event: pair.on, limit: none }]
-}
-
 // If the neighbors show that the pair's off and on belong to two interruptions more than a day
 // apart, returns a time between those. Any closer, and the meter may really have stayed off until
 // the transformer was switched off to repair its cable.
-fn Neighbors.quiet_time_in(self, stays: Stays, pair: Pair) -> Moment? {
-  proved require pair.is_well_formed(), @have_voted(stays)
-  proved require every gap in ends_in_doubt(pair) { @gaps.has(gap) }
+fn quiet_time_in(stays: Stays, neighbors: Neighbors, pair: Pair) -> Moment? {
+  proved require pair.is_well_formed(), neighbors.have_voted(stays)
+  proved require every gap in ends_in_doubt(pair) { neighbors.gaps.has(gap) }
   claim if result is not none {
-    pair.on.at - pair.off.at > 24h and has_quiet_time(stays, @pairs, pair)
+    pair.on.at - pair.off.at > 24h and has_quiet_time(stays, neighbors.pairs, pair)
   }
 
   claim if result is some(middle) { pair.off.at < middle < pair.on.at }
 
   [after_off, before_on] = ends_in_doubt(pair) else return none
-  restored = try @witness(stays, after_off)
-  lost_again = try @witness(stays, before_on)
+  restored = try neighbors.witness(stays, after_off)
+  lost_again = try neighbors.witness(stays, before_on)
   quiet = lost_again.at - restored.at
   if quiet > shortest_quiet_time { restored.at + quiet / 2 } else { none }
 }

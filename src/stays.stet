@@ -1,5 +1,6 @@
 // A stay is a meter's unbroken run of days on one transformer.
 import sql { Row }
+import ./pairing { Event, Gap, Pair }
 
 // A meter's entry, with the moment at which its first day begins. An undated one has no start, and
 // a retirement has no transformer.
@@ -71,5 +72,31 @@ pub fn Stays.is_in_service(self, meter: Text, from: Moment, to: Moment) -> Bool 
     stay = @at(meter, reached) else return false
     reached = stay.end else return true
     if reached > to { return true }
+  }
+}
+
+// ## Events, pairs and gaps
+
+pub fn transformer_of(stays: Stays, event: Event) -> Str? {
+  stays.at(event.meter, event.at)?.transformer
+}
+
+pub fn is_in_one_stay(stays: Stays, pair: Pair) -> Bool {
+  stays.at(pair.off.meter, pair.off.at) is some(stay) and stay.has(pair.on.at)
+}
+
+// Narrows the gap to the stay of its event. A limit is itself outside the gap.
+pub fn within_stay(stays: Stays, gap: Gap) -> Gap {
+  own = gap.event
+  stay = stays.at(own.meter, own.at) else return gap
+  match own.kind {
+    :off => {
+      end = stay.end else return gap
+      Gap { event: own, limit: min(end, gap.limit else end) }
+    }
+    :on => {
+      just_before = Moment.checked_from_micros(stay.start.micros() - 1) else return gap
+      Gap { event: own, limit: max(just_before, gap.limit else just_before) }
+    }
   }
 }
