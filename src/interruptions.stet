@@ -10,7 +10,8 @@ import server/verbs { Verbs }
 import ./access { Employee, Status, Turn }
 import ./pairing { Event }
 import ./queries { Only, Paging, Sought }
-import ./reconstruction { Edge, Interruption, Minutes, longest_pair_across_stays }
+import ./reconstruction { Edge, Interruption, Minutes }
+import ./splitting { longest_pair_across_stays }
 import ./stays { Entry, Stays }
 
 pub fn add_routes(edit router: http.Router<Text>) {
