@@ -14,6 +14,7 @@ import server/slots
 import server/tables
 import server/verbs { NoDatabase }
 import ./places
+import ./planner { Hashing }
 import ./reconstruction { Minutes }
 
 // ## Callers
@@ -288,38 +289,31 @@ pub fn Employee.customers(self) -> sql.Rows<Customer> {
   customers_with(MeterEntries.rows().read_only())
 }
 
-pub fn Employee.customers_in(self, edit tx: Tx, town: Str) -> sql.Rows<Customer> {
-  customers_in_town(edit tx, places.key_of(town))
+pub fn Employee.customers_in(self, town: Str, hashing: Hashing) -> sql.Rows<Customer> {
+  customers_in_town(places.key_of(town), hashing)
 }
 
-pub fn Official.customers(self, edit tx: Tx) -> sql.Rows<Customer> {
-  customers_in_town(edit tx, @town_key)
+pub fn Official.customers(self, hashing: Hashing) -> sql.Rows<Customer> {
+  customers_in_town(@town_key, hashing)
 }
 
-// Postgres takes a town or a day that's newer than its statistics for one row, and may then compare
-// each of one table's rows with each of another's. So the rest of the transaction joins by hashing,
-// which reads each table once, whatever was expected. A plain `=` would leave the join with the
-// table of towns nothing to hash. A filter by line does that, harmlessly, but Postgres then prices
-// the plan so high that it would spend seconds compiling it.
-fn customers_in_town(edit tx: Tx, key: Text) -> sql.Rows<Customer> {
-  _ = tx.all<Text>("""
-    select set_config(name, 'off', true)
-    from unnest(array['enable_nestloop', 'enable_mergejoin', 'jit']) name
-    """)
-  customers_with(MeterEntries.rows().read_only().where("town_key = any(array[{key}::text])"))
+// A report of one town can take minutes unless it joins by hashing, so its caller has to ask for
+// that.
+fn customers_in_town(key: Text, hashing: Hashing) -> sql.Rows<Customer> {
+  customers_with(MeterEntries.rows().read_only().where("town_key = {hashing.hashable(key)}"))
 }
 
-// Most rows pass a test of their dates, but Postgres guesses that one in nine will, and then reads
-// every interruption to list a page. `nullif(test, false) is not null` means the same as the test,
-// and it expects that to pass.
+type Overlap {}
+type OnItsDay {}
+
 fn customers_with(entries: sql.Rows<MeterEntries>) -> sql.Rows<Customer> {
+  overlap = planner.likely<Overlap>("feed.since < place.until and place.since < feed.until")
   """
     select place.meter as id, place.transformer, feed.line, line.region, town.name as town,
       street.name as street, greatest(place.since, feed.since) as since,
       least(place.until, feed.until) as until
     from {entries} place
-    join {TransformerEntries.rows()} feed on feed.transformer = place.transformer
-      and nullif(feed.since < place.until and place.since < feed.until, false) is not null
+    join {TransformerEntries.rows()} feed on feed.transformer = place.transformer and {overlap}
     join {Lines.rows()} on line.id = feed.line
     join {Towns.rows()} on town.key = place.town_key
     join {Streets.rows()} on street.town_key = place.town_key and street.key = place.street_key
@@ -361,6 +355,7 @@ const work_covers_interruption: Sql = """
 
 // Whoever may read a customer may read the interruptions of their days in that place.
 pub fn interruptions_of(customers: sql.Rows<Customer>) -> sql.Rows<Classified> {
+  on_its_day = planner.likely<OnItsDay>("customer.since <= day and day < customer.until")
   """
     select interruption.*, customer.transformer, customer.line, customer.region, customer.town,
       customer.street,
@@ -372,6 +367,6 @@ pub fn interruptions_of(customers: sql.Rows<Customer>) -> sql.Rows<Classified> {
         where planned_work.line = customer.line and {work_covers_interruption}
       ) as is_planned
     from {Interruptions.rows()} join {customers} customer on customer.id = interruption.meter
-      and nullif(customer.since <= day and day < customer.until, false) is not null
+      and {on_its_day}
     """
 }

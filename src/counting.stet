@@ -4,6 +4,7 @@ import sql { Row }
 import time { Date, DayNumber }
 import server/db { Tx }
 import ./access { Classified, Customer, Employee }
+import ./planner
 import ./spans { Span }
 import ./thresholds { Thresholds }
 import ./totals { Area, Level, Part, Tally, Totals }
@@ -19,9 +20,9 @@ pub fn Period.new(from: Date, to: Date) -> Period {
   Period { from, to }
 }
 
-// `access.customers_with` explains the `nullif`.
 fn customers_during(period: Period, customers: sql.Rows<Customer>) -> sql.Rows<Customer> {
-  customers.where("nullif(since <= {period.to} and {period.from} < until, false) is not null")
+  during = planner.likely<Period>("since <= {period.to} and {period.from} < until")
+  customers.where("{during}")
 }
 
 // Returns the interruptions that count. An unresolved one may have any length, so it always does.

@@ -10,6 +10,7 @@ import server/verbs { Verbs }
 import ./access { Classified, Employee, Official }
 import ./counting { Period }
 import ./league { Figures, RankBy, Summary }
+import ./planner
 import ./queries { Only, Sought }
 import ./thresholds { Thresholds }
 import ./totals { Level }
@@ -80,7 +81,11 @@ fn show_league(
   }
 
   var customers = employee.customers()
-  if query.town is some(town) { customers = employee.customers_in(edit tx, town) }
+  if query.town is some(town) {
+    hashing = planner.join_by_hashing(edit tx)
+    customers = employee.customers_in(town, hashing)
+  }
+
   if query.region is some(region) { customers = customers.where("region = {region}") }
   if query.line is some(line) { customers = customers.where("line = {line}") }
 
@@ -137,7 +142,8 @@ fn show_town_totals(
   _: Only<PeriodQuery>,
 ) -> TownTotals {
   period = Period(query.from, query.to)
-  customers = official.customers(edit tx)
+  hashing = planner.join_by_hashing(edit tx)
+  customers = official.customers(hashing)
   parts = counting.parts(
     edit tx,
     period,
