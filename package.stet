@@ -9,6 +9,9 @@ limits src/main.stet
   only src/access may use server/tables
   nobody may use db.unchecked
 
+  // Reports get these tables only as they're joined to the entries that the caller may read.
+  only src/joins may use src/access.related
+
   // Interruptions are only ever worked out from events.
   only src/interruptions may use src/access.Turn.interruptions, src/access.Turn.outdated
 

@@ -5,7 +5,6 @@ import error
 import json { Json }
 import keys
 import sql { Row }
-import time { Date }
 import server/auth
 import server/db { Tx }
 import server/http { SignedIn, Staff }
@@ -15,7 +14,6 @@ import server/tables
 import server/verbs { NoDatabase }
 import ./places
 import ./planner { Hashing }
-import ./reconstruction { Minutes }
 
 // ## Callers
 
@@ -210,6 +208,11 @@ pub fn Turn.meters(self) -> sql.Writable<Meters, sql.Everyone> { Meters.rows() }
 pub fn Turn.meter_entries(self) -> sql.Writable<MeterEntries, sql.Everyone> { MeterEntries.rows() }
 pub fn Turn.events(self) -> sql.Writable<Events, sql.Everyone> { Events.rows() }
 
+// Reading them needs no refresh.
+pub fn Turn.stored_meters(self) -> sql.Rows<Meters> { Meters.rows().read_only() }
+pub fn Turn.stored_entries(self) -> sql.Rows<MeterEntries> { MeterEntries.rows().read_only() }
+pub fn Turn.stored_events(self) -> sql.Rows<Events> { Events.rows().read_only() }
+
 // No interruption rests on these, so they can be changed without a refresh.
 pub fn Turn.meters_without_events(self) -> sql.Writable<Meters, sql.Everyone> {
   Meters.rows().where("not exists (select from {Events.rows()} where event.meter = meter.id)")
@@ -227,146 +230,47 @@ pub fn Turn.planned_works(self) -> sql.Writable<PlannedWorks, sql.Everyone> { Pl
 
 // ## What employees and officials may read
 
-pub fn Turn.stored_meters(self) -> sql.Rows<Meters> { Meters.rows().read_only() }
-pub fn Turn.stored_entries(self) -> sql.Rows<MeterEntries> { MeterEntries.rows().read_only() }
-pub fn Turn.stored_events(self) -> sql.Rows<Events> { Events.rows().read_only() }
-
 pub fn Employee.meters(self) -> sql.Rows<Meters> { Meters.rows().read_only() }
 pub fn Employee.events(self) -> sql.Rows<Events> { Events.rows().read_only() }
 pub fn Employee.planned_works(self) -> sql.Rows<PlannedWorks> { PlannedWorks.rows().read_only() }
-
-// A retirement has no place.
-pub data MeterEntry {
-  id: Text,
-  from_day: Date?,
-  retired: Bool,
-  transformer: Text?,
-  town: Text?,
-  street: Text?,
-}
-
-pub MeterEntry is Row
-
-pub MeterEntry is Json {
-  writes_null = true
-  from_day as "from"
-}
-
-pub fn Employee.meter_entries(self) -> sql.Rows<MeterEntry> {
-  """
-    select meter as id, from_day, transformer is null as retired, transformer, town.name as town,
-      street.name as street
-    from {MeterEntries.rows()}
-    left join {Towns.rows()} on town.key = meter_entry.town_key
-    left join {Streets.rows()} on street.town_key = meter_entry.town_key and street.key = street_key
-    """
-}
-
-// These are enough to count the whole network's customers, and are quicker to read.
-pub fn Employee.entries_in_service(self) -> sql.Rows<MeterEntries> {
-  MeterEntries.rows().read_only().where("transformer is not null")
-}
+pub fn Employee.towns(self) -> sql.Rows<Towns> { Towns.rows().read_only() }
+pub fn Employee.streets(self) -> sql.Rows<Streets> { Streets.rows().read_only() }
 
 pub fn Employee.transformer_entries(self) -> sql.Rows<TransformerEntries> {
   TransformerEntries.rows().read_only()
 }
 
-// A meter, with its place in the network and its address on the days from `since` to just before
-// `until`. It has one such row for any day in service. The dates may be infinite, so only compare
-// them in SQL.
-pub data Customer is Row {
-  id: Text,
-  transformer: Text,
-  line: Text,
-  region: Text,
-  town: Text,
-  street: Text,
-  since: Date,
-  until: Date,
+pub fn Employee.meter_entries(self) -> sql.Rows<MeterEntries> { MeterEntries.rows().read_only() }
+
+pub fn Employee.meter_entries_in(self, town: Str, hashing: Hashing) -> sql.Rows<MeterEntries> {
+  entries_in_town(places.key_of(town), hashing)
 }
 
-pub fn Employee.customers(self) -> sql.Rows<Customer> {
-  customers_with(MeterEntries.rows().read_only())
+pub fn Official.meter_entries(self, hashing: Hashing) -> sql.Rows<MeterEntries> {
+  entries_in_town(@town_key, hashing)
 }
 
-pub fn Employee.customers_in(self, town: Str, hashing: Hashing) -> sql.Rows<Customer> {
-  customers_in_town(places.key_of(town), hashing)
+// A report of one town can take minutes without `planner.join_by_hashing`, so this needs its
+// result.
+fn entries_in_town(key: Text, hashing: Hashing) -> sql.Rows<MeterEntries> {
+  MeterEntries.rows().read_only().where("town_key = {hashing.hashable(key)}")
 }
 
-pub fn Official.customers(self, hashing: Hashing) -> sql.Rows<Customer> {
-  customers_in_town(@town_key, hashing)
-}
+// ## What goes with a meter's entry
 
-// A report of one town can take minutes unless it joins by hashing, so its caller has to ask for
-// that.
-fn customers_in_town(key: Text, hashing: Hashing) -> sql.Rows<Customer> {
-  customers_with(MeterEntries.rows().read_only().where("town_key = {hashing.hashable(key)}"))
-}
+// Whoever may read an entry may read where it is in the network, and the interruptions of its days.
+// These tables are whole, and are only for joining to entries, so package.stet keeps them to
+// `joins`.
+pub check Related {}
 
-type Overlap {}
-type OnItsDay {}
+pub fn related() -> Related { Related {} }
 
-fn customers_with(entries: sql.Rows<MeterEntries>) -> sql.Rows<Customer> {
-  overlap = planner.likely<Overlap>("feed.since < place.until and place.since < feed.until")
-  """
-    select place.meter as id, place.transformer, feed.line, line.region, town.name as town,
-      street.name as street, greatest(place.since, feed.since) as since,
-      least(place.until, feed.until) as until
-    from {entries} place
-    join {TransformerEntries.rows()} feed on feed.transformer = place.transformer and {overlap}
-    join {Lines.rows()} on line.id = feed.line
-    join {Towns.rows()} on town.key = place.town_key
-    join {Streets.rows()} on street.town_key = place.town_key and street.key = place.street_key
-    """
-}
+pub fn Related.lines(self) -> sql.Rows<Lines> { Lines.rows().read_only() }
+pub fn Related.towns(self) -> sql.Rows<Towns> { Towns.rows().read_only() }
+pub fn Related.streets(self) -> sql.Rows<Streets> { Streets.rows().read_only() }
+pub fn Related.interruptions(self) -> sql.Rows<Interruptions> { Interruptions.rows().read_only() }
+pub fn Related.planned_works(self) -> sql.Rows<PlannedWorks> { PlannedWorks.rows().read_only() }
 
-// The database works this out from an interruption's times and their marks.
-pub type Status = measured | estimated | unresolved
-pub Status is Json
-pub Status is Row
-
-// An interruption, with where it happened and whether it was planned.
-pub data Classified is Row {
-  id: Int,
-  meter: Text,
-  transformer: Text,
-  line: Text,
-  region: Text,
-  town: Text,
-  street: Text,
-  dated_at: Moment,
-  day: Date,
-  status: Status,
-  is_planned: Bool,
-  started_at: Moment?,
-  ended_at: Moment?,
-  minutes: Minutes?,
-  start_estimated_from: Text?,
-  end_estimated_from: Text?,
-}
-
-// Meters' clocks drift, so an interruption may begin five minutes early, unless it's over by the
-// time that the work starts. One whose start is unknown goes by its end, with no such allowance.
-const work_covers_interruption: Sql = """
-  starts_at <= coalesce(interruption.started_at + interval '5 minutes', interruption.ended_at)
-  and interruption.dated_at < ends_at
-  and (interruption.status = 'unresolved' or starts_at < interruption.ended_at)
-  """
-
-// Whoever may read a customer may read the interruptions of their days in that place.
-pub fn interruptions_of(customers: sql.Rows<Customer>) -> sql.Rows<Classified> {
-  on_its_day = planner.likely<OnItsDay>("customer.since <= day and day < customer.until")
-  """
-    select interruption.*, customer.transformer, customer.line, customer.region, customer.town,
-      customer.street,
-      exists (
-        select from {PlannedWorks.rows()}
-        where planned_work.transformer = customer.transformer and {work_covers_interruption}
-      ) or exists (
-        select from {PlannedWorks.rows()}
-        where planned_work.line = customer.line and {work_covers_interruption}
-      ) as is_planned
-    from {Interruptions.rows()} join {customers} customer on customer.id = interruption.meter
-      and {on_its_day}
-    """
+pub fn Related.transformer_entries(self) -> sql.Rows<TransformerEntries> {
+  TransformerEntries.rows().read_only()
 }

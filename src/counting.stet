@@ -3,7 +3,8 @@ import error
 import sql { Row }
 import time { Date, DayNumber }
 import server/db { Tx }
-import ./access { Classified, Customer, Employee }
+import ./access { Employee }
+import ./joins { Classified, Customer }
 import ./planner
 import ./spans { Span }
 import ./thresholds { Thresholds }
@@ -31,7 +32,7 @@ pub fn interruptions_in(
   customers: sql.Rows<Customer>,
   thresholds: Thresholds,
 ) -> sql.Rows<Classified> {
-  all = access.interruptions_of(customers).where("day between {period.from} and {period.to}")
+  all = joins.interruptions_of(customers).where("day between {period.from} and {period.to}")
   most = thresholds.ignore_up_to_minutes else return all
   all.where("minutes is null or minutes > {most}")
 }
@@ -119,7 +120,7 @@ pub data Day { day: Date, is_storm: Bool, customers: Size, unplanned: Tally }
 
 // Returns the whole network's days that had an unplanned interruption, in order.
 pub fn days(employee: Employee, edit tx: Tx, period: Period, thresholds: Thresholds) -> List<Day> {
-  everyone = employee.customers()
+  everyone = joins.customers_of(employee.meter_entries())
   headcounts = headcounts_in(employee, edit tx, period)
   tallies = tx.all<DayTally>("""
     select day, {tally_columns} from {interruptions_in(period, everyone, thresholds)} interruption
@@ -140,11 +141,14 @@ pub fn days(employee: Employee, edit tx: Tx, period: Period, thresholds: Thresho
 data Headcount is Row { day: Date, customers: Size }
 
 fn headcounts_in(employee: Employee, edit tx: Tx, period: Period) -> List<Headcount> {
+  // The entries are enough to count the whole network's customers, and are quicker than their
+  // joins.
+  in_service = employee.meter_entries().where("transformer is not null")
   tx.all<Headcount>("""
     select day, coalesce(sum(sum(change)) over (order by day), 0)::bigint as customers
     from (
       select greatest(since, {period.from}) as first, until, count(*) as meters
-      from {employee.entries_in_service()} where {period.from} < until group by first, until
+      from {in_service} where {period.from} < until group by first, until
     ) alike,
     lateral (values (alike.first, alike.meters), (alike.until, -alike.meters)) changes (day, change)
     where day <= {period.to} group by day order by day

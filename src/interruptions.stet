@@ -7,7 +7,8 @@ import time { Date }
 import server/db { Page, Tx }
 import server/http
 import server/verbs { Verbs }
-import ./access { Employee, Status, Turn }
+import ./access { Employee, Turn }
+import ./joins { Status }
 import ./pairing { Event }
 import ./queries { Only, Paging, Sought }
 import ./reconstruction { Edge, Interruption, Minutes }
@@ -208,7 +209,7 @@ fn list_interruptions(
   paging: Paging,
   _: Only<Filter, Paging>,
 ) -> Page<Listed> {
-  var rows = access.interruptions_of(employee.customers())
+  var rows = joins.interruptions_of(joins.customers_of(employee.meter_entries()))
   if filter.meter is some(meter) { rows = rows.where("meter = {meter}") }
   if filter.transformer is some(transformer) { rows = rows.where("transformer = {transformer}") }
   if filter.from is some(first) { rows = rows.where("day >= {first}") }

@@ -12,6 +12,7 @@ import server/verbs { Verbs }
 import ./access { Employee, Engineer, Turn }
 import ./batches { ById, Code, Problems, Saved }
 import ./interruptions
+import ./joins
 import ./places
 import ./queries { Only }
 
@@ -362,19 +363,40 @@ data MeterToday is Row {
 MeterToday is Json { writes_null = true }
 
 fn show_meter(employee: Employee, id: Str) -> MeterToday {
+  customers = joins.customers_of(employee.meter_entries())
   error.found(db.one<MeterToday>("""
     select meter.id, transformer, line, region, town, street, customer.id is not null as in_service
-    from {employee.meters()} left join {employee.customers()} customer on customer.id = meter.id
+    from {employee.meters()} left join {customers} customer on customer.id = meter.id
       and (now() at time zone 'Europe/Rome')::date between since and until - 1
     where meter.id = {id}
     """))
 }
 
-data MeterHistory is Json { items: List<access.MeterEntry> }
+// A retirement has no place.
+data MeterEntry is Row {
+  id: Text,
+  from_day: Date?,
+  retired: Bool,
+  transformer: Text?,
+  town: Text?,
+  street: Text?,
+}
+
+MeterEntry is Json {
+  writes_null = true
+  from_day as "from"
+}
+
+data MeterHistory is Json { items: List<MeterEntry> }
 
 fn show_meter_history(employee: Employee, one: ById, _: Only<ById>) -> MeterHistory {
-  items = db.all<access.MeterEntry>("""
-    select * from {employee.meter_entries()} entry where id = {one.id} order by from_day nulls first
+  items = db.all<MeterEntry>("""
+    select meter as id, from_day, transformer is null as retired, transformer, town.name as town,
+      street.name as street
+    from {employee.meter_entries()}
+    left join {employee.towns()} on town.key = meter_entry.town_key
+    left join {employee.streets()} on street.town_key = meter_entry.town_key and street.key = street_key
+    where meter = {one.id} order by from_day nulls first
     """)
   if items.is_empty() { fail error.not_found() }
   MeterHistory { items }

@@ -1,5 +1,5 @@
 // Planned works. An interruption is planned if it begins during one, or just before, on its
-// transformer or its line. That's decided when it's read, by `access.interruptions_of`, so works
+// transformer or its line. That's decided when it's read, by `joins.interruptions_of`, so works
 // may be loaded before or after their events.
 import json { Json }
 import sql { Row }
@@ -26,6 +26,16 @@ pub fn add_routes(edit router: http.Router<Text>) {
 
   router.read("GET /planned-works", list_works)
 }
+
+// The rule, as a condition on a row of `planned_work` and a row of `interruption`.
+//
+// Meters' clocks drift, so an interruption may begin five minutes early, unless it's over by the
+// time that the work starts. One whose start is unknown goes by its end, with no such allowance.
+pub const work_covers_interruption: Sql = """
+  starts_at <= coalesce(interruption.started_at + interval '5 minutes', interruption.ended_at)
+  and interruption.dated_at < ends_at
+  and (interruption.status = 'unresolved' or starts_at < interruption.ended_at)
+  """
 
 data Work is Json, Row {
   id: Code,

@@ -7,8 +7,9 @@ import time { Date }
 import server/db { Tx }
 import server/http
 import server/verbs { Verbs }
-import ./access { Classified, Employee, Official }
+import ./access { Employee, Official }
 import ./counting { Period }
+import ./joins { Classified }
 import ./league { Figures, RankBy, Summary }
 import ./planner
 import ./queries { Only, Sought }
@@ -80,12 +81,13 @@ fn show_league(
     fail error.conflict("you have no threshold for storm days", code: "no_storm_threshold")
   }
 
-  var customers = employee.customers()
+  var entries = employee.meter_entries()
   if query.town is some(town) {
     hashing = planner.join_by_hashing(edit tx)
-    customers = employee.customers_in(town, hashing)
+    entries = employee.meter_entries_in(town, hashing)
   }
 
+  var customers = joins.customers_of(entries)
   if query.region is some(region) { customers = customers.where("region = {region}") }
   if query.line is some(line) { customers = customers.where("line = {line}") }
 
@@ -143,7 +145,7 @@ fn show_town_totals(
 ) -> TownTotals {
   period = Period(query.from, query.to)
   hashing = planner.join_by_hashing(edit tx)
-  customers = official.customers(hashing)
+  customers = joins.customers_of(official.meter_entries(hashing))
   parts = counting.parts(
     edit tx,
     period,
