@@ -208,7 +208,9 @@ pub fn Turn.meters(self) -> sql.Writable<Meters, sql.Everyone> { Meters.rows() }
 pub fn Turn.meter_entries(self) -> sql.Writable<MeterEntries, sql.Everyone> { MeterEntries.rows() }
 pub fn Turn.events(self) -> sql.Writable<Events, sql.Everyone> { Events.rows() }
 
-// Reading them needs no refresh.
+// These can only be read, so they need no refresh.
+pub fn Turn.stored_lines(self) -> sql.Rows<Lines> { Lines.rows().read_only() }
+pub fn Turn.stored_transformers(self) -> sql.Rows<Transformers> { Transformers.rows().read_only() }
 pub fn Turn.stored_meters(self) -> sql.Rows<Meters> { Meters.rows().read_only() }
 pub fn Turn.stored_entries(self) -> sql.Rows<MeterEntries> { MeterEntries.rows().read_only() }
 pub fn Turn.stored_events(self) -> sql.Rows<Events> { Events.rows().read_only() }

@@ -1,7 +1,9 @@
 // Engineers load records in batches, each of which is saved whole or not at all.
 import error
 import json { Json }
+import sql
 import time { Date }
+import server/db { Tx }
 import server/http
 
 // This has room for about 100,000 events. The time includes the wait for a turn. The
@@ -17,6 +19,11 @@ pub data ById is http.Query { id: Code }
 
 pub data Saved is Json { saved: Int }
 
+// Returns those of `ids` that have been loaded. The table has to have a column `id`.
+pub fn known<T: sql.Named>(edit tx: Tx, rows: sql.Rows<T>, ids: [Text]) -> Set<Text> {
+  Set.of(tx.all<Text>("select id from {rows} where id = any({ids})"))
+}
+
 // What's wrong with a batch. One reply lists it all, so that it can be put right in one go.
 pub type Problems { list: Literal, found: List<error.Problem> = [] }
 
@@ -27,19 +34,13 @@ pub fn Problems.add(edit self, index: Int, field: Literal, reason: error.Sentenc
   @found.push(error.Problem { field: "{@list}[{index}].{field}", reason })
 }
 
-pub fn Problems.check_unique(edit self, ids: [Text]) {
-  var seen = Set<Text>()
-  for index, id in ids {
-    if not seen.add(id) { @add(index, "id", "is in this batch twice") }
-  }
-}
-
-// An id may have an entry for each date, and one with none.
-pub fn Problems.check_unique_entries(edit self, entries: [(Text, Date?)]) {
+// `keys` has each record's id, and its `from` if it has one. An id may have a record for each date,
+// and one with none.
+pub fn Problems.check_unique(edit self, keys: [(Text, Date?)]) {
   var seen = Set<(Text, Date?)>()
-  for index, entry in entries {
-    if seen.add(entry) { continue }
-    if entry.1 is none {
+  for index, key in keys {
+    if seen.add(key) { continue }
+    if key.1 is none {
       @add(index, "id", "is in this batch twice")
     } else {
       @add(index, "from", "is in this batch twice for that id")

@@ -7,7 +7,6 @@ import server/verbs { Verbs }
 import ./access { Employee, Engineer, Turn }
 import ./batches { Code, Problems }
 import ./interruptions
-import ./network
 import ./pairing { Kind }
 import ./queries { Only, Paging }
 
@@ -50,7 +49,7 @@ fn load_events(turn: Turn, edit tx: Tx, new: NewEvents) -> Loaded {
   check_times(new.events)
 
   ids = new.events.map(event => event.meter).filter(could_be_loaded)
-  meters = network.known_meters(turn, edit tx, ids)
+  meters = batches.known(edit tx, turn.stored_meters(), ids)
   (known, unknown) = known_and_unknown(new.events, meters)
 
   // These count once their meter is loaded, so that the order of loads doesn't change the figures.

@@ -86,16 +86,11 @@ data NewLines is Json { lines: List<Line> }
 
 fn load_lines(turn: Turn, edit tx: Tx, new: NewLines) -> Saved {
   var problems = Problems("lines")
-  problems.check_unique(new.lines.map(line => line.id))
+  problems.check_unique(new.lines.map(line => (line.id, none)))
   problems.refuse_if_any()
 
   saved = tx.insert_all(turn.lines(), new.lines, "(id) do update set region = excluded.region")
   Saved { saved }
-}
-
-// Returns those of `ids` that have been loaded.
-pub fn known_lines(turn: Turn, edit tx: Tx, ids: [Text]) -> Set<Text> {
-  Set.of(tx.all<Text>("select id from {turn.lines()} where id = any({ids})"))
 }
 
 // ## Transformers
@@ -105,12 +100,17 @@ data NewTransformers is Json { transformers: List<Transformer> }
 data TransformerRow is Row { transformer: Text, from_day: Date?, line: Text }
 
 fn load_transformers(turn: Turn, edit tx: Tx, new: NewTransformers) -> Saved {
-  lines = known_lines(turn, edit tx, new.transformers.map(transformer => transformer.line))
-  var undated = known_transformers(turn, edit tx, new.transformers.map(it => it.id))
+  lines = batches.known(
+    edit tx,
+    turn.stored_lines(),
+    new.transformers.map(transformer => transformer.line),
+  )
+  var undated =
+    batches.known(edit tx, turn.stored_transformers(), new.transformers.map(it => it.id))
   undated.extend(new.transformers.filter(it => it.from is none).map(it => it.id))
 
   var problems = Problems("transformers")
-  problems.check_unique_entries(new.transformers.map(it => (it.id, it.from)))
+  problems.check_unique(new.transformers.map(it => (it.id, it.from)))
   for index, transformer in new.transformers {
     if not lines.has(transformer.line) { problems.add(index, "line", "hasn't been loaded") }
     if not undated.has(transformer.id) {
@@ -149,7 +149,8 @@ fn link_transformer_entries(turn: Turn, edit tx: Tx, ids: [Text]) {
 }
 
 fn withdraw_transformer_entry(turn: Turn, edit tx: Tx, entry: OneEntry) {
-  if entry.from.day is none and known_transformers(turn, edit tx, [entry.id]).has(entry.id) {
+  if entry.from.day is none
+      and batches.known(edit tx, turn.stored_transformers(), [entry.id]).has(entry.id) {
     fail error.conflict("a transformer needs its undated entry", code: "entry_needed")
   }
 
@@ -176,11 +177,6 @@ fn show_transformer_history(employee: Employee, one: ById, _: Only<ById>) -> Tra
     """)
   if items.is_empty() { fail error.not_found() }
   TransformerHistory { items }
-}
-
-// Returns those of `ids` that have been loaded.
-pub fn known_transformers(turn: Turn, edit tx: Tx, ids: [Text]) -> Set<Text> {
-  Set.of(tx.all<Text>("select id from {turn.transformers()} where id = any({ids})"))
 }
 
 // ## Meters
@@ -233,14 +229,18 @@ fn load_meters(turn: Turn, edit tx: Tx, new: NewMeters) -> Saved {
 }
 
 fn check_meters(turn: Turn, edit tx: Tx, meters: [NewMeter]) {
-  transformers = known_transformers(turn, edit tx, meters.filter_map(meter => meter.transformer))
+  transformers = batches.known(
+    edit tx,
+    turn.stored_transformers(),
+    meters.filter_map(meter => meter.transformer),
+  )
   var placed = still_placed(turn, edit tx, meters.filter(meter => meter.retired))
   for meter in meters {
     if not meter.retired { placed.add(meter.id) }
   }
 
   var problems = Problems("meters")
-  problems.check_unique_entries(meters.map(meter => (meter.id, meter.from)))
+  problems.check_unique(meters.map(meter => (meter.id, meter.from)))
   for index, meter in meters {
     place: [(Literal, Bool); 3] = [
       ("transformer", meter.transformer is not none),
@@ -273,11 +273,6 @@ fn still_placed(turn: Turn, edit tx: Tx, retirements: [NewMeter]) -> Set<Text> {
       except select * from unnest({ids}::text[], {days}::date[])
     ) kept where meter is not null
     """))
-}
-
-// Returns those of `ids` that have been loaded.
-pub fn known_meters(turn: Turn, edit tx: Tx, ids: [Text]) -> Set<Text> {
-  Set.of(tx.all<Text>("select id from {turn.stored_meters()} where id = any({ids})"))
 }
 
 // Returns the meters with events whose stays these entries would change, even if they're new.
@@ -426,7 +421,7 @@ fn withdraw_meter_entry(turn: Turn, edit tx: Tx, entry: OneEntry) {
 
 // This is for a meter that was loaded by mistake, and would otherwise lower its areas' averages.
 fn remove_meter(turn: Turn, edit tx: Tx, id: Text) {
-  if known_meters(turn, edit tx, [id]).is_empty() { fail error.not_found() }
+  if batches.known(edit tx, turn.stored_meters(), [id]).is_empty() { fail error.not_found() }
   if tx.one<Int>("select 1 from {turn.stored_events()} where meter = {id} limit 1") is not none {
     fail error.conflict("that meter has events", code: "has_events")
   }

@@ -8,7 +8,6 @@ import server/http
 import server/verbs { Verbs }
 import ./access { Employee, Engineer, Turn }
 import ./batches { ById, Code, Problems, Saved }
-import ./network
 import ./queries { Only, Paging }
 
 pub fn add_routes(edit router: http.Router<Text>) {
@@ -49,12 +48,12 @@ data NewWorks is Json { planned_works: List<Work> }
 
 fn load_works(turn: Turn, edit tx: Tx, new: NewWorks) -> Saved {
   works = new.planned_works
-  lines = network.known_lines(turn, edit tx, works.filter_map(work => work.line))
+  lines = batches.known(edit tx, turn.stored_lines(), works.filter_map(work => work.line))
   transformers =
-    network.known_transformers(turn, edit tx, works.filter_map(work => work.transformer))
+    batches.known(edit tx, turn.stored_transformers(), works.filter_map(work => work.transformer))
 
   var problems = Problems("planned_works")
-  problems.check_unique(works.map(work => work.id))
+  problems.check_unique(works.map(work => (work.id, none)))
   for index, work in works {
     match (work.line, work.transformer) {
       (some(line), none) => if not lines.has(line) {
