@@ -79,6 +79,30 @@ Since is FromText {
 data OneEntry is http.Query { id: Code, from: Since }
 data IdRow is Row { id: Text }
 
+// An entry, and the day on which the next one begins.
+data Followed<R> { entry: R, next: Date }
+Followed<R: Row> is Row
+
+// Returns the entries of these ids whose `until` isn't where the next begins. `owner` is the column
+// with the id.
+//
+// Each table mends those by an insert that conflicts on every row, and so adds none. The library
+// allows no `update … from`, so an update would have to run a subquery for each entry. An insert
+// has to write out its columns, which is why the tables can't share one.
+fn wrongly_ended<T: sql.Named, R: Row>(
+  entries: sql.Writable<T, sql.Everyone>,
+  owner: sql.Fragment<T>,
+  ids: [Text],
+) -> sql.Rows<Followed<R>> {
+  """
+    select * from (
+      select *, lead(since, 1, 'infinity') over (partition by {owner} order by since) as next
+      from {entries} where {owner} = any({ids})
+    ) entry
+    where until <> next
+    """
+}
+
 // ## Lines
 
 data Line is Json, Row { id: Code, region: Code }
@@ -137,13 +161,10 @@ fn save_transformers(turn: Turn, edit tx: Tx, entries: [Transformer]) -> Int {
 // Ends each of these transformers' entries where the next begins.
 fn link_transformer_entries(turn: Turn, edit tx: Tx, ids: [Text]) {
   entries = turn.transformer_entries()
+  wrong: sql.Rows<Followed<TransformerRow>> = wrongly_ended(entries, "transformer", ids)
   tx.execute("""
     insert into {entries} (transformer, from_day, line, until)
-    select transformer, from_day, line, next from (
-      select *, lead(since, 1, 'infinity') over (partition by transformer order by since) as next
-      from {entries} where transformer = any({ids})
-    ) entry
-    where until <> next
+    select transformer, from_day, line, next from {wrong} entry
     on conflict (transformer, since) do update set until = excluded.until
     """)
 }
@@ -333,13 +354,10 @@ fn save_meters(turn: Turn, edit tx: Tx, meters: [NewMeter]) -> Int {
 // Ends each of these meters' entries where the next begins.
 fn link_meter_entries(turn: Turn, edit tx: Tx, ids: [Text]) {
   entries = turn.meter_entries()
+  wrong: sql.Rows<Followed<MeterRow>> = wrongly_ended(entries, "meter", ids)
   tx.execute("""
     insert into {entries} (meter, from_day, transformer, town_key, street_key, until)
-    select meter, from_day, transformer, town_key, street_key, next from (
-      select *, lead(since, 1, 'infinity') over (partition by meter order by since) as next
-      from {entries} where meter = any({ids})
-    ) entry
-    where until <> next
+    select meter, from_day, transformer, town_key, street_key, next from {wrong} entry
     on conflict (meter, since) do update set until = excluded.until
     """)
 }
