@@ -7,8 +7,7 @@ import server/db { Page, Tx }
 import server/http { Created, Staff }
 import server/verbs { Verbs }
 import ./access { Role }
-import ./network { PlaceName }
-import ./places
+import ./places { PlaceName }
 import ./queries { Only, Paging }
 
 pub fn add_routes(edit router: http.Router<Text>) {

@@ -14,7 +14,9 @@ import ./accounts
 import ./database
 import ./events
 import ./interruptions
-import ./network
+import ./network/lines
+import ./network/meters
+import ./network/transformers
 import ./planned_works
 import ./replies
 import ./reports
@@ -22,19 +24,18 @@ import ./thresholds
 
 // Only these can change events or meters, and each claims that it then refreshes the interruptions.
 claim never uses access.Turn.events except [events.load_events, events.withdraw_event]
-claim never uses access.Turn.meters except [network.load_meters]
+claim never uses access.Turn.meters except [meters.load_meters]
 
-claim never uses access.Turn.meter_entries except [
-  network.load_meters,
-  network.withdraw_meter_entry,
-]
+claim never uses access.Turn.meter_entries except [meters.load_meters, meters.withdraw_meter_entry]
 
 fn add_routes(edit router: http.Router<Text>) {
   // Every row has a key that its sender chose, so a write that's repeated adds nothing.
   router.ignore_idempotency_keys()
 
   accounts.add_routes(edit router)
-  network.add_routes(edit router)
+  lines.add_routes(edit router)
+  transformers.add_routes(edit router)
+  meters.add_routes(edit router)
   events.add_routes(edit router)
   interruptions.add_routes(edit router)
   planned_works.add_routes(edit router)

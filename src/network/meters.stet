@@ -1,6 +1,4 @@
-// The network: which transformer serves each meter, which line feeds each transformer, and which
-// region each line is in. Meters and transformers have a history of entries, each of which holds
-// until the next. Loading an id again replaces a line's record, or the entry with the same date.
+// Which transformer serves each meter, and at what address, on each day.
 import error
 import json { Json }
 import sql { Row }
@@ -9,20 +7,16 @@ import unicode
 import server/db { Tx }
 import server/http
 import server/verbs { Verbs }
-import ./access { Employee, Engineer, Turn }
-import ./batches { ById, Code, Problems, Saved }
-import ./interruptions
-import ./joins
-import ./places
-import ./queries { Only }
+import ../access { Employee, Engineer, Turn }
+import ../batches { ById, Code, Problems, Saved }
+import ../interruptions
+import ../joins
+import ../places { PlaceName }
+import ../queries { Only }
+import ./histories { EntryDay, Followed, IdRow, OneEntry, wrongly_ended }
 
 pub fn add_routes(edit router: http.Router<Text>) {
   router.with(batches.limits, group => {
-    group.write("POST /lines", (by: Engineer, new: NewLines) => by.in_turn(new, load_lines))
-    group.write(
-      "POST /transformers",
-      (by: Engineer, new: NewTransformers) => by.in_turn(new, load_transformers),
-    )
     group.write("POST /meters", (by: Engineer, new: NewMeters) => by.in_turn(new, load_meters))
     group.write(
       "DELETE /meters/:id*",
@@ -36,171 +30,14 @@ pub fn add_routes(edit router: http.Router<Text>) {
       "DELETE /meter-history",
       (by: Engineer, one: OneEntry, _: Only<OneEntry>) => by.in_turn(one, withdraw_meter_entry),
     )
-    group.write(
-      "DELETE /transformer-history",
-      (by: Engineer, one: OneEntry, _: Only<OneEntry>) => by.in_turn(
-        one, withdraw_transformer_entry,
-      ),
-    )
   })
 
   router.read("GET /meters/:id*", (by: Employee, id: http.WithSlashes) => show_meter(by, id.text))
   router.read("GET /meters", (by: Employee, one: ById, _: Only<ById>) => show_meter(by, one.id))
   router.read("GET /meter-history", show_meter_history)
-  router.read("GET /transformer-history", show_transformer_history)
 }
 
-pub type PlaceName = Text
-  where 1 <= it.char_count() <= 100 and not unicode.trim(it).is_empty(),
-    "must have 1 to 100 characters, and not be blank"
-
-// ## Entries
-
-type EntryDay = Date where it.year >= 1, "can't be in the year 0"
-
-// An entry's date in a query, which is "always" if it has none.
-type Since { day: Date? }
-
-Since is Shown {
-  fn text(self) -> Text {
-    if @day is some(day) { "{day}" } else { "always" }
-  }
-}
-
-Since is FromText {
-  misfit = "must be a date, or always"
-
-  fn read(text: Str) -> Since? {
-    if text == "always" { return Since { day: none } }
-    Since { day: try EntryDay.of(try Date.parse(text)) }
-  }
-}
-
-data OneEntry is http.Query { id: Code, from: Since }
-data IdRow is Row { id: Text }
-
-// An entry, and the day on which the next one begins.
-data Followed<R> { entry: R, next: Date }
-Followed<R: Row> is Row
-
-// Returns the entries of these ids whose `until` isn't where the next begins. `owner` is the column
-// with the id.
-//
-// Each table mends those by an insert that conflicts on every row, and so adds none. The library
-// allows no `update … from`, so an update would have to run a subquery for each entry. An insert
-// has to write out its columns, which is why the tables can't share one.
-fn wrongly_ended<T: sql.Named, R: Row>(
-  entries: sql.Writable<T, sql.Everyone>,
-  owner: sql.Fragment<T>,
-  ids: [Text],
-) -> sql.Rows<Followed<R>> {
-  """
-    select * from (
-      select *, lead(since, 1, 'infinity') over (partition by {owner} order by since) as next
-      from {entries} where {owner} = any({ids})
-    ) entry
-    where until <> next
-    """
-}
-
-// ## Lines
-
-data Line is Json, Row { id: Code, region: Code }
-data NewLines is Json { lines: List<Line> }
-
-fn load_lines(turn: Turn, edit tx: Tx, new: NewLines) -> Saved {
-  var problems = Problems("lines")
-  problems.check_unique(new.lines.map(line => (line.id, none)))
-  problems.refuse_if_any()
-
-  saved = tx.insert_all(turn.lines(), new.lines, "(id) do update set region = excluded.region")
-  Saved { saved }
-}
-
-// ## Transformers
-
-data Transformer is Json { id: Code, from: EntryDay?, line: Code }
-data NewTransformers is Json { transformers: List<Transformer> }
-data TransformerRow is Row { transformer: Text, from_day: Date?, line: Text }
-
-fn load_transformers(turn: Turn, edit tx: Tx, new: NewTransformers) -> Saved {
-  lines = batches.known(
-    edit tx,
-    turn.stored_lines(),
-    new.transformers.map(transformer => transformer.line),
-  )
-  var undated =
-    batches.known(edit tx, turn.stored_transformers(), new.transformers.map(it => it.id))
-  undated.extend(new.transformers.filter(it => it.from is none).map(it => it.id))
-
-  var problems = Problems("transformers")
-  problems.check_unique(new.transformers.map(it => (it.id, it.from)))
-  for index, transformer in new.transformers {
-    if not lines.has(transformer.line) { problems.add(index, "line", "hasn't been loaded") }
-    if not undated.has(transformer.id) {
-      problems.add(index, "from", "needs the transformer to have an undated entry too")
-    }
-  }
-
-  problems.refuse_if_any()
-
-  Saved { saved: save_transformers(turn, edit tx, new.transformers) }
-}
-
-fn save_transformers(turn: Turn, edit tx: Tx, entries: [Transformer]) -> Int {
-  _ = tx.insert_all(turn.transformers(), entries.map(it => IdRow { id: it.id }), "(id) do nothing")
-  saved = tx.insert_all(
-    turn.transformer_entries(),
-    entries.map(it => TransformerRow { transformer: it.id, from_day: it.from, line: it.line }),
-    "(transformer, since) do update set line = excluded.line",
-  )
-  link_transformer_entries(turn, edit tx, entries.map(it => it.id))
-  saved
-}
-
-// Ends each of these transformers' entries where the next begins.
-fn link_transformer_entries(turn: Turn, edit tx: Tx, ids: [Text]) {
-  entries = turn.transformer_entries()
-  wrong: sql.Rows<Followed<TransformerRow>> = wrongly_ended(entries, "transformer", ids)
-  tx.execute("""
-    insert into {entries} (transformer, from_day, line, until)
-    select transformer, from_day, line, next from {wrong} entry
-    on conflict (transformer, since) do update set until = excluded.until
-    """)
-}
-
-fn withdraw_transformer_entry(turn: Turn, edit tx: Tx, entry: OneEntry) {
-  if entry.from.day is none
-      and batches.known(edit tx, turn.stored_transformers(), [entry.id]).has(entry.id) {
-    fail error.conflict("a transformer needs its undated entry", code: "entry_needed")
-  }
-
-  tx.must_change("""
-    delete from {turn.transformer_entries()}
-    where transformer = {entry.id} and from_day = {entry.from.day}
-    """)
-  link_transformer_entries(turn, edit tx, [entry.id])
-}
-
-data TransformerEntry is Row { id: Text, from_day: Date?, line: Text }
-
-TransformerEntry is Json {
-  writes_null = true
-  from_day as "from"
-}
-
-data TransformerHistory is Json { items: List<TransformerEntry> }
-
-fn show_transformer_history(employee: Employee, one: ById, _: Only<ById>) -> TransformerHistory {
-  items = db.all<TransformerEntry>("""
-    select transformer as id, from_day, line from {employee.transformer_entries()}
-    where transformer = {one.id} order by since
-    """)
-  if items.is_empty() { fail error.not_found() }
-  TransformerHistory { items }
-}
-
-// ## Meters
+// ## Loading
 
 // It has either a place, or `retired` and a date.
 data NewMeter is Json {
@@ -362,6 +199,8 @@ fn link_meter_entries(turn: Turn, edit tx: Tx, ids: [Text]) {
     """)
 }
 
+// ## Showing
+
 // A meter that's out of service has no place.
 data MeterToday is Row {
   id: Text,
@@ -414,6 +253,8 @@ fn show_meter_history(employee: Employee, one: ById, _: Only<ById>) -> MeterHist
   if items.is_empty() { fail error.not_found() }
   MeterHistory { items }
 }
+
+// ## Withdrawing
 
 fn withdraw_meter_entry(turn: Turn, edit tx: Tx, entry: OneEntry) {
   claim if succeeds {
