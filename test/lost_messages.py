@@ -5,12 +5,11 @@ EVENTS is the number that each transformer has. slow/lost_messages.sh has a mill
 """
 import os
 import random
-import subprocess
 from datetime import datetime, timedelta, timezone
 from itertools import pairwise
 from math import ceil
 
-from service import account, call, load, load_network, serving
+from service import account, call, load, load_network, outdate_interruptions, serving, sql
 
 EVENTS = int(os.environ.get("EVENTS", 40_000))
 FIRST = datetime(2025, 1, 1, tzinfo=timezone.utc)
@@ -74,8 +73,8 @@ with serving():
         print(name, flush=True)
         counts[f"L{n}"] = change_everything(engineer, f"L{n}", draw(), id_length=[14, 100][n % 2])
 
-outdate = "delete from interruption; insert into outdated select id from transformer"
-subprocess.run(["psql", os.environ["DATABASE_URL"], "-c", outdate], check=True)
+sql("delete from interruption")
+outdate_interruptions()
 with serving(patience=600):
     for line, count in counts.items():
         expect_interruptions(engineer, line, count)

@@ -1,4 +1,4 @@
-"""Starts the built program, and calls it, for the scripts."""
+"""Starts the built program, and calls it and its database, for the scripts."""
 import json
 import os
 import subprocess
@@ -59,6 +59,16 @@ def load_network(engineer, customers):
     load(engineer, "lines", {c["line"]: {"id": c["line"], "region": c["region"]} for c in customers}.values())
     load(engineer, "transformers", {c["transformer"]: {"id": c["transformer"], "line": c["line"]} for c in customers}.values())
     load(engineer, "meters", [{key: c[key] for key in ["id", "transformer", "town", "street"]} for c in customers])
+
+
+def sql(statement):
+    """Runs a statement on the program's database, for what no route can do."""
+    subprocess.run(["psql", "-q", os.environ["DATABASE_URL"], "-c", statement], check=True)
+
+
+def outdate_interruptions():
+    """Has the next start work them all out again, as after an upgrade."""
+    sql("insert into outdated select id from transformer")
 
 
 def wait_until_serving(server, port, patience):

@@ -5,21 +5,15 @@ Here it only takes statistics when it's told to. They're missing or out of date 
 for each town, which has its own region, line and day of outage. A report takes well under a second,
 and one that compares each of a town's rows with each of the others takes about a minute.
 """
-import os
-import subprocess
 import time
 from datetime import date, timedelta
 from itertools import count
 
-from service import account, call, load, load_network, serving
+from service import account, call, load, load_network, serving, sql
 
 LARGE = 12_000
 MOST_SECONDS = 10
 DAYS = (date(2025, 1, 1) + timedelta(n) for n in count())
-
-
-def sql(statement):
-    subprocess.run(["psql", "-q", os.environ["DATABASE_URL"], "-c", statement], check=True)
 
 
 def on_each_table(statement):

@@ -3,11 +3,9 @@
 so an interruption is only right if the later load saw the earlier one's events. Then both start
 at once on interruptions that are outdated, and neither may answer until all are up to date.
 """
-import os
-import subprocess
 from concurrent.futures import ThreadPoolExecutor
 
-from service import PORT, account, call, load_network, serving
+from service import PORT, account, call, load_network, outdate_interruptions, serving, sql
 
 customers = [
     {"id": f"M{m}", "transformer": f"T{m // 10}", "line": "L1", "region": "Umbria", "town": "Todi", "street": "Via Roma"}
@@ -27,8 +25,8 @@ with serving(), serving(PORT + 1), ThreadPoolExecutor(2) as pool:
         figures = call(engineer, "GET", f"/league/lines?from={day}&to={day}")["total"]["unplanned"]
         assert (figures["interruptions"], figures["customer_minutes"], figures["unresolved"]) == (1000, 30_000, 0), figures
 
-outdate = "update interruption set minutes = 1; insert into outdated select id from transformer"
-subprocess.run(["psql", os.environ["DATABASE_URL"], "-c", outdate], check=True)
+sql("update interruption set minutes = 1")
+outdate_interruptions()
 
 
 def first_report(port):
