@@ -10,10 +10,9 @@ from collections import Counter
 from pathlib import Path
 
 sys.path.append(str(Path(__file__).parent.parent / "test"))
-from service import account, call, load, load_network, serving
+from million import CUSTOMERS, YEAR, customer, load_planned_and_unplanned
+from service import account, call, load_network, serving
 
-CUSTOMERS = 1_000_000
-YEAR = "from=2025-01-01&to=2025-12-31"
 rng = random.Random(1)
 
 # Each gives the town and the street of customer n.
@@ -48,18 +47,15 @@ with serving():
     manager = account(name="marco", role="manager")
     call(manager, "PUT", "/thresholds", {"storm_minutes_per_customer": 60})
     drawn = sorted(rng.randrange(10_000) for _ in range(CUSTOMERS))
-    customers = [{"id": f"IT001E{n:08}", "transformer": f"T{t}", "line": f"L{t // 20}", "region": "Lazio"} for n, t in enumerate(drawn)]
+    customers = [customer(n, transformer=f"T{t}", line=f"L{t // 20}") for n, t in enumerate(drawn)]
 
     for number, division in enumerate(DIVISIONS):
-        for n, customer in enumerate(rng.sample(customers, CUSTOMERS)):
+        for n, it in enumerate(rng.sample(customers, CUSTOMERS)):
             town, street = division(n)
-            customer.update(town=f"Town{town}", street=f"Via Giuseppe Garibaldi {street}")
+            it.update(town=f"Town{town}", street=f"Via Giuseppe Garibaldi {street}")
         load_network(engineer, customers)
 
         if number == 0:
-            works = {"starts_at": "2025-03-01T08:00:00Z", "ends_at": "2025-03-01T12:00:00Z"}
-            load(engineer, "planned_works", [{"id": line, "line": line, **works} for line in {it["line"] for it in customers}])
-            ends = [(f"2025-{day}T08:{minute}:00Z", kind) for day in ["03-01", "11-03"] for minute, kind in [("00", "off"), ("30", "on")]]
-            load(engineer, "events", ({"meter": it["id"], "at": at, "kind": kind} for it in customers for at, kind in ends))
+            load_planned_and_unplanned(engineer, customers)
 
         expect_reports(manager, customers, official=f"official {number}")
